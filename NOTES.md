@@ -1,0 +1,19 @@
+# Notes
+
+## Open questions about the spec
+- **What do layer numbers have to do?** Piece 7 is sewn to piece 7, so numbered bundles have to cover exactly the same layers. They needn't come from one lay, since a garment may use several fabrics. A spare that was recut has no layer numbers and goes with any. A spare that has them is held to them.
+- **May a station scan a left without its right?** No. Otherwise the two sleeves could be sewn on in two scans, and their shades never compared.
+- **Is a scan the whole garment?** It needn't be, and the server remembers no earlier scan. So a station has to scan the bundles that are already sewn in too, or their shades aren't compared.
+- **What if two bundles are wrong,** as when both sleeves clash with both front and back? The spec speaks of one offending bundle, so one is named. No single spare would pass the check, so none is offered.
+- **How many pieces are enough?** In place of an offending bundle, as many as the smallest of the other bundles holds. For spoiled panels, as many as the station asks for.
+- **Is a suggested spare reserved?** No. The server only reads the cutting records, so two stations may be offered the same spare until the cutting room lowers its count.
+- **Is a shade pairing approved for one style, or for all?** For all, and in both directions. A shade always goes with itself.
+
+## Rules that must always hold
+1. I get a go-ahead exactly when my bundles belong together: the same style, size and layers, no piece twice, and a right for every left.
+2. No garment gets two shades that weren't approved with each other, even if both match a third.
+3. The order that I scan in never changes the answer.
+4. If I swap in a spare that I was offered and scan again, I get a go-ahead.
+5. A spare that I'm offered holds enough pieces.
+6. The bundle that I'm told to pull is one that I scanned, and what's said to be wrong with it is true.
+7. A garbled datagram or a broken records file never gets me a go-ahead, and doesn't stop the line.
