@@ -1,0 +1,69 @@
+// panel-match --listen HOST:PORT --records FOLDER
+//
+// A UDP server that tells a sewing station whether the bundles that it scanned belong together.
+// A request changes nothing, so a station that gets no reply just sends it again.
+import cli
+import io
+import net
+import serving
+import settings
+import tasks
+import ./protocol
+import ./records { Records }
+import ./sheets
+
+// This is all that UDP can carry, so an oversized request gets an error and not silence.
+const max_datagram_size = 65_535
+const max_requests_at_once = 64
+
+data Options is cli.Cli {
+  listen: net.Address,  // where the stations send their scans
+  records: cli.File,    // the folder that holds the cutting records
+}
+
+data Datagram { sender: net.Peer, bytes: List<u8> }
+
+fn load_records(folder: Path) -> Records {
+  bundles_csv = io.read_text("{folder}/{sheets.bundles_file}")
+  sheets.parse(bundles_csv) catch e { fail settings.invalid("--records", "{e}") }
+}
+
+fn next_datagram(socket: net.Socket) -> tasks.Next<Datagram> {
+  var bytes = List<u8>()
+  match Udp.receive(socket, edit bytes, max_datagram_size) {
+    :ok(_, sender) => :ok(Datagram { sender, bytes })
+    :refused | :timed_out => :not_yet
+    :closed | :canceled | :malformed => :done
+  }
+}
+
+fn answer(socket: net.Socket, records: Records, datagram: Datagram) {
+  reply = protocol.reply_to(records, datagram.bytes) else return
+  _ = Udp.reply(socket, datagram.sender, reply)  // If it's lost, the station asks again.
+}
+
+// Returns true if it was canceled, and false if the socket failed.
+fn serve(socket: net.Socket, records: Records) -> Bool {
+  tasks.workers<Datagram>(
+    max_tasks: max_requests_at_once,
+    limits: tasks.request_limits,
+    () => next_datagram(socket),
+    datagram => answer(socket, records, datagram),
+  )
+  tasks.is_canceled()
+}
+
+// The exit code is 2 for a bad option or bad records, and 1 for any other failure.
+fn main() -> u8 {
+  options = cli.read<Options>("panel-match") catch e { return cli.report(e) }
+  records = load_records(options.records.path()) catch e { return io.report(2, "{e}") }
+
+  _serving = serving.begin()
+  socket = net.listen_udp(options.listen.host, options.listen.port)
+  port = LocalPort.of_socket(socket) else panic("an open UDP socket has a port")
+  Console.line("listening on {options.listen.line_with_port(port)}")
+
+  was_told_to_stop =
+    tasks.cancel_when(() => serve(socket, records), () => { _ = Signal.wait_for_term() })
+  if was_told_to_stop { 0 } else { io.report(1, "the socket failed") }
+}

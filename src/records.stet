@@ -1,0 +1,13 @@
+// The cutting records, as they're kept in memory.
+import ./bundles { Bundle, Number }
+
+pub type Records { pub readonly bundles: Map<Number, Bundle> = Map() }
+
+pub fn Records.new() -> Records { Records {} }
+
+// Returns false, and changes nothing, if another bundle has that number.
+pub fn Records.add(edit self, bundle: Bundle) -> Bool {
+  if @bundles.has(bundle.number) { return false }
+  @bundles[bundle.number] = bundle
+  true
+}

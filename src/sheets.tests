@@ -1,0 +1,70 @@
+const header = "bundle,style,size,panel,side,first_layer,last_layer,shade,pieces,spare"
+
+fn problem_with(bundles_csv: Str) -> Text {
+  _ = parse(bundles_csv) catch e { return "{e}" }
+  "none"
+}
+
+test "a spreadsheet's export is read, whatever its column order, case and extra columns" {
+  records = parse(
+    "\u{feff}Spare,Note,Bundle,Style,Size,Panel,Side,First_Layer,Last_Layer,Shade, Pieces\r\n"
+      + ",\"cut 7, table 2\",0012,TEE,M,Tay Áo, L ,21,40,A1,19\r\n"
+      + "YES,,13,TEE,M,back,,,,A2,0\r\n"
+  )
+  expect records.bundles.values() == [
+    Bundle {
+      number: 12,
+      style: "tee",
+      size: "m",
+      panel: "tay áo",
+      side: :left,
+      layers: Layers { first: 21, last: 40 },
+      shade: "a1",
+      pieces: 19,
+      is_spare: false,
+    },
+    Bundle {
+      number: 13,
+      style: "tee",
+      size: "m",
+      panel: "back",
+      side: none,
+      layers: none,
+      shade: "a2",
+      pieces: 0,
+      is_spare: true,
+    },
+  ]
+}
+
+test "a bad row is refused, with its line and what's wrong" {
+  (row, problem) = each(
+    ("1,tee,m,front,,1,20,a,20,", "bundle 1 is listed twice"),
+    ("01,tee,m,front,,1,20,a,20,", "bundle 1 is listed twice"),
+    ("B2,tee,m,front,,1,20,a,20,", "bundle must be up to 18 digits"),
+    ("2, ,m,front,,1,20,a,20,", "style is blank"),
+    ("2,tee,m,front,,1,20,,20,", "shade is blank"),
+    ("2,tee,m,front,up,1,20,a,20,", "side must be left, right or blank"),
+    ("2,tee,m,front,,,,a,20,no", "only a spare may have no layer numbers"),
+    ("2,tee,m,front,,1,,a,20,yes", "last_layer must be a whole number"),
+    ("2,tee,m,front,,20,1,a,20,", "layers must run upward from 1 or more"),
+    ("2,tee,m,front,,0,20,a,20,", "layers must run upward from 1 or more"),
+    ("2,tee,m,front,,1,20,a,-1,", "pieces must be a whole number"),
+    ("2,tee,m,front,,1,20,a,999999999999999999,", "pieces is too large"),
+    ("2,tee,m,front,,1,20,a,20,maybe", "spare must be yes, no or blank"),
+  )
+  expect problem_with("{header}\n1,tee,m,back,,1,20,a,20,\n{row}\n")
+    == "bundles.csv: line 3: {problem}"
+}
+
+test "a missing column is refused, even if there are no rows" {
+  expect problem_with(header) == "none"
+  expect problem_with(header.replace("side,", ""))
+    == "bundles.csv: line 1: there's no column named side"
+  expect problem_with("") == "bundles.csv: line 1: there's no column named bundle"
+}
+
+test "a file that was cut off inside a row is refused" {
+  expect problem_with("{header}\n1,tee,m,back,,1,2")
+    == "bundles.csv: a row has a different number of cells than the header, on line 2"
+}

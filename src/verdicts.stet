@@ -1,0 +1,37 @@
+// Decides whether the bundles that a station scanned may be joined.
+import ./bundles { Bundle, Number }
+import ./records { Records }
+
+pub const max_scanned = 64
+
+// The numbers that a station sent, in any order.
+pub type Scan = List<Number> where 2 <= it.size <= max_scanned
+
+pub type Fault = scanned_twice | unknown
+
+pub data Stop { offender: Number, fault: Fault }
+
+pub type Verdict = go(garments: Size) | stop(Stop)
+
+pub fn check(records: Records, scan: Scan) -> Verdict {
+  scanned = look_up(records, scan.sorted()) catch stop { return :stop(stop) }
+  :go(garments_from(scanned))
+}
+
+fn look_up(records: Records, numbers: [Number]) -> List<Bundle> fails Stop {
+  var scanned = List<Bundle>()
+  for at, number in numbers {
+    // This isn't taken for a harmless repeat, since the operator may have meant another bundle.
+    if numbers[..at].has(number) { fail Stop { offender: number, fault: :scanned_twice } }
+    scanned.push(records.bundles.get(number) else fail Stop { offender: number, fault: :unknown })
+  }
+
+  scanned
+}
+
+// Each garment takes one piece from every bundle.
+fn garments_from(bundles: [Bundle]) -> Size {
+  require not bundles.is_empty()
+
+  bundles.map(bundle => bundle.pieces).min() else panic("there's at least one bundle")
+}
