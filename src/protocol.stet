@@ -1,6 +1,7 @@
 // Turns a station's datagram into the reply. README.md describes both.
 import ./bundles { Number, parse_number }
 import ./records { Records }
+import ./rules { Fault }
 import ./verdicts { Scan, Verdict }
 
 const max_tag_size = 32
@@ -42,6 +43,16 @@ fn error_line(tag: Str, mistake: Mistake) -> Text { "ERROR {tag} reason={mistake
 fn verdict_line(tag: Str, verdict: Verdict) -> Text {
   match verdict {
     :go(garments) => "GO {tag} garments={garments}\n"
-    :stop(stop) => "STOP {tag} bundle={stop.offender} reason={stop.fault.name}\n"
+    :stop(stop) => "STOP {tag} bundle={stop.offender} {fault_fields(stop.fault)}\n"
+  }
+}
+
+fn fault_fields(fault: Fault) -> Text {
+  match fault {
+    :scanned_twice => "reason=scanned_twice"
+    :unknown => "reason=unknown"
+    :clash(kind, other) => "reason={kind.name} with={other}"
+    :empty => "reason=empty"
+    :unpaired => "reason=unpaired"
   }
 }

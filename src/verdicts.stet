@@ -1,13 +1,12 @@
 // Decides whether the bundles that a station scanned may be joined.
 import ./bundles { Bundle, Number }
 import ./records { Records }
+import ./rules { Fault }
 
 pub const max_scanned = 64
 
 // The numbers that a station sent, in any order.
 pub type Scan = List<Number> where 2 <= it.size <= max_scanned
-
-pub type Fault = scanned_twice | unknown
 
 pub data Stop { offender: Number, fault: Fault }
 
@@ -15,7 +14,15 @@ pub type Verdict = go(garments: Size) | stop(Stop)
 
 pub fn check(records: Records, scan: Scan) -> Verdict {
   scanned = look_up(records, scan.sorted()) catch stop { return :stop(stop) }
-  :go(garments_from(scanned))
+  if find_stop(scanned) is some(stop) { :stop(stop) } else { :go(garments_from(scanned)) }
+}
+
+// Blames the bundle that disagrees with the most others, and then the one with the highest number.
+fn find_stop(scanned: [Bundle]) -> Stop? {
+  suspects = scanned.filter(bundle => rules.fault_of(bundle, scanned) is not none)
+  offender = try suspects.max_by(suspect => (rules.count_clashes(suspect, scanned), suspect.number))
+  fault = rules.fault_of(offender, scanned) else panic("every suspect has a fault")
+  Stop { offender: offender.number, fault }
 }
 
 fn look_up(records: Records, numbers: [Number]) -> List<Bundle> fails Stop {

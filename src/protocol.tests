@@ -1,0 +1,57 @@
+// Examples of the rules, as a station sees them.
+import ./sheets
+
+// Bundles 11 to 14 make a shirt. Each of the others differs from one of those in one way.
+const shirt = """
+  bundle,style,size,panel,side,first_layer,last_layer,shade,pieces,spare
+  11,tee,m,front,,1,20,a,20,
+  12,tee,m,back,,1,20,a,20,
+  13,tee,m,sleeve,left,1,20,a,20,
+  14,tee,m,sleeve,right,1,20,a,20,
+  1,polo,m,front,,1,20,a,20,
+  2,tee,l,back,,1,20,a,20,
+  3,tee,m,back,,21,40,a,20,
+  4,tee,m,back,,1,21,a,20,
+  5,tee,m,back,,1,20,a,0,
+  23,tee,m,sleeve,left,1,20,a,20,
+  24,tee,m,sleeve,,1,20,a,20,
+  25,tee,m,cuff,right,1,20,a,20,
+  """
+
+// Asks with the shirt's records and these extra rows, and returns the reply without its tag.
+fn ask(command: Str, arguments: Str, rows: [Str] = []) -> Text {
+  records = sheets.parse("{shirt}\n{rows.join("\n")}")
+  reply = reply_to(records, "{command} #t {arguments}") else panic("a command gets a reply")
+  reply.replace(" #t", "").trim()
+}
+
+test "a whole garment, or a part of one, gets a go-ahead" {
+  expect ask("CHECK", "11 12 13 14") == "GO garments=20"
+  expect ask("CHECK", "12 11") == "GO garments=20"
+}
+
+test "the odd one out is blamed" {
+  expect ask("CHECK", "1 12 13 14") == "STOP bundle=1 reason=style with=12"
+  expect ask("CHECK", "11 2 13 14") == "STOP bundle=2 reason=size with=11"
+  expect ask("CHECK", "11 3 13 14") == "STOP bundle=3 reason=layers with=11"
+  expect ask("CHECK", "11 4 13 14") == "STOP bundle=4 reason=layers with=11"
+  expect ask("CHECK", "11 5 13 14") == "STOP bundle=5 reason=empty"
+}
+
+test "a left needs its own right, and no piece comes twice" {
+  expect ask("CHECK", "11 12 13 23") == "STOP bundle=23 reason=same_piece with=13"
+  expect ask("CHECK", "11 12 13 24") == "STOP bundle=24 reason=same_piece with=13"
+  expect ask("CHECK", "11 12 13") == "STOP bundle=13 reason=unpaired"
+  expect ask("CHECK", "11 13 25") == "STOP bundle=25 reason=unpaired"
+}
+
+test "a tie is settled the same way in either order" {
+  expect ask("CHECK", each("11 2", "2 11")) == "STOP bundle=11 reason=size with=2"
+  expect ask("CHECK", each("98 11 99", "99 11 98")) == "STOP bundle=98 reason=unknown"
+}
+
+test "a recut spare goes with any layers, but doesn't excuse two that differ" {
+  recut = "90,tee,m,collar,,,,a,3,yes"
+  expect ask("CHECK", "11 12 90", [recut]) == "GO garments=3"
+  expect ask("CHECK", "11 3 90", [recut]) == "STOP bundle=11 reason=layers with=3"
+}
