@@ -25,7 +25,8 @@ data Datagram { sender: net.Peer, bytes: List<u8> }
 
 fn load_records(folder: Path) -> Records {
   bundles_csv = io.read_text("{folder}/{sheets.bundles_file}")
-  sheets.parse(bundles_csv) catch e { fail settings.invalid("--records", "{e}") }
+  shades_csv = io.read_text("{folder}/{sheets.shades_file}")
+  sheets.parse(bundles_csv, shades_csv) catch e { fail settings.invalid("--records", "{e}") }
 }
 
 fn next_datagram(socket: net.Socket) -> tasks.Next<Datagram> {

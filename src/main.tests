@@ -12,11 +12,13 @@ const bundles_csv = """
   3,tee,m,sleeve,right,1,20,a,20,
   """
 
+const shades_csv = "shade,approved_with\na,b\n"
+
 fn with_server(scene: fn()) {
   scenarios.run(
     main,
     settings: ["--listen", "127.0.0.1:8090", "--records", "records"],
-    files: [("records/bundles.csv", bundles_csv)],
+    files: [("records/bundles.csv", bundles_csv), ("records/shades.csv", shades_csv)],
     scene,
   )
 }
@@ -59,6 +61,7 @@ test "a datagram that isn't a request gets no reply" {
 test "the server doesn't start on bad records" {
   scenarios.run(main, autostart: false, () => {
     write_file("records/bundles.csv", "{bundles_csv}\n1,tee,m,body,,1,20,a,20,")
+    write_file("records/shades.csv", shades_csv)
     result = run_command("--listen 127.0.0.1:8090 --records records")
     expect result.exit_code == 2
     expect result.stderr.contains("bundles.csv: line 5: bundle 1 is listed twice")

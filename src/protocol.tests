@@ -16,11 +16,17 @@ const shirt = """
   23,tee,m,sleeve,left,1,20,a,20,
   24,tee,m,sleeve,,1,20,a,20,
   25,tee,m,cuff,right,1,20,a,20,
+  32,tee,m,back,,1,20,b,20,
+  33,tee,m,sleeve,left,1,20,c,20,
+  34,tee,m,sleeve,right,1,20,c,20,
   """
+
+// Shades a and c both go with b, but not with each other.
+const approved = "shade,approved_with\na,b\nC,B"
 
 // Asks with the shirt's records and these extra rows, and returns the reply without its tag.
 fn ask(command: Str, arguments: Str, rows: [Str] = []) -> Text {
-  records = sheets.parse("{shirt}\n{rows.join("\n")}")
+  records = sheets.parse("{shirt}\n{rows.join("\n")}", approved)
   reply = reply_to(records, "{command} #t {arguments}") else panic("a command gets a reply")
   reply.replace(" #t", "").trim()
 }
@@ -54,4 +60,20 @@ test "a recut spare goes with any layers, but doesn't excuse two that differ" {
   recut = "90,tee,m,collar,,,,a,3,yes"
   expect ask("CHECK", "11 12 90", [recut]) == "GO garments=3"
   expect ask("CHECK", "11 3 90", [recut]) == "STOP bundle=11 reason=layers with=3"
+}
+
+test "an approved pair of shades gets a go-ahead, whichever way it was written" {
+  expect ask("CHECK", "11 32 13 14") == "GO garments=20"
+  expect ask("CHECK", "32 33 34") == "GO garments=20"
+}
+
+test "two shades that match a third still clash, wherever they come in the scan" {
+  scan = each("11 32 33 34", "32 11 33 34", "33 34 32 11", "33 32 11 34")
+  expect ask("CHECK", scan) == "STOP bundle=11 reason=shade with=33"
+}
+
+test "a shade that nobody has approved goes only with itself" {
+  rows: [Str; 2] = ["41,tee,m,front,,1,20,new,20,", "42,tee,m,back,,1,20,new,20,"]
+  expect ask("CHECK", "41 42", rows) == "GO garments=20"
+  expect ask("CHECK", "41 12 13 14", rows) == "STOP bundle=41 reason=shade with=12"
 }

@@ -1,16 +1,18 @@
 // What may be wrong with a bundle, given the others that it's to be joined to.
 import ./bundles { Bundle, Number }
+import ./shades { Approvals }
 
 // The ways that two bundles can disagree.
-pub type Clash = style | size | same_piece | layers
+pub type Clash = style | size | same_piece | layers | shade
 
 pub type Fault = scanned_twice | unknown | clash(kind: Clash, other: Number) | empty | unpaired
 
-pub fn clash_between(a: Bundle, b: Bundle) -> Clash? {
+pub fn clash_between(approvals: Approvals, a: Bundle, b: Bundle) -> Clash? {
   if a.style != b.style { return :style }
   if a.size != b.size { return :size }
   if a.panel == b.panel and not is_pair(a, b) { return :same_piece }
   if a.layers is some(ours) and b.layers is some(theirs) and ours != theirs { return :layers }
+  if not approvals.allows(a.shade, b.shade) { return :shade }
   none
 }
 
@@ -19,19 +21,19 @@ fn is_pair(a: Bundle, b: Bundle) -> Bool {
   a.panel == b.panel and a.side is not none and b.side is not none and a.side != b.side
 }
 
-fn clashes_with(bundle: Bundle, other: Bundle) -> Bool {
-  other.number != bundle.number and clash_between(bundle, other) is not none
+fn clashes_with(approvals: Approvals, bundle: Bundle, other: Bundle) -> Bool {
+  other.number != bundle.number and clash_between(approvals, bundle, other) is not none
 }
 
 // `garment` may include the bundle itself, here and in `fault_of`.
-pub fn count_clashes(bundle: Bundle, garment: [Bundle]) -> Size {
-  garment.count(other => clashes_with(bundle, other))
+pub fn count_clashes(approvals: Approvals, bundle: Bundle, garment: [Bundle]) -> Size {
+  garment.count(other => clashes_with(approvals, bundle, other))
 }
 
 // A clash is reported first, since a left often lacks its right only because it's the wrong bundle.
-pub fn fault_of(bundle: Bundle, garment: [Bundle]) -> Fault? {
+pub fn fault_of(approvals: Approvals, bundle: Bundle, garment: [Bundle]) -> Fault? {
   for other in garment {
-    if other.number != bundle.number and clash_between(bundle, other) is some(kind) {
+    if other.number != bundle.number and clash_between(approvals, bundle, other) is some(kind) {
       return :clash(kind, other.number)
     }
   }

@@ -3,8 +3,10 @@
 import csv
 import ./bundles { Bundle, Layers, Name, Side, name_of, parse_number }
 import ./records { Records }
+import ./shades { Approvals }
 
 pub const bundles_file = "bundles.csv"
+pub const shades_file = "shades.csv"
 
 pub data BadSheet { file: Text, problem: Text }
 
@@ -18,8 +20,13 @@ BadRow is Shown {
   fn text(self) -> Text { "line {@line}: {@problem}" }
 }
 
-pub fn parse(bundles_csv: Str) -> Records fails BadSheet {
-  var records = Records.new()
+pub fn parse(bundles_csv: Str, shades_csv: Str) -> Records fails BadSheet {
+  var approvals = Approvals.new()
+  for_each_row(shades_file, shades_csv, ["shade", "approved_with"], row => {
+    approvals.approve(name_in(row, "shade"), name_in(row, "approved_with"))
+  })
+
+  var records = Records.new(approvals)
   for_each_row(bundles_file, bundles_csv, bundle_columns, row => {
     bundle = bundle_in(row)
     if not records.add(bundle) { refuse(row, "bundle {bundle.number} is listed twice") }

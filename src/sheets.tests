@@ -1,7 +1,8 @@
 const header = "bundle,style,size,panel,side,first_layer,last_layer,shade,pieces,spare"
+const no_shades = "shade,approved_with"
 
-fn problem_with(bundles_csv: Str) -> Text {
-  _ = parse(bundles_csv) catch e { return "{e}" }
+fn problem_with(bundles_csv: Str, shades_csv: Str = no_shades) -> Text {
+  _ = parse(bundles_csv, shades_csv) catch e { return "{e}" }
   "none"
 }
 
@@ -9,7 +10,8 @@ test "a spreadsheet's export is read, whatever its column order, case and extra 
   records = parse(
     "\u{feff}Spare,Note,Bundle,Style,Size,Panel,Side,First_Layer,Last_Layer,Shade, Pieces\r\n"
       + ",\"cut 7, table 2\",0012,TEE,M,Tay Áo, L ,21,40,A1,19\r\n"
-      + "YES,,13,TEE,M,back,,,,A2,0\r\n"
+      + "YES,,13,TEE,M,back,,,,A2,0\r\n",
+    no_shades,
   )
   expect records.bundles.values() == [
     Bundle {
@@ -67,4 +69,10 @@ test "a missing column is refused, even if there are no rows" {
 test "a file that was cut off inside a row is refused" {
   expect problem_with("{header}\n1,tee,m,back,,1,2")
     == "bundles.csv: a row has a different number of cells than the header, on line 2"
+}
+
+test "an approval needs both of its shades" {
+  expect problem_with(header, "{no_shades}\na,b\nc,")
+    == "shades.csv: line 3: approved_with is blank"
+  expect problem_with(header, "a,b") == "shades.csv: line 1: there's no column named shade"
 }

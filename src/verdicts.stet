@@ -14,14 +14,18 @@ pub type Verdict = go(garments: Size) | stop(Stop)
 
 pub fn check(records: Records, scan: Scan) -> Verdict {
   scanned = look_up(records, scan.sorted()) catch stop { return :stop(stop) }
-  if find_stop(scanned) is some(stop) { :stop(stop) } else { :go(garments_from(scanned)) }
+  if find_stop(records, scanned) is some(stop) { :stop(stop) } else { :go(garments_from(scanned)) }
 }
 
 // Blames the bundle that disagrees with the most others, and then the one with the highest number.
-fn find_stop(scanned: [Bundle]) -> Stop? {
-  suspects = scanned.filter(bundle => rules.fault_of(bundle, scanned) is not none)
-  offender = try suspects.max_by(suspect => (rules.count_clashes(suspect, scanned), suspect.number))
-  fault = rules.fault_of(offender, scanned) else panic("every suspect has a fault")
+fn find_stop(records: Records, scanned: [Bundle]) -> Stop? {
+  suspects =
+    scanned.filter(bundle => rules.fault_of(records.approvals, bundle, scanned) is not none)
+  offender = try suspects.max_by(
+    suspect => (rules.count_clashes(records.approvals, suspect, scanned), suspect.number)
+  )
+  fault =
+    rules.fault_of(records.approvals, offender, scanned) else panic("every suspect has a fault")
   Stop { offender: offender.number, fault }
 }
 

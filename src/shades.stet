@@ -1,0 +1,25 @@
+// The pairs of shades that may be sewn into one garment.
+import ./bundles { Name }
+
+// Each pair is listed under just one of its shades.
+pub type Approvals { partners: Map<Name, Set<Name>> = Map() }
+
+pub fn Approvals.new() -> Approvals {
+  // Until something is approved, a shade goes only with itself.
+  claim every x: Name, y: Name { result.allows(x, y) == (x == y) }
+
+  Approvals {}
+}
+
+pub fn Approvals.approve(edit self, a: Name, b: Name) {
+  // This allows the one pair, either way round, and nothing that might seem to follow from it.
+  claim every x: Name, y: Name {
+    @allows(x, y) == ((old self).allows(x, y) or (x == a and y == b) or (x == b and y == a))
+  }
+
+  @partners.get_or_insert(a, Set()).add(b)
+}
+
+pub fn Approvals.allows(self, a: Name, b: Name) -> Bool { a == b or @lists(a, b) or @lists(b, a) }
+
+fn Approvals.lists(self, a: Name, b: Name) -> Bool { @partners.get(a) is some(set) and set.has(b) }
