@@ -32,8 +32,8 @@ fn ask(request: [u8], station: Str = "station") -> Text {
 test "a station gets a go-ahead, or the number that's wrong" {
   with_server(() => {
     expect ask("CHECK #a 1 2 3\r\n") == "GO #a garments=19\n"
-    expect ask("CHECK #b 1 2 77") == "STOP #b bundle=77 reason=unknown\n"
-    expect ask("CHECK #c 1 01") == "STOP #c bundle=1 reason=scanned_twice\n"
+    expect ask("CHECK #b 1 2 77") == "STOP #b bundle=77 reason=unknown spares=none\n"
+    expect ask("CHECK #c 1 01") == "STOP #c bundle=1 reason=scanned_twice spares=none\n"
   })
 }
 

@@ -4,6 +4,8 @@ import ./records { Records }
 import ./rules { Fault }
 import ./verdicts { Scan, Verdict }
 
+// With this many, the longest reply is under 600 bytes, so it isn't split into fragments.
+const max_spares_listed = 20
 const max_tag_size = 32
 const tag_characters = ascii_set_where(c => c is 'a'..='z' | 'A'..='Z' | '0'..='9' | '-' | '_')
 
@@ -43,7 +45,8 @@ fn error_line(tag: Str, mistake: Mistake) -> Text { "ERROR {tag} reason={mistake
 fn verdict_line(tag: Str, verdict: Verdict) -> Text {
   match verdict {
     :go(garments) => "GO {tag} garments={garments}\n"
-    :stop(stop) => "STOP {tag} bundle={stop.offender} {fault_fields(stop.fault)}\n"
+    :stop(stop) =>
+      "STOP {tag} bundle={stop.offender} {fault_fields(stop.fault)} {spare_fields(stop.spares)}\n"
   }
 }
 
@@ -55,4 +58,11 @@ fn fault_fields(fault: Fault) -> Text {
     :empty => "reason=empty"
     :unpaired => "reason=unpaired"
   }
+}
+
+fn spare_fields(spares: [Number]) -> Text {
+  if spares.is_empty() { return "spares=none" }
+  listed = spares.first_items(max_spares_listed).map(number => "{number}").join(",")
+  unlisted = spares.size - max_spares_listed
+  if unlisted > 0 { "spares={listed} more={unlisted}" } else { "spares={listed}" }
 }

@@ -37,29 +37,29 @@ test "a whole garment, or a part of one, gets a go-ahead" {
 }
 
 test "the odd one out is blamed" {
-  expect ask("CHECK", "1 12 13 14") == "STOP bundle=1 reason=style with=12"
-  expect ask("CHECK", "11 2 13 14") == "STOP bundle=2 reason=size with=11"
-  expect ask("CHECK", "11 3 13 14") == "STOP bundle=3 reason=layers with=11"
-  expect ask("CHECK", "11 4 13 14") == "STOP bundle=4 reason=layers with=11"
-  expect ask("CHECK", "11 5 13 14") == "STOP bundle=5 reason=empty"
+  expect ask("CHECK", "1 12 13 14") == "STOP bundle=1 reason=style with=12 spares=none"
+  expect ask("CHECK", "11 2 13 14") == "STOP bundle=2 reason=size with=11 spares=none"
+  expect ask("CHECK", "11 3 13 14") == "STOP bundle=3 reason=layers with=11 spares=none"
+  expect ask("CHECK", "11 4 13 14") == "STOP bundle=4 reason=layers with=11 spares=none"
+  expect ask("CHECK", "11 5 13 14") == "STOP bundle=5 reason=empty spares=none"
 }
 
 test "a left needs its own right, and no piece comes twice" {
-  expect ask("CHECK", "11 12 13 23") == "STOP bundle=23 reason=same_piece with=13"
-  expect ask("CHECK", "11 12 13 24") == "STOP bundle=24 reason=same_piece with=13"
-  expect ask("CHECK", "11 12 13") == "STOP bundle=13 reason=unpaired"
-  expect ask("CHECK", "11 13 25") == "STOP bundle=25 reason=unpaired"
+  expect ask("CHECK", "11 12 13 23") == "STOP bundle=23 reason=same_piece with=13 spares=none"
+  expect ask("CHECK", "11 12 13 24") == "STOP bundle=24 reason=same_piece with=13 spares=none"
+  expect ask("CHECK", "11 12 13") == "STOP bundle=13 reason=unpaired spares=none"
+  expect ask("CHECK", "11 13 25") == "STOP bundle=25 reason=unpaired spares=none"
 }
 
 test "a tie is settled the same way in either order" {
-  expect ask("CHECK", each("11 2", "2 11")) == "STOP bundle=11 reason=size with=2"
-  expect ask("CHECK", each("98 11 99", "99 11 98")) == "STOP bundle=98 reason=unknown"
+  expect ask("CHECK", each("11 2", "2 11")) == "STOP bundle=11 reason=size with=2 spares=none"
+  expect ask("CHECK", each("98 11 99", "99 11 98")) == "STOP bundle=98 reason=unknown spares=none"
 }
 
 test "a recut spare goes with any layers, but doesn't excuse two that differ" {
   recut = "90,tee,m,collar,,,,a,3,yes"
   expect ask("CHECK", "11 12 90", [recut]) == "GO garments=3"
-  expect ask("CHECK", "11 3 90", [recut]) == "STOP bundle=11 reason=layers with=3"
+  expect ask("CHECK", "11 3 90", [recut]) == "STOP bundle=11 reason=layers with=3 spares=none"
 }
 
 test "an approved pair of shades gets a go-ahead, whichever way it was written" {
@@ -69,11 +69,58 @@ test "an approved pair of shades gets a go-ahead, whichever way it was written" 
 
 test "two shades that match a third still clash, wherever they come in the scan" {
   scan = each("11 32 33 34", "32 11 33 34", "33 34 32 11", "33 32 11 34")
-  expect ask("CHECK", scan) == "STOP bundle=11 reason=shade with=33"
+  expect ask("CHECK", scan) == "STOP bundle=11 reason=shade with=33 spares=none"
 }
 
 test "a shade that nobody has approved goes only with itself" {
   rows: [Str; 2] = ["41,tee,m,front,,1,20,new,20,", "42,tee,m,back,,1,20,new,20,"]
   expect ask("CHECK", "41 42", rows) == "GO garments=20"
-  expect ask("CHECK", "41 12 13 14", rows) == "STOP bundle=41 reason=shade with=12"
+  expect ask("CHECK", "41 12 13 14", rows) == "STOP bundle=41 reason=shade with=12 spares=none"
+}
+
+test "a spare is offered only if it fits in every way, and the smallest comes first" {
+  rows: List<Str> = [
+    "80,tee,m,back,,,,a,50,yes",
+    "81,tee,m,back,,,,b,20,yes",
+    "82,tee,m,back,,1,20,a,20,yes",
+    "90,tee,m,back,,,,a,19,yes",
+    "91,tee,m,back,,,,c,20,yes",
+    "92,tee,l,back,,,,a,20,yes",
+    "93,polo,m,back,,,,a,20,yes",
+    "94,tee,m,back,,21,40,a,20,yes",
+    "95,tee,m,collar,,,,a,20,yes",
+    "96,tee,m,back,left,,,a,20,yes",
+  ]
+  expect ask("CHECK", "11 2 13 14", rows) == "STOP bundle=2 reason=size with=11 spares=81,82,80"
+  expect ask("CHECK", "11 5 13 14", rows) == "STOP bundle=5 reason=empty spares=81,82,80"
+  expect ask("CHECK", "11 {each(80..=82)} 13 14", rows) == "GO garments=20"
+}
+
+test "a second left is replaced by a right" {
+  rows: List<Str> = ["90,tee,m,sleeve,left,,,a,20,yes", "91,tee,m,sleeve,right,,,a,20,yes"]
+  expect ask("CHECK", "11 13 23", rows) == "STOP bundle=23 reason=same_piece with=13 spares=91"
+}
+
+test "a spare's shade has to go with every other bundle" {
+  rows: List<Str> = ["90,tee,m,front,,,,a,20,yes", "91,tee,m,front,,,,b,20,yes"]
+  expect ask("CHECK", "11 32 33 34", rows) == "STOP bundle=11 reason=shade with=33 spares=91"
+}
+
+test "of two bundles that clash, the one that has a spare is blamed" {
+  expect ask("CHECK", "11 2", ["90,tee,m,back,,,,a,20,yes"])
+    == "STOP bundle=2 reason=size with=11 spares=90"
+}
+
+test "no spare is offered if the rest would still be wrong" {
+  rows: List<Str> = ["90,tee,m,sleeve,right,,,b,20,yes", "91,tee,m,back,,,,a,20,yes"]
+  expect ask("CHECK", "11 12 33 34", rows) == "STOP bundle=34 reason=shade with=11 spares=none"
+  expect ask("CHECK", "11 2 13", rows) == "STOP bundle=2 reason=size with=11 spares=none"
+}
+
+test "a long list of spares is cut short, and says by how many" {
+  (count, ending) = each((20, ""), (21, " more=1"))
+  rows = List.filled_by(count, i => "{100 + i},tee,m,back,,,,a,20,yes")
+  listed = List.filled_by(20, i => "{100 + i}").join(",")
+  expect ask("CHECK", "11 5", [rows.join("\n")])
+    == "STOP bundle=5 reason=empty spares={listed}{ending}"
 }

@@ -1,10 +1,14 @@
 // The cutting records, as they're kept in memory.
-import ./bundles { Bundle, Number }
+import ./bundles { Bundle, Name, Number }
 import ./shades { Approvals }
+
+// Spares are indexed by these, so that a search doesn't read the whole factory's stock.
+pub data Shelf { style: Name, size: Name, panel: Name }
 
 pub type Records {
   pub readonly approvals: Approvals,
   pub readonly bundles: Map<Number, Bundle> = Map(),
+  spares: Map<Shelf, List<Bundle>> = Map(),
 }
 
 pub fn Records.new(take approvals: Approvals) -> Records { Records { approvals } }
@@ -13,5 +17,14 @@ pub fn Records.new(take approvals: Approvals) -> Records { Records { approvals }
 pub fn Records.add(edit self, bundle: Bundle) -> Bool {
   if @bundles.has(bundle.number) { return false }
   @bundles[bundle.number] = bundle
+  if bundle.is_spare { @spares.get_or_insert(shelf_of(bundle), []).push(bundle) }
   true
+}
+
+pub fn Records.spares_on(self, shelf: Shelf) -> [Bundle] {
+  if @spares.get(shelf) is some(spares) { spares } else { [] }
+}
+
+fn shelf_of(bundle: Bundle) -> Shelf {
+  Shelf { style: bundle.style, size: bundle.size, panel: bundle.panel }
 }

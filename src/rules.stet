@@ -17,7 +17,7 @@ pub fn clash_between(approvals: Approvals, a: Bundle, b: Bundle) -> Clash? {
 }
 
 // Whether these are the left and the right of one panel.
-fn is_pair(a: Bundle, b: Bundle) -> Bool {
+pub fn is_pair(a: Bundle, b: Bundle) -> Bool {
   a.panel == b.panel and a.side is not none and b.side is not none and a.side != b.side
 }
 

@@ -2,13 +2,16 @@
 import ./bundles { Bundle, Number }
 import ./records { Records }
 import ./rules { Fault }
+import ./spares
 
 pub const max_scanned = 64
 
 // The numbers that a station sent, in any order.
 pub type Scan = List<Number> where 2 <= it.size <= max_scanned
 
-pub data Stop { offender: Number, fault: Fault }
+pub data Stop { offender: Number, fault: Fault, spares: List<Number> = [] }
+
+data Suspect { stop: Stop, clashes: Size }
 
 pub type Verdict = go(garments: Size) | stop(Stop)
 
@@ -17,16 +20,23 @@ pub fn check(records: Records, scan: Scan) -> Verdict {
   if find_stop(records, scanned) is some(stop) { :stop(stop) } else { :go(garments_from(scanned)) }
 }
 
-// Blames the bundle that disagrees with the most others, and then the one with the highest number.
+// A clash has two ends, so this blames a bundle that a spare can replace, if there is one. After
+// that it's the one that disagrees with the most others, and then the one with the highest number.
 fn find_stop(records: Records, scanned: [Bundle]) -> Stop? {
-  suspects =
-    scanned.filter(bundle => rules.fault_of(records.approvals, bundle, scanned) is not none)
-  offender = try suspects.max_by(
-    suspect => (rules.count_clashes(records.approvals, suspect, scanned), suspect.number)
-  )
-  fault =
-    rules.fault_of(records.approvals, offender, scanned) else panic("every suspect has a fault")
-  Stop { offender: offender.number, fault }
+  var suspects = List<Suspect>()
+  for bundle in scanned {
+    fault = rules.fault_of(records.approvals, bundle, scanned) else continue
+    others = scanned.filter(other => other.number != bundle.number)
+    replacements = spares.find(records, bundle, others, garments_from(others))
+    suspects.push(Suspect {
+      stop: Stop { offender: bundle.number, fault, spares: replacements },
+      clashes: rules.count_clashes(records.approvals, bundle, scanned),
+    })
+  }
+
+  suspects.max_by(
+    suspect => (not suspect.stop.spares.is_empty(), suspect.clashes, suspect.stop.offender)
+  )?.stop
 }
 
 fn look_up(records: Records, numbers: [Number]) -> List<Bundle> fails Stop {
