@@ -2,34 +2,67 @@
 import ./bundles { Number, parse_number }
 import ./records { Records }
 import ./rules { Fault }
-import ./verdicts { Scan, Verdict }
+import ./verdicts { Scan, Stop }
 
 // With this many, the longest reply is under 600 bytes, so it isn't split into fragments.
 const max_spares_listed = 20
 const max_tag_size = 32
 const tag_characters = ascii_set_where(c => c is 'a'..='z' | 'A'..='Z' | '0'..='9' | '-' | '_')
 
-type Mistake = bad_tag | bad_number | too_few_bundles | too_many_bundles
+type Command = check | spoiled
+type Request = check(Scan) | spoiled(scan: Scan, needed: Size)  // The spoiled bundle comes first.
+type Mistake = bad_tag | bad_number | bad_count | too_few_bundles | too_many_bundles
 
 // Returns none for a datagram that doesn't begin with a command. No reply begins with one, so two
 // servers can't be tricked into answering each other forever.
 pub fn reply_to(records: Records, datagram: [u8]) -> Text? {
   text = datagram.utf8_lossy()
   words = text.words().list()
-  if words.first() != "CHECK" { return none }
+  command = try command_named(try words.first())
   if words.size < 2 or not is_tag(words[1]) { return error_line("#", :bad_tag) }
 
   tag = words[1]
-  scan = parse_scan(words[2..]) catch mistake { return error_line(tag, mistake) }
-  verdict_line(tag, verdicts.check(records, scan))
+  request = parse_request(command, words[2..]) catch mistake { return error_line(tag, mistake) }
+  match request {
+    :check(scan) => match verdicts.check(records, scan) {
+      :go(garments) => "GO {tag} garments={garments}\n"
+      :stop(stop) => stop_line(tag, stop)
+    }
+    :spoiled(scan, needed) => match verdicts.replace_spoiled(records, scan, scan[0], needed) {
+      :spares(spares) => "SPARES {tag} bundle={scan[0]} {spare_fields(spares)}\n"
+      :stop(stop) => stop_line(tag, stop)
+    }
+  }
 }
 
 // ## Requests
+
+table command_named(word: Str) -> Command? {
+  "CHECK"   => :check
+  "SPOILED" => :spoiled
+  else      => none
+}
 
 // Without the #, a station that forgot its tag would have its first bundle go unchecked.
 fn is_tag(word: Str) -> Bool {
   name = word.strip_prefix("#") else return false
   1 <= name.size <= max_tag_size and name.bytes.all(byte => tag_characters.has(byte))
+}
+
+fn parse_request(command: Command, words: [Str]) -> Request fails Mistake {
+  match command {
+    :check => :check(parse_scan(words))
+    :spoiled => {
+      needed = parse_count(words.first() else fail :bad_count) else fail :bad_count
+      :spoiled(parse_scan(words[1..]), needed)
+    }
+  }
+}
+
+// A count is written as in x3, so that it can't be mistaken for a bundle's number.
+fn parse_count(word: Str) -> Size? {
+  count = try (try word.strip_prefix("x")).parse_digits(10)
+  if count == 0 { none } else { Size.of(count) }
 }
 
 fn parse_scan(words: [Str]) -> Scan fails Mistake {
@@ -42,12 +75,8 @@ fn parse_scan(words: [Str]) -> Scan fails Mistake {
 
 fn error_line(tag: Str, mistake: Mistake) -> Text { "ERROR {tag} reason={mistake.name}\n" }
 
-fn verdict_line(tag: Str, verdict: Verdict) -> Text {
-  match verdict {
-    :go(garments) => "GO {tag} garments={garments}\n"
-    :stop(stop) =>
-      "STOP {tag} bundle={stop.offender} {fault_fields(stop.fault)} {spare_fields(stop.spares)}\n"
-  }
+fn stop_line(tag: Str, stop: Stop) -> Text {
+  "STOP {tag} bundle={stop.offender} {fault_fields(stop.fault)} {spare_fields(stop.spares)}\n"
 }
 
 fn fault_fields(fault: Fault) -> Text {

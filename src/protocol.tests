@@ -124,3 +124,31 @@ test "a long list of spares is cut short, and says by how many" {
   expect ask("CHECK", "11 5", [rows.join("\n")])
     == "STOP bundle=5 reason=empty spares={listed}{ending}"
 }
+
+test "spoiled panels get the spares that hold enough pieces" {
+  rows: List<Str> = [
+    "90,tee,m,sleeve,left,,,a,5,yes",
+    "91,tee,m,sleeve,left,,,b,2,yes",
+    "92,tee,m,sleeve,left,,,c,9,yes",
+    "93,tee,m,sleeve,right,,,a,9,yes",
+  ]
+  expect ask("SPOILED", "x2 13 11 12 14", rows) == "SPARES bundle=13 spares=91,90"
+  expect ask("SPOILED", "x3 13 14 12 11", rows) == "SPARES bundle=13 spares=90"
+  expect ask("SPOILED", "x6 13 11 12 14", rows) == "SPARES bundle=13 spares=none"
+  expect ask("CHECK", "91 11 12 14", rows) == "GO garments=2"
+
+  // A spare that was spoiled in its turn isn't offered in its own place.
+  expect ask("SPOILED", "x1 91 11 12 14", rows) == "SPARES bundle=91 spares=90"
+}
+
+test "spoiled panels among bundles that don't belong together get the usual stop" {
+  scan = each("13 11 2 14", "13 11 12", "99 11 12", "11 12 11")
+  expect ask("SPOILED", "x1 {scan}").starts_with("STOP")
+  expect ask("SPOILED", "x1 {scan}") == ask("CHECK", scan)
+}
+
+test "spoiled panels need a count and the rest of the garment" {
+  arguments = each("", "2 11 12", "x0 11 12", "x 11 12", "x-1 11 12", "x{"9".repeat(30)} 11 12")
+  expect ask("SPOILED", arguments) == "ERROR reason=bad_count"
+  expect ask("SPOILED", "x2 11") == "ERROR reason=too_few_bundles"
+}

@@ -15,9 +15,22 @@ data Suspect { stop: Stop, clashes: Size }
 
 pub type Verdict = go(garments: Size) | stop(Stop)
 
+pub type Offer = spares(List<Number>) | stop(Stop)
+
 pub fn check(records: Records, scan: Scan) -> Verdict {
   scanned = look_up(records, scan.sorted()) catch stop { return :stop(stop) }
   if find_stop(records, scanned) is some(stop) { :stop(stop) } else { :go(garments_from(scanned)) }
+}
+
+// Finds spares for `needed` spoiled pieces of one of the scanned bundles. If the bundles don't
+// belong together in the first place, the station is told that instead.
+pub fn replace_spoiled(records: Records, scan: Scan, spoiled: Number, needed: Size) -> Offer {
+  require scan.has(spoiled)
+
+  scanned = look_up(records, scan.sorted()) catch stop { return :stop(stop) }
+  if find_stop(records, scanned) is some(stop) { return :stop(stop) }
+  bundle = records.bundles[spoiled]
+  :spares(spares.find(records, bundle, without(scanned, spoiled), needed))
 }
 
 // A clash has two ends, so this blames a bundle that a spare can replace, if there is one. After
@@ -26,7 +39,7 @@ fn find_stop(records: Records, scanned: [Bundle]) -> Stop? {
   var suspects = List<Suspect>()
   for bundle in scanned {
     fault = rules.fault_of(records.approvals, bundle, scanned) else continue
-    others = scanned.filter(other => other.number != bundle.number)
+    others = without(scanned, bundle.number)
     replacements = spares.find(records, bundle, others, garments_from(others))
     suspects.push(Suspect {
       stop: Stop { offender: bundle.number, fault, spares: replacements },
@@ -48,6 +61,10 @@ fn look_up(records: Records, numbers: [Number]) -> List<Bundle> fails Stop {
   }
 
   scanned
+}
+
+fn without(bundles: [Bundle], number: Number) -> List<Bundle> {
+  bundles.filter(bundle => bundle.number != number)
 }
 
 // Each garment takes one piece from every bundle.
