@@ -6,11 +6,9 @@ import cli
 import io
 import net
 import serving
-import settings
 import tasks
+import ./live_records { Latest, Live }
 import ./protocol
-import ./records { Records }
-import ./sheets
 
 // This is all that UDP can carry, so an oversized request gets an error and not silence.
 const max_datagram_size = 65_535
@@ -23,12 +21,6 @@ data Options is cli.Cli {
 
 data Datagram { sender: net.Peer, bytes: List<u8> }
 
-fn load_records(folder: Path) -> Records {
-  bundles_csv = io.read_text("{folder}/{sheets.bundles_file}")
-  shades_csv = io.read_text("{folder}/{sheets.shades_file}")
-  sheets.parse(bundles_csv, shades_csv) catch e { fail settings.invalid("--records", "{e}") }
-}
-
 fn next_datagram(socket: net.Socket) -> tasks.Next<Datagram> {
   var bytes = List<u8>()
   match Udp.receive(socket, edit bytes, max_datagram_size) {
@@ -38,18 +30,18 @@ fn next_datagram(socket: net.Socket) -> tasks.Next<Datagram> {
   }
 }
 
-fn answer(socket: net.Socket, records: Records, datagram: Datagram) {
-  reply = protocol.reply_to(records, datagram.bytes) else return
+fn answer(socket: net.Socket, datagram: Datagram) {
+  reply = protocol.reply_to(Live.get().value, datagram.bytes) else return
   _ = Udp.reply(socket, datagram.sender, reply)  // If it's lost, the station asks again.
 }
 
 // Returns true if it was canceled, and false if the socket failed.
-fn serve(socket: net.Socket, records: Records) -> Bool {
+fn serve(socket: net.Socket) -> Bool {
   tasks.workers<Datagram>(
     max_tasks: max_requests_at_once,
     limits: tasks.request_limits,
     () => next_datagram(socket),
-    datagram => answer(socket, records, datagram),
+    datagram => answer(socket, datagram),
   )
   tasks.is_canceled()
 }
@@ -57,14 +49,19 @@ fn serve(socket: net.Socket, records: Records) -> Bool {
 // The exit code is 2 for a bad option or bad records, and 1 for any other failure.
 fn main() -> u8 {
   options = cli.read<Options>("panel-match") catch e { return cli.report(e) }
-  records = load_records(options.records.path()) catch e { return io.report(2, "{e}") }
+  folder = options.records.path()
+  records = live_records.load(folder) catch e { return io.report(2, "{e}") }
 
   _serving = serving.begin()
   socket = net.listen_udp(options.listen.host, options.listen.port)
   port = LocalPort.of_socket(socket) else panic("an open UDP socket has a port")
   Console.line("listening on {options.listen.line_with_port(port)}")
 
-  was_told_to_stop =
-    tasks.cancel_when(() => serve(socket, records), () => { _ = Signal.wait_for_term() })
-  if was_told_to_stop { 0 } else { io.report(1, "the socket failed") }
+  with Live = Latest { records } {
+    was_told_to_stop = tasks.cancel_when(
+      () => tasks.cancel_when(() => serve(socket), () => live_records.follow(folder)),
+      () => { _ = Signal.wait_for_term() },
+    )
+    if was_told_to_stop { 0 } else { io.report(1, "the socket failed") }
+  }
 }

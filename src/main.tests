@@ -1,6 +1,8 @@
 // These tests run the real main on a simulated network, disk and clock.
+import tasks
 import server/scenarios {
-  checkpoint, run_command, send_sigterm, udp_connect_to, write_bytes, write_file,
+  checkpoint, reload_config, remove_file, run_command, send_sigterm, udp_connect_to, wait,
+  write_bytes, write_file,
 }
 
 with scenarios
@@ -73,5 +75,65 @@ test "a shutdown is prompt and clean" {
     since = checkpoint()
     send_sigterm()
     expect since.exit_codes() == [0] and checkpoint().at - since.at < 1000
+  })
+}
+
+const new_sleeve = "4,tee,m,sleeve,right,1,20,c,20,"
+
+test "new bundles and approvals are taken up without a restart" {
+  with_server(() => {
+    write_file("records/bundles.csv", "{bundles_csv}\n{new_sleeve}")
+    wait(5s)
+    expect ask("CHECK #a 1 2 4") == "STOP #a bundle=4 reason=shade with=1 spares=none\n"
+
+    reload_config([("records/shades.csv", "{shades_csv}a,c\n")])
+    wait(100ms)
+    expect ask("CHECK #b 1 2 4") == "GO #b garments=19\n"
+
+    write_file("records/shades.csv", shades_csv)
+    wait(5s)
+    expect ask("CHECK #c 1 2 4") == "STOP #c bundle=4 reason=shade with=1 spares=none\n"
+  })
+}
+
+test "a broken file is logged, and none of the new records are used until it's mended" {
+  with_server(() => {
+    since = checkpoint()
+    write_file("records/bundles.csv", "{bundles_csv}\n{new_sleeve}")
+    write_file("records/shades.csv", "{shades_csv}a,c\nb,\n")
+    wait(5s)
+    expect since.was_logged("shades.csv: line 4: approved_with is blank")
+    expect ask("CHECK #a 1 2 3") == "GO #a garments=19\n"
+    expect ask("CHECK #b 1 2 4") == "STOP #b bundle=4 reason=unknown spares=none\n"
+
+    remove_file("records/shades.csv")
+    wait(5s)
+    expect ask("CHECK #c 1 2 3") == "GO #c garments=19\n"
+
+    write_file("records/shades.csv", "{shades_csv}a,c\n")
+    wait(5s)
+    expect ask("CHECK #d 1 2 4") == "GO #d garments=19\n"
+  })
+}
+
+// The new sleeve comes with its approval, so a clash of shades would mean a mix of old and new.
+test "stations that ask during a reload each get their own answer, from one set of records" {
+  with_server(() => {
+    simulate(only: [], () => {
+      _ = tasks.map_index(4, i => {
+        if i == 0 {
+          reload_config([
+            ("records/bundles.csv", "{bundles_csv}\n{new_sleeve}"),
+            ("records/shades.csv", "{shades_csv}a,c\n"),
+          ])
+        }
+
+        reply = ask("CHECK #s{i} 1 2 4", station: "station-{i}")
+        expect reply == "STOP #s{i} bundle=4 reason=unknown spares=none\n"
+          or reply == "GO #s{i} garments=19\n"
+      })
+    })
+
+    expect ask("CHECK #z 1 2 4") == "GO #z garments=19\n"
   })
 }
