@@ -10,6 +10,7 @@ pub type Records {
   pub readonly bundles: Map<Number, Bundle> = Map(),
   spares: Map<Shelf, List<Bundle>> = Map(),
 }
+  claim every number, bundle in @bundles { bundle.number == number }
 
 pub fn Records.new(take approvals: Approvals) -> Records { Records { approvals } }
 

@@ -1,5 +1,6 @@
 // What may be wrong with a bundle, given the others that it's to be joined to.
 import ./bundles { Bundle, Number }
+import ./promises { agree, are_left_and_right, fits }
 import ./shades { Approvals }
 
 // The ways that two bundles can disagree.
@@ -8,6 +9,8 @@ pub type Clash = style | size | same_piece | layers | shade
 pub type Fault = scanned_twice | unknown | clash(kind: Clash, other: Number) | empty | unpaired
 
 pub fn clash_between(approvals: Approvals, a: Bundle, b: Bundle) -> Clash? {
+  claim (result is none) == agree(approvals, a, b)
+
   if a.style != b.style { return :style }
   if a.size != b.size { return :size }
   if a.panel == b.panel and not is_pair(a, b) { return :same_piece }
@@ -18,6 +21,8 @@ pub fn clash_between(approvals: Approvals, a: Bundle, b: Bundle) -> Clash? {
 
 // Whether these are the left and the right of one panel.
 pub fn is_pair(a: Bundle, b: Bundle) -> Bool {
+  claim result == are_left_and_right(a, b)
+
   a.panel == b.panel and a.side is not none and b.side is not none and a.side != b.side
 }
 
@@ -32,6 +37,8 @@ pub fn count_clashes(approvals: Approvals, bundle: Bundle, garment: [Bundle]) ->
 
 // A clash is reported first, since a left often lacks its right only because it's the wrong bundle.
 pub fn fault_of(approvals: Approvals, bundle: Bundle, garment: [Bundle]) -> Fault? {
+  claim (result is none) == fits(approvals, bundle, garment)
+
   for other in garment {
     if other.number != bundle.number and clash_between(approvals, bundle, other) is some(kind) {
       return :clash(kind, other.number)

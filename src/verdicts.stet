@@ -1,5 +1,6 @@
 // Decides whether the bundles that a station scanned may be joined.
 import ./bundles { Bundle, Number }
+import ./promises { are_known_and_distinct, belong_together, bundles_of, is_garment }
 import ./records { Records }
 import ./rules { Fault }
 import ./spares
@@ -18,6 +19,22 @@ pub type Verdict = go(garments: Size) | stop(Stop)
 pub type Offer = spares(List<Number>) | stop(Stop)
 
 pub fn check(records: Records, scan: Scan) -> Verdict {
+  claim (result is :go(_)) == belong_together(records, scan)
+
+  // Whatever else the rules say, no two shades that weren't approved together get a go-ahead.
+  claim if result is :go(_) {
+    every a in scan, b in scan {
+      records.approvals.allows(records.bundles[a].shade, records.bundles[b].shade)
+    }
+  }
+
+  // No bundle runs out before that many garments are sewn, and one is used up by then.
+  claim if result is :go(garments) {
+    (every number in scan { 1 <= garments <= records.bundles[number].pieces })
+      and any number in scan { garments == records.bundles[number].pieces }
+  }
+
+  proof promises.reordering_keeps_belonging(records, scan.sorted(), scan)
   scanned = look_up(records, scan.sorted()) catch stop { return :stop(stop) }
   if find_stop(records, scanned) is some(stop) { :stop(stop) } else { :go(garments_from(scanned)) }
 }
@@ -36,6 +53,8 @@ pub fn replace_spoiled(records: Records, scan: Scan, spoiled: Number, needed: Si
 // A clash has two ends, so this blames a bundle that a spare can replace, if there is one. After
 // that it's the one that disagrees with the most others, and then the one with the highest number.
 fn find_stop(records: Records, scanned: [Bundle]) -> Stop? {
+  claim (result is none) == is_garment(records.approvals, scanned)
+
   var suspects = List<Suspect>()
   for bundle in scanned {
     fault = rules.fault_of(records.approvals, bundle, scanned) else continue
@@ -53,6 +72,9 @@ fn find_stop(records: Records, scanned: [Bundle]) -> Stop? {
 }
 
 fn look_up(records: Records, numbers: [Number]) -> List<Bundle> fails Stop {
+  claim succeeds == are_known_and_distinct(records, numbers)
+  claim if succeeds { result == bundles_of(records, numbers) }
+
   var scanned = List<Bundle>()
   for at, number in numbers {
     // This isn't taken for a harmless repeat, since the operator may have meant another bundle.
@@ -71,5 +93,20 @@ fn without(bundles: [Bundle], number: Number) -> List<Bundle> {
 fn garments_from(bundles: [Bundle]) -> Size {
   require not bundles.is_empty()
 
+  claim every bundle in bundles { result <= bundle.pieces }
+  claim any bundle in bundles { result == bundle.pieces }
+
   bundles.map(bundle => bundle.pieces).min() else panic("there's at least one bundle")
+}
+
+pub proof fn order_is_ignored(records: Records, a: Scan, b: Scan) {
+  require is_permutation(a, b)
+
+  claim if check(records, a) returns first {
+    if check(records, b) returns second { first == second }
+  }
+
+  permutation_transitive(a.sorted(), a, b)
+  permutation_transitive(a.sorted(), b, b.sorted())
+  permutation_sorted(a.sorted(), b.sorted(), (x, y) => x < y)
 }
