@@ -17,12 +17,20 @@ pub spec fn agree(approvals: Approvals, a: Bundle, b: Bundle) -> Bool {
     and approvals.allows(a.shade, b.shade)
 }
 
+pub spec fn agrees_with_all(approvals: Approvals, bundle: Bundle, garment: [Bundle]) -> Bool {
+  every other in garment {
+    other.number == bundle.number or agree(approvals, bundle, other)
+  }
+}
+
+pub spec fn has_its_pair(bundle: Bundle, garment: [Bundle]) -> Bool {
+  bundle.side is none or any other in garment { are_left_and_right(bundle, other) }
+}
+
 pub spec fn fits(approvals: Approvals, bundle: Bundle, garment: [Bundle]) -> Bool {
   bundle.pieces > 0
-    and (every other in garment {
-      other.number == bundle.number or agree(approvals, bundle, other)
-    })
-    and (bundle.side is none or any other in garment { are_left_and_right(bundle, other) })
+    and agrees_with_all(approvals, bundle, garment)
+    and has_its_pair(bundle, garment)
 }
 
 pub spec fn is_garment(approvals: Approvals, bundles: [Bundle]) -> Bool {

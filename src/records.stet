@@ -12,6 +12,18 @@ pub type Records {
 }
   claim every number, bundle in @bundles { bundle.number == number }
 
+  // The index has every spare, and nothing else.
+  claim every shelf, spares in @spares {
+    every spare in spares {
+      spare.is_spare and shelf_of(spare) == shelf and @bundles.get(spare.number) == spare
+    }
+  }
+  claim every _, bundle in @bundles {
+    if bundle.is_spare {
+      @spares.get(shelf_of(bundle)) is some(spares) and spares.has(bundle)
+    }
+  }
+
 pub fn Records.new(take approvals: Approvals) -> Records { Records { approvals } }
 
 // Returns false, and changes nothing, if another bundle has that number.
@@ -23,6 +35,14 @@ pub fn Records.add(edit self, bundle: Bundle) -> Bool {
 }
 
 pub fn Records.spares_on(self, shelf: Shelf) -> [Bundle] {
+  claim every spare in result {
+    spare.is_spare and shelf_of(spare) == shelf and @bundles.get(spare.number) == spare
+  }
+
+  claim every _, bundle in @bundles {
+    if bundle.is_spare and shelf_of(bundle) == shelf { result.has(bundle) }
+  }
+
   if @spares.get(shelf) is some(spares) { spares } else { [] }
 }
 

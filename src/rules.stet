@@ -1,6 +1,6 @@
 // What may be wrong with a bundle, given the others that it's to be joined to.
 import ./bundles { Bundle, Number }
-import ./promises { agree, are_left_and_right, fits }
+import ./promises { agree, agrees_with_all, are_left_and_right, fits }
 import ./shades { Approvals }
 
 // The ways that two bundles can disagree.
@@ -38,6 +38,8 @@ pub fn count_clashes(approvals: Approvals, bundle: Bundle, garment: [Bundle]) ->
 // A clash is reported first, since a left often lacks its right only because it's the wrong bundle.
 pub fn fault_of(approvals: Approvals, bundle: Bundle, garment: [Bundle]) -> Fault? {
   claim (result is none) == fits(approvals, bundle, garment)
+  claim (result is none or result is :unpaired)
+    == (bundle.pieces > 0 and agrees_with_all(approvals, bundle, garment))
 
   for other in garment {
     if other.number != bundle.number and clash_between(approvals, bundle, other) is some(kind) {
