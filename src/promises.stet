@@ -2,6 +2,7 @@
 // They're kept apart from rules.stet on purpose, so that one slip can't change both.
 import ./bundles { Bundle, Number }
 import ./records { Records }
+import ./rules { Clash, Fault }
 import ./shades { Approvals }
 
 pub spec fn are_left_and_right(a: Bundle, b: Bundle) -> Bool {
@@ -60,6 +61,77 @@ pub spec fn belong_together(records: Records, numbers: [Number]) -> Bool {
     and is_garment(records.approvals, bundles_of(records, numbers))
 }
 
+// ## Faults
+
+pub spec fn disagree_on(approvals: Approvals, kind: Clash, a: Bundle, b: Bundle) -> Bool {
+  match kind {
+    :style => a.style != b.style
+    :size => a.size != b.size
+    :same_piece => a.panel == b.panel and not are_left_and_right(a, b)
+    :layers => a.layers is not none and b.layers is not none and a.layers != b.layers
+    :shade => not approvals.allows(a.shade, b.shade)
+  }
+}
+
+pub spec fn has_fault(
+  approvals: Approvals,
+  bundle: Bundle,
+  garment: [Bundle],
+  fault: Fault,
+) -> Bool {
+  match fault {
+    :scanned_twice | :unknown => false
+    :clash(kind, number) => number != bundle.number and any other in garment {
+      other.number == number and disagree_on(approvals, kind, bundle, other)
+    }
+    :empty => bundle.pieces == 0
+    :unpaired => not has_its_pair(bundle, garment)
+  }
+}
+
+pub spec fn is_fairly_blamed(
+  records: Records,
+  scan: [Number],
+  offender: Number,
+  fault: Fault,
+) -> Bool {
+  scan.has(offender) and match fault {
+    :scanned_twice => scan.count_of(offender) >= 2
+    :unknown => not records.bundles.has(offender)
+    else => records.bundles.get(offender) is some(bundle)
+      and has_fault(records.approvals, bundle, bundles_of(records, scan), fault)
+  }
+}
+
+// ## Spares
+
+pub spec fn is_completed_by(approvals: Approvals, others: [Bundle], spare: Bundle) -> Bool {
+  (every other in others { other.number != spare.number })
+    and is_garment(approvals, others + [spare])
+}
+
+pub spec fn swapped(scan: [Number], replaced: Number, spare: Number) -> [Number] {
+  scan.map(number => if number == replaced { spare } else { number })
+}
+
+// Whether this is a spare of the right panel, and a scan with it swapped in would pass.
+pub spec fn can_replace(records: Records, scan: [Number], replaced: Number, spare: Bundle) -> Bool {
+  spare.is_spare
+    and spare.number != replaced
+    and records.bundles.get(replaced) is some(original)
+    and spare.panel == original.panel
+    and belong_together(records, swapped(scan, replaced, spare.number))
+}
+
+// Whether the spare would last at least until one of the other bundles runs out.
+pub spec fn keeps_up(records: Records, scan: [Number], replaced: Number, spare: Bundle) -> Bool {
+  any other in bundles_of(records, scan) {
+    other.number != replaced and other.pieces <= spare.pieces
+  }
+}
+
+// ## Lemmas
+
 pub spec fn is_within(some_bundles: [Bundle], all_bundles: [Bundle]) -> Bool {
   every bundle in some_bundles { all_bundles.has(bundle) }
 }
@@ -71,11 +143,28 @@ pub proof fn only_members_matter(approvals: Approvals, a: [Bundle], b: [Bundle])
 }
 
 pub proof fn reordering_keeps_belonging(records: Records, a: [Number], b: [Number]) {
-  require is_permutation(a, b)
+  claim if is_permutation(a, b) { belong_together(records, a) == belong_together(records, b) }
 
-  claim belong_together(records, a) == belong_together(records, b)
-
+  if not is_permutation(a, b) { return }
   permutation_has_same_items(a, b)
   permutation_distinct(a, b, number => number)
   only_members_matter(records.approvals, bundles_of(records, a), bundles_of(records, b))
+}
+
+pub proof fn swapping_completes(records: Records, scan: [Number], replaced: Number, spare: Bundle) {
+  require are_known_and_distinct(records, scan), scan.has(replaced)
+  require records.bundles.get(spare.number) == spare, spare.number != replaced
+
+  spec others = bundles_of(records, scan).filter(bundle => bundle.number != replaced)
+  spec rescan = swapped(scan, replaced, spare.number)
+
+  claim belong_together(records, rescan) == is_completed_by(records.approvals, others, spare)
+
+  prove rescan.has(spare.number)
+  prove every number in scan { number == replaced or rescan.has(number) }
+  prove are_known_and_distinct(records, rescan) == not scan.has(spare.number)
+  prove scan.has(spare.number) == any other in others { other.number == spare.number }
+  prove is_within(bundles_of(records, rescan), others + [spare])
+  prove is_within(others + [spare], bundles_of(records, rescan))
+  only_members_matter(records.approvals, bundles_of(records, rescan), others + [spare])
 }

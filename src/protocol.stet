@@ -2,7 +2,8 @@
 import ./bundles { Number, parse_number }
 import ./records { Records }
 import ./rules { Fault }
-import ./verdicts { Scan, Stop }
+import ./scans { Numbers, Scan }
+import ./verdicts { Stop }
 
 // With this many, the longest reply is under 600 bytes, so it isn't split into fragments.
 const max_spares_listed = 20
@@ -10,7 +11,7 @@ const max_tag_size = 32
 const tag_characters = ascii_set_where(c => c is 'a'..='z' | 'A'..='Z' | '0'..='9' | '-' | '_')
 
 type Command = check | spoiled
-type Request = check(Scan) | spoiled(scan: Scan, needed: Size)  // The spoiled bundle comes first.
+type Request = check(Numbers) | spoiled(Numbers, needed: Size)  // The spoiled bundle comes first.
 type Mistake = bad_tag | bad_number | bad_count | too_few_bundles | too_many_bundles
 
 // Returns none for a datagram that doesn't begin with a command. No reply begins with one, so two
@@ -24,12 +25,17 @@ pub fn reply_to(records: Records, datagram: [u8]) -> Text? {
   tag = words[1]
   request = parse_request(command, words[2..]) catch mistake { return error_line(tag, mistake) }
   match request {
-    :check(scan) => match verdicts.check(records, scan) {
+    :check(numbers) => match verdicts.check(records, Scan(numbers)) {
       :go(garments) => "GO {tag} garments={garments}\n"
       :stop(stop) => stop_line(tag, stop)
     }
-    :spoiled(scan, needed) => match verdicts.replace_spoiled(records, scan, scan[0], needed) {
-      :spares(spares) => "SPARES {tag} bundle={scan[0]} {spare_fields(spares)}\n"
+    :spoiled(numbers, needed) => match verdicts.replace_spoiled(
+      records,
+      Scan(numbers),
+      numbers[0],
+      needed,
+    ) {
+      :spares(spares) => "SPARES {tag} bundle={numbers[0]} {spare_fields(spares)}\n"
       :stop(stop) => stop_line(tag, stop)
     }
   }
@@ -51,10 +57,10 @@ fn is_tag(word: Str) -> Bool {
 
 fn parse_request(command: Command, words: [Str]) -> Request fails Mistake {
   match command {
-    :check => :check(parse_scan(words))
+    :check => :check(parse_numbers(words))
     :spoiled => {
       needed = parse_count(words.first() else fail :bad_count) else fail :bad_count
-      :spoiled(parse_scan(words[1..]), needed)
+      :spoiled(parse_numbers(words[1..]), needed)
     }
   }
 }
@@ -65,9 +71,9 @@ fn parse_count(word: Str) -> Size? {
   if count == 0 { none } else { Size.of(count) }
 }
 
-fn parse_scan(words: [Str]) -> Scan fails Mistake {
+fn parse_numbers(words: [Str]) -> Numbers fails Mistake {
   if words.size < 2 { fail :too_few_bundles }
-  if words.size > verdicts.max_scanned { fail :too_many_bundles }
+  if words.size > scans.max_size { fail :too_many_bundles }
   words.map(word => parse_number(word) else fail Mistake.bad_number)
 }
 

@@ -28,6 +28,12 @@ pub fn Records.new(take approvals: Approvals) -> Records { Records { approvals }
 
 // Returns false, and changes nothing, if another bundle has that number.
 pub fn Records.add(edit self, bundle: Bundle) -> Bool {
+  claim result == not (old @bundles).has(bundle.number)
+  claim every number: Number {
+    @bundles.get(number)
+      == if result and number == bundle.number { bundle } else { (old @bundles).get(number) }
+  }
+
   if @bundles.has(bundle.number) { return false }
   @bundles[bundle.number] = bundle
   if bundle.is_spare { @spares.get_or_insert(shelf_of(bundle), []).push(bundle) }

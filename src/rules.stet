@@ -10,6 +10,7 @@ pub type Fault = scanned_twice | unknown | clash(kind: Clash, other: Number) | e
 
 pub fn clash_between(approvals: Approvals, a: Bundle, b: Bundle) -> Clash? {
   claim (result is none) == agree(approvals, a, b)
+  claim if result is some(kind) { promises.disagree_on(approvals, kind, a, b) }
 
   if a.style != b.style { return :style }
   if a.size != b.size { return :size }
@@ -38,6 +39,7 @@ pub fn count_clashes(approvals: Approvals, bundle: Bundle, garment: [Bundle]) ->
 // A clash is reported first, since a left often lacks its right only because it's the wrong bundle.
 pub fn fault_of(approvals: Approvals, bundle: Bundle, garment: [Bundle]) -> Fault? {
   claim (result is none) == fits(approvals, bundle, garment)
+  claim if result is some(fault) { promises.has_fault(approvals, bundle, garment, fault) }
   claim (result is none or result is :unpaired)
     == (bundle.pieces > 0 and agrees_with_all(approvals, bundle, garment))
 

@@ -1,6 +1,6 @@
 // Finds the spares that could take a bundle's place.
 import ./bundles { Bundle, Number }
-import ./promises { agrees_with_all, has_its_pair, is_garment }
+import ./promises { agrees_with_all, has_its_pair, is_completed_by }
 import ./records { Records, Shelf }
 import ./rules
 import ./shades { Approvals }
@@ -44,11 +44,6 @@ pub spec fn would_do(
     and spare.pieces >= needed
     and spare.number != replaced.number
     and is_completed_by(approvals, others, spare)
-}
-
-spec fn is_completed_by(approvals: Approvals, others: [Bundle], spare: Bundle) -> Bool {
-  (every other in others { other.number != spare.number })
-    and is_garment(approvals, others + [spare])
 }
 
 spec fn lack_only_pairs(approvals: Approvals, others: [Bundle]) -> Bool {

@@ -1,67 +1,133 @@
-// Decides whether the bundles that a station scanned may be joined.
+// Decides whether the bundles that a station scanned may be joined, and what to do if not.
 import ./bundles { Bundle, Number }
-import ./promises { are_known_and_distinct, belong_together, bundles_of, is_garment }
+import ./promises {
+  are_known_and_distinct, belong_together, bundles_of, can_replace, is_fairly_blamed, keeps_up,
+  swapped,
+}
 import ./records { Records }
 import ./rules { Fault }
+import ./scans { Scan }
 import ./spares
 
-pub const max_scanned = 64
-
-// The numbers that a station sent, in any order.
-pub type Scan = List<Number> where 2 <= it.size <= max_scanned
-
 pub data Stop { offender: Number, fault: Fault, spares: List<Number> = [] }
-
-data Suspect { stop: Stop, clashes: Size }
 
 pub type Verdict = go(garments: Size) | stop(Stop)
 
 pub type Offer = spares(List<Number>) | stop(Stop)
 
 pub fn check(records: Records, scan: Scan) -> Verdict {
-  claim (result is :go(_)) == belong_together(records, scan)
+  claim (result is :go(_)) == belong_together(records, scan.numbers)
+  claim if result is :stop(stop) { is_right(records, scan, stop) }
 
   // Whatever else the rules say, no two shades that weren't approved together get a go-ahead.
   claim if result is :go(_) {
-    every a in scan, b in scan {
+    every a in scan.numbers, b in scan.numbers {
       records.approvals.allows(records.bundles[a].shade, records.bundles[b].shade)
     }
   }
 
   // No bundle runs out before that many garments are sewn, and one is used up by then.
   claim if result is :go(garments) {
-    (every number in scan { 1 <= garments <= records.bundles[number].pieces })
-      and any number in scan { garments == records.bundles[number].pieces }
+    (every number in scan.numbers { 1 <= garments <= records.bundles[number].pieces })
+      and any number in scan.numbers { garments == records.bundles[number].pieces }
   }
 
-  proof promises.reordering_keeps_belonging(records, scan.sorted(), scan)
-  scanned = look_up(records, scan.sorted()) catch stop { return :stop(stop) }
-  if find_stop(records, scanned) is some(stop) { :stop(stop) } else { :go(garments_from(scanned)) }
+  if find_stop(records, scan) is some(stop) { return :stop(stop) }
+  :go(garments_from(look_up(records, scan)))
 }
 
 // Finds spares for `needed` spoiled pieces of one of the scanned bundles. If the bundles don't
 // belong together in the first place, the station is told that instead.
 pub fn replace_spoiled(records: Records, scan: Scan, spoiled: Number, needed: Size) -> Offer {
-  require scan.has(spoiled)
+  proved require scan.numbers.has(spoiled)
 
-  scanned = look_up(records, scan.sorted()) catch stop { return :stop(stop) }
-  if find_stop(records, scanned) is some(stop) { return :stop(stop) }
-  bundle = records.bundles[spoiled]
-  :spares(spares.find(records, bundle, without(scanned, spoiled), needed))
+  claim (result is :spares(_)) == belong_together(records, scan.numbers)
+  claim if result is :spares(offered) { are_the_spares(records, scan, spoiled, needed, offered) }
+  claim if result is :stop(stop) { is_right(records, scan, stop) }
+
+  if find_stop(records, scan) is some(stop) { return :stop(stop) }
+  :spares(spares_for(records, scan, spoiled, needed))
 }
+
+// ## What a station is promised
+
+// These are all the spares that would pass in that bundle's place and hold enough, and no others.
+spec fn are_the_spares(
+  records: Records,
+  scan: Scan,
+  replaced: Number,
+  needed: Int,
+  offered: [Number],
+) -> Bool {
+  (every number in offered { records.bundles.has(number) })
+    and every number, spare in records.bundles {
+      offered.has(number)
+        == (can_replace(records, scan.numbers, replaced, spare) and spare.pieces >= needed)
+    }
+}
+
+// The offender was scanned and has that fault. Unless a number was misread, its spares are those
+// that would pass in its place and last as long as the other bundles.
+spec fn is_right(records: Records, scan: Scan, stop: Stop) -> Bool {
+  is_fairly_blamed(records, scan.numbers, stop.offender, stop.fault)
+    and if stop.fault is :scanned_twice | :unknown {
+      stop.spares.size == 0
+    } else {
+      (every number in stop.spares { records.bundles.has(number) })
+        and every number, spare in records.bundles {
+          stop.spares.has(number)
+            == (can_replace(records, scan.numbers, stop.offender, spare)
+              and keeps_up(records, scan.numbers, stop.offender, spare))
+        }
+    }
+}
+
+// A station that swaps in a spare that it was offered, and scans again in any order, may sew.
+pub proof fn an_offered_spare_passes(records: Records, scan: Scan, spare: Number, rescan: Scan) {
+  claim if check(records, scan) returns verdict {
+    if verdict is :stop(stop)
+        and stop.spares.has(spare)
+        and is_permutation(rescan.numbers, swapped(scan.numbers, stop.offender, spare)) {
+      if check(records, rescan) returns next { next is :go(_) }
+    }
+  }
+
+  prove every offender: Number {
+    if is_permutation(rescan.numbers, swapped(scan.numbers, offender, spare)) {
+      belong_together(records, rescan.numbers)
+        == belong_together(records, swapped(scan.numbers, offender, spare))
+    }
+  } by {
+    promises.reordering_keeps_belonging(
+      records,
+      rescan.numbers,
+      swapped(scan.numbers, offender, spare),
+    )
+  }
+}
+
+// ## Finding the offender
+
+data Suspect { stop: Stop, clashes: Size }
 
 // A clash has two ends, so this blames a bundle that a spare can replace, if there is one. After
 // that it's the one that disagrees with the most others, and then the one with the highest number.
-fn find_stop(records: Records, scanned: [Bundle]) -> Stop? {
-  claim (result is none) == is_garment(records.approvals, scanned)
+fn find_stop(records: Records, scan: Scan) -> Stop? {
+  claim (result is none) == belong_together(records, scan.numbers)
+  claim if result is some(stop) { is_right(records, scan, stop) }
 
+  if find_misread(records, scan) is some(stop) { return stop }
+
+  scanned = look_up(records, scan)
   var suspects = List<Suspect>()
-  for bundle in scanned {
+  for at, bundle in scanned {
+    invariant (suspects.size == 0)
+      == every earlier in scanned[..at] { promises.fits(records.approvals, earlier, scanned) }
+    invariant every suspect in suspects { is_right(records, scan, suspect.stop) }
+
     fault = rules.fault_of(records.approvals, bundle, scanned) else continue
-    others = without(scanned, bundle.number)
-    replacements = spares.find(records, bundle, others, garments_from(others))
     suspects.push(Suspect {
-      stop: Stop { offender: bundle.number, fault, spares: replacements },
+      stop: blame(records, scan, bundle.number, fault),
       clashes: rules.count_clashes(records.approvals, bundle, scanned),
     })
   }
@@ -71,22 +137,64 @@ fn find_stop(records: Records, scanned: [Bundle]) -> Stop? {
   )?.stop
 }
 
-fn look_up(records: Records, numbers: [Number]) -> List<Bundle> fails Stop {
-  claim succeeds == are_known_and_distinct(records, numbers)
-  claim if succeeds { result == bundles_of(records, numbers) }
+fn find_misread(records: Records, scan: Scan) -> Stop? {
+  claim (result is none) == are_known_and_distinct(records, scan.numbers)
+  claim if result is some(stop) { is_right(records, scan, stop) }
 
-  var scanned = List<Bundle>()
-  for at, number in numbers {
+  for at, number in scan.numbers {
     // This isn't taken for a harmless repeat, since the operator may have meant another bundle.
-    if numbers[..at].has(number) { fail Stop { offender: number, fault: :scanned_twice } }
-    scanned.push(records.bundles.get(number) else fail Stop { offender: number, fault: :unknown })
+    if scan.numbers[..at].has(number) { return Stop { offender: number, fault: :scanned_twice } }
+    if not records.bundles.has(number) { return Stop { offender: number, fault: :unknown } }
   }
 
-  scanned
+  none
 }
 
-fn without(bundles: [Bundle], number: Number) -> List<Bundle> {
-  bundles.filter(bundle => bundle.number != number)
+fn blame(records: Records, scan: Scan, offender: Number, fault: Fault) -> Stop {
+  proved require are_known_and_distinct(records, scan.numbers)
+  proved require is_fairly_blamed(records, scan.numbers, offender, fault)
+    and fault is not :scanned_twice | :unknown
+
+  claim is_right(records, scan, result)
+
+  needed = garments_from(all_but(records, scan, offender))
+  Stop { offender, fault, spares: spares_for(records, scan, offender, needed) }
+}
+
+fn spares_for(records: Records, scan: Scan, replaced: Number, needed: Size) -> List<Number> {
+  proved require are_known_and_distinct(records, scan.numbers) and scan.numbers.has(replaced)
+
+  claim are_the_spares(records, scan, replaced, needed, result)
+
+  others = all_but(records, scan, replaced)
+  prove every _, spare in records.bundles {
+    if spare.number != replaced {
+      belong_together(records, swapped(scan.numbers, replaced, spare.number))
+        == promises.is_completed_by(records.approvals, others, spare)
+    }
+  } by {
+    if spare.number != replaced {
+      promises.swapping_completes(records, scan.numbers, replaced, spare)
+    }
+  }
+
+  spares.find(records, records.bundles[replaced], others, needed)
+}
+
+// ## The scanned bundles
+
+fn look_up(records: Records, scan: Scan) -> List<Bundle> {
+  proved require are_known_and_distinct(records, scan.numbers)
+
+  claim result == bundles_of(records, scan.numbers)
+
+  scan.numbers.map(number => records.bundles[number])
+}
+
+fn all_but(records: Records, scan: Scan, left_out: Number) -> List<Bundle> {
+  proved require are_known_and_distinct(records, scan.numbers)
+
+  look_up(records, scan).filter(bundle => bundle.number != left_out)
 }
 
 // Each garment takes one piece from every bundle.
@@ -97,16 +205,4 @@ fn garments_from(bundles: [Bundle]) -> Size {
   claim any bundle in bundles { result == bundle.pieces }
 
   bundles.map(bundle => bundle.pieces).min() else panic("there's at least one bundle")
-}
-
-pub proof fn order_is_ignored(records: Records, a: Scan, b: Scan) {
-  require is_permutation(a, b)
-
-  claim if check(records, a) returns first {
-    if check(records, b) returns second { first == second }
-  }
-
-  permutation_transitive(a.sorted(), a, b)
-  permutation_transitive(a.sorted(), b, b.sorted())
-  permutation_sorted(a.sorted(), b.sorted(), (x, y) => x < y)
 }

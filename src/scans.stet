@@ -1,0 +1,25 @@
+// The bundle numbers that a station sent.
+import ./bundles { Number }
+
+pub const max_size = 64
+
+pub type Numbers = List<Number> where 2 <= it.size <= max_size
+
+// A Scan forgets the order that its numbers came in, so no verdict can depend on that.
+pub type Scan { pub readonly numbers: Numbers }
+
+pub fn Scan.new(numbers: Numbers) -> Scan {
+  claim is_permutation(result.numbers, numbers)
+
+  Scan { numbers: numbers.sorted() }
+}
+
+pub proof fn order_is_forgotten(a: Numbers, b: Numbers) {
+  require is_permutation(a, b)
+
+  claim identical(Scan(a), Scan(b))
+
+  permutation_transitive(a.sorted(), a, b)
+  permutation_transitive(a.sorted(), b, b.sorted())
+  permutation_sorted(a.sorted(), b.sorted(), (x, y) => x < y)
+}
