@@ -1,0 +1,115 @@
+#!/usr/bin/env python3
+"""Runs the built server on real sockets, with a large factory's records and the largest requests."""
+import os
+import signal
+import socket
+import subprocess
+import time
+from concurrent.futures import ThreadPoolExecutor
+
+ADDRESS = ("127.0.0.1", int(os.environ["PORT"]))
+SHIRTS = 50_000
+SPARES = 50_000
+STATIONS = 50
+SHIRT = [("front", ""), ("back", ""), ("sleeve", "left"), ("sleeve", "right")]
+TAG = "#" + "t" * 32
+
+# The largest scan has 64 bundles with 18 digits each, and no two of the same shade.
+COAT = [10**17 + i for i in range(64)]
+EMPTY = 2 * 10**17
+FIRST_SPARE = 3 * 10**17
+
+
+def replace_file(name, lines):
+    with open("next.tmp", "w") as file:
+        file.writelines(line + "\n" for line in lines)
+    os.rename("next.tmp", f"records/{name}")
+
+
+def bundle_rows():
+    yield "bundle,style,size,panel,side,first_layer,last_layer,shade,pieces,spare"
+    for shirt in range(SHIRTS):
+        for slot, (panel, side) in enumerate(SHIRT):
+            yield f"{4 * shirt + slot},tee-{shirt % 500},m,{panel},{side},1,20,lot-{shirt},20,"
+    for i, number in enumerate(COAT):
+        yield f"{number},coat,m,panel-{i},,1,20,dye-{i},20,"
+    yield f"{EMPTY},coat,m,panel-0,,1,20,dye-0,0,"
+    # Every spare fits the same place, so a search has to compare each with the whole coat.
+    for i in range(SPARES):
+        yield f"{FIRST_SPARE + i},coat,m,panel-0,,,,dye-0,20,yes"
+
+
+def shade_rows():
+    yield "shade,approved_with"
+    yield from (f"dye-{a},dye-{b}" for a in range(64) for b in range(a))
+
+
+def ask(request):
+    with socket.socket(socket.AF_INET, socket.SOCK_DGRAM) as station:
+        station.settimeout(20)
+        station.sendto(request.encode(), ADDRESS)
+        return station.recv(65535).decode()
+
+
+def expect(request, reply):
+    actual = ask(request)
+    assert actual == reply + "\n", f"{request[:80]} got {actual}"
+
+
+def timed(title, work):
+    start = time.monotonic()
+    work()
+    print(f"{title}: {time.monotonic() - start:.3f} s")
+
+
+def largest_requests():
+    rest = " ".join(map(str, COAT[1:]))
+    listed = ",".join(str(FIRST_SPARE + i) for i in range(20))
+    spares = f"spares={listed} more={SPARES - 20}"
+    expect(f"CHECK {TAG} {COAT[0]} {rest}", f"GO {TAG} garments=20")
+    expect(f"CHECK {TAG} {EMPTY} {rest}", f"STOP {TAG} bundle={EMPTY} reason=empty {spares}")
+    expect(f"SPOILED {TAG} x20 {COAT[0]} {rest}", f"SPARES {TAG} bundle={COAT[0]} {spares}")
+    expect("CHECK #big".ljust(65_505, " ") + " 1", "ERROR #big reason=too_few_bundles")
+    expect("CHECK #big" + " 1" * 32_748, "ERROR #big reason=too_many_bundles")
+
+
+def sew(station):
+    for shirt in range(station, 5_000, STATIONS):
+        numbers = " ".join(str(4 * shirt + slot) for slot in range(4))
+        expect(f"CHECK #{shirt} {numbers}", f"GO #{shirt} garments=20")
+
+
+def whole_line():
+    with ThreadPoolExecutor(STATIONS) as pool:
+        list(pool.map(sew, range(STATIONS)))
+
+
+def reload_while_asked(server):
+    stop = "STOP #r bundle=2001 reason=shade with=0 spares=none\n"
+    assert ask("CHECK #r 0 2001") == stop
+    replace_file("shades.csv", [*shade_rows(), "lot-0,lot-500"])
+    server.send_signal(signal.SIGHUP)
+    deadline = time.monotonic() + 40
+    while (reply := ask("CHECK #r 0 2001")) == stop:
+        assert time.monotonic() < deadline, "the new approval was never used"
+    assert reply == "GO #r garments=20\n", reply
+
+
+def main():
+    os.mkdir("records")
+    replace_file("bundles.csv", bundle_rows())
+    replace_file("shades.csv", shade_rows())
+    command = [os.environ["PROGRAM"], "--listen", "%s:%d" % ADDRESS, "--records", "records"]
+    server = subprocess.Popen(command, stdout=subprocess.PIPE, text=True)
+    try:
+        assert server.stdout.readline().startswith("listening on")
+        timed("the largest requests", largest_requests)
+        timed("5,000 scans from 50 stations", whole_line)
+        timed("a reload", lambda: reload_while_asked(server))
+        server.terminate()
+        assert server.wait(10) == 0
+    finally:
+        server.kill()
+
+
+main()
