@@ -12,6 +12,7 @@ const bundles_csv = """
   1,tee,m,body,,1,20,a,20,
   2,tee,m,sleeve,left,1,20,a,19,
   3,tee,m,sleeve,right,1,20,a,20,
+
   """
 
 const shades_csv = "shade,approved_with\na,b\n"
@@ -62,7 +63,7 @@ test "a datagram that isn't a request gets no reply" {
 
 test "the server doesn't start on bad records" {
   scenarios.run(main, autostart: false, () => {
-    write_file("records/bundles.csv", "{bundles_csv}\n1,tee,m,body,,1,20,a,20,")
+    write_file("records/bundles.csv", "{bundles_csv}1,tee,m,body,,1,20,a,20,\n")
     write_file("records/shades.csv", shades_csv)
     result = run_command("--listen 127.0.0.1:8090 --records records")
     expect result.exit_code == 2
@@ -78,11 +79,11 @@ test "a shutdown is prompt and clean" {
   })
 }
 
-const new_sleeve = "4,tee,m,sleeve,right,1,20,c,20,"
+const new_sleeve = "4,tee,m,sleeve,right,1,20,c,20,\n"
 
 test "new bundles and approvals are taken up without a restart" {
   with_server(() => {
-    write_file("records/bundles.csv", "{bundles_csv}\n{new_sleeve}")
+    write_file("records/bundles.csv", "{bundles_csv}{new_sleeve}")
     wait(5s)
     expect ask("CHECK #a 1 2 4") == "STOP #a bundle=4 reason=shade with=1 spares=none\n"
 
@@ -99,7 +100,7 @@ test "new bundles and approvals are taken up without a restart" {
 test "a broken file is logged, and none of the new records are used until it's mended" {
   with_server(() => {
     since = checkpoint()
-    write_file("records/bundles.csv", "{bundles_csv}\n{new_sleeve}")
+    write_file("records/bundles.csv", "{bundles_csv}{new_sleeve}")
     write_file("records/shades.csv", "{shades_csv}a,c\nb,\n")
     wait(5s)
     expect since.was_logged("shades.csv: line 4: approved_with is blank")
@@ -123,7 +124,7 @@ test "stations that ask during a reload each get their own answer, from one set 
       _ = tasks.map_index(4, i => {
         if i == 0 {
           reload_config([
-            ("records/bundles.csv", "{bundles_csv}\n{new_sleeve}"),
+            ("records/bundles.csv", "{bundles_csv}{new_sleeve}"),
             ("records/shades.csv", "{shades_csv}a,c\n"),
           ])
         }

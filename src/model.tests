@@ -193,8 +193,8 @@ test "any bytes after a command get one short line, and no go-ahead without reco
   bytes: List<u8>,
 ) {
   records = sheets.parse(
-    "bundle,style,size,panel,side,first_layer,last_layer,shade,pieces,spare",
-    "shade,approved_with",
+    "bundle,style,size,panel,side,first_layer,last_layer,shade,pieces,spare\n",
+    "shade,approved_with\n",
   )
   start = if is_check { "CHECK #t " } else { "SPOILED #t x1 " }
   reply = protocol.reply_to(records, concat([start, bytes])) else panic("a command gets a reply")

@@ -22,11 +22,11 @@ const shirt = """
   """
 
 // Shades a and c both go with b, but not with each other.
-const approved = "shade,approved_with\na,b\nC,B"
+const approved = "shade,approved_with\na,b\nC,B\n"
 
 // Asks with the shirt's records and these extra rows, and returns the reply without its tag.
 fn ask(command: Str, arguments: Str, rows: [Str] = []) -> Text {
-  records = sheets.parse("{shirt}\n{rows.join("\n")}", approved)
+  records = sheets.parse("{shirt}\n{rows.join("\n")}\n", approved)
   reply = reply_to(records, "{command} #t {arguments}") else panic("a command gets a reply")
   reply.replace(" #t", "").trim()
 }

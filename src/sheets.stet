@@ -38,6 +38,11 @@ pub fn parse(bundles_csv: Str, shades_csv: Str) -> Records fails BadSheet {
 // ## Rows and cells
 
 fn for_each_row(file: Str, text: Str, columns: [Str], read_row: fn(csv.Reader) fails BadRow) {
+  // A copy that stopped short could turn shade A12 into A1, and so approve the wrong pair.
+  if not text.ends_with("\n") {
+    fail BadSheet { file, problem: "it doesn't end with a line break, so it may be cut off" }
+  }
+
   {
     var row = csv.named_reader(text, ',')
     row.rename_columns(name => name.trim().lower_ascii())

@@ -1,5 +1,5 @@
-const header = "bundle,style,size,panel,side,first_layer,last_layer,shade,pieces,spare"
-const no_shades = "shade,approved_with"
+const header = "bundle,style,size,panel,side,first_layer,last_layer,shade,pieces,spare\n"
+const no_shades = "shade,approved_with\n"
 
 fn problem_with(bundles_csv: Str, shades_csv: Str = no_shades) -> Text {
   _ = parse(bundles_csv, shades_csv) catch e { return "{e}" }
@@ -55,7 +55,7 @@ test "a bad row is refused, with its line and what's wrong" {
     ("2,tee,m,front,,1,20,a,999999999999999999,", "pieces is too large"),
     ("2,tee,m,front,,1,20,a,20,maybe", "spare must be yes, no or blank"),
   )
-  expect problem_with("{header}\n1,tee,m,back,,1,20,a,20,\n{row}\n")
+  expect problem_with("{header}1,tee,m,back,,1,20,a,20,\n{row}\n")
     == "bundles.csv: line 3: {problem}"
 }
 
@@ -63,16 +63,21 @@ test "a missing column is refused, even if there are no rows" {
   expect problem_with(header) == "none"
   expect problem_with(header.replace("side,", ""))
     == "bundles.csv: line 1: there's no column named side"
-  expect problem_with("") == "bundles.csv: line 1: there's no column named bundle"
+  expect problem_with("\n") == "bundles.csv: line 1: there's no column named bundle"
 }
 
-test "a file that was cut off inside a row is refused" {
-  expect problem_with("{header}\n1,tee,m,back,,1,2")
+test "a row with too few cells is refused" {
+  expect problem_with("{header}1,tee,m,back,,1,2\n")
     == "bundles.csv: a row has a different number of cells than the header, on line 2"
 }
 
 test "an approval needs both of its shades" {
-  expect problem_with(header, "{no_shades}\na,b\nc,")
+  expect problem_with(header, "{no_shades}a,b\nc,\n")
     == "shades.csv: line 3: approved_with is blank"
-  expect problem_with(header, "a,b") == "shades.csv: line 1: there's no column named shade"
+  expect problem_with(header, "a,b\n") == "shades.csv: line 1: there's no column named shade"
+}
+
+test "a file that was cut off inside a row is refused, even if the row looks whole" {
+  expect problem_with(header, each("{no_shades}a,b1", ""))
+    == "shades.csv: it doesn't end with a line break, so it may be cut off"
 }
