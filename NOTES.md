@@ -17,3 +17,14 @@
 5. A spare that I'm offered holds enough pieces.
 6. The bundle that I'm told to pull is one that I scanned, and what's said to be wrong with it is true.
 7. A garbled datagram or a broken records file never gets me a go-ahead, and doesn't stop the line.
+
+## Other rules
+- A number that's unknown or scanned twice is reported before any other fault, and the lowest such number is the one named.
+- Otherwise the blame goes to a faulty bundle that has a spare, then to the one with the most clashes, then to the highest number.
+- A bundle's clash is reported before its being empty or unpaired. It's the clash with the lowest number, and the first of style, size, same piece, layers and shade.
+- A spare is always the same panel as the bundle that it replaces, but may be its other side. Spares with equally many pieces are listed by number.
+- A bundle that isn't marked as a spare is never suggested, even if it would fit.
+- Leading zeros in a bundle's number don't count, and replies leave them out.
+- Commands are in capitals. A reply to a bad tag has just `#` for its tag.
+- Styles, sizes, panels and shades are compared without regard to case, spaces around them or how an accent was typed. Different accents are different names.
+- The files' columns may be in any order and case, and extra ones are ignored. A side may be written `L` or `R`.

@@ -1,5 +1,62 @@
 # Garment Panel Match
-A UDP server that checks whether bundles of cut fabric belong in the same garment.
+A UDP server for a sewing line. A station sends the numbers of the bundles that it's about to join. The server checks their style, size, lefts and rights, layer numbers and shades against the cutting records, and answers with a go-ahead, or with the offending bundle and the spares that would work. It also finds spares for spoiled panels.
 
     stet build
-    tmp/main --listen 127.0.0.1:7400 --records FOLDER
+    tmp/main --listen 127.0.0.1:7400 --records example
+
+Then, in bash:
+
+    ask() { exec 3<>/dev/udp/127.0.0.1/7400; echo "$1" >&3; timeout 2 head -n 1 <&3; }
+
+    ask 'CHECK #1 1001 1002 1003 1004'        # GO #1 garments=20
+    ask 'CHECK #2 1001 1002 1003 1014'        # STOP #2 bundle=1014 reason=shade with=1001 spares=9001
+    ask 'CHECK #3 1001 1002 1003 9001'        # GO #3 garments=20
+    ask 'SPOILED #4 x2 1002 1001 1003 1004'   # SPARES #4 bundle=1002 spares=9003
+
+In the second, the body and the collar both match the sleeves, but not each other.
+
+## The protocol
+A request is one datagram of words, and its reply is one line. Requests change nothing, so if no reply comes, send it again. The tag is `#` and up to 32 ASCII letters, digits, `-` or `_`. It comes back in the reply, so use a new one for each scan, and ignore a late reply to an earlier one.
+
+| Request | Reply |
+|-|-|
+| `CHECK #tag BUNDLE BUNDLE…` | `GO #tag garments=N`, where N is how many the smallest bundle can make, or a `STOP` |
+| `SPOILED #tag xCOUNT BUNDLE BUNDLE…`, for COUNT spoiled pieces of the first bundle | `SPARES #tag bundle=B spares=…`, or the `STOP` that `CHECK` would give |
+
+A scan has 2 to 64 bundles. **Include those that are already sewn in,** since only scanned bundles are compared. A stop is `STOP #tag bundle=B reason=R spares=…`, and a clash also names the other bundle, as `with=` after the reason.
+
+| Reason | The bundle |
+|-|-|
+| `unknown`, `scanned_twice` | isn't in the records, or is in the scan twice |
+| `style`, `size`, `layers` | clashes with another in that way |
+| `same_piece` | clashes by being the same piece as another, such as a second left sleeve |
+| `shade` | clashes by having a shade that isn't approved with another's |
+| `empty` | has no pieces left |
+| `unpaired` | is a left without its right, or a right without its left |
+
+`spares=` is `none`, or up to 20 numbers with commas between, smallest bundle first. If there are others, `more=N` follows. A malformed request gets `ERROR #tag reason=R`, where R is `bad_tag`, `bad_number`, `bad_count`, `too_few_bundles` or `too_many_bundles`. A datagram that doesn't begin with a command gets nothing.
+
+There's no sign-in, and a reply can be larger than its request, so listen only on the factory's own network.
+
+## The cutting records
+The folder holds two CSV files in UTF-8, like those in [example/](example). Each must end with a line break.
+- **bundles.csv** has a row for each bundle. `bundle` is up to 18 digits, `side` is `left`, `right` or blank, `pieces` is how many good ones it holds, and `spare` is `yes`, `no` or blank. Only a spare may leave its layers blank, and it then goes with any.
+- **shades.csv** has a row for each approved pair.
+
+The server reloads them within a few seconds of a change, or at SIGHUP. If either has a mistake, it logs the line and keeps the last good records, or at the start exits with code 2. A million bundles load in about 2 seconds and take about 300 MB, or 800 MB during a reload.
+
+## What's proved
+These hold for any records in memory and any scan. The claims are in src/verdicts.stet, src/scans.stet and src/shades.stet, and src/promises.stet defines their terms.
+- A scan gets a go-ahead exactly when its bundles are known, different and not empty, every two agree in style, size and layers, no piece comes twice, and each left or right has its pair. It's for as many garments as the smallest bundle holds.
+- Every two different shades in a go-ahead are approved with each other. An approval adds that one pair and no other.
+- The order of the numbers is forgotten before a verdict is worked out, so it can't change one.
+- The offending bundle was scanned, and the reason given is true of it.
+- The spares that are found for a bundle are exactly the other spares of its panel that would get a go-ahead in its place and hold enough pieces. For a stop, that's as many as the smallest other bundle, and for spoiled panels it's the count. An unknown or repeated number gets none.
+
+## What's only tested
+- Reading the CSV files and the requests, and writing the replies, which includes the order of the spares and the cut at 20.
+- Which bundle is blamed when several have faults, and that it's one with a spare if any swap would work.
+- Reloading, stations that ask at the same time, and shutting down.
+- That every request gets its answer without a panic. The proofs are about the answers that are given.
+
+src/model.tests compares the replies with a separate, plain model on random factories, and test/factory.py runs the built server on 250,000 bundles.

@@ -1,0 +1,3 @@
+shade,approved_with
+NAVY-A,NAVY-B
+NAVY-B,NAVY-C
