@@ -146,8 +146,6 @@ pub proof fn reordering_keeps_belonging(records: Records, a: [Number], b: [Numbe
   claim if is_permutation(a, b) { belong_together(records, a) == belong_together(records, b) }
 
   if not is_permutation(a, b) { return }
-  permutation_has_same_items(a, b)
-  permutation_distinct(a, b, number => number)
   only_members_matter(records.approvals, bundles_of(records, a), bundles_of(records, b))
 }
 
@@ -160,11 +158,9 @@ pub proof fn swapping_completes(records: Records, scan: [Number], replaced: Numb
 
   claim belong_together(records, rescan) == is_completed_by(records.approvals, others, spare)
 
-  prove rescan.has(spare.number)
-  prove every number in scan { number == replaced or rescan.has(number) }
+  // The new scan repeats a number only if the spare was already one of the others.
   prove are_known_and_distinct(records, rescan) == not scan.has(spare.number)
   prove scan.has(spare.number) == any other in others { other.number == spare.number }
   prove is_within(bundles_of(records, rescan), others + [spare])
-  prove is_within(others + [spare], bundles_of(records, rescan))
   only_members_matter(records.approvals, bundles_of(records, rescan), others + [spare])
 }

@@ -19,7 +19,5 @@ pub proof fn order_is_forgotten(a: Numbers, b: Numbers) {
 
   claim identical(Scan(a), Scan(b))
 
-  permutation_transitive(a.sorted(), a, b)
-  permutation_transitive(a.sorted(), b, b.sorted())
   permutation_sorted(a.sorted(), b.sorted(), (x, y) => x < y)
 }
