@@ -10,7 +10,7 @@
 - **Is a shade pairing approved for one style, or for all?** For all, and in both directions. A shade always goes with itself.
 
 ## Rules that must always hold
-1. I get a go-ahead exactly when my bundles belong together: the same style, size and layers, no piece twice, and a right for every left.
+1. I get a go-ahead exactly when my bundles belong together. Each is in the records, is scanned once and has pieces left. Every two have the same style and size, the same layers if both are numbered, and the same shade or an approved pair. No piece comes twice, and every left has its right and every right its left.
 2. No garment gets two shades that weren't approved with each other, even if both match a third.
 3. The order that I scan in never changes the answer.
 4. If I swap in a spare that I was offered and scan again, I get a go-ahead.
