@@ -19,9 +19,9 @@
 7. A garbled datagram or a broken records file never gets me a go-ahead, and doesn't stop the line.
 
 ## Other rules
-- A number that's unknown or scanned twice is reported before any other fault, and the lowest such number is the one named.
+- A number that's unknown or scanned twice is reported before any other fault, and the lowest such number is the one named. One that's both is reported as unknown.
 - Otherwise the blame goes to a faulty bundle that has a spare, then to the one with the most clashes, then to the highest number.
-- A bundle's clash is reported before its being empty or unpaired. It's the clash with the lowest number, and the first of style, size, same piece, layers and shade.
+- A bundle's clash is reported before its being empty, and that before its being unpaired. It's the clash with the lowest number, and the first of style, size, same piece, layers and shade.
 - A spare is always the same panel as the bundle that it replaces, but may be its other side. Spares with equally many pieces are listed by number.
 - A bundle that isn't marked as a spare is never suggested, even if it would fit.
 - Leading zeros in a bundle's number don't count, and replies leave them out.

@@ -20,6 +20,9 @@ data Factory { rows: List<Row>, approved: List<(Text, Text)> }
 
 // ## The model
 
+// In the order that they're reported.
+const clash_reasons: List<Text> = ["style", "size", "same_piece", "layers", "shade"]
+
 fn Factory.is_true(self, reason: Str, a: Row, b: Row) -> Bool {
   match reason {
     "style" => a.style != b.style
@@ -42,9 +45,7 @@ fn Factory.passes(self, scan: [Row]) -> Bool {
   for i, a in scan {
     if a.pieces == 0 or is_unpaired(a, scan) { return false }
     for b in scan[..i] {
-      for reason in ["style", "size", "same_piece", "layers", "shade"] {
-        if @is_true(reason, a, b) { return false }
-      }
+      if clash_reasons.any(reason => @is_true(reason, a, b)) { return false }
     }
   }
 
@@ -62,6 +63,55 @@ fn Factory.spares_for(self, scan: [Row], replaced: Row, asked: Int? = none) -> T
     .filter(row => row.pieces >= needed and @passes(others + [row]))
     .sorted_by(row => (row.pieces, row.number))
   if spares.is_empty() { "none" } else { spares.map(row => "{row.number}").join(",") }
+}
+
+// The others that a row clashes with, lowest number first.
+fn Factory.rivals_of(self, row: Row, scan: [Row]) -> List<Row> {
+  scan
+    .filter(other => other != row and clash_reasons.any(reason => @is_true(reason, row, other)))
+    .sorted_by(other => other.number)
+}
+
+fn Factory.reason_for(self, row: Row, scan: [Row]) -> Text? {
+  if @rivals_of(row, scan).first() is some(rival) {
+    reasons = clash_reasons.filter(reason => @is_true(reason, row, rival))
+    return "{reasons[0]} with={rival.number}"
+  }
+
+  if row.pieces == 0 { "empty" } else if is_unpaired(row, scan) { "unpaired" } else { none }
+}
+
+fn Factory.row(self, number: Int) -> Row? { @rows.first_where(row => row.number == number) }
+
+// The one reply that CHECK may give, or SPOILED if there's a count.
+fn Factory.reply(self, numbers: [Int], asked: Int? = none) -> Text {
+  for number in numbers.sorted() {
+    if @row(number) is none {
+      return "STOP #t bundle={number} reason=unknown spares=none\n"
+    }
+
+    if numbers.count(other => other == number) > 1 {
+      return "STOP #t bundle={number} reason=scanned_twice spares=none\n"
+    }
+  }
+
+  scan = numbers.filter_map(number => @row(number))
+  if @passes(scan) {
+    if asked is none { return "GO #t garments={fewest_pieces(scan)}\n" }
+    return "SPARES #t bundle={numbers[0]} spares={@spares_for(scan, scan[0], asked)}\n"
+  }
+
+  // The blame narrows to those with a spare, then to those with the most clashes.
+  var faulty = scan.filter(row => @reason_for(row, scan) is not none)
+  if faulty.any(row => @spares_for(scan, row) != "none") {
+    faulty.retain(row => @spares_for(scan, row) != "none")
+  }
+
+  most_clashes = faulty.map(row => @rivals_of(row, scan).size).max()
+  faulty.retain(row => @rivals_of(row, scan).size == most_clashes)
+  offender = faulty.sorted_by(row => -row.number)[0]
+  reason = @reason_for(offender, scan) else panic("it's one of the faulty rows")
+  "STOP #t bundle={offender.number} reason={reason} spares={@spares_for(scan, offender)}\n"
 }
 
 // ## Small factories
@@ -107,15 +157,15 @@ fn random_factory(edit rng: random.Rng) -> Factory {
   Factory { rows, approved }
 }
 
-fn Factory.random_scan(self, edit rng: random.Rng) -> List<Row> {
+// Some have extra bundles, which may be repeats, or numbers that aren't in the records.
+fn Factory.random_scan(self, edit rng: random.Rng) -> List<Int> {
   var numbers = List.filled_by(2 + rng.below(3), slot => slot + slots.size * rng.below(6))
-  if rng.below(4) == 0 { numbers.push(rng.below(@rows.size)) }
-  var scan = @rows.filter(row => numbers.has(row.number))
-  rng.shuffle(edit scan)
-  scan
+  while rng.below(4) == 0 { numbers.push(rng.below(@rows.size + 4)) }
+  rng.shuffle(edit numbers)
+  numbers
 }
 
-fn Factory.ask(self, request: Str, scan: [Row]) -> Text {
+fn Factory.ask(self, request: Str, numbers: [Int]) -> Text {
   var bundles_csv = "bundle,style,size,panel,side,first_layer,last_layer,shade,pieces,spare\n"
   for row in @rows {
     bundles_csv += "{row.number},{row.style},{row.size},{row.panel},{row.side},{row.layers},"
@@ -124,8 +174,8 @@ fn Factory.ask(self, request: Str, scan: [Row]) -> Text {
 
   pairs = @approved.map(((a, b)) => "{a},{b}\n").join("")
   records = sheets.parse(bundles_csv, "shade,approved_with\n{pairs}")
-  numbers = scan.map(row => "{row.number}").join(" ")
-  protocol.reply_to(records, "{request} {numbers}") else panic("a command gets a reply")
+  words = numbers.map(number => "{number}").join(" ")
+  protocol.reply_to(records, "{request} {words}") else panic("a command gets a reply")
 }
 
 // ## The comparison
@@ -138,45 +188,29 @@ fn field(reply: Str, name: Str) -> Text {
   panic("there's no {name} in {reply}")
 }
 
-fn row_named(scan: [Row], number: Str) -> Row {
-  scan.first_where(row => "{row.number}" == number) else panic("{number} wasn't scanned")
-}
-
 // Returns what kind of answer it was.
 fn compare_one_scan(seed: u64) -> Text {
   var rng = random.new(seed)
   factory = random_factory(edit rng)
-  scan = factory.random_scan(edit rng)
-  reply = factory.ask("CHECK #t", scan)
-  expect factory.ask("CHECK #t", scan.reversed()) == reply
+  numbers = factory.random_scan(edit rng)
+  reply = factory.ask("CHECK #t", numbers)
+  expect reply == factory.reply(numbers)
+  expect factory.ask("CHECK #t", numbers.reversed()) == reply
 
   asked = 1 + rng.below(4)
-  offer = factory.ask("SPOILED #t x{asked}", scan)
-  if factory.passes(scan) {
-    expect reply == "GO #t garments={fewest_pieces(scan)}\n"
-    spares = factory.spares_for(scan, scan[0], asked)
-    expect offer == "SPARES #t bundle={scan[0].number} spares={spares}\n"
-    return if spares == "none" { "go" } else { "go, with spares" }
-  }
+  offer = factory.ask("SPOILED #t x{asked}", numbers)
+  expect offer == factory.reply(numbers, asked)
 
-  expect reply.starts_with("STOP #t ") and offer == reply
-  offender = row_named(scan, field(reply, "bundle"))
-  reason = field(reply, "reason")
-  match reason {
-    "empty" => expect offender.pieces == 0
-    "unpaired" => expect is_unpaired(offender, scan)
-    else => {
-      other = row_named(scan, field(reply, "with"))
-      expect other != offender and factory.is_true(reason, offender, other)
-    }
-  }
-
-  spares = field(reply, "spares")
-  expect spares == factory.spares_for(scan, offender)
+  kind = if reply.starts_with("GO") { "go" } else { field(reply, "reason") }
+  has_spares = field(offer, "spares") != "none"
 
   // If any one swap would get the station sewing again, it's offered one.
-  expect (spares == "none") == scan.all(row => factory.spares_for(scan, row) == "none")
-  if spares == "none" { reason } else { "{reason}, with spares" }
+  if kind != "go" and kind != "unknown" and kind != "scanned_twice" {
+    scan = numbers.filter_map(number => factory.row(number))
+    expect has_spares == scan.any(row => factory.spares_for(scan, row) != "none")
+  }
+
+  if has_spares { "{kind}, with spares" } else { kind }
 }
 
 test "the replies agree with the model" (seed: u64) { _ = compare_one_scan(seed) }
@@ -186,6 +220,8 @@ test "the model is compared on every kind of answer" {
   for kind in ["go", "style", "size", "same_piece", "layers", "shade", "empty", "unpaired"] {
     expect kinds.has(kind) and kinds.has("{kind}, with spares")
   }
+
+  expect kinds.has("unknown") and kinds.has("scanned_twice")
 }
 
 test "any bytes after a command get one short line, and no go-ahead without records" (

@@ -56,6 +56,21 @@ test "a tie is settled the same way in either order" {
   expect ask("CHECK", each("98 11 99", "99 11 98")) == "STOP bundle=98 reason=unknown spares=none"
 }
 
+test "of the ways that two bundles clash, the first in the list is reported" {
+  (row, reason) = each(
+    ("50,polo,l,front,,2,9,c,0,", "style"),
+    ("50,tee,l,front,,2,9,c,0,", "size"),
+    ("50,tee,m,front,,2,9,c,0,", "same_piece"),
+    ("50,tee,m,back,left,2,9,c,0,", "layers"),
+    ("50,tee,m,back,left,1,20,c,0,", "shade"),
+  )
+  expect ask("CHECK", "11 50", [row]) == "STOP bundle=50 reason={reason} with=11 spares=none"
+}
+
+test "a number that's both unknown and repeated is reported as unknown" {
+  expect ask("CHECK", "99 11 99") == "STOP bundle=99 reason=unknown spares=none"
+}
+
 test "a recut spare goes with any layers, but doesn't excuse two that differ" {
   recut = "90,tee,m,collar,,,,a,3,yes"
   expect ask("CHECK", "11 12 90", [recut]) == "GO garments=3"
