@@ -103,6 +103,88 @@ pub spec fn is_fairly_blamed(
   }
 }
 
+// ## Which fault is reported
+
+spec fn place_in_order(kind: Clash) -> Int {
+  match kind {
+    :style => 1
+    :size => 2
+    :same_piece => 3
+    :layers => 4
+    :shade => 5
+  }
+}
+
+pub spec fn agree_before(approvals: Approvals, kind: Clash, a: Bundle, b: Bundle) -> Bool {
+  every earlier: Clash {
+    if place_in_order(earlier) < place_in_order(kind) { not disagree_on(approvals, earlier, a, b) }
+  }
+}
+
+// Whether the bundle has no fault that should be reported ahead of this one.
+pub spec fn is_first_fault(
+  approvals: Approvals,
+  bundle: Bundle,
+  garment: [Bundle],
+  fault: Fault,
+) -> Bool {
+  match fault {
+    :scanned_twice | :unknown => false
+    :clash(kind, number) => every other in garment {
+      if other.number == number {
+        agree_before(approvals, kind, bundle, other)
+      } else {
+        other.number > number or other.number == bundle.number or agree(approvals, bundle, other)
+      }
+    }
+    :empty => agrees_with_all(approvals, bundle, garment)
+    :unpaired => agrees_with_all(approvals, bundle, garment) and bundle.pieces > 0
+  }
+}
+
+pub spec fn clash_count(approvals: Approvals, bundle: Bundle, garment: [Bundle]) -> Int {
+  garment.count(other => other.number != bundle.number and not agree(approvals, bundle, other))
+}
+
+pub spec fn has_a_spare(records: Records, scan: [Number], replaced: Number) -> Bool {
+  any _, spare in records.bundles {
+    can_replace(records, scan, replaced, spare) and keeps_up(records, scan, replaced, spare)
+  }
+}
+
+// The blame goes to the faulty bundle for which this is highest, comparing from the left.
+pub spec fn blame_rank(records: Records, scan: [Number], bundle: Bundle) -> (Bool, Int, Int) {
+  (
+    has_a_spare(records, scan, bundle.number),
+    clash_count(records.approvals, bundle, bundles_of(records, scan)),
+    bundle.number,
+  )
+}
+
+// Whether no other bundle, and no other fault of this one, should be reported first.
+pub spec fn comes_first(records: Records, scan: [Number], offender: Number, fault: Fault) -> Bool {
+  scanned = bundles_of(records, scan)
+  if fault is :scanned_twice | :unknown {
+    (fault is :unknown or records.bundles.has(offender)) and every number in scan {
+      if number < offender { records.bundles.has(number) and scan.count_of(number) == 1 }
+    }
+  } else {
+    are_known_and_distinct(records, scan)
+      and records.bundles.get(offender) is some(bundle)
+      and is_first_fault(records.approvals, bundle, scanned, fault)
+      and every other in scanned {
+        fits(records.approvals, other, scanned)
+          or blame_rank(records, scan, other) <= blame_rank(records, scan, bundle)
+      }
+  }
+}
+
+pub spec fn are_in_number_order(bundles: [Bundle]) -> Bool {
+  every i in 0..bundles.size {
+    every j in 0..i { bundles[j].number < bundles[i].number }
+  }
+}
+
 // ## Spares
 
 pub spec fn is_completed_by(approvals: Approvals, others: [Bundle], spare: Bundle) -> Bool {

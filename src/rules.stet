@@ -11,6 +11,7 @@ pub type Fault = scanned_twice | unknown | clash(kind: Clash, other: Number) | e
 pub fn clash_between(approvals: Approvals, a: Bundle, b: Bundle) -> Clash? {
   claim (result is none) == agree(approvals, a, b)
   claim if result is some(kind) { promises.disagree_on(approvals, kind, a, b) }
+  claim if result is some(kind) { promises.agree_before(approvals, kind, a, b) }
 
   if a.style != b.style { return :style }
   if a.size != b.size { return :size }
@@ -33,6 +34,8 @@ fn clashes_with(approvals: Approvals, bundle: Bundle, other: Bundle) -> Bool {
 
 // `garment` may include the bundle itself, here and in `fault_of`.
 pub fn count_clashes(approvals: Approvals, bundle: Bundle, garment: [Bundle]) -> Size {
+  claim result == promises.clash_count(approvals, bundle, garment)
+
   garment.count(other => clashes_with(approvals, bundle, other))
 }
 
@@ -42,6 +45,9 @@ pub fn fault_of(approvals: Approvals, bundle: Bundle, garment: [Bundle]) -> Faul
   claim if result is some(fault) { promises.has_fault(approvals, bundle, garment, fault) }
   claim (result is none or result is :unpaired)
     == (bundle.pieces > 0 and agrees_with_all(approvals, bundle, garment))
+  claim if result is some(fault) and promises.are_in_number_order(garment) {
+    promises.is_first_fault(approvals, bundle, garment, fault)
+  }
 
   for other in garment {
     if other.number != bundle.number and clash_between(approvals, bundle, other) is some(kind) {

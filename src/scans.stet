@@ -7,6 +7,9 @@ pub type Numbers = List<Number> where 2 <= it.size <= max_size
 
 // A Scan forgets the order that its numbers came in, so no verdict can depend on that.
 pub type Scan { pub readonly numbers: Numbers }
+  claim every i in 0..@numbers.size {
+    every j in 0..i { @numbers[j] <= @numbers[i] }
+  }
 
 pub fn Scan.new(numbers: Numbers) -> Scan {
   claim is_permutation(result.numbers, numbers)

@@ -1,8 +1,8 @@
 // Decides whether the bundles that a station scanned may be joined, and what to do if not.
 import ./bundles { Bundle, Number }
 import ./promises {
-  are_known_and_distinct, belong_together, bundles_of, can_replace, is_fairly_blamed, keeps_up,
-  swapped,
+  are_known_and_distinct, belong_together, blame_rank, bundles_of, can_replace, comes_first,
+  is_fairly_blamed, keeps_up, swapped,
 }
 import ./records { Records }
 import ./rules { Fault }
@@ -18,6 +18,9 @@ pub type Offer = spares(List<Number>) | stop(Stop)
 pub fn check(records: Records, scan: Scan) -> Verdict {
   claim (result is :go(_)) == belong_together(records, scan.numbers)
   claim if result is :stop(stop) { is_right(records, scan, stop) }
+  claim if result is :stop(stop) {
+    comes_first(records, scan.numbers, stop.offender, stop.fault)
+  }
 
   // Whatever else the rules say, no two shades that weren't approved together get a go-ahead.
   claim if result is :go(_) {
@@ -44,6 +47,9 @@ pub fn replace_spoiled(records: Records, scan: Scan, spoiled: Number, needed: Si
   claim (result is :spares(_)) == belong_together(records, scan.numbers)
   claim if result is :spares(offered) { are_the_spares(records, scan, spoiled, needed, offered) }
   claim if result is :stop(stop) { is_right(records, scan, stop) }
+  claim if result is :stop(stop) {
+    comes_first(records, scan.numbers, stop.offender, stop.fault)
+  }
 
   if find_stop(records, scan) is some(stop) { return :stop(stop) }
   :spares(spares_for(records, scan, spoiled, needed))
@@ -110,11 +116,30 @@ pub proof fn an_offered_spare_passes(records: Records, scan: Scan, spare: Number
 
 data Suspect { stop: Stop, clashes: Size }
 
+fn Suspect.rank(self) -> (Bool, Int, Int) {
+  (not @stop.spares.is_empty(), @clashes, @stop.offender)
+}
+
+// The suspect has its bundle's first fault, and its bundle's rank.
+spec fn is_described(records: Records, scan: Scan, suspect: Suspect) -> Bool {
+  records.bundles.get(suspect.stop.offender) is some(bundle)
+    and promises.is_first_fault(
+      records.approvals,
+      bundle,
+      bundles_of(records, scan.numbers),
+      suspect.stop.fault,
+    )
+    and suspect.rank() == blame_rank(records, scan.numbers, bundle)
+}
+
 // A clash has two ends, so this blames a bundle that a spare can replace, if there is one. After
 // that it's the one that disagrees with the most others, and then the one with the highest number.
 fn find_stop(records: Records, scan: Scan) -> Stop? {
   claim (result is none) == belong_together(records, scan.numbers)
   claim if result is some(stop) { is_right(records, scan, stop) }
+  claim if result is some(stop) {
+    comes_first(records, scan.numbers, stop.offender, stop.fault)
+  }
 
   if find_misread(records, scan) is some(stop) { return stop }
 
@@ -124,6 +149,11 @@ fn find_stop(records: Records, scan: Scan) -> Stop? {
     invariant (suspects.size == 0)
       == every earlier in scanned[..at] { promises.fits(records.approvals, earlier, scanned) }
     invariant every suspect in suspects { is_right(records, scan, suspect.stop) }
+    invariant every suspect in suspects { is_described(records, scan, suspect) }
+    invariant every earlier in scanned[..at] {
+      promises.fits(records.approvals, earlier, scanned)
+        or any suspect in suspects { suspect.stop.offender == earlier.number }
+    }
 
     fault = rules.fault_of(records.approvals, bundle, scanned) else continue
     suspects.push(Suspect {
@@ -132,14 +162,15 @@ fn find_stop(records: Records, scan: Scan) -> Stop? {
     })
   }
 
-  suspects.max_by(
-    suspect => (not suspect.stop.spares.is_empty(), suspect.clashes, suspect.stop.offender)
-  )?.stop
+  suspects.max_by(suspect => suspect.rank())?.stop
 }
 
 fn find_misread(records: Records, scan: Scan) -> Stop? {
   claim (result is none) == are_known_and_distinct(records, scan.numbers)
   claim if result is some(stop) { is_right(records, scan, stop) }
+  claim if result is some(stop) {
+    comes_first(records, scan.numbers, stop.offender, stop.fault)
+  }
 
   for at, number in scan.numbers {
     // This isn't taken for a harmless repeat, since the operator may have meant another bundle.
@@ -156,9 +187,18 @@ fn blame(records: Records, scan: Scan, offender: Number, fault: Fault) -> Stop {
     and fault is not :scanned_twice | :unknown
 
   claim is_right(records, scan, result)
+  claim result.offender == offender and result.fault == fault
+  claim (result.spares.size > 0) == promises.has_a_spare(records, scan.numbers, offender)
 
   needed = garments_from(all_but(records, scan, offender))
-  Stop { offender, fault, spares: spares_for(records, scan, offender, needed) }
+  offered = spares_for(records, scan, offender, needed)
+  prove if offered.size > 0 {
+    records.bundles.get(offered[0]) is some(spare)
+      and can_replace(records, scan.numbers, offender, spare)
+      and keeps_up(records, scan.numbers, offender, spare)
+  }
+
+  Stop { offender, fault, spares: offered }
 }
 
 fn spares_for(records: Records, scan: Scan, replaced: Number, needed: Size) -> List<Number> {
@@ -187,6 +227,7 @@ fn look_up(records: Records, scan: Scan) -> List<Bundle> {
   proved require are_known_and_distinct(records, scan.numbers)
 
   claim result == bundles_of(records, scan.numbers)
+  claim promises.are_in_number_order(result)
 
   scan.numbers.map(number => records.bundles[number])
 }
