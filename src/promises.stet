@@ -212,6 +212,23 @@ pub spec fn keeps_up(records: Records, scan: [Number], replaced: Number, spare: 
   }
 }
 
+pub spec fn are_distinct(bundles: [Bundle]) -> Bool {
+  every i in 0..bundles.size {
+    every j in 0..i { bundles[j].number != bundles[i].number }
+  }
+}
+
+// Those with equally many pieces go by number, and none comes twice.
+pub spec fn are_smallest_first(records: Records, offered: [Number]) -> Bool {
+  every i in 0..offered.size {
+    every j in 0..i {
+      records.bundles.get(offered[j]) is some(a)
+        and records.bundles.get(offered[i]) is some(b)
+        and (a.pieces, a.number) < (b.pieces, b.number)
+    }
+  }
+}
+
 // ## Lemmas
 
 pub spec fn is_within(some_bundles: [Bundle], all_bundles: [Bundle]) -> Bool {

@@ -1,5 +1,6 @@
 // The cutting records, as they're kept in memory.
 import ./bundles { Bundle, Name, Number }
+import ./promises
 import ./shades { Approvals }
 
 // Spares are indexed by these, so that a search doesn't read the whole factory's stock.
@@ -12,7 +13,8 @@ pub type Records {
 }
   claim every number, bundle in @bundles { bundle.number == number }
 
-  // The index has every spare, and nothing else.
+  // The index has every spare once, and nothing else.
+  claim every _, spares in @spares { promises.are_distinct(spares) }
   claim every shelf, spares in @spares {
     every spare in spares {
       spare.is_spare and shelf_of(spare) == shelf and @bundles.get(spare.number) == spare
@@ -41,6 +43,7 @@ pub fn Records.add(edit self, bundle: Bundle) -> Bool {
 }
 
 pub fn Records.spares_on(self, shelf: Shelf) -> [Bundle] {
+  claim promises.are_distinct(result)
   claim every spare in result {
     spare.is_spare and shelf_of(spare) == shelf and @bundles.get(spare.number) == spare
   }

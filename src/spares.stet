@@ -10,6 +10,7 @@ import ./shades { Approvals }
 pub fn find(records: Records, replaced: Bundle, others: [Bundle], needed: Size) -> List<Number> {
   require not others.is_empty()
 
+  claim promises.are_smallest_first(records, result)
   claim every number in result {
     records.bundles.get(number) is some(spare)
       and would_do(records.approvals, spare, replaced, others, needed)

@@ -66,6 +66,7 @@ spec fn are_the_spares(
   offered: [Number],
 ) -> Bool {
   (every number in offered { records.bundles.has(number) })
+    and promises.are_smallest_first(records, offered)
     and every number, spare in records.bundles {
       offered.has(number)
         == (can_replace(records, scan.numbers, replaced, spare) and spare.pieces >= needed)
@@ -80,6 +81,7 @@ spec fn is_right(records: Records, scan: Scan, stop: Stop) -> Bool {
       stop.spares.size == 0
     } else {
       (every number in stop.spares { records.bundles.has(number) })
+        and promises.are_smallest_first(records, stop.spares)
         and every number, spare in records.bundles {
           stop.spares.has(number)
             == (can_replace(records, scan.numbers, stop.offender, spare)
