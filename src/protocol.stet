@@ -1,9 +1,11 @@
 // Turns a station's datagram into the reply. README.md describes both.
 import ./bundles { Number, parse_number }
+import ./promises { belong_together }
 import ./records { Records }
 import ./rules { Fault }
 import ./scans { Numbers, Scan }
 import ./verdicts { Stop }
+import ./wire
 
 // With this many, the longest reply is under 600 bytes, so it isn't split into fragments.
 const max_spares_listed = 20
@@ -17,6 +19,12 @@ type Mistake = bad_tag | bad_number | bad_count | too_few_bundles | too_many_bun
 // Returns none for a datagram that doesn't begin with a command. No reply begins with one, so two
 // servers can't be tricked into answering each other forever.
 pub fn reply_to(records: Records, datagram: [u8]) -> Text? {
+  spec sent = wire.words_of(datagram)
+
+  // Every number in the datagram counts, and nothing garbled gets a go-ahead.
+  claim (result is some(reply) and reply.starts_with("GO"))
+    == (wire.is_check(sent) and belong_together(records, wire.numbers_in(sent[2..])))
+
   text = datagram.utf8_lossy()
   words = text.words().list()
   command = try command_named(try words.first())
@@ -25,9 +33,13 @@ pub fn reply_to(records: Records, datagram: [u8]) -> Text? {
   tag = words[1]
   request = parse_request(command, words[2..]) catch mistake { return error_line(tag, mistake) }
   match request {
-    :check(numbers) => match verdicts.check(records, Scan(numbers)) {
-      :go(garments) => "GO {tag} garments={garments}\n"
-      :stop(stop) => stop_line(tag, stop)
+    :check(numbers) => {
+      scan = Scan(numbers)
+      proof promises.reordering_keeps_belonging(records, scan.numbers, numbers)
+      match verdicts.check(records, scan) {
+        :go(garments) => "GO {tag} garments={garments}\n"
+        :stop(stop) => stop_line(tag, stop)
+      }
     }
     :spoiled(numbers, needed) => match verdicts.replace_spoiled(
       records,
@@ -51,6 +63,8 @@ table command_named(word: Str) -> Command? {
 
 // Without the #, a station that forgot its tag would have its first bundle go unchecked.
 fn is_tag(word: Str) -> Bool {
+  claim result == wire.is_tag(word)
+
   name = word.strip_prefix("#") else return false
   1 <= name.size <= max_tag_size and name.bytes.all(byte => tag_characters.has(byte))
 }
@@ -67,11 +81,17 @@ fn parse_request(command: Command, words: [Str]) -> Request fails Mistake {
 
 // A count is written as in x3, so that it can't be mistaken for a bundle's number.
 fn parse_count(word: Str) -> Size? {
+  claim (result is not none) == wire.is_count(word)
+  claim if result is some(count) { count == value_of_digits(word.bytes[1..], 10) }
+
   count = try (try word.strip_prefix("x")).parse_digits(10)
   if count == 0 { none } else { Size.of(count) }
 }
 
 fn parse_numbers(words: [Str]) -> Numbers fails Mistake {
+  claim succeeds == wire.is_scan(words)
+  claim if succeeds { result == wire.numbers_in(words) }
+
   if words.size < 2 { fail :too_few_bundles }
   if words.size > scans.max_size { fail :too_many_bundles }
   words.map(word => parse_number(word) else fail Mistake.bad_number)

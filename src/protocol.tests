@@ -93,6 +93,17 @@ test "a shade that nobody has approved goes only with itself" {
   expect ask("CHECK", "41 12 13 14", rows) == "STOP bundle=41 reason=shade with=12 spares=none"
 }
 
+test "a clash is found at any place in the longest scan" {
+  odd = each(100..164)
+  numbers = List.filled_by(64, i => 100 + i)
+  rows = numbers.map(n => "{n},coat,m,panel-{n},,1,20,{if n == odd { "c" } else { "a" }},20,")
+  scan = numbers.map(n => "{n}").join(" ")
+  lowest_other = if odd == 100 { 101 } else { 100 }
+  (command, count) = each(("CHECK", ""), ("SPOILED", "x1 "))
+  expect ask(command, "{count}{scan}", [rows.join("\n")])
+    == "STOP bundle={odd} reason=shade with={lowest_other} spares=none"
+}
+
 test "a spare is offered only if it fits in every way, and the smallest comes first" {
   rows: List<Str> = [
     "80,tee,m,back,,,,a,50,yes",
