@@ -9,6 +9,7 @@ import serving
 import tasks
 import ./live_records { Latest, Live }
 import ./protocol
+import ./wire
 
 // This is all that UDP can carry, so an oversized request gets an error and not silence.
 const max_datagram_size = 65_535
@@ -18,6 +19,9 @@ data Options is cli.Cli {
   listen: net.Address,  // where the stations send their scans
   records: cli.File,    // the folder that holds the cutting records
 }
+
+// So that the claims in `answer` cover every reply.
+claim never uses Udp except [net.listen_udp, next_datagram, answer]
 
 data Datagram { sender: net.Peer, bytes: List<u8> }
 
@@ -31,6 +35,16 @@ fn next_datagram(socket: net.Socket) -> tasks.Next<Datagram> {
 }
 
 fn answer(socket: net.Socket, datagram: Datagram) {
+  // The sender gets the reply to all that it sent, from the records that are in use, and only that.
+  claim before Udp.reply(_, receiver, bytes) {
+    receiver == datagram.sender
+      and any Live.get() returned records {
+        protocol.reply_to(records.value, datagram.bytes) is some(reply) and reply == bytes
+      }
+  }
+
+  claim Udp.reply.calls.size == if wire.has_command(wire.words_of(datagram.bytes)) { 1 } else { 0 }
+
   reply = protocol.reply_to(Live.get().value, datagram.bytes) else return
   _ = Udp.reply(socket, datagram.sender, reply)  // If it's lost, the station asks again.
 }

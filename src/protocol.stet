@@ -25,6 +25,30 @@ pub fn reply_to(records: Records, datagram: [u8]) -> Text? {
   claim (result is some(reply) and reply.starts_with("GO"))
     == (wire.is_check(sent) and belong_together(records, wire.numbers_in(sent[2..])))
 
+  // A request gets the verdict on its own numbers, with its own tag.
+  claim if wire.is_check(sent) {
+    if verdicts.check(records, Scan(wire.numbers_in(sent[2..]))) returns verdict {
+      result is some(reply) and reply == wire.verdict_line(sent[1], verdict)
+    }
+  }
+
+  claim if wire.is_spoiled(sent) {
+    spec numbers = wire.numbers_in(sent[3..])
+    spec needed = value_of_digits(sent[2][1..], 10)
+    if verdicts.replace_spoiled(records, Scan(numbers), numbers[0], needed) returns offer {
+      result is some(reply) and reply == wire.offer_line(sent[1], numbers[0], offer)
+    }
+  }
+
+  // Anything else gets an error if it begins with a command, and otherwise nothing.
+  claim (result is not none) == wire.has_command(sent)
+  claim if result is some(reply) and not wire.is_check(sent) and not wire.is_spoiled(sent) {
+    reply.starts_with("ERROR ")
+  }
+
+  claim never panics
+  claim terminates
+
   text = datagram.utf8_lossy()
   words = text.words().list()
   command = try command_named(try words.first())
@@ -50,6 +74,33 @@ pub fn reply_to(records: Records, datagram: [u8]) -> Text? {
       :spares(spares) => "SPARES {tag} bundle={numbers[0]} {spare_fields(spares)}\n"
       :stop(stop) => stop_line(tag, stop)
     }
+  }
+}
+
+// Two requests that differ only in the order of the scan get the same reply, byte for byte.
+pub proof fn order_changes_no_reply(records: Records, a: [u8], b: [u8]) {
+  spec first = wire.words_of(a)
+  spec second = wire.words_of(b)
+
+  claim if wire.is_check(first)
+      and wire.is_check(second)
+      and first[1] == second[1]
+      and is_permutation(wire.numbers_in(first[2..]), wire.numbers_in(second[2..])) {
+    if reply_to(records, a) returns reply and reply_to(records, b) returns other { reply == other }
+  } by {
+    scans.order_is_forgotten(wire.numbers_in(first[2..]), wire.numbers_in(second[2..]))
+  }
+
+  // The spoiled bundle has to stay first.
+  claim if wire.is_spoiled(first)
+      and wire.is_spoiled(second)
+      and first[1] == second[1]
+      and first[2] == second[2]
+      and first[3] == second[3]
+      and is_permutation(wire.numbers_in(first[3..]), wire.numbers_in(second[3..])) {
+    if reply_to(records, a) returns reply and reply_to(records, b) returns other { reply == other }
+  } by {
+    scans.order_is_forgotten(wire.numbers_in(first[3..]), wire.numbers_in(second[3..]))
   }
 }
 
@@ -102,10 +153,14 @@ fn parse_numbers(words: [Str]) -> Numbers fails Mistake {
 fn error_line(tag: Str, mistake: Mistake) -> Text { "ERROR {tag} reason={mistake.name}\n" }
 
 fn stop_line(tag: Str, stop: Stop) -> Text {
+  claim result == wire.stop_line(tag, stop)
+
   "STOP {tag} bundle={stop.offender} {fault_fields(stop.fault)} {spare_fields(stop.spares)}\n"
 }
 
 fn fault_fields(fault: Fault) -> Text {
+  claim result == wire.fault_fields(fault)
+
   match fault {
     :scanned_twice => "reason=scanned_twice"
     :unknown => "reason=unknown"
@@ -116,6 +171,8 @@ fn fault_fields(fault: Fault) -> Text {
 }
 
 fn spare_fields(spares: [Number]) -> Text {
+  claim result == wire.spare_fields(spares)
+
   if spares.is_empty() { return "spares=none" }
   listed = spares.first_items(max_spares_listed).map(number => "{number}").join(",")
   unlisted = spares.size - max_spares_listed

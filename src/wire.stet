@@ -1,6 +1,11 @@
-// What a datagram means, in the words of README.md. Only claims use these. The limits are written
-// out, and nothing is shared with protocol.stet, so that one slip can't change both.
+// What a datagram means and how a reply is spelled, in the words of README.md. Only claims use
+// these. The limits are written out, and nothing is shared with protocol.stet, so that one slip
+// can't change both.
 import ./bundles { Number }
+import ./rules { Clash, Fault }
+import ./verdicts { Offer, Stop, Verdict }
+
+// ## Requests
 
 pub spec fn words_of(datagram: [u8]) -> List<List<u8>> { datagram.utf8_lossy().word_list() }
 
@@ -46,4 +51,55 @@ pub spec fn is_spoiled(words: [List<u8>]) -> Bool {
     and is_tag(words[1])
     and is_count(words[2])
     and is_scan(words[3..])
+}
+
+pub spec fn has_command(words: [List<u8>]) -> Bool {
+  words.size > 0 and (words[0] == "CHECK" or words[0] == "SPOILED")
+}
+
+// ## Replies
+
+pub spec fn verdict_line(tag: [u8], verdict: Verdict) -> [u8] {
+  match verdict {
+    :go(garments) => "GO ".bytes + tag + " garments=" + signed_decimal(garments) + "\n"
+    :stop(stop) => stop_line(tag, stop)
+  }
+}
+
+pub spec fn offer_line(tag: [u8], spoiled: Number, offer: Offer) -> [u8] {
+  match offer {
+    :spares(spares) => "SPARES ".bytes + tag + bundle_field(spoiled) + spare_fields(spares) + "\n"
+    :stop(stop) => stop_line(tag, stop)
+  }
+}
+
+pub spec fn stop_line(tag: [u8], stop: Stop) -> [u8] {
+  fields = bundle_field(stop.offender) + fault_fields(stop.fault) + " " + spare_fields(stop.spares)
+  "STOP ".bytes + tag + fields + "\n"
+}
+
+spec fn bundle_field(number: Number) -> [u8] { " bundle=".bytes + signed_decimal(number) + " " }
+
+pub spec fn fault_fields(fault: Fault) -> [u8] {
+  match fault {
+    :unknown => "reason=unknown"
+    :scanned_twice => "reason=scanned_twice"
+    :clash(:style, other) => "reason=style with=".bytes + signed_decimal(other)
+    :clash(:size, other) => "reason=size with=".bytes + signed_decimal(other)
+    :clash(:layers, other) => "reason=layers with=".bytes + signed_decimal(other)
+    :clash(:same_piece, other) => "reason=same_piece with=".bytes + signed_decimal(other)
+    :clash(:shade, other) => "reason=shade with=".bytes + signed_decimal(other)
+    :empty => "reason=empty"
+    :unpaired => "reason=unpaired"
+  }
+}
+
+pub spec fn spare_fields(spares: [Number]) -> [u8] {
+  if spares.size == 0 { return "spares=none" }
+  if spares.size <= 20 { return "spares=".bytes + with_commas(spares) }
+  "spares=".bytes + with_commas(spares[..20]) + " more=" + signed_decimal(spares.size - 20)
+}
+
+spec fn with_commas(numbers: [Number]) -> [u8] {
+  numbers.map(number => signed_decimal(number)).join(",")
 }
