@@ -229,6 +229,25 @@ pub spec fn are_smallest_first(records: Records, offered: [Number]) -> Bool {
   }
 }
 
+// ## Changes to the records
+
+pub spec fn is_same_cut(a: Bundle, b: Bundle) -> Bool {
+  a.style == b.style
+    and a.size == b.size
+    and a.panel == b.panel
+    and a.side == b.side
+    and a.layers == b.layers
+    and a.shade == b.shade
+}
+
+pub spec fn are_approved_in(approvals: Approvals, records: Records, scan: [Number]) -> Bool {
+  every x in scan, y in scan {
+    records.bundles.get(x) is some(a)
+      and records.bundles.get(y) is some(b)
+      and approvals.allows(a.shade, b.shade)
+  }
+}
+
 // ## Lemmas
 
 pub spec fn is_within(some_bundles: [Bundle], all_bundles: [Bundle]) -> Bool {
@@ -262,4 +281,50 @@ pub proof fn swapping_completes(records: Records, scan: [Number], replaced: Numb
   prove scan.has(spare.number) == any other in others { other.number == spare.number }
   prove is_within(bundles_of(records, rescan), others + [spare])
   only_members_matter(records.approvals, bundles_of(records, rescan), others + [spare])
+}
+
+pub proof fn belonging_needs(records: Records, scan: [Number]) {
+  require belong_together(records, scan)
+
+  claim every number in scan {
+    records.bundles.get(number) is some(bundle) and bundle.pieces > 0
+  }
+
+  claim are_approved_in(records.approvals, records, scan)
+}
+
+pub proof fn belonging_carries_over(before: Records, after: Records, scan: [Number]) {
+  require belong_together(before, scan), are_approved_in(after.approvals, before, scan)
+  require every number in scan {
+    after.bundles.get(number) is some(bundle)
+      and bundle.pieces > 0
+      and is_same_cut(bundle, before.bundles[number])
+  }
+
+  claim belong_together(after, scan)
+
+  spec garment = bundles_of(after, scan)
+  prove every bundle in garment {
+    scan.has(bundle.number)
+      and after.bundles.get(bundle.number) == bundle
+      and bundles_of(before, scan).has(before.bundles[bundle.number])
+  }
+
+  prove every a in garment, b in garment {
+    a.number == b.number
+      or agree(before.approvals, before.bundles[a.number], before.bundles[b.number])
+  }
+
+  prove every bundle in garment { agrees_with_all(after.approvals, bundle, garment) }
+  prove every other in bundles_of(before, scan) {
+    after.bundles.get(other.number) is some(bundle)
+      and garment.has(bundle)
+      and is_same_cut(bundle, other)
+  }
+
+  prove every bundle in garment {
+    has_its_pair(before.bundles[bundle.number], bundles_of(before, scan))
+  }
+
+  prove every bundle in garment { has_its_pair(bundle, garment) }
 }

@@ -20,6 +20,16 @@ pub fn Approvals.approve(edit self, a: Name, b: Name) {
   @partners.get_or_insert(a, Set()).add(b)
 }
 
+pub fn Approvals.shared_with(self, other: Approvals) -> Approvals {
+  claim every x: Name, y: Name {
+    result.allows(x, y) == (@allows(x, y) and other.allows(x, y))
+  }
+
+  var kept = copy @partners
+  for a, edit partners in kept { partners.retain(b => other.allows(a, b)) }
+  Approvals { partners: kept }
+}
+
 pub fn Approvals.allows(self, a: Name, b: Name) -> Bool { a == b or @lists(a, b) or @lists(b, a) }
 
 fn Approvals.lists(self, a: Name, b: Name) -> Bool { @partners.get(a) is some(set) and set.has(b) }

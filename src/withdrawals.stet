@@ -1,0 +1,103 @@
+// What the server goes by while a records file is broken. Nothing new is taken from the files, but
+// whatever they've withdrawn is dropped, so a mistake in one row can't keep an old approval alive.
+import ./bundles { Bundle, Name, Number }
+import ./promises { are_approved_in, belong_together, is_same_cut }
+import ./records { Records }
+import ./shades { Approvals }
+
+// The rows that can still be read.
+pub data Listing {
+  approvals: Approvals,
+  bundles: Map<Number, Bundle> = Map(),
+  disputed: Set<Number> = Set(),  // Each of these has two rows that differ.
+  is_partial: Bool = false,       // Rows of bundles.csv may have been lost, and not deleted.
+}
+
+// Returns as much of the records as the listing still bears out.
+pub fn apply(records: Records, listing: Listing) -> Records {
+  claim every x: Name, y: Name {
+    result.approvals.allows(x, y)
+      == (records.approvals.allows(x, y) and listing.approvals.allows(x, y))
+  }
+
+  claim every number: Number {
+    result.bundles.get(number)
+      == if records.bundles.get(number) is some(bundle) {
+        what_remains(bundle, listing)
+      } else {
+        none
+      }
+  }
+
+  var kept = Records.new(records.approvals.shared_with(listing.approvals))
+  for _, bundle in records.bundles {
+    if what_remains(bundle, listing) is some(remainder) { _ = kept.add(remainder) }
+  }
+
+  kept
+}
+
+// Counts fall all day, so a new count doesn't put a bundle out of use as another change does.
+fn what_remains(bundle: Bundle, listing: Listing) -> Bundle? {
+  if listing.disputed.has(bundle.number) { return none }
+  row = listing.bundles.get(bundle.number)
+    else return if listing.is_partial { bundle } else { none }
+  if Bundle { ..row, pieces: bundle.pieces, is_spare: bundle.is_spare } != bundle { return none }
+  Bundle {
+    ..bundle,
+    pieces: min(bundle.pieces, row.pieces),
+    is_spare: bundle.is_spare and row.is_spare,
+  }
+}
+
+// ## What a station is promised
+
+// No bundle is new, and none is different, larger or more of a spare than its row now says.
+pub proof fn no_row_is_overruled(records: Records, listing: Listing, number: Number) {
+  claim if apply(records, listing) returns kept and kept.bundles.get(number) is some(bundle) {
+    records.bundles.has(number)
+      and not listing.disputed.has(number)
+      and if listing.bundles.get(number) is some(row) {
+        is_same_cut(bundle, row)
+          and bundle.pieces <= row.pieces
+          and (row.is_spare or not bundle.is_spare)
+      } else {
+        listing.is_partial
+      }
+  }
+}
+
+// A scan that passes now passed before the file broke, and its shades are all still approved.
+pub proof fn no_go_ahead_is_gained(records: Records, listing: Listing, scan: [Number]) {
+  claim if apply(records, listing) returns kept and belong_together(kept, scan) {
+    belong_together(records, scan) and are_approved_in(listing.approvals, records, scan)
+  }
+
+  if apply(records, listing) returns kept and belong_together(kept, scan) {
+    promises.belonging_needs(kept, scan)
+    promises.belonging_carries_over(kept, records, scan)
+  }
+}
+
+spec fn is_still_in_stock(bundle: Bundle, listing: Listing) -> Bool {
+  not listing.disputed.has(bundle.number)
+    and if listing.bundles.get(bundle.number) is some(row) {
+      row.number == bundle.number and is_same_cut(bundle, row) and row.pieces > 0
+    } else {
+      listing.is_partial
+    }
+}
+
+// A scan that passed still does, unless one of its own bundles or approvals was touched.
+pub proof fn the_line_goes_on(records: Records, listing: Listing, scan: [Number]) {
+  require belong_together(records, scan)
+  require every number in scan { is_still_in_stock(records.bundles[number], listing) }
+  require are_approved_in(listing.approvals, records, scan)
+
+  claim if apply(records, listing) returns kept { belong_together(kept, scan) }
+
+  if apply(records, listing) returns kept {
+    promises.belonging_needs(records, scan)
+    promises.belonging_carries_over(records, kept, scan)
+  }
+}

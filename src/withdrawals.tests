@@ -1,0 +1,35 @@
+import ./sheets
+
+const header = "bundle,style,size,panel,side,first_layer,last_layer,shade,pieces,spare\n"
+
+fn records_of(rows: Str, pairs: Str = "") -> Records {
+  sheets.parse("{header}{rows}\n", "shade,approved_with\n{pairs}\n")
+}
+
+fn listing_of(records: Records) -> Listing {
+  Listing { approvals: records.approvals, bundles: records.bundles }
+}
+
+test "an approval stays only if it's still listed, either way round" {
+  kept = apply(records_of("", "a,b\na,c"), listing_of(records_of("", "b,a\nb,c")))
+  expect kept.approvals.allows("a", "b")
+  expect not kept.approvals.allows("a", "c") and not kept.approvals.allows("b", "c")
+}
+
+test "a bundle can shrink or go, but can't grow, change or appear" {
+  (row, remainder) = each(
+    ("1,tee,m,back,,1,20,a,20,yes", "1,tee,m,back,,1,20,a,20,yes"),
+    ("1,tee,m,back,,1,20,a,5,no", "1,tee,m,back,,1,20,a,5,no"),
+    ("1,tee,m,back,,1,20,a,21,yes", "1,tee,m,back,,1,20,a,20,yes"),
+    ("1,tee,m,back,,1,20,b,20,yes", ""),
+    ("2,tee,m,back,,1,20,a,20,yes", ""),
+  )
+  kept = apply(records_of("1,tee,m,back,,1,20,a,20,yes"), listing_of(records_of(row)))
+  expect kept.bundles == records_of(remainder).bundles
+}
+
+test "a bundle with no row stays if rows may have been lost, but a disputed one doesn't" {
+  records = records_of("1,tee,m,back,,1,20,a,20,\n2,tee,m,front,,1,20,a,20,")
+  listing = Listing { approvals: Approvals.new(), disputed: Set.of([Number(2)]), is_partial: true }
+  expect apply(records, listing).bundles.keys() == [1]
+}
