@@ -1,12 +1,15 @@
 // Reads the cutting records from the CSV files that the cutting room exports. One bad row refuses
-// them all, since a verdict from part of the records could be wrong.
+// them all, since a verdict from part of the records could be wrong. The other rows are then only
+// read to see what has been withdrawn.
 import csv
 import ./bundles { Bundle, Layers, Name, Side, name_of, parse_number }
 import ./records { Records }
 import ./shades { Approvals }
+import ./withdrawals { Listing }
 
 pub const bundles_file = "bundles.csv"
 pub const shades_file = "shades.csv"
+const shade_columns: [Str] = ["shade", "approved_with"]
 
 pub data BadSheet { file: Text, problem: Text }
 
@@ -22,7 +25,7 @@ BadRow is Shown {
 
 pub fn parse(bundles_csv: Str, shades_csv: Str) -> Records fails BadSheet {
   var approvals = Approvals.new()
-  for_each_row(shades_file, shades_csv, ["shade", "approved_with"], row => {
+  for_each_row(shades_file, shades_csv, shade_columns, row => {
     approvals.approve(name_in(row, "shade"), name_in(row, "approved_with"))
   })
 
@@ -35,34 +38,87 @@ pub fn parse(bundles_csv: Str, shades_csv: Str) -> Records fails BadSheet {
   records
 }
 
+// Reads what it can of files that `parse` refused.
+pub fn salvage(bundles_csv: Str, shades_csv: Str) -> Listing {
+  var listing = Listing { approvals: Approvals.new() }
+  for_each_readable_row(shades_csv, shade_columns, row => {
+    listing.approvals.approve(name_in(row, "shade"), name_in(row, "approved_with"))
+  })
+
+  for_each_readable_row(bundles_csv, bundle_columns, row => {
+    bundle = bundle_in(row)
+    if listing.bundles.get_or_insert(bundle.number, bundle) != bundle {
+      listing.disputed.add(bundle.number)
+    }
+  })
+
+  listing.is_partial = listing.bundles.is_empty() or not bundles_csv.ends_with("\n")
+  listing
+}
+
 // ## Rows and cells
 
-fn for_each_row(file: Str, text: Str, columns: [Str], read_row: fn(csv.Reader) fails BadRow) {
+// There's a cell for each name.
+data Row { line: Int, names: [Text], cells: [Text] }
+
+fn column_name(heading: Str) -> Text { heading.trim().lower_ascii() }
+
+fn for_each_row(file: Str, text: Str, columns: [Str], read_row: fn(Row) fails BadRow) {
   // A copy that stopped short could turn shade A12 into A1, and so approve the wrong pair.
   if not text.ends_with("\n") {
     fail BadSheet { file, problem: "it doesn't end with a line break, so it may be cut off" }
   }
 
   {
-    var row = csv.named_reader(text, ',')
-    row.rename_columns(name => name.trim().lower_ascii())
+    var reader = csv.named_reader(text, ',')
+    reader.rename_columns(column_name)
     for column in columns {
-      if not row.names.has(column) { refuse(row, "there's no column named {column}") }
+      if not reader.names.has(column) {
+        fail BadRow { line: reader.line, problem: "there's no column named {column}" }
+      }
     }
 
-    while row.next() { read_row(row) }
+    while reader.next() {
+      read_row(Row { line: reader.line, names: reader.names, cells: reader.row })
+    }
   } catch e {
     fail BadSheet { file, problem: "{e}" }
   }
 }
 
-fn refuse(row: csv.Reader, problem: Str) -> never { fail BadRow { line: row.line, problem } }
+// A bad row is skipped, even one with a stray quote. A bad header leaves no readable rows.
+fn for_each_readable_row(text: Str, columns: [Str], read_row: fn(Row) fails BadRow) {
+  var reader = csv.line_reader(','), names = List<Text>(), lines = text.split('\n')
+  reader.reread_after_error = true
+  loop {
+    step = if reader.reread_next() is some(again) {
+      again
+    } else if lines.next() is some(line) {
+      reader.add_line(line.trim_suffix("\r"))
+    } else if reader.is_mid_row() {
+      reader.end()
+    } else {
+      return
+    }
 
-fn cell(row: csv.Reader, column: Str) -> Str {
-  (row.get(column) else panic("for_each_row checked the columns")).trim()
+    if step is not :row { continue }
+    if names.is_empty() {
+      names = reader.row.map(column_name)
+      if columns.any(column => names.count(name => name == column) != 1) { return }
+    } else if reader.row.size == names.size {
+      read_row(Row { line: reader.line, names, cells: reader.row }) catch _ {}
+    }
+  }
 }
 
-fn name_in(row: csv.Reader, column: Str) -> Name {
+fn refuse(row: Row, problem: Str) -> never { fail BadRow { line: row.line, problem } }
+
+fn cell(row: Row, column: Str) -> Str {
+  at = row.names.find_where(name => name == column) else panic("the header was checked")
+  row.cells[at].trim()
+}
+
+fn name_in(row: Row, column: Str) -> Name {
   name_of(cell(row, column)) else refuse(row, "{column} is blank")
 }
 
@@ -73,7 +129,7 @@ const bundle_columns: [Str] = [
   "spare",
 ]
 
-fn bundle_in(row: csv.Reader) -> Bundle {
+fn bundle_in(row: Row) -> Bundle {
   is_spare = is_spare_in(row)
   layers = layers_in(row)
   if layers is none and not is_spare { refuse(row, "only a spare may have no layer numbers") }
@@ -91,12 +147,12 @@ fn bundle_in(row: csv.Reader) -> Bundle {
   }
 }
 
-fn count_in(row: csv.Reader, column: Str) -> Size {
+fn count_in(row: Row, column: Str) -> Size {
   number = cell(row, column).parse_digits(10) else refuse(row, "{column} must be a whole number")
   Size.of(number) else refuse(row, "{column} is too large")
 }
 
-fn side_in(row: csv.Reader) -> Side? {
+fn side_in(row: Row) -> Side? {
   match cell(row, "side").lower_ascii() {
     "" => none
     "left" | "l" => :left
@@ -105,7 +161,7 @@ fn side_in(row: csv.Reader) -> Side? {
   }
 }
 
-fn layers_in(row: csv.Reader) -> Layers? {
+fn layers_in(row: Row) -> Layers? {
   if cell(row, "first_layer").is_empty() and cell(row, "last_layer").is_empty() { return none }
   first = count_in(row, "first_layer")
   last = count_in(row, "last_layer")
@@ -113,7 +169,7 @@ fn layers_in(row: csv.Reader) -> Layers? {
   Layers { first, last }
 }
 
-fn is_spare_in(row: csv.Reader) -> Bool {
+fn is_spare_in(row: Row) -> Bool {
   match cell(row, "spare").lower_ascii() {
     "yes" => true
     "no" | "" => false

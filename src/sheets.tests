@@ -81,3 +81,47 @@ test "a file that was cut off inside a row is refused, even if the row looks who
   expect problem_with(header, each("{no_shades}a,b1", ""))
     == "shades.csv: it doesn't end with a line break, so it may be cut off"
 }
+
+test "a header that names a column twice is refused" {
+  expect problem_with(header, "shade,approved_with, Shade\n").starts_with("shades.csv: ")
+}
+
+test "salvaging a good file finds all that's in it" {
+  bundles_csv = "\u{feff}{header.upper_ascii().trim()},Note\r\n"
+    + "1,tee,m,Tay Áo,L,1,20,a,20,,\"cut 7,\r\ntable 2\"\r\n\r\n"
+    + "2,tee,m,back,,,,b,3,yes,\r\n"
+  shades_csv = "\u{feff}Approved_With,Shade\r\na,b\r\n"
+  records = parse(bundles_csv, shades_csv)
+  expect records.bundles.size == 2
+  expect salvage(bundles_csv, shades_csv)
+    == Listing { approvals: records.approvals, bundles: records.bundles }
+}
+
+test "a bad row costs only itself when a file is salvaged" {
+  bad = each(
+    "2,tee,m,back,,1,20,a,many,",
+    "2,tee",
+    "2,tee,m,back,,1,20,a,20,,",
+    "2,\"tee",
+    "2,t\"ee",
+    "c,",
+  )
+  listing = salvage(
+    "{header}1,tee,m,back,,1,20,a,20,\n{bad}\n3,\"tee\",m,back,,1,20,a,20,\n",
+    "{no_shades}a,b\n{bad}\nb,c\n",
+  )
+  expect listing.bundles.keys() == [1, 3] and not listing.is_partial
+  expect listing.approvals.allows("a", "b") and listing.approvals.allows("b", "c")
+}
+
+test "a bundle is disputed if its rows differ" {
+  rows = "1,tee,m,back,,1,20,a,20,\n2,tee,m,back,,1,20,a,20,\n"
+  expect salvage("{header}{rows}{rows.replace("2,tee", "2,polo")}", "").disputed.keys() == [2]
+}
+
+test "rows may have been lost from a file that's cut off, or has none that can be read" {
+  row = "1,tee,m,back,,1,20,a,20,\n"
+  bundles_csv =
+    each("", row, "{header}oops\n", "{header}{row}2,te", "{header.trim()},side\n{row.trim()},\n")
+  expect salvage(bundles_csv, no_shades).is_partial
+}
