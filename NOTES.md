@@ -1,6 +1,8 @@
 # Notes
 
 ## Open questions about the spec
+- **What counts while a records file is broken?** Rule 7 wants no go-ahead from it, and no stop to the line. So nothing new counts until both files are mended, but a withdrawal does, and only the scans that it touches stop. A bundle or an approval whose own row is garbled counts as withdrawn.
+- **What if a broken file has lost rows?** A lost row looks like a deleted one, so the two halves of rule 7 pull apart. A lost approval stops counting, even if all of shades.csv is missing, since a pause costs less than a ruined garment. But if bundles.csv is cut off, or has no readable row, a bundle with no readable row stays in use, or the whole line would stop.
 - **What do layer numbers have to do?** Piece 7 is sewn to piece 7, so numbered bundles have to cover exactly the same layers. They needn't come from one lay, since a garment may use several fabrics. A spare that was recut has no layer numbers and goes with any. A spare that has them is held to them.
 - **May a station scan a left without its right?** No. Otherwise the two sleeves could be sewn on in two scans, and their shades never compared.
 - **Is a scan the whole garment?** It needn't be, and the server remembers no earlier scan. So a station has to scan the bundles that are already sewn in too, or their shades aren't compared.
@@ -16,7 +18,7 @@
 4. If I swap in a spare that I was offered and scan again, I get a go-ahead.
 5. A spare that I'm offered holds enough pieces.
 6. The bundle that I'm told to pull is one that I scanned, and what's said to be wrong with it is true.
-7. A garbled datagram or a broken records file never gets me a go-ahead, and doesn't stop the line.
+7. A garbled datagram or a broken records file never gets me a go-ahead, and doesn't stop the line. An approval that I withdraw stops counting within seconds, even while a file is broken.
 
 ## Other rules
 - A number that's unknown or scanned twice is reported before any other fault, and the lowest such number is the one named. One that's both is reported as unknown.
@@ -24,6 +26,7 @@
 - A bundle's clash is reported before its being empty, and that before its being unpaired. It's the clash with the lowest number, and the first of style, size, same piece, layers and shade.
 - A spare is always the same panel as the bundle that it replaces, but may be its other side. Spares with equally many pieces are listed by number.
 - A bundle that isn't marked as a spare is never suggested, even if it would fit.
+- While a file is broken, a withdrawn bundle is reported as `unknown`, and a withdrawn approval as `shade`. Putting its row back has no effect until both files are mended.
 - Leading zeros in a bundle's number don't count, and replies leave them out.
 - Commands are in capitals. A reply to a bad tag has just `#` for its tag.
 - Styles, sizes, panels and shades are compared without regard to case, spaces around them or how an accent was typed. Different accents are different names.

@@ -43,7 +43,15 @@ The folder holds two CSV files in UTF-8, like those in [example/](example). Each
 - **bundles.csv** has a row for each bundle. `bundle` is up to 18 digits, `side` is `left`, `right` or blank, `pieces` is how many good ones it holds, and `spare` is `yes`, `no` or blank. Only a spare may leave its layers blank, and it then goes with any.
 - **shades.csv** has a row for each approved pair.
 
-The server reloads them within a few seconds of a change, or at SIGHUP. If either has a mistake, it logs the line and keeps the last good records, or at the start exits with code 2. A million bundles load in about 2 seconds and take about 300 MB, or 800 MB during a reload.
+The server reloads them within a few seconds of a change, or at SIGHUP. If either has a mistake, it logs the line, and at the start exits with code 2. If it's already running, it carries on with **what's left of the last good records after withdrawals,** until both files are mended:
+- Nothing is added: no bundle, approval, spare or higher count.
+- An approval goes unless shades.csv still has a readable row for it.
+- A bundle takes a lower count, or stops being a spare, as its row says. It goes if its row is otherwise changed, garbled, deleted or contradicted by another.
+- If bundles.csv is cut off or has no readable row, as when it's missing, a bundle with no readable row stays as it was.
+
+The same goes while the files keep changing, as when one is written slowly. It's best to write a new file and rename it over the old, since one that stops short at a line break looks whole.
+
+A million bundles load in about 2 seconds and take about 300 MB, or 800 MB during a reload.
 
 ## What's proved
 These hold for any records in memory and any scan. The claims are in src/verdicts.stet, src/scans.stet and src/shades.stet, and src/promises.stet defines their terms.

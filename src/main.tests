@@ -138,3 +138,122 @@ test "stations that ask during a reload each get their own answer, from one set 
     expect ask("CHECK #z 1 2 4") == "GO #z garments=19\n"
   })
 }
+
+// ## Withdrawals while a file is broken
+
+// Bundle 5 goes with the sleeves because shades a and b are approved, and 6 is a spare for it.
+const mixed_csv = "{bundles_csv}5,tee,m,collar,,1,20,b,20,\n6,tee,m,collar,,,,b,9,yes\n"
+const no_approvals = "shade,approved_with\n"
+const bad_row = "7,tee,m,back,,1,20,a,many,\n"
+
+// Writes a file, or removes it, and waits for the server to notice.
+fn change(name: Str, contents: [u8]?) {
+  path = "records/{name}.csv"
+  if contents is some(bytes) { write_file(path, bytes) } else { remove_file(path) }
+  wait(3s)
+}
+
+test "however bundles.csv is broken, the line goes on, and a withdrawn approval stops counting" {
+  broken: List<u8>? = each(
+    concat([mixed_csv, bad_row]),
+    concat([mixed_csv, "7,\"tee\n"]),
+    concat([mixed_csv, "7,t", [0xe1], ",m,back,,1,20,a,20,\n"]),
+    concat([mixed_csv[..100]]),
+    concat([mixed_csv.replace("shade,", "shad,")]),
+    concat([""]),
+    none,
+  )
+  with_server(() => {
+    change("bundles", mixed_csv)
+    since = checkpoint()
+    change("bundles", broken)
+    expect since.was_logged("bundles.csv")
+    wait(100s)
+    expect ask("CHECK #a 2 3 5") == "GO #a garments=19\n"
+
+    change("shades", no_approvals)
+    expect ask("CHECK #b 2 3 5") == "STOP #b bundle=5 reason=shade with=2 spares=none\n"
+    expect ask("CHECK #c 1 2 3") == "GO #c garments=19\n"
+
+    change("bundles", mixed_csv)
+    expect ask("CHECK #d 2 3 5") == "STOP #d bundle=5 reason=shade with=2 spares=none\n"
+    change("shades", shades_csv)
+    expect ask("CHECK #e 2 3 5") == "GO #e garments=19\n"
+  })
+}
+
+test "an approval counts only while a broken shades.csv still lists it" {
+  with_server(() => {
+    change("bundles", mixed_csv)
+    change("shades", "shade,approved_with\nc,\na,b")
+    expect ask("CHECK #a 2 3 5") == "GO #a garments=19\n"
+
+    broken: Text? = each("{no_approvals}c,\n", "{no_approvals}a,\n", "{no_approvals}a,c", "", none)
+    change("shades", broken?.bytes)
+    expect ask("CHECK #b 2 3 5") == "STOP #b bundle=5 reason=shade with=2 spares=none\n"
+    expect ask("CHECK #c 1 2 3") == "GO #c garments=19\n"
+  })
+}
+
+test "a bundle that's deleted, changed, garbled or disputed in a broken file gets no go-ahead" {
+  rows = each(
+    bad_row,
+    "5,tee,m,collar,,1,20,c,20,\n{bad_row}",
+    "5,tee,m,collar,,1,20,b,none,\n",
+    "5,tee,m,collar,,1,20,b,20,\n5,tee,l,collar,,1,20,b,20,\n",
+  )
+  with_server(() => {
+    change("bundles", mixed_csv)
+    change("bundles", "{bundles_csv}{rows}")
+    expect ask("CHECK #a 2 3 5") == "STOP #a bundle=5 reason=unknown spares=none\n"
+    expect ask("CHECK #b 1 2 3") == "GO #b garments=19\n"
+
+    // Losing the file doesn't bring it back.
+    change("bundles", none)
+    expect ask("CHECK #c 2 3 5") == "STOP #c bundle=5 reason=unknown spares=none\n"
+  })
+}
+
+test "a spare that's used up while shades.csv is broken is no longer offered" {
+  with_server(() => {
+    change("bundles", mixed_csv)
+    change("shades", "{shades_csv}c,\n")
+    expect ask("SPOILED #a x9 5 2 3") == "SPARES #a bundle=5 spares=6\n"
+
+    change("bundles", mixed_csv.replace("9,yes", "8,yes"))
+    expect ask("SPOILED #b x9 5 2 3") == "SPARES #b bundle=5 spares=none\n"
+    expect ask("SPOILED #c x8 5 2 3") == "SPARES #c bundle=5 spares=6\n"
+  })
+}
+
+test "a file that's written slowly isn't taken for a whole one, and doesn't hold up a withdrawal" {
+  with_server(() => {
+    change("bundles", mixed_csv)
+    write_file("records/shades.csv", no_approvals)
+    var written = "{mixed_csv.lines()[0]}\n"
+    for number in 100..120 {
+      written += "{number},tee,m,back,,1,20,a,20,\n"
+      write_file("records/bundles.csv", written)
+      wait(400ms)
+      expect ask("CHECK #a 1 2 3") == "GO #a garments=19\n"
+    }
+
+    expect ask("CHECK #b 2 3 5") == "STOP #b bundle=5 reason=shade with=2 spares=none\n"
+    wait(3s)
+    expect ask("CHECK #c 1 2 3") == "STOP #c bundle=1 reason=unknown spares=none\n"
+  })
+}
+
+test "good files are read once, and a broken one is tried again, less and less often" {
+  with_server(() => {
+    wait(3s)
+    since = checkpoint()
+    wait(100s)
+    expect not since.was_logged("reload")
+
+    // The tries are 2, 4, 8, 16, 32, 60 and 60 seconds apart.
+    change("shades", "")
+    wait(200s)
+    expect since.log_lines().count(line => line.contains("reload: failed")) == 8
+  })
+}

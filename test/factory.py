@@ -84,15 +84,30 @@ def whole_line():
         list(pool.map(sew, range(STATIONS)))
 
 
+STOP = "STOP #r bundle=2001 reason=shade with=0 spares=none\n"
+GO = "GO #r garments=20\n"
+
+
+def await_change(before, after):
+    deadline = time.monotonic() + 40
+    while (reply := ask("CHECK #r 0 2001")) == before:
+        assert time.monotonic() < deadline, "the change to shades.csv was never used"
+    assert reply == after, reply
+
+
 def reload_while_asked(server):
-    stop = "STOP #r bundle=2001 reason=shade with=0 spares=none\n"
-    assert ask("CHECK #r 0 2001") == stop
+    assert ask("CHECK #r 0 2001") == STOP
     replace_file("shades.csv", [*shade_rows(), "lot-0,lot-500"])
     server.send_signal(signal.SIGHUP)
-    deadline = time.monotonic() + 40
-    while (reply := ask("CHECK #r 0 2001")) == stop:
-        assert time.monotonic() < deadline, "the new approval was never used"
-    assert reply == "GO #r garments=20\n", reply
+    await_change(STOP, GO)
+
+
+def withdraw_while_broken():
+    header, *rows = bundle_rows()
+    replace_file("bundles.csv", [header, "a bad row", *rows])
+    replace_file("shades.csv", shade_rows())
+    await_change(GO, STOP)
+    largest_requests()
 
 
 def main():
@@ -106,6 +121,7 @@ def main():
         timed("the largest requests", largest_requests)
         timed("5,000 scans from 50 stations", whole_line)
         timed("a reload", lambda: reload_while_asked(server))
+        timed("a withdrawal while bundles.csv is broken", withdraw_while_broken)
         server.terminate()
         assert server.wait(10) == 0
     finally:
