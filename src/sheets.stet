@@ -24,6 +24,8 @@ BadRow is Shown {
 }
 
 pub fn parse(bundles_csv: Str, shades_csv: Str) -> Records fails BadSheet {
+  claim never panics
+
   var approvals = Approvals.new()
   for_each_row(shades_file, shades_csv, shade_columns, row => {
     approvals.approve(name_in(row, "shade"), name_in(row, "approved_with"))
@@ -40,6 +42,8 @@ pub fn parse(bundles_csv: Str, shades_csv: Str) -> Records fails BadSheet {
 
 // Reads what it can of files that `parse` refused.
 pub fn salvage(bundles_csv: Str, shades_csv: Str) -> Listing {
+  claim never panics
+
   var listing = Listing { approvals: Approvals.new() }
   for_each_readable_row(shades_csv, shade_columns, row => {
     listing.approvals.approve(name_in(row, "shade"), name_in(row, "approved_with"))
@@ -91,6 +95,8 @@ fn for_each_readable_row(text: Str, columns: [Str], read_row: fn(Row) fails BadR
   var reader = csv.line_reader(','), names = List<Text>(), lines = text.split('\n')
   reader.reread_after_error = true
   loop {
+    invariant names.size == 0 or every column in columns { names.has(column) }
+
     step = if reader.reread_next() is some(again) {
       again
     } else if lines.next() is some(line) {

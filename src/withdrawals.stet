@@ -29,6 +29,8 @@ pub fn apply(records: Records, listing: Listing) -> Records {
       }
   }
 
+  claim never panics
+
   var kept = Records.new(records.approvals.shared_with(listing.approvals))
   for _, bundle in records.bundles {
     if what_remains(bundle, listing) is some(remainder) { _ = kept.add(remainder) }
