@@ -30,4 +30,5 @@
 - Leading zeros in a bundle's number don't count, and replies leave them out.
 - Commands are in capitals. A reply to a bad tag has just `#` for its tag.
 - Styles, sizes, panels and shades are compared without regard to case, spaces around them or how an accent was typed. Different accents are different names.
+- A count of pieces or a layer number above 2^56 is refused.
 - The files' columns may be in any order and case, and extra ones are ignored. A side may be written `L` or `R`.

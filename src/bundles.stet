@@ -10,7 +10,7 @@ pub type Name = Text where not it.is_empty()
 pub type Side = left | right
 
 // The layers of the spread fabric that a bundle was cut from, including both ends.
-pub data Layers { first: Int, last: Int } where 1 <= first <= last
+pub data Layers { first: Size, last: Size } where 1 <= first <= last
 
 pub data Bundle {
   number: Number,

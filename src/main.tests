@@ -255,5 +255,10 @@ test "good files are read once, and a broken one is tried again, less and less o
     change("shades", "")
     wait(200s)
     expect since.log_lines().count(line => line.contains("reload: failed")) == 8
+
+    change("shades", shades_csv)
+    mended = checkpoint()
+    wait(100s)
+    expect not mended.was_logged("reload")
   })
 }

@@ -1,3 +1,6 @@
+import random
+import ./bundles { Number }
+
 const header = "bundle,style,size,panel,side,first_layer,last_layer,shade,pieces,spare\n"
 const no_shades = "shade,approved_with\n"
 
@@ -51,6 +54,7 @@ test "a bad row is refused, with its line and what's wrong" {
     ("2,tee,m,front,,1,,a,20,yes", "last_layer must be a whole number"),
     ("2,tee,m,front,,20,1,a,20,", "layers must run upward from 1 or more"),
     ("2,tee,m,front,,0,20,a,20,", "layers must run upward from 1 or more"),
+    ("2,tee,m,front,,1,72057594037927937,a,20,", "last_layer is too large"),
     ("2,tee,m,front,,1,20,a,-1,", "pieces must be a whole number"),
     ("2,tee,m,front,,1,20,a,999999999999999999,", "pieces is too large"),
     ("2,tee,m,front,,1,20,a,20,maybe", "spare must be yes, no or blank"),
@@ -124,4 +128,104 @@ test "rows may have been lost from a file that's cut off, or has none that can b
   bundles_csv =
     each("", row, "{header}oops\n", "{header}{row}2,te", "{header.trim()},side\n{row.trim()},\n")
   expect salvage(bundles_csv, no_shades).is_partial
+}
+
+// ## Any records, however they're typed
+
+// A cell, and the name that it stands for.
+table Spelling | typed: Str                  | meant: Str {
+  plain        | "a1"                        | "a1"
+  capitals     | " A1 "                      | "a1"
+  composed     | "ĐỎ"                        | "đỏ"
+  decomposed   | "đo\u{309}"                 | "đỏ"
+  unaccented   | "Đo"                        | "đo"
+  quoted       | "\"Lô 7, \"\"B\"\"\""       | "lô 7, \"b\""
+  long         | "navy-2027-01-batch-000121" | "navy-2027-01-batch-000121"
+  long_too     | "NAVY-2027-01-BATCH-000122" | "navy-2027-01-batch-000122"
+}
+
+table SideCell | typed: Str | meant: Side? {
+  blank        | ""         | none
+  left         | "Left"     | :left
+  right        | "RIGHT"    | :right
+  left_letter  | "l"        | :left
+  right_letter | "R"        | :right
+}
+
+data Entry {
+  number: Number,
+  style: Spelling,
+  size: Spelling,
+  panel: Spelling,
+  side: SideCell,
+  layers: Layers?,
+  shade: Spelling,
+  pieces: Size,
+  is_spare: Bool,
+}
+
+fn Entry.bundle(self) -> Bundle {
+  Bundle {
+    number: @number,
+    style: @style.meant,
+    size: @size.meant,
+    panel: @panel.meant,
+    side: @side.meant,
+    layers: @layers,
+    shade: @shade.meant,
+    pieces: @pieces,
+    is_spare: @is_spare or @layers is none,
+  }
+}
+
+fn Entry.cells(self) -> List<Text> {
+  first = @layers.map(layers => "{layers.first}") else ""
+  last = @layers.map(layers => "{layers.last}") else ""
+  spare = if @bundle().is_spare { "Yes" } else { "no" }
+  [
+    "{@number}",
+    @style.typed,
+    @size.typed,
+    @panel.typed,
+    @side.typed,
+    first,
+    last,
+    @shade.typed,
+    "{@pieces}",
+    spare,
+  ]
+}
+
+test "every row is read as it was written, in any order of columns" (
+  entries: List<Entry>,
+  seed: u64,
+) {
+  var order = List.filled_by(10, at => at), rng = random.new(seed)
+  rng.shuffle(edit order)
+  var rows: List<List<Text>> = [header.trim().split(',').map(heading => "{heading}")]
+  var expected = Map<Number, Bundle>()
+  for entry in entries {
+    if expected.has(entry.number) { continue }
+    expected[entry.number] = entry.bundle()
+    rows.push(entry.cells())
+  }
+
+  bundles_csv = rows.map(cells => "{order.map(at => cells[at]).join(",")}\n").join("")
+  expect parse(bundles_csv, no_shades).bundles == expected
+  expect salvage(bundles_csv, no_shades).bundles == expected
+}
+
+test "a pair of shades is approved exactly when a row lists it" (
+  pairs: List<(Spelling, Spelling)>,
+) {
+  shades_csv = no_shades + pairs.map(((a, b)) => "{a.typed},{b.typed}\n").join("")
+  listed = pairs.map(((a, b)) => (a.meant, b.meant))
+  approvals = parse(header, shades_csv).approvals
+  expect salvage(header, shades_csv).approvals == approvals
+  for a in Spelling.all {
+    for b in Spelling.all {
+      expect approvals.allows(a.meant, b.meant)
+        == (a.meant == b.meant or listed.has((a.meant, b.meant)) or listed.has((b.meant, a.meant)))
+    }
+  }
 }
