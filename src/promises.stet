@@ -279,7 +279,6 @@ pub proof fn swapping_completes(records: Records, scan: [Number], replaced: Numb
   // The new scan repeats a number only if the spare was already one of the others.
   prove are_known_and_distinct(records, rescan) == not scan.has(spare.number)
   prove scan.has(spare.number) == any other in others { other.number == spare.number }
-  prove is_within(bundles_of(records, rescan), others + [spare])
   only_members_matter(records.approvals, bundles_of(records, rescan), others + [spare])
 }
 

@@ -88,6 +88,7 @@ pub proof fn order_changes_no_reply(records: Records, a: [u8], b: [u8]) {
       and is_permutation(wire.numbers_in(first[2..]), wire.numbers_in(second[2..])) {
     if reply_to(records, a) returns reply and reply_to(records, b) returns other { reply == other }
   } by {
+    // Both become the same Scan.
     scans.order_is_forgotten(wire.numbers_in(first[2..]), wire.numbers_in(second[2..]))
   }
 
@@ -100,6 +101,7 @@ pub proof fn order_changes_no_reply(records: Records, a: [u8], b: [u8]) {
       and is_permutation(wire.numbers_in(first[3..]), wire.numbers_in(second[3..])) {
     if reply_to(records, a) returns reply and reply_to(records, b) returns other { reply == other }
   } by {
+    // Both become the same Scan.
     scans.order_is_forgotten(wire.numbers_in(first[3..]), wire.numbers_in(second[3..]))
   }
 }

@@ -21,6 +21,4 @@ pub proof fn order_is_forgotten(a: Numbers, b: Numbers) {
   require is_permutation(a, b)
 
   claim identical(Scan(a), Scan(b))
-
-  permutation_sorted(a.sorted(), b.sorted(), (x, y) => x < y)
 }

@@ -148,8 +148,6 @@ fn find_stop(records: Records, scan: Scan) -> Stop? {
   scanned = look_up(records, scan)
   var suspects = List<Suspect>()
   for at, bundle in scanned {
-    invariant (suspects.size == 0)
-      == every earlier in scanned[..at] { promises.fits(records.approvals, earlier, scanned) }
     invariant every suspect in suspects { is_right(records, scan, suspect.stop) }
     invariant every suspect in suspects { is_described(records, scan, suspect) }
     invariant every earlier in scanned[..at] {
