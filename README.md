@@ -51,20 +51,34 @@ The server reloads them within a few seconds of a change, or at SIGHUP. If eithe
 
 The same goes while the files keep changing, as when one is written slowly. It's best to write a new file and rename it over the old, since one that stops short at a line break looks whole.
 
-A million bundles load in about 2 seconds and take about 300 MB, or 800 MB during a reload.
+A million bundles load in about 2 seconds and take about 300 MB, or 800 MB during a reload or while a file is broken.
 
 ## What's proved
-These hold for any records in memory and any scan. The claims are in src/verdicts.stet, src/scans.stet and src/shades.stet, and src/promises.stet defines their terms.
-- A scan gets a go-ahead exactly when its bundles are known, different and not empty, every two agree in style, size and layers, no piece comes twice, and each left or right has its pair. It's for as many garments as the smallest bundle holds.
+These hold for any datagram and any records in memory. src/promises.stet defines the claims' terms, and src/wire.stet what requests and replies look like.
+
+**Requests and replies** (src/protocol.stet, src/main.stet)
+- A datagram gets `GO` exactly when it's a well-formed `CHECK` and all the bundles that it names belong together. That is, they're known, different and not empty, every two agree in style, size, layers and shade, no piece comes twice, and each left or right has its pair.
+- A well-formed request gets the verdict on its own numbers, with its own tag, spelled as above and cut at 20 spares. Anything else gets an `ERROR` if it begins with a command, and otherwise nothing.
+- Scanning in another order gives the same reply, byte for byte, so long as a spoiled bundle stays first.
+- Working out a reply always ends, and never panics. That reply is sent once, to the sender, and nothing else is sent.
+
+**Verdicts** (src/verdicts.stet, src/shades.stet)
+- A go-ahead is for as many garments as the smallest bundle holds.
 - Every two different shades in a go-ahead are approved with each other. An approval adds that one pair and no other.
-- The order of the numbers is forgotten before a verdict is worked out, so it can't change one.
-- The offending bundle was scanned, and the reason given is true of it.
-- The spares that are found for a bundle are exactly the other spares of its panel that would get a go-ahead in its place and hold enough pieces. For a stop, that's as many as the smallest other bundle, and for spoiled panels it's the count. An unknown or repeated number gets none.
+- The offending bundle was scanned, and the reason given is true of it. The bundle, the reason and `with=` are the ones that come first in the order that NOTES.md gives.
+- The spares that are found for a bundle are exactly the other spares of its panel that would get a go-ahead in its place and hold enough pieces. For a stop, that's as many as the smallest other bundle, and for spoiled panels it's the count. They come smallest first, then by number, and each only once. An unknown or repeated number gets none.
+
+**Broken files** (src/withdrawals.stet, src/sheets.stet). The first two start from the rows that were salvaged, and finding those is only tested.
+- After withdrawals, a scan passes only if it passed before and its shades are all still listed as approved. No bundle is new, or is cut differently, larger or more of a spare than its row says.
+- A scan that passed still does, if its own bundles and approvals weren't touched.
+- No text makes the CSV parsing, the salvaging or the withdrawing panic.
+
+No proof covers running out of memory, or the limit of 10 seconds of work on one request.
 
 ## What's only tested
-- Reading the CSV files and the requests, and writing the replies, which includes the order of the spares and the cut at 20.
-- Which bundle is blamed when several have faults, and that it's one with a spare if any swap would work.
-- Reloading, stations that ask at the same time, and shutting down.
-- That every request gets its answer without a panic. The proofs are about the answers that are given.
+- That the records in memory are what the files say, which includes how names are compared and which rows of a broken file can be read.
+- Noticing that a file has changed or broken, and putting the new records, or what's left of the old ones, into use.
+- Taking a whole datagram from the socket, and the tag and reason in an `ERROR`.
+- Stations that ask at the same time, starting and shutting down.
 
-src/model.tests compares the replies with a separate, plain model on random factories, and test/factory.py runs the built server on 250,000 bundles.
+src/model.tests compares whole replies with a separate, plain model on random factories. src/sheets.tests writes random records as CSV and reads them back. test/factory.py runs the built server on 250,000 bundles, with good files and a broken one.
