@@ -26,6 +26,8 @@ claim never uses Udp except [net.listen_udp, next_datagram, answer]
 data Datagram { sender: net.Peer, bytes: List<u8> }
 
 fn next_datagram(socket: net.Socket) -> tasks.Next<Datagram> {
+  claim never uses Udp except [Udp.receive]
+
   var bytes = List<u8>()
   match Udp.receive(socket, edit bytes, max_datagram_size) {
     :ok(_, sender) => :ok(Datagram { sender, bytes })
@@ -43,6 +45,7 @@ fn answer(socket: net.Socket, datagram: Datagram) {
       }
   }
 
+  claim never uses Udp except [Udp.reply]
   claim Udp.reply.calls.size == if wire.has_command(wire.words_of(datagram.bytes)) { 1 } else { 0 }
 
   reply = protocol.reply_to(Live.get().value, datagram.bytes) else return
