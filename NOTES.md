@@ -2,7 +2,7 @@
 
 ## Open questions about the spec
 - **What counts while a records file is broken?** Rule 7 wants no go-ahead from it, and no stop to the line. So nothing new counts until both files are mended, but a withdrawal does, and only the scans that it touches stop. A bundle or an approval whose own row is garbled counts as withdrawn.
-- **What if a broken file has lost rows?** A lost row looks like a deleted one, so the two halves of rule 7 pull apart. A lost approval stops counting, even if all of shades.csv is missing, since a pause costs less than a ruined garment. But if bundles.csv is cut off, or has no readable row, a bundle with no readable row stays in use, or the whole line would stop.
+- **What if a broken file has lost rows?** A lost row looks like a deleted one, so the two halves of rule 7 pull apart. A lost approval stops counting, even if all of shades.csv is missing, since a pause costs less than a ruined garment. So does one on a last line with no line break, since `A1` there may be the start of `A12`. But if bundles.csv is cut off, or has no readable row, a bundle with no readable row stays in use, or the whole line would stop.
 - **What do layer numbers have to do?** Piece 7 is sewn to piece 7, so numbered bundles have to cover exactly the same layers. They needn't come from one lay, since a garment may use several fabrics. A spare that was recut has no layer numbers and goes with any. A spare that has them is held to them.
 - **May a station scan a left without its right?** No. Otherwise the two sleeves could be sewn on in two scans, and their shades never compared.
 - **Is a scan the whole garment?** It needn't be, and the server remembers no earlier scan. So a station has to scan the bundles that are already sewn in too, or their shades aren't compared.

@@ -45,7 +45,7 @@ The folder holds two CSV files in UTF-8, like those in [example/](example). Each
 
 The server reloads them within a few seconds of a change, or at SIGHUP. If either has a mistake, it logs the line, and at the start exits with code 2. If it's already running, it carries on with **what's left of the last good records after withdrawals,** until both files are mended:
 - Nothing is added: no bundle, approval, spare or higher count.
-- An approval goes unless shades.csv still has a readable row for it.
+- An approval goes unless shades.csv still has a readable row for it, with its line break.
 - A bundle takes a lower count, or stops being a spare, as its row says. It goes if its row is otherwise changed, garbled, deleted or contradicted by another.
 - If bundles.csv is cut off or has no readable row, as when it's missing, a bundle with no readable row stays as it was.
 

@@ -185,11 +185,24 @@ test "however bundles.csv is broken, the line goes on, and a withdrawn approval 
 test "an approval counts only while a broken shades.csv still lists it" {
   with_server(() => {
     change("bundles", mixed_csv)
-    change("shades", "shade,approved_with\nc,\na,b")
+    change("shades", "shade,approved_with\nc,\na,b\nb,c")
     expect ask("CHECK #a 2 3 5") == "GO #a garments=19\n"
 
     broken: Text? = each("{no_approvals}c,\n", "{no_approvals}a,\n", "{no_approvals}a,c", "", none)
     change("shades", broken?.bytes)
+    expect ask("CHECK #b 2 3 5") == "STOP #b bundle=5 reason=shade with=2 spares=none\n"
+    expect ask("CHECK #c 1 2 3") == "GO #c garments=19\n"
+  })
+}
+
+test "a row that's cut short doesn't keep a withdrawn approval alive" {
+  with_server(() => {
+    change("bundles", mixed_csv)
+    change("shades", "{shades_csv}a,b2\n")
+    expect ask("CHECK #a 2 3 5") == "GO #a garments=19\n"
+
+    // The new file approves only a with b2, but its copy stops before the 2.
+    change("shades", "{no_approvals}a,b")
     expect ask("CHECK #b 2 3 5") == "STOP #b bundle=5 reason=shade with=2 spares=none\n"
     expect ask("CHECK #c 1 2 3") == "GO #c garments=19\n"
   })

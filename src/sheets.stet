@@ -44,8 +44,9 @@ pub fn parse(bundles_csv: Str, shades_csv: Str) -> Records fails BadSheet {
 pub fn salvage(bundles_csv: Str, shades_csv: Str) -> Listing {
   claim never panics
 
+  // A row that's cut short may name another pair, such as one that has just been withdrawn.
   var listing = Listing { approvals: Approvals.new() }
-  for_each_readable_row(shades_csv, shade_columns, row => {
+  for_each_readable_row(whole_lines_of(shades_csv), shade_columns, row => {
     listing.approvals.approve(name_in(row, "shade"), name_in(row, "approved_with"))
   })
 
@@ -64,6 +65,10 @@ pub fn salvage(bundles_csv: Str, shades_csv: Str) -> Listing {
 
 // There's a cell for each name.
 data Row { line: Int, names: [Text], cells: [Text] }
+
+fn whole_lines_of(text: Str) -> Str {
+  if text.find_last('\n') is some(at) { text[..at] } else { "" }
+}
 
 fn column_name(heading: Str) -> Text { heading.trim().lower_ascii() }
 

@@ -140,6 +140,7 @@ table Spelling | typed: Str                  | meant: Str {
   decomposed   | "đo\u{309}"                 | "đỏ"
   unaccented   | "Đo"                        | "đo"
   quoted       | "\"Lô 7, \"\"B\"\"\""       | "lô 7, \"b\""
+  longer       | "a12"                       | "a12"
   long         | "navy-2027-01-batch-000121" | "navy-2027-01-batch-000121"
   long_too     | "NAVY-2027-01-BATCH-000122" | "navy-2027-01-batch-000122"
 }
@@ -227,5 +228,21 @@ test "a pair of shades is approved exactly when a row lists it" (
       expect approvals.allows(a.meant, b.meant)
         == (a.meant == b.meant or listed.has((a.meant, b.meant)) or listed.has((b.meant, a.meant)))
     }
+  }
+}
+
+test "wherever shades.csv is cut off, just the pairs on its whole lines are salvaged" (
+  first: (Spelling, Spelling),
+  second: (Spelling, Spelling),
+) {
+  var whole: Text = no_shades
+  for (a, b) in [first, second] {
+    row = "{a.typed},{b.typed}\n"
+    expected = parse(header, whole).approvals
+    for size in 0..row.size {
+      expect salvage(header, concat([whole, row.bytes[..size]]).utf8_lossy()).approvals == expected
+    }
+
+    whole += row
   }
 }
