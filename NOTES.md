@@ -28,6 +28,7 @@
 - A bundle that isn't marked as a spare is never suggested, even if it would fit.
 - While a file is broken, a withdrawn bundle is reported as `unknown`, and a withdrawn approval as `shade`. Putting its row back has no effect until both files are mended.
 - Leading zeros in a bundle's number don't count, and replies leave them out.
+- Of a request's mistakes, a bad tag is reported first, then a bad count, then too few or too many bundles, then a bad number.
 - Commands are in capitals. A reply to a bad tag has just `#` for its tag.
 - Styles, sizes, panels and shades are compared without regard to case, spaces around them or how an accent was typed. Different accents are different names.
 - A count of pieces or a layer number above 2^56 is refused.

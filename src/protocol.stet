@@ -43,7 +43,7 @@ pub fn reply_to(records: Records, datagram: [u8]) -> Text? {
   // Anything else gets an error if it begins with a command, and otherwise nothing.
   claim (result is not none) == wire.has_command(sent)
   claim if result is some(reply) and not wire.is_check(sent) and not wire.is_spoiled(sent) {
-    reply.starts_with("ERROR ")
+    reply.starts_with("ERROR ") and reply == wire.error_line(sent)
   }
 
   claim never panics

@@ -173,6 +173,13 @@ test "spoiled panels among bundles that don't belong together get the usual stop
   expect ask("SPOILED", "x1 {scan}") == ask("CHECK", scan)
 }
 
+test "of a request's mistakes, a bad count comes first, and a bad number last" {
+  expect ask("SPOILED", "x0 oops") == "ERROR reason=bad_count"
+  expect ask("SPOILED", "x1 oops") == "ERROR reason=too_few_bundles"
+  expect ask("SPOILED", "x1{" oops".repeat(64)}") == "ERROR reason=bad_number"
+  expect ask("SPOILED", "x1{" oops".repeat(65)}") == "ERROR reason=too_many_bundles"
+}
+
 test "spoiled panels need a count and the rest of the garment" {
   arguments = each("", "2 11 12", "x0 11 12", "x 11 12", "x-1 11 12", "x{"9".repeat(30)} 11 12")
   expect ask("SPOILED", arguments) == "ERROR reason=bad_count"

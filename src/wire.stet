@@ -73,6 +73,22 @@ pub spec fn offer_line(tag: [u8], spoiled: Number, offer: Offer) -> [u8] {
   }
 }
 
+// For words that begin with a command but aren't a request. The first mistake is the one reported.
+pub spec fn error_line(words: [List<u8>]) -> [u8] {
+  if words.size < 2 or not is_tag(words[1]) { return "ERROR # reason=bad_tag\n" }
+  "ERROR ".bytes + words[1] + " reason=" + mistake_after_tag(words[0], words[2..]) + "\n"
+}
+
+spec fn mistake_after_tag(command: [u8], words: [List<u8>]) -> [u8] {
+  if command == "CHECK" { return mistake_in_scan(words) }
+  if words.size == 0 or not is_count(words[0]) { "bad_count" } else { mistake_in_scan(words[1..]) }
+}
+
+spec fn mistake_in_scan(words: [List<u8>]) -> [u8] {
+  if words.size < 2 { return "too_few_bundles" }
+  if words.size > 64 { "too_many_bundles" } else { "bad_number" }
+}
+
 pub spec fn stop_line(tag: [u8], stop: Stop) -> [u8] {
   fields = bundle_field(stop.offender) + fault_fields(stop.fault) + " " + spare_fields(stop.spares)
   "STOP ".bytes + tag + fields + "\n"
