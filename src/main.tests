@@ -1,8 +1,9 @@
 // These tests run the real main on a simulated network, disk and clock.
+import io
 import tasks
 import server/scenarios {
-  checkpoint, reload_config, remove_file, run_command, send_sigterm, udp_connect_to, wait,
-  write_bytes, write_file,
+  checkpoint, main_host, reload_config, remove_file, run_command, send_sigterm, udp_connect_to,
+  wait, write_bytes, write_file,
 }
 
 with scenarios
@@ -273,5 +274,25 @@ test "good files are read once, and a broken one is tried again, less and less o
     mended = checkpoint()
     wait(100s)
     expect not mended.was_logged("reload")
+  })
+}
+
+// ## Files that are replaced often
+
+// Writes a new file and renames it over the old, as README.md advises.
+fn replace_file(name: Str, contents: Str) {
+  main_host().run_function(() => io.save("records/{name}.csv", contents))
+}
+
+test "a file that's replaced twice a second is still taken up" {
+  with_server(() => {
+    change("bundles", mixed_csv)
+    for _ in 0..30 {
+      replace_file("bundles", "{bundles_csv}{new_sleeve}")
+      wait(500ms)
+    }
+
+    expect ask("CHECK #a 2 3 5") == "STOP #a bundle=5 reason=unknown spares=none\n"
+    expect ask("CHECK #b 1 2 4") == "STOP #b bundle=4 reason=shade with=1 spares=none\n"
   })
 }
