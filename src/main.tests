@@ -296,3 +296,41 @@ test "a file that's replaced twice a second is still taken up" {
     expect ask("CHECK #b 1 2 4") == "STOP #b bundle=4 reason=shade with=1 spares=none\n"
   })
 }
+
+type Pause = Int where 1 <= it <= 15  // in tenths of a second
+
+// Each version has a higher count, and has its own collar in place of the last one's.
+fn version_csv(version: Int) -> Text {
+  "{bundles_csv}8,tee,m,front,,1,20,a,{version},\n9,tee,m,back,,1,20,b,{version},\n"
+    + "{100 + version},tee,m,collar,,1,20,a,20,\n"
+}
+
+test "at any pace of replacing either file, the records in use are at most 10 seconds old" (
+  rhythm: [(Pause, Bool); 3],
+) {
+  with_server(() => {
+    change("bundles", version_csv(1))
+    began = checkpoint().at
+    var written_at: List<Int> = [began - 10_000]
+    while checkpoint().at < began + 20_000 {
+      for (pause, is_bundles) in rhythm {
+        if is_bundles {
+          written_at.push(checkpoint().at)
+          replace_file("bundles", version_csv(written_at.size))
+        } else {
+          replace_file("shades", shades_csv)
+        }
+
+        wait(100ms * pause)
+      }
+
+      now = checkpoint().at
+      due = written_at.count(at => at <= now - 10_000)
+      in_use = ask("CHECK #a 8 9").trim().trim_prefix("GO #a garments=").to_int()
+      expect in_use is some(version) and due <= version <= written_at.size
+
+      deleted = 100 + due - 1
+      expect ask("CHECK #b 1 {deleted}") == "STOP #b bundle={deleted} reason=unknown spares=none\n"
+    }
+  })
+}
