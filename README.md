@@ -49,7 +49,7 @@ The server reloads them within a few seconds of a change, or at SIGHUP. If eithe
 - A bundle takes a lower count, or stops being a spare, as its row says. It goes if its row is otherwise changed, garbled, deleted or contradicted by another.
 - If bundles.csv is cut off or has no readable row, as when it's missing, a bundle with no readable row stays as it was.
 
-The same goes while the files keep changing, as when one is written slowly. It's best to write a new file and rename it over the old, since one that stops short at a line break looks whole.
+The same goes while a file is being written in place, until it has been left alone for a second or two. It's best to write a new file and rename it over the old, which works however often it's done. A file that stops short at a line break looks whole.
 
 A million bundles load in about 2 seconds and take about 300 MB, or 800 MB during a reload or while a file is broken.
 

@@ -5,6 +5,7 @@ import settings
 import tasks
 import ./records { Records }
 import ./sheets
+import ./snapshots { Snapshot }
 import ./withdrawals
 
 const check_interval = 1s
@@ -20,16 +21,7 @@ pub fn Latest.get(self) -> Frozen<Records> { @records }
 
 pub fn Latest.set(edit self, take records: Frozen<Records>) { @records = records }
 
-// The parsing is done on another thread, so that stations are answered meanwhile.
-pub fn load(folder: Path) -> Frozen<Records> {
-  bundles_csv = io.read_text(bundles_path(folder))
-  shades_csv = io.read_text(shades_path(folder))
-  records = cores.compute(() => Frozen.of(sheets.parse(bundles_csv, shades_csv))) catch e {
-    fail settings.invalid("--records", "{e}")
-  }
-
-  records else fail settings.invalid("--records", "reading them was interrupted")
-}
+pub fn load(folder: Path) -> Frozen<Records> { parse(read_files(folder)) }
 
 // Runs until it's canceled. A change is read once the files have stayed the same for one check.
 // `settings.on_reload` won't do, since it reads neither file while one is empty or keeps changing,
@@ -41,36 +33,44 @@ pub fn follow(folder: Path) {
     wakening = tasks.limit_waits(check_interval, () => Reload.wait(hangups))
     if tasks.is_canceled() { return }
 
-    var expected = replace(edit seen, stamps_of(folder))
+    earlier = replace(edit seen, stamps_of(folder))
+    var is_settled = seen == earlier
     if wakening is :again(total) {
-      (hangups, expected) = (total, seen)
-    } else if seen != expected {
+      (hangups, is_settled) = (total, true)
+    } else if not is_settled {
       unsettled_checks += 1
       if unsettled_checks < max_unsettled_checks { continue }
     } else if tried == seen and not (retry_at is some(time) and time <= Clock.monotonic()) {
       continue
     }
 
-    (tried, unsettled_checks) = (expected, 0)
-    if reload(folder, expected) {
+    (tried, unsettled_checks) = (seen, 0)
+    files = read_files(folder)
+    if not is_settled or stamps_of(folder) != seen {
+      // The folder may never be quiet, so see whether the files that were read stay the same.
+      if tasks.sleep(check_interval) is not :woke { return }
+      tried = none
+    }
+
+    if reload(files) {
       (retry_at, retry_pause) = (none, check_interval)
     } else {
-      drop_withdrawn(folder, expected)
+      drop_withdrawn(files)
       retry_pause = min(retry_pause * 2, max_retry_pause)
       retry_at = Clock.monotonic() + retry_pause
     }
   }
 }
 
-// Takes up the files, unless one is broken or they're no longer as expected.
-fn reload(folder: Path, expected: Stamps) -> Bool {
-  records = load(folder) catch e {
-    Log.line("reload: failed, so only withdrawals are taken up: {e}")
+// Takes up the files, unless one is broken or still being written.
+fn reload(files: Files) -> Bool {
+  if files.bundles.is_being_written() or files.shades.is_being_written() {
+    Log.line("reload: a file is still being written, so only withdrawals are taken up")
     return false
   }
 
-  if stamps_of(folder) != expected {
-    Log.line("reload: the files are still changing, so only withdrawals are taken up")
+  records = parse(files) catch e {
+    Log.line("reload: failed, so only withdrawals are taken up: {e}")
     return false
   }
 
@@ -79,13 +79,24 @@ fn reload(folder: Path, expected: Stamps) -> Bool {
   true
 }
 
-fn drop_withdrawn(folder: Path, expected: Stamps) {
-  bundles_csv = read_or_nothing(bundles_path(folder))
-  shades_csv = read_or_nothing(shades_path(folder))
-  is_being_written = stamps_of(folder).bundles != expected.bundles
+// The parsing is done on another thread, so that stations are answered meanwhile.
+fn parse(files: Files) -> Frozen<Records> {
+  bundles_csv = files.bundles.text()
+  shades_csv = files.shades.text()
+  records = cores.compute(() => Frozen.of(sheets.parse(bundles_csv, shades_csv))) catch e {
+    fail settings.invalid("--records", "{e}")
+  }
+
+  records else fail settings.invalid("--records", "reading them was interrupted")
+}
+
+fn drop_withdrawn(files: Files) {
+  bundles_csv = files.bundles.readable_text()
+  shades_csv = files.shades.readable_text()
+  is_being_written = files.bundles.is_being_written()
   in_use = Live.get()
   kept = cores.compute(() => {
-    var listing = sheets.salvage(bundles_csv.utf8_lossy(), shades_csv.utf8_lossy())
+    var listing = sheets.salvage(bundles_csv, shades_csv)
     if is_being_written { listing.is_partial = true }
     Frozen.of(withdrawals.apply(in_use.value, listing))
   })
@@ -95,6 +106,12 @@ fn drop_withdrawn(folder: Path, expected: Stamps) {
 
 // ## The files
 
+type Files { bundles: Snapshot, shades: Snapshot }
+
+fn read_files(folder: Path) -> Files {
+  Files { bundles: Snapshot.of(bundles_path(folder)), shades: Snapshot.of(shades_path(folder)) }
+}
+
 // These change when a file does. One that's missing or out of reach has none.
 data Stamps { bundles: io.Stat?, shades: io.Stat? }
 
@@ -103,11 +120,6 @@ fn stamps_of(folder: Path) -> Stamps {
     bundles: io.stat(bundles_path(folder)) catch _ { none },
     shades: io.stat(shades_path(folder)) catch _ { none },
   }
-}
-
-// A file that can't be read, for whatever reason, bears nothing out. `reload` logs the reason.
-fn read_or_nothing(path: Path) -> List<u8> {
-  io.read(path) catch _ { [] }
 }
 
 fn bundles_path(folder: Path) -> Path { "{folder}/{sheets.bundles_file}" }
