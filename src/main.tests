@@ -1,4 +1,5 @@
 // These tests run the real main on a simulated network, disk and clock.
+import file_details
 import io
 import tasks
 import server/scenarios {
@@ -332,5 +333,24 @@ test "at any pace of replacing either file, the records in use are at most 10 se
       deleted = 100 + due - 1
       expect ask("CHECK #b 1 {deleted}") == "STOP #b bundle={deleted} reason=unknown spares=none\n"
     }
+  })
+}
+
+// ## Edits that keep a file's time
+
+// Writes in place and puts the modification time back, as `cp -p` may.
+fn write_keeping_time(name: Str, contents: Str) {
+  path: Path = "records/{name}.csv"
+  stat = main_host().run_function(() => io.stat(path)) else panic("the file is there")
+  write_file("records/{name}.csv", contents)
+  main_host().run_function(() => file_details.set_times(path, stat.modified, stat.modified))
+}
+
+test "a withdrawal is seen even if the file keeps its size and its time" {
+  with_server(() => {
+    change("bundles", mixed_csv)
+    write_keeping_time("shades", "{no_approvals}a,c\n")
+    wait(3s)
+    expect ask("CHECK #a 2 3 5") == "STOP #a bundle=5 reason=shade with=2 spares=none\n"
   })
 }
