@@ -354,3 +354,44 @@ test "a withdrawal is seen even if the file keeps its size and its time" {
     expect ask("CHECK #a 2 3 5") == "STOP #a bundle=5 reason=shade with=2 spares=none\n"
   })
 }
+
+type Saving = in_place | keeping_time | renamed | recreated
+
+fn save_by(saving: Saving, name: Str, contents: Str) {
+  match saving {
+    :in_place => write_file("records/{name}.csv", contents)
+    :keeping_time => write_keeping_time(name, contents)
+    :renamed => replace_file(name, contents)
+    :recreated => {
+      remove_file("records/{name}.csv")
+      write_file("records/{name}.csv", contents)
+    }
+  }
+}
+
+test "however either file is saved, a change that keeps its size is in use within seconds" (
+  saves: [(Saving, Bool); 4],
+) {
+  with_server(() => {
+    change("bundles", version_csv(1))
+    var version = 1, is_approved = true
+    for (saving, is_bundles) in saves {
+      if is_bundles {
+        version += 1
+        save_by(saving, "bundles", version_csv(version))
+      } else {
+        is_approved = not is_approved
+        save_by(saving, "shades", if is_approved { shades_csv } else { "{no_approvals}a,c\n" })
+      }
+
+      wait(3s)
+      expect ask("CHECK #a 1 8") == "GO #a garments={version}\n"
+      expect ask("CHECK #b 8 9")
+        == if is_approved {
+          "GO #b garments={version}\n"
+        } else {
+          "STOP #b bundle=9 reason=shade with=8 spares=none\n"
+        }
+    }
+  })
+}
