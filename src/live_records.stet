@@ -1,7 +1,9 @@
 // Keeps the records in step with their files, which the cutting room changes all day.
 import cores
+import file_details
 import io
 import settings
+import system { FileTime }
 import tasks
 import ./records { Records }
 import ./sheets
@@ -113,13 +115,21 @@ fn read_files(folder: Path) -> Files {
 }
 
 // These change when a file does. One that's missing or out of reach has none.
-data Stamps { bundles: io.Stat?, shades: io.Stat? }
+data Stamps { bundles: Stamp?, shades: Stamp? }
+
+// A writer can put the modification time back, but not the time of the last change.
+data Stamp { stat: io.Stat, changed: FileTime }
 
 fn stamps_of(folder: Path) -> Stamps {
   Stamps {
-    bundles: io.stat(bundles_path(folder)) catch _ { none },
-    shades: io.stat(shades_path(folder)) catch _ { none },
+    bundles: stamp_of(bundles_path(folder)) catch _ { none },
+    shades: stamp_of(shades_path(folder)) catch _ { none },
   }
+}
+
+fn stamp_of(path: Path) -> Stamp? {
+  metadata = try file_details.metadata(path, follow: true)
+  Stamp { stat: try io.stat(path), changed: metadata.changed }
 }
 
 fn bundles_path(folder: Path) -> Path { "{folder}/{sheets.bundles_file}" }
