@@ -3,8 +3,8 @@ import file_details
 import io
 import tasks
 import server/scenarios {
-  checkpoint, main_host, reload_config, remove_file, run_command, send_sigterm, udp_connect_to,
-  wait, write_bytes, write_file,
+  checkpoint, main_host, reload_config, remove_file, run_command, send_sigterm, set_disk_fault,
+  start_command, udp_connect_to, wait, write_bytes, write_file,
 }
 
 with scenarios
@@ -70,6 +70,23 @@ test "the server doesn't start on bad records" {
     result = run_command("--listen 127.0.0.1:8090 --records records")
     expect result.exit_code == 2
     expect result.stderr.contains("bundles.csv: line 5: bundle 1 is listed twice")
+  })
+}
+
+test "a SIGHUP while the records are first being read doesn't end the server" {
+  scenarios.run(main, autostart: false, () => {
+    write_file("records/bundles.csv", bundles_csv)
+    write_file("records/shades.csv", shades_csv)
+    set_disk_fault(:stalled("records"))
+    server = start_command("--listen 127.0.0.1:8090 --records records")
+    wait(1s)
+    server.signal(:hup)
+    set_disk_fault(:ok)
+    wait(1s)
+    expect server.exit_code() is none
+    expect ask("CHECK #a 1 2 3") == "GO #a garments=19\n"
+    server.signal(:term)
+    expect server.wait_for_exit(1s) == 0
   })
 }
 
