@@ -67,6 +67,7 @@ fn serve(socket: net.Socket) -> Bool {
 fn main() -> u8 {
   options = cli.read<Options>("panel-match") catch e { return cli.report(e) }
   folder = options.records.path()
+  _ = Reload.wait(-1)  // This returns at once. Until it's called, a SIGHUP ends the program.
   records = live_records.load(folder) catch e { return io.report(2, "{e}") }
 
   _serving = serving.begin()
