@@ -90,6 +90,10 @@ test "a header that names a column twice is refused" {
   expect problem_with(header, "shade,approved_with, Shade\n").starts_with("shades.csv: ")
 }
 
+test "extra columns are ignored even if two have the same name" {
+  expect problem_with(header, "shade,note,approved_with,Note\na,dark,b,light\n") == "none"
+}
+
 test "salvaging a good file finds all that's in it" {
   bundles_csv = "\u{feff}{header.upper_ascii().trim()},Note\r\n"
     + "1,tee,m,Tay Áo,L,1,20,a,20,,\"cut 7,\r\ntable 2\"\r\n\r\n"
