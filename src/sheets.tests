@@ -250,3 +250,33 @@ test "wherever shades.csv is cut off, just the pairs on its whole lines are salv
     whole += row
   }
 }
+
+table Heading | typed: Str {
+  shade       | "shade"
+  shade_too   | " Shade"
+  partner     | "approved_with"
+  note        | "note"
+  note_too    | "NOTE"
+  blank       | ""
+}
+
+test "both readers accept a header exactly when it has each column that's needed once" (
+  extras: [Heading?; 3],
+  seed: u64,
+) {
+  var headings: List<Heading> = [:shade, :partner], rng = random.new(seed)
+  headings.extend(extras.filter_map(extra => extra))
+  rng.shuffle(edit headings)
+  cells = headings.map(heading => match heading {
+    :shade => "a"
+    :partner => "b"
+    else => "c"
+  })
+
+  shades_csv = "{headings.map(heading => heading.typed).join(",")}\n{cells.join(",")}\n"
+
+  is_clear = extras.all(extra => extra is none | :note | :note_too | :blank)
+  expect (problem_with(header, shades_csv) == "none") == is_clear
+  expect salvage(header, shades_csv).approvals.allows("a", "b") == is_clear
+  if is_clear { expect parse(header, shades_csv).approvals.allows("a", "b") }
+}
