@@ -72,6 +72,15 @@ fn whole_lines_of(text: Str) -> Str {
 
 fn column_name(heading: Str) -> Text { heading.trim().lower_ascii() }
 
+fn header_problem(names: [Text], columns: [Str]) -> Text? {
+  for column in columns {
+    if not names.has(column) { return "there's no column named {column}" }
+    if names.count(name => name == column) > 1 { return "two columns are named {column}" }
+  }
+
+  none
+}
+
 fn for_each_row(file: Str, text: Str, columns: [Str], read_row: fn(Row) fails BadRow) {
   // A copy that stopped short could turn shade A12 into A1, and so approve the wrong pair.
   if not text.ends_with("\n") {
@@ -79,16 +88,19 @@ fn for_each_row(file: Str, text: Str, columns: [Str], read_row: fn(Row) fails Ba
   }
 
   {
-    var reader = csv.named_reader(text, ',')
-    reader.rename_columns(column_name)
-    for column in columns {
-      if not reader.names.has(column) {
-        fail BadRow { line: reader.line, problem: "there's no column named {column}" }
-      }
+    // `named_reader` would refuse two extra columns of the same name.
+    var reader = csv.reader(text, ',')
+    names: List<Text> = if reader.next() { reader.row.map(column_name) } else { [] }
+    if header_problem(names, columns) is some(problem) {
+      fail BadRow { line: reader.line, problem }
     }
 
     while reader.next() {
-      read_row(Row { line: reader.line, names: reader.names, cells: reader.row })
+      if reader.row.size != names.size {
+        fail csv.ParseError { line: reader.line, kind: :wrong_cell_count }
+      }
+
+      read_row(Row { line: reader.line, names, cells: reader.row })
     }
   } catch e {
     fail BadSheet { file, problem: "{e}" }
@@ -115,7 +127,7 @@ fn for_each_readable_row(text: Str, columns: [Str], read_row: fn(Row) fails BadR
     if step is not :row { continue }
     if names.is_empty() {
       names = reader.row.map(column_name)
-      if columns.any(column => names.count(name => name == column) != 1) { return }
+      if header_problem(names, columns) is not none { return }
     } else if reader.row.size == names.size {
       read_row(Row { line: reader.line, names, cells: reader.row }) catch _ {}
     }

@@ -70,8 +70,8 @@ test "a missing column is refused, even if there are no rows" {
   expect problem_with("\n") == "bundles.csv: line 1: there's no column named bundle"
 }
 
-test "a row with too few cells is refused" {
-  expect problem_with("{header}1,tee,m,back,,1,2\n")
+test "a row with too few cells or too many is refused" {
+  expect problem_with(header + each("1,tee,m,back,,1,2\n", "1,tee,m,back,,1,20,a,20,,\n"))
     == "bundles.csv: a row has a different number of cells than the header, on line 2"
 }
 
@@ -87,7 +87,8 @@ test "a file that was cut off inside a row is refused, even if the row looks who
 }
 
 test "a header that names a column twice is refused" {
-  expect problem_with(header, "shade,approved_with, Shade\n").starts_with("shades.csv: ")
+  expect problem_with(header, "shade,approved_with, Shade\n")
+    == "shades.csv: line 1: two columns are named shade"
 }
 
 test "extra columns are ignored even if two have the same name" {
