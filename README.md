@@ -69,8 +69,8 @@ These hold for any datagram and any records in memory. src/promises.stet defines
 - The spares that are found for a bundle are exactly the other spares of its panel that would get a go-ahead in its place and hold enough pieces. For a stop, that's as many as the smallest other bundle, and for spoiled panels it's the count. They come smallest first, then by number, and each only once. An unknown or repeated number gets none.
 
 **Broken files** (src/withdrawals.stet, src/sheets.stet). The first two start from the rows that were salvaged, and finding those is only tested.
-- After withdrawals, a scan passes only if it passed before and its shades are all still listed as approved. No bundle is new, or is cut differently, larger or more of a spare than its row says.
-- A scan that passed still does, if its own bundles and approvals weren't touched.
+- After withdrawals, a scan passes only if it passed before and its shades are all still listed as approved. No bundle is new, or is cut differently, larger or more of a spare than it was, or than its row says.
+- A scan that passed still does, if its own bundles and approvals weren't touched. A bundle whose row is as it was stays as it was.
 - No text makes the CSV parsing, the salvaging or the withdrawing panic.
 
 No proof covers running out of memory, or the limit of 10 seconds of work on one request.

@@ -69,6 +69,24 @@ pub proof fn no_row_is_overruled(records: Records, listing: Listing, number: Num
   }
 }
 
+// A broken file can't make a spare of a bundle that's meant for a garment, or raise a count. Nor
+// can it take anything from a bundle whose row is as it was.
+pub proof fn stock_is_only_withdrawn(records: Records, listing: Listing, number: Number) {
+  claim if apply(records, listing) returns kept and kept.bundles.get(number) is some(bundle) {
+    records.bundles.get(number) is some(before)
+      and is_same_cut(bundle, before)
+      and bundle.pieces <= before.pieces
+      and (before.is_spare or not bundle.is_spare)
+  }
+
+  claim if listing.bundles.get(number) == records.bundles.get(number)
+      and not listing.disputed.has(number) {
+    if apply(records, listing) returns kept {
+      kept.bundles.get(number) == records.bundles.get(number)
+    }
+  }
+}
+
 // A scan that passes now passed before the file broke, and its shades are all still approved.
 pub proof fn no_go_ahead_is_gained(records: Records, listing: Listing, scan: [Number]) {
   claim if apply(records, listing) returns kept and belong_together(kept, scan) {
