@@ -1,13 +1,16 @@
 # Notes
 
 ## Open questions about the spec
-- **What counts while a records file is broken?** Rule 7 wants no go-ahead from it, and no stop to the line. So nothing new counts until both files are mended, but a withdrawal does, and only the scans that it touches stop. A bundle or an approval whose own row is garbled counts as withdrawn.
-- **What if a broken file has lost rows?** A lost row looks like a deleted one, so the two halves of rule 7 pull apart. A lost approval stops counting, even if all of shades.csv is missing, since a pause costs less than a ruined garment. So does one on a last line with no line break, since `A1` there may be the start of `A12`. But if bundles.csv is cut off, or has no readable row, a bundle with no readable row stays in use, or the whole line would stop.
+- **What counts while a records file is broken?** Rule 7 wants no go-ahead from it, and no stop to the line. So nothing new counts until both files are mended, but a withdrawal does, and only the scans that it touches stop. A bundle or an approval whose own row is garbled counts as withdrawn, except as the next question says. What's withdrawn stays so until both files are mended, even an approval that's back in a good shades.csv.
+- **What if a broken file has lost rows?** A lost row looks like a deleted one, so the two halves of rule 7 pull apart. A lost approval stops counting, even if all of shades.csv is missing, since a pause costs less than a ruined garment. So does one on a last line with no line break, since `A1` there may be the start of `A12`. But if bundles.csv is cut off, or has no readable row, a bundle with no readable row stays in use, or the whole line would stop. **So a bundle that's deleted or garbled in a save with no final line break still gets a go-ahead.** The alternative is to stop every bundle that has no row.
+- **Does an unfinished last row of bundles.csv count?** Yes, if it can be read, since it may be a real change. So a last cell that's cut short can withdraw what nobody touched, as when `yes` is lost, or bundle 13 is read as 1. The alternative is to miss a change in that row.
+- **When is a file whole?** When it ends with a line break and has been left alone for a second. So an export that dies at a line break, even after the header, withdraws every bundle after it. And while bundles.csv is written in place every second, as by appending, nothing new counts and a deleted bundle stays. A closing row in each file would settle both, but the cutting room would have to write it.
 - **What do layer numbers have to do?** Piece 7 is sewn to piece 7, so numbered bundles have to cover exactly the same layers. They needn't come from one lay, since a garment may use several fabrics. A spare that was recut has no layer numbers and goes with any. A spare that has them is held to them.
 - **May a station scan a left without its right?** No. Otherwise the two sleeves could be sewn on in two scans, and their shades never compared.
 - **Is a scan the whole garment?** It needn't be, and the server remembers no earlier scan. So a station has to scan the bundles that are already sewn in too, or their shades aren't compared.
 - **What if two bundles are wrong,** as when both sleeves clash with both front and back? The spec speaks of one offending bundle, so one is named. No single spare would pass the check, so none is offered.
-- **How many pieces are enough?** In place of an offending bundle, as many as the smallest of the other bundles holds. For spoiled panels, as many as the station asks for.
+- **How many pieces are enough?** In place of an offending bundle, as many as the smallest of the other bundles holds. For spoiled panels, as many as the station asks for, but a `SPOILED` that gets a `STOP` goes by the first rule.
+- **May a bundle hold more pieces than it has layers?** Yes, since a layer may yield several. So 200 typed for 20 is believed, and such a spare is offered for 200. The alternative is to refuse that row.
 - **Is a suggested spare reserved?** No. The server only reads the cutting records, so two stations may be offered the same spare until the cutting room lowers its count.
 - **Is a shade pairing approved for one style, or for all?** For all, and in both directions. A shade always goes with itself.
 
@@ -33,3 +36,4 @@
 - Styles, sizes, panels and shades are compared without regard to case, spaces around them or how an accent was typed. Different accents are different names.
 - A count of pieces or a layer number above 2^56 is refused.
 - The files' columns may be in any order and case, and extra ones are ignored. A side may be written `L` or `R`.
+- A blank line is skipped, but a row of empty cells is a mistake.

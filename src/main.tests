@@ -231,6 +231,7 @@ test "a bundle that's deleted, changed, garbled or disputed in a broken file get
   rows = each(
     bad_row,
     "5,tee,m,collar,,1,20,c,20,\n{bad_row}",
+    "5,tee,m,collar,,1,20,c,20,",
     "5,tee,m,collar,,1,20,b,none,\n",
     "5,tee,m,collar,,1,20,b,20,\n5,tee,l,collar,,1,20,b,20,\n",
   )
