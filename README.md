@@ -60,7 +60,7 @@ These hold for any datagram and any records in memory. src/promises.stet defines
 - A datagram gets `GO` exactly when it's a well-formed `CHECK` and all the bundles that it names belong together. That is, they're known, different and not empty, every two agree in style, size, layers and shade, no piece comes twice, and each left or right has its pair.
 - A well-formed request gets the verdict on its own numbers, with its own tag, spelled as above and cut at 20 spares. Anything else that begins with a command gets an `ERROR` for its first mistake, with its own tag if that's a good one. The rest get nothing.
 - Scanning in another order gives the same reply, byte for byte, so long as a spoiled bundle stays first.
-- Working out a reply always ends, and never panics. That reply is sent once, to the sender, and nothing else is sent.
+- Working out a reply always ends, and never panics. Answering a datagram sends that reply once, to the sender, and nothing else is sent.
 
 **Verdicts** (src/verdicts.stet, src/shades.stet)
 - A go-ahead is for as many garments as the smallest bundle holds.
@@ -77,8 +77,8 @@ No proof covers running out of memory, or the limit of 10 seconds of work on one
 
 ## What's only tested
 - That the records in memory are what the files say, which includes how names are compared and which rows of a broken file can be read.
-- Noticing that a file has changed or broken, and putting the new records, or what's left of the old ones, into use.
-- Taking a whole datagram from the socket.
+- Noticing that a file has changed, is broken or is still being written, and putting the new records, or what's left of the old ones, into use.
+- Taking each datagram from the socket, whole and with its sender, and answering it just once.
 - Stations that ask at the same time, starting and shutting down.
 
 src/model.tests compares whole replies with a separate, plain model on random factories. src/sheets.tests writes random records as CSV and reads them back. test/factory.py runs the built server on 250,000 bundles, with good files and a broken one.
