@@ -19,11 +19,13 @@ const bundles_csv = """
 
 const shades_csv = "shade,approved_with\na,b\n"
 
-fn with_server(scene: fn()) {
+fn with_server(scene: fn()) { with_server_on(bundles_csv, shades_csv, scene) }
+
+fn with_server_on(bundles: Str, shades: Str, scene: fn()) {
   scenarios.run(
     main,
     settings: ["--listen", "127.0.0.1:8090", "--records", "records"],
-    files: [("records/bundles.csv", bundles_csv), ("records/shades.csv", shades_csv)],
+    files: [("records/bundles.csv", bundles), ("records/shades.csv", shades)],
     scene,
   )
 }
@@ -411,5 +413,65 @@ test "however either file is saved, a change that keeps its size is in use withi
           "STOP #b bundle=9 reason=shade with=8 spares=none\n"
         }
     }
+  })
+}
+
+// ## The records in example/
+
+const example_csv = """
+  bundle,style,size,panel,side,first_layer,last_layer,shade,pieces,spare
+  1001,RUN-TEE,M,body,,1,20,NAVY-A,20,no
+  1002,RUN-TEE,M,sleeve,left,1,20,NAVY-B,20,no
+  1003,RUN-TEE,M,sleeve,right,1,20,NAVY-B,20,no
+  1004,RUN-TEE,M,collar,,1,20,NAVY-A,20,no
+  1014,RUN-TEE,M,collar,,1,20,NAVY-C,20,no
+  9001,RUN-TEE,M,collar,,,,NAVY-B,25,yes
+  9002,RUN-TEE,M,collar,,,,NAVY-A,4,yes
+  9003,RUN-TEE,M,sleeve,left,,,NAVY-A,3,yes
+
+  """
+
+const example_shades = "shade,approved_with\nNAVY-A,NAVY-B\nNAVY-B,NAVY-C\n"
+const collar_row = "1004,RUN-TEE,M,collar,,1,20,NAVY-A,20,no\n"
+
+fn with_example(scene: fn()) { with_server_on(example_csv, example_shades, scene) }
+
+test "a bundle that's deleted in a save with no final line break is stopped, and no other is" {
+  with_example(() => {
+    change("bundles", example_csv.replace(collar_row, "").trim_end())
+    expect ask("CHECK #a 1001 1002 1003 1004") == "STOP #a bundle=1004 reason=unknown spares=none\n"
+    expect ask("CHECK #b 1001 1002 1003 9001") == "GO #b garments=20\n"
+    expect ask("SPOILED #c x2 1002 1001 1003 9001") == "SPARES #c bundle=1002 spares=9003\n"
+  })
+}
+
+test "a bundle that's garbled in a save with no final line break is stopped until it's mended" {
+  garbled = example_csv.replace(collar_row, "1004,RUN-TEE,M,collar,,1,20,NAVY-C,2O,no\n")
+  with_example(() => {
+    change("bundles", garbled.trim_end())
+    expect ask("CHECK #d 1001 1002 1003 1004") == "STOP #d bundle=1004 reason=unknown spares=none\n"
+
+    change("bundles", garbled.replace("2O", "20"))
+    expect ask("CHECK #d 1001 1002 1003 1004")
+      == "STOP #d bundle=1004 reason=shade with=1001 spares=9001\n"
+  })
+}
+
+test "a copy that's cut off stops just the bundles past the cut, until it's whole again" {
+  with_example(() => {
+    change("bundles", "{example_csv.cut_text("9002").0}9002,RUN")
+    expect ask("CHECK #e 1001 1002 1003 1004") == "GO #e garments=20\n"
+    expect ask("SPOILED #f x2 1002 1001 1003 1004") == "SPARES #f bundle=1002 spares=none\n"
+
+    change("bundles", example_csv)
+    expect ask("SPOILED #f x2 1002 1001 1003 1004") == "SPARES #f bundle=1002 spares=9003\n"
+  })
+}
+
+test "the bundles stay if bundles.csv is missing or has no bytes" {
+  contents: Text? = each("", none)
+  with_example(() => {
+    change("bundles", contents?.bytes)
+    expect ask("CHECK #g 1001 1002 1003 1004") == "GO #g garments=20\n"
   })
 }
