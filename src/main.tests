@@ -249,6 +249,64 @@ test "a bundle that's deleted, changed, garbled or disputed in a broken file get
   })
 }
 
+// What the cutting room does to a row.
+type Edit = keep | delete | mistype | drop_cells | add_quote
+
+fn Edit.applied_to(self, row: Str) -> Text {
+  match self {
+    :keep => "{row}\n"
+    :delete => ""
+    :mistype => "{row.replace(",9,", ",q,")}\n"
+    :drop_cells => "{row.cut_text(",m,").0}\n"
+    :add_quote => "{row.replace("tee", "\"tee")}\n"
+  }
+}
+
+type Ending = lf | crlf | no_line_break | part_of_a_row
+
+fn Ending.applied_to(self, text: Str) -> Text {
+  match self {
+    :lf => text
+    :crlf => text.replace("\n", "\r\n")
+    :no_line_break => text.trim_end()
+    :part_of_a_row => "{text}7,te"
+  }
+}
+
+test "however bundles.csv is edited and ends, just the bundles whose rows are intact are used" (
+  edits: [Edit; 3],
+  ending: Ending,
+  is_shades_broken: Bool,
+) {
+  header = "{bundles_csv.lines()[0]}\n"
+  rows = ["0,tee,m,body,,1,20,a,9,no", "1,tee,m,collar,,1,20,b,9,no", "2,tee,m,collar,,,,a,9,yes"]
+  edited = List.filled_by(3, at => edits[at].applied_to(rows[at])).join("")
+
+  // If a file is broken and no row can be read, every bundle stays.
+  is_broken = is_shades_broken
+    or ending is :no_line_break | :part_of_a_row
+    or edits.any(it => it is not :keep | :delete)
+  stays = edits.map(it => it is :keep or (is_broken and not edits.has(:keep)))
+
+  with_server_on("{header}{rows.join("\n")}\n", shades_csv, () => {
+    if is_shades_broken { change("shades", "{shades_csv}c,\n") }
+    change("bundles", ending.applied_to("{header}{edited}"))
+    for collar in [1, 2] {
+      expect ask("CHECK #a 0 {collar}")
+        == if [0, collar].first_where(number => not stays[number]) is some(gone) {
+          "STOP #a bundle={gone} reason=unknown spares=none\n"
+        } else {
+          "GO #a garments=9\n"
+        }
+    }
+
+    if stays[0] and stays[1] {
+      spares = if stays[2] { "2" } else { "none" }
+      expect ask("SPOILED #b x1 1 0") == "SPARES #b bundle=1 spares={spares}\n"
+    }
+  })
+}
+
 test "a spare that's used up while shades.csv is broken is no longer offered" {
   with_server(() => {
     change("bundles", mixed_csv)
