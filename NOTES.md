@@ -1,8 +1,7 @@
 # Notes
 
 ## Open questions about the spec
-- **What counts while a records file is broken?** Rule 7 wants no go-ahead from it, and no stop to the line. So nothing new counts until both files are mended, but a withdrawal does, and only the scans that it touches stop. A bundle or an approval whose own row is garbled counts as withdrawn, except as the next question says. What's withdrawn stays so until both files are mended, even an approval that's back in a good shades.csv.
-- **What if a broken file has lost rows?** A lost row looks like a deleted one, so the two halves of rule 7 pull apart. A lost approval stops counting, even if all of shades.csv is missing, since a pause costs less than a ruined garment. So does one on a last line with no line break, since `A1` there may be the start of `A12`. But if bundles.csv is cut off, or has no readable row, a bundle with no readable row stays in use, or the whole line would stop. **So a bundle that's deleted or garbled in a save with no final line break still gets a go-ahead.** The alternative is to stop every bundle that has no row.
+- **What counts while a records file is broken?** Rule 7 wants no go-ahead from it, and no stop to the line. So nothing new counts until both files are mended, but a withdrawal does, and only the scans that it touches stop. A bundle or an approval whose own row is garbled counts as withdrawn, except as rule 7 says. What's withdrawn stays so until both files are mended, even an approval that's back in a good shades.csv.
 - **Does an unfinished last row of bundles.csv count?** Yes, if it can be read, since it may be a real change. So a last cell that's cut short can withdraw what nobody touched, as when `yes` is lost, or bundle 13 is read as 1. The alternative is to miss a change in that row.
 - **When is a file whole?** When it ends with a line break and has been left alone for a second. So an export that dies at a line break, even after the header, withdraws every bundle after it. And while bundles.csv is written in place every second, as by appending, nothing new counts and a deleted bundle stays. A closing row in each file would settle both, but the cutting room would have to write it.
 - **What do layer numbers have to do?** Piece 7 is sewn to piece 7, so numbered bundles have to cover exactly the same layers. They needn't come from one lay, since a garment may use several fabrics. A spare that was recut has no layer numbers and goes with any. A spare that has them is held to them.
@@ -21,7 +20,11 @@
 4. If I swap in a spare that I was offered and scan again, I get a go-ahead.
 5. A spare that I'm offered holds enough pieces.
 6. The bundle that I'm told to pull is one that I scanned, and what's said to be wrong with it is true.
-7. A garbled datagram or a broken records file never gets me a go-ahead, and doesn't stop the line. An approval that I withdraw stops counting within seconds, even while a file is broken.
+7. A garbled datagram never gets me a go-ahead, and doesn't stop the line. While a records file is broken:
+   - I get no go-ahead that the last good records wouldn't give.
+   - An approval that I withdraw stops counting within seconds.
+   - A bundle with no readable row, as when I delete or garble it, gets no go-ahead and isn't offered as a spare, from a few seconds after I finish saving and however the file ends. There are just two exceptions, in which it stays as it was: bundles.csv has no readable row at all, or it's still being written.
+   - A scan that passed still does, if its own bundles and approvals have stayed listed as they were. An approval is listed only if its row has its line break.
 
 ## Other rules
 - A number that's unknown or scanned twice is reported before any other fault, and the lowest such number is the one named. One that's both is reported as unknown.
@@ -29,6 +32,8 @@
 - A bundle's clash is reported before its being empty, and that before its being unpaired. It's the clash with the lowest number, and the first of style, size, same piece, layers and shade.
 - A spare is always the same panel as the bundle that it replaces, but may be its other side. Spares with equally many pieces are listed by number.
 - A bundle that isn't marked as a spare is never suggested, even if it would fit.
+- A lost row counts as a deleted one, since a pause costs less than a ruined garment. So a copy of bundles.csv that's cut off stops the bundles past the cut, and a missing shades.csv withdraws every approval. An approval on a last line with no line break is lost too, since `A1` there may be the start of `A12`.
+- A SIGHUP says that the files are finished, so they're read at once. But if bundles.csv stops in the middle of a line, the server first waits a second to see whether it's still being written.
 - While a file is broken, a withdrawn bundle is reported as `unknown`, and a withdrawn approval as `shade`. Putting its row back has no effect until both files are mended.
 - Leading zeros in a bundle's number don't count, and replies leave them out.
 - Of a request's mistakes, a bad tag is reported first, then a bad count, then too few or too many bundles, then a bad number.

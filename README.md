@@ -46,10 +46,13 @@ The folder holds two CSV files in UTF-8, like those in [example/](example). Each
 The server reloads them within a few seconds of a change, or at SIGHUP. If either has a mistake, it logs the line, and at the start exits with code 2. If it's already running, it carries on with **what's left of the last good records after withdrawals,** until both files are mended:
 - Nothing is added: no bundle, approval, spare or higher count.
 - An approval goes unless shades.csv still has a readable row for it, with its line break.
-- A bundle takes a lower count, or stops being a spare, as its row says. It goes if its row is otherwise changed, garbled, deleted or contradicted by another.
-- If bundles.csv is cut off or has no readable row, as when it's missing, a bundle with no readable row stays as it was.
+- A bundle takes a lower count, or stops being a spare, as its row says. It goes if its row is otherwise changed, garbled, deleted or contradicted by another, however the file ends. So a copy that's cut off stops the bundles past the cut.
 
-The same goes while a file is being written in place, until it has been left alone for a second or two. It's best to write a new file and rename it over the old, which works however often it's done. A file that stops short at a line break looks whole.
+That has two limits, in which **a bundle with no readable row stays as it was, and can still get a go-ahead:**
+- bundles.csv has no readable row at all, as when it's missing or its header is wrong.
+- bundles.csv is still being written.
+
+A file that's being written in place counts as broken until it has been left alone for a second or two, so send a SIGHUP only once it's finished. It's best to write a new file and rename it over the old, which works however often it's done. A file that stops short at a line break looks whole.
 
 A million bundles load in about 2 seconds and take about 300 MB, or 800 MB during a reload or while a file is broken.
 

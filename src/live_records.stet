@@ -8,7 +8,7 @@ import tasks
 import ./records { Records }
 import ./sheets
 import ./snapshots { Snapshot }
-import ./withdrawals
+import ./withdrawals { Listing }
 
 const check_interval = 1s
 const max_unsettled_checks = 5
@@ -48,6 +48,9 @@ pub fn follow(folder: Path) {
 
     (tried, unsettled_checks) = (seen, 0)
     files = read_files(folder)
+
+    // A SIGHUP says that the files are ready, but it may have come in the middle of a write.
+    if wakening is :again(_) and files.bundles.stops_mid_line() { is_settled = false }
     if not is_settled or stamps_of(folder) != seen {
       // The folder may never be quiet, so see whether the files that were read stay the same.
       if tasks.sleep(check_interval) is not :woke { return }
@@ -98,8 +101,7 @@ fn drop_withdrawn(files: Files) {
   is_being_written = files.bundles.is_being_written()
   in_use = Live.get()
   kept = cores.compute(() => {
-    var listing = sheets.salvage(bundles_csv, shades_csv)
-    if is_being_written { listing.is_partial = true }
+    listing = Listing { ..sheets.salvage(bundles_csv, shades_csv), is_being_written }
     Frozen.of(withdrawals.apply(in_use.value, listing))
   })
 

@@ -179,7 +179,7 @@ test "however bundles.csv is broken, the line goes on, and a withdrawn approval 
     concat([mixed_csv, bad_row]),
     concat([mixed_csv, "7,\"tee\n"]),
     concat([mixed_csv, "7,t", [0xe1], ",m,back,,1,20,a,20,\n"]),
-    concat([mixed_csv[..100]]),
+    concat([mixed_csv[..mixed_csv.size - 10]]),
     concat([mixed_csv.replace("shade,", "shad,")]),
     concat([""]),
     none,
@@ -334,6 +334,21 @@ test "a file that's written slowly isn't taken for a whole one, and doesn't hold
     expect ask("CHECK #b 2 3 5") == "STOP #b bundle=5 reason=shade with=2 spares=none\n"
     wait(3s)
     expect ask("CHECK #c 1 2 3") == "STOP #c bundle=1 reason=unknown spares=none\n"
+  })
+}
+
+test "a SIGHUP in the middle of a row doesn't stop the bundles that are still to be written" {
+  with_server(() => {
+    for size in 100..bundles_csv.size by 10 {
+      reload_config([("records/bundles.csv", bundles_csv[..size])])
+      wait(300ms)
+      expect ask("CHECK #a 1 2 3") == "GO #a garments=19\n"
+    }
+
+    // Once the file is left alone, they're past the cut.
+    reload_config([("records/bundles.csv", bundles_csv[..100])])
+    wait(3s)
+    expect ask("CHECK #b 1 2 3") == "STOP #b bundle=2 reason=unknown spares=none\n"
   })
 }
 

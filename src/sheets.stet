@@ -57,7 +57,6 @@ pub fn salvage(bundles_csv: Str, shades_csv: Str) -> Listing {
     }
   })
 
-  listing.is_partial = listing.bundles.is_empty() or not bundles_csv.ends_with("\n")
   listing
 }
 

@@ -119,20 +119,13 @@ test "a bad row costs only itself when a file is salvaged" {
     "{header}1,tee,m,back,,1,20,a,20,\n{bad}\n3,\"tee\",m,back,,1,20,a,20,\n",
     "{no_shades}a,b\n{bad}\nb,c\n",
   )
-  expect listing.bundles.keys() == [1, 3] and not listing.is_partial
+  expect listing.bundles.keys() == [1, 3]
   expect listing.approvals.allows("a", "b") and listing.approvals.allows("b", "c")
 }
 
 test "a bundle is disputed if its rows differ" {
   rows = "1,tee,m,back,,1,20,a,20,\n2,tee,m,back,,1,20,a,20,\n"
   expect salvage("{header}{rows}{rows.replace("2,tee", "2,polo")}", "").disputed.keys() == [2]
-}
-
-test "rows may have been lost from a file that's cut off, or has none that can be read" {
-  row = "1,tee,m,back,,1,20,a,20,\n"
-  bundles_csv =
-    each("", row, "{header}oops\n", "{header}{row}2,te", "{header.trim()},side\n{row.trim()},\n")
-  expect salvage(bundles_csv, no_shades).is_partial
 }
 
 // ## Any records, however they're typed

@@ -30,6 +30,10 @@ pub fn Snapshot.readable_text(self) -> Text {
   }
 }
 
+pub fn Snapshot.stops_mid_line(self) -> Bool {
+  self is :opened(_, _, bytes) and bytes.last() is some(byte) and byte != '\n'
+}
+
 // Whether the file may have been written to since the snapshot was taken.
 pub fn Snapshot.is_being_written(self) -> Bool {
   match self {

@@ -9,8 +9,8 @@ import ./shades { Approvals }
 pub data Listing {
   approvals: Approvals,
   bundles: Map<Number, Bundle> = Map(),
-  disputed: Set<Number> = Set(),  // Each of these has two rows that differ.
-  is_partial: Bool = false,       // Rows of bundles.csv may have been lost, and not deleted.
+  disputed: Set<Number> = Set(),   // Each of these has two rows that differ.
+  is_being_written: Bool = false,  // More rows of bundles.csv may be on their way.
 }
 
 // Returns as much of the records as the listing still bears out.
@@ -42,8 +42,10 @@ pub fn apply(records: Records, listing: Listing) -> Records {
 // Counts fall all day, so a new count doesn't put a bundle out of use as another change does.
 fn what_remains(bundle: Bundle, listing: Listing) -> Bundle? {
   if listing.disputed.has(bundle.number) { return none }
+
+  // A lost row counts as a deleted one, unless it may yet come or the whole line would stop.
   row = listing.bundles.get(bundle.number)
-    else return if listing.is_partial { bundle } else { none }
+    else return if listing.is_being_written or listing.bundles.is_empty() { bundle } else { none }
   if Bundle { ..row, pieces: bundle.pieces, is_spare: bundle.is_spare } != bundle { return none }
   Bundle {
     ..bundle,
@@ -53,6 +55,11 @@ fn what_remains(bundle: Bundle, listing: Listing) -> Bundle? {
 }
 
 // ## What a station is promised
+
+// The only two cases in which a bundle stays without a readable row.
+spec fn keeps_unlisted_bundles(listing: Listing) -> Bool {
+  listing.bundles.size == 0 or listing.is_being_written
+}
 
 // No bundle is new, and none is different, larger or more of a spare than its row now says.
 pub proof fn no_row_is_overruled(records: Records, listing: Listing, number: Number) {
@@ -64,7 +71,7 @@ pub proof fn no_row_is_overruled(records: Records, listing: Listing, number: Num
           and bundle.pieces <= row.pieces
           and (row.is_spare or not bundle.is_spare)
       } else {
-        listing.is_partial
+        keeps_unlisted_bundles(listing)
       }
   }
 }
@@ -104,7 +111,7 @@ spec fn is_still_in_stock(bundle: Bundle, listing: Listing) -> Bool {
     and if listing.bundles.get(bundle.number) is some(row) {
       row.number == bundle.number and is_same_cut(bundle, row) and row.pieces > 0
     } else {
-      listing.is_partial
+      keeps_unlisted_bundles(listing)
     }
 }
 

@@ -28,8 +28,31 @@ test "a bundle can shrink or go, but can't grow, change or appear" {
   expect kept.bundles == records_of(remainder).bundles
 }
 
-test "a bundle with no row stays if rows may have been lost, but a disputed one doesn't" {
+test "a bundle with no row stays while the file is being written, but a disputed one doesn't" {
   records = records_of("1,tee,m,back,,1,20,a,20,\n2,tee,m,front,,1,20,a,20,")
-  listing = Listing { approvals: Approvals.new(), disputed: Set.of([Number(2)]), is_partial: true }
+  listing = Listing {
+    ..listing_of(records_of("2,tee,m,front,,1,20,a,20,")),
+    disputed: Set.of([Number(2)]),
+    is_being_written: true,
+  }
+
   expect apply(records, listing).bundles.keys() == [1]
+}
+
+test "every bundle stays if bundles.csv has no row that can be read" {
+  row = "1,tee,m,back,,1,20,a,20,"
+  records = records_of(row)
+  bundles_csv = each("", "{row}\n", header, "{header}oops\n", "{header.trim()},side\n{row},\n")
+  expect apply(records, sheets.salvage(bundles_csv, "")).bundles == records.bundles
+}
+
+test "wherever bundles.csv is cut off after its first row, just the bundles past the cut go" {
+  rows = ["1,tee,m,back,,1,20,a,20,", "2,tee,m,front,,1,20,a,20,", "3,tee,m,hood,,1,20,a,20,"]
+  records = records_of(rows.join("\n"))
+  whole = "{header}{rows.join("\r\n")}\r\n"
+  for size in header.size + rows[0].size..=whole.size {
+    copied = whole[..size]
+    expect apply(records, sheets.salvage(copied, "")).bundles
+      == records_of(rows.filter(row => copied.contains(row)).join("\n")).bundles
+  }
 }
