@@ -548,3 +548,33 @@ test "the bundles stay if bundles.csv is missing or has no bytes" {
     expect ask("CHECK #g 1001 1002 1003 1004") == "GO #g garments=20\n"
   })
 }
+
+test "a row that's cleared in a spreadsheet counts as deleted, and the file isn't broken" {
+  cleared =
+    example_csv.replace(collar_row, ",,,,,,,,,\n") + "1024,RUN-TEE,M,collar,,1,20,NAVY-A,20,no\n"
+  is_there_at_start = each(false, true)
+  with_server_on(if is_there_at_start { cleared } else { example_csv }, example_shades, () => {
+    if not is_there_at_start { change("bundles", cleared) }
+    expect ask("CHECK #h 1001 1002 1003 1024") == "GO #h garments=20\n"
+    expect ask("CHECK #i 1001 1002 1003 1004") == "STOP #i bundle=1004 reason=unknown spares=none\n"
+  })
+}
+
+test "cleared rows in shades.csv are skipped, even above the header and while a file is broken" {
+  with_server_on(example_csv, ", ,\"\"\n{example_shades},\n", () => {
+    expect ask("CHECK #j 1001 1002 1003 1004") == "GO #j garments=20\n"
+    change("bundles", "{example_csv}oops\n")
+    expect ask("CHECK #j 1001 1002 1003 1004") == "GO #j garments=20\n"
+  })
+}
+
+test "a row that's only partly cleared is a mistake, and its line number counts the cleared ones" {
+  edited = example_csv.replace("1001,", ",,,,,,,,,\n1001,").replace(collar_row, "1004,,,,,,,,,\n")
+  scenarios.run(main, autostart: false, () => {
+    write_file("records/bundles.csv", edited)
+    write_file("records/shades.csv", example_shades)
+    result = run_command("--listen 127.0.0.1:8090 --records records")
+    expect result.exit_code == 2
+    expect result.stderr.contains("bundles.csv: line 6: ")
+  })
+}
