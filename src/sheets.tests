@@ -274,3 +274,63 @@ test "both readers accept a header exactly when it has each column that's needed
   expect salvage(header, shades_csv).approvals.allows("a", "b") == is_clear
   if is_clear { expect parse(header, shades_csv).approvals.allows("a", "b") }
 }
+
+// ## Cleared rows
+
+table EmptyCell | typed: Str {
+  nothing       | ""
+  spaces        | "  "
+  other_spaces  | "\t\u{a0}"
+  quoted        | "\"\""
+  quoted_spaces | "\" \""
+}
+
+type ClearedRow = List<EmptyCell> where it.size <= 12
+
+// What stands between a file's header and its last row.
+table Middle | bundle_row: Str              | shade_row: Str {
+  good       | "2,tee,m,hood,,1,20,a,20,"   | "a,c"
+  bad_cell   | "2,,,,,,,,,"                 | "a,"
+  too_short  | "oops"                       | "oops"
+  open_quote | "2,\"tee,m,hood,,1,20,a,20," | "a,\"c"
+}
+
+// Puts a filler before each line, and the last one at the end.
+fn padded(lines: [Str], fillers: [Text], is_from_excel: Bool) -> Text {
+  var text = "{fillers[0]}\n"
+  for at, line in lines { text += "{line}\n{fillers[at + 1]}\n" }
+  if is_from_excel { "\u{feff}{text.replace("\n", "\r\n")}" } else { text }
+}
+
+test "both readers skip a row of empty cells as they do a blank line, wherever it stands" (
+  rows: [ClearedRow; 4],
+  in_bundles: Middle,
+  in_shades: Middle,
+  is_from_excel: Bool,
+) {
+  bundle_lines = [header.trim(), in_bundles.bundle_row, "1,tee,m,back,,1,20,a,20,"]
+  shade_lines = [no_shades.trim(), in_shades.shade_row, "a,b"]
+  cleared = rows.map(row => row.map(it => it.typed).join(","))
+  blank: List<Text> = ["", "", "", ""]
+  bundles_csv = padded(bundle_lines, cleared, is_from_excel)
+  shades_csv = padded(shade_lines, cleared, is_from_excel)
+  plain_bundles = padded(bundle_lines, blank, false)
+  plain_shades = padded(shade_lines, blank, false)
+
+  listing = salvage(bundles_csv, shades_csv)
+  expect listing == salvage(plain_bundles, plain_shades)
+  expect listing.bundles.has(1) and listing.approvals.allows("a", "b")
+
+  if in_bundles is :good and in_shades is :good {
+    expect parse(bundles_csv, shades_csv) == parse(plain_bundles, plain_shades)
+  } else {
+    expect problem_with(bundles_csv, shades_csv) == problem_with(plain_bundles, plain_shades)
+  }
+}
+
+test "a row with anything in any cell is read, even if that's in an extra column" {
+  at = each(0..11)
+  row = List.filled_by(11, column => if column == at { "7" } else { "" }).join(",")
+  expect problem_with("{header.trim()},note\n{row}\n").starts_with("bundles.csv: line 2: ")
+  expect problem_with("{row}\n{header}") == "bundles.csv: line 1: there's no column named bundle"
+}
