@@ -41,4 +41,7 @@
 - Styles, sizes, panels and shades are compared without regard to case, spaces around them or how an accent was typed. Different accents are different names.
 - A count of pieces or a layer number above 2^56 is refused.
 - The files' columns may be in any order and case, and extra ones are ignored. A side may be written `L` or `R`.
-- A blank line is skipped, but a row of empty cells is a mistake.
+- In either file, a blank line is skipped, and so is a row whose cells are all empty or only spaces, quoted or not. It may have any number of cells and stand anywhere, even above the header or in a broken file. Tabs and no-break spaces count as spaces.
+- A row with anything in any cell is read, even if that's in an extra column.
+- A mistake's line number counts the skipped rows.
+- A file with no final line break is broken even if its last row is one of empty cells, since that may be the start of a longer one.

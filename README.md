@@ -39,7 +39,7 @@ A scan has 2 to 64 bundles. **Include those that are already sewn in,** since on
 There's no sign-in, and a reply can be larger than its request, so listen only on the factory's own network.
 
 ## The cutting records
-The folder holds two CSV files in UTF-8, like those in [example/](example). Each must end with a line break.
+The folder holds two CSV files in UTF-8, like those in [example/](example). Each must end with a line break. A row of empty cells, which a spreadsheet writes for a cleared row, is skipped.
 - **bundles.csv** has a row for each bundle. `bundle` is up to 18 digits, `side` is `left`, `right` or blank, `pieces` is how many good ones it holds, and `spare` is `yes`, `no` or blank. Only a spare may leave its layers blank, and it then goes with any.
 - **shades.csv** has a row for each approved pair.
 

@@ -2,6 +2,7 @@
 // them all, since a verdict from part of the records could be wrong. The other rows are then only
 // read to see what has been withdrawn.
 import csv
+import unicode
 import ./bundles { Bundle, Layers, Name, Side, name_of, parse_number }
 import ./records { Records }
 import ./shades { Approvals }
@@ -69,6 +70,17 @@ fn whole_lines_of(text: Str) -> Str {
   if text.find_last('\n') is some(at) { text[..at] } else { "" }
 }
 
+// A spreadsheet exports a cleared row as empty cells, and it's skipped as a blank line is.
+fn is_cleared(cells: [Text]) -> Bool { cells.all(text => unicode.trim(text).is_empty()) }
+
+fn next_row(edit reader: csv.Reader) -> Bool {
+  while reader.next() {
+    if not is_cleared(reader.row) { return true }
+  }
+
+  false
+}
+
 fn column_name(heading: Str) -> Text { heading.trim().lower_ascii() }
 
 fn header_problem(names: [Text], columns: [Str]) -> Text? {
@@ -89,12 +101,12 @@ fn for_each_row(file: Str, text: Str, columns: [Str], read_row: fn(Row) fails Ba
   {
     // `named_reader` would refuse two extra columns of the same name.
     var reader = csv.reader(text, ',')
-    names: List<Text> = if reader.next() { reader.row.map(column_name) } else { [] }
+    names: List<Text> = if next_row(edit reader) { reader.row.map(column_name) } else { [] }
     if header_problem(names, columns) is some(problem) {
       fail BadRow { line: reader.line, problem }
     }
 
-    while reader.next() {
+    while next_row(edit reader) {
       if reader.row.size != names.size {
         fail csv.ParseError { line: reader.line, kind: :wrong_cell_count }
       }
@@ -123,7 +135,7 @@ fn for_each_readable_row(text: Str, columns: [Str], read_row: fn(Row) fails BadR
       return
     }
 
-    if step is not :row { continue }
+    if step is not :row or is_cleared(reader.row) { continue }
     if names.is_empty() {
       names = reader.row.map(column_name)
       if header_problem(names, columns) is not none { return }

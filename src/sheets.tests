@@ -82,7 +82,7 @@ test "an approval needs both of its shades" {
 }
 
 test "a file that was cut off inside a row is refused, even if the row looks whole" {
-  expect problem_with(header, each("{no_shades}a,b1", ""))
+  expect problem_with(header, each("{no_shades}a,b1", "{no_shades},", ""))
     == "shades.csv: it doesn't end with a line break, so it may be cut off"
 }
 
@@ -321,8 +321,19 @@ test "both readers skip a row of empty cells as they do a blank line, wherever i
   expect listing == salvage(plain_bundles, plain_shades)
   expect listing.bundles.has(1) and listing.approvals.allows("a", "b")
 
-  if in_bundles is :good and in_shades is :good {
+  (file, first_mistake) = if in_shades is :good {
+    (bundles_file, in_bundles)
+  } else {
+    (shades_file, in_shades)
+  }
+
+  if first_mistake is :good {
     expect parse(bundles_csv, shades_csv) == parse(plain_bundles, plain_shades)
+  } else if first_mistake is :open_quote
+      and rows[2..].find_where(row => row.has(:quoted_spaces)) is some(at) {
+    // An open quote runs on to the next one, wherever that is, and the mistake shows there.
+    expect problem_with(bundles_csv, shades_csv)
+      .starts_with("{file}: there's text after a cell's closing quote, on line {5 + 2 * at} ")
   } else {
     expect problem_with(bundles_csv, shades_csv) == problem_with(plain_bundles, plain_shades)
   }
