@@ -123,6 +123,13 @@ test "a bad row costs only itself when a file is salvaged" {
   expect listing.approvals.allows("a", "b") and listing.approvals.allows("b", "c")
 }
 
+test "a quote that's left open costs only its own row, even with megabytes after it" {
+  note = "n".repeat(1_000)
+  rows = List.filled_by(2_000, at => "{at + 2},tee,m,back,,1,20,a,20,,{note}\n").join("")
+  listing = salvage("{header.trim()},note\n1,\"tee,m,back,,1,20,a,20,,\n{rows}", no_shades)
+  expect listing.bundles.size == 2_000 and not listing.bundles.has(1)
+}
+
 test "a bundle is disputed if its rows differ" {
   rows = "1,tee,m,back,,1,20,a,20,\n2,tee,m,back,,1,20,a,20,\n"
   expect salvage("{header}{rows}{rows.replace("2,tee", "2,polo")}", "").disputed.keys() == [2]
