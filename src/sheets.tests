@@ -130,6 +130,16 @@ test "a quote that's left open costs only its own row, even with megabytes after
   expect listing.bundles.size == 2_000 and not listing.bundles.has(1)
 }
 
+test "in either file, a row of any length is salvaged, whatever mistake comes before it" {
+  mistake = each("oops", "2,\"tee", "2,t\"ee", "\"2\"x", "2\r,tee")
+  note = "n".repeat(each(1, 3_000_000))
+  listing = salvage(
+    "{header.trim()},note\n{mistake}\n1,tee,m,back,,1,20,a,20,,{note}\n",
+    "shade,approved_with,note\n{mistake}\na,b,{note}\n",
+  )
+  expect listing.bundles.keys() == [1] and listing.approvals.allows("a", "b")
+}
+
 test "a bundle is disputed if its rows differ" {
   rows = "1,tee,m,back,,1,20,a,20,\n2,tee,m,back,,1,20,a,20,\n"
   expect salvage("{header}{rows}{rows.replace("2,tee", "2,polo")}", "").disputed.keys() == [2]

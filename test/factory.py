@@ -20,9 +20,9 @@ EMPTY = 2 * 10**17
 FIRST_SPARE = 3 * 10**17
 
 
-def replace_file(name, lines):
+def replace_file(name, lines, ending="\n"):
     with open("next.tmp", "w") as file:
-        file.writelines(line + "\n" for line in lines)
+        file.write("\n".join(lines) + ending)
     os.rename("next.tmp", f"records/{name}")
 
 
@@ -88,10 +88,10 @@ STOP = "STOP #r bundle=2001 reason=shade with=0 spares=none\n"
 GO = "GO #r garments=20\n"
 
 
-def await_change(before, after):
+def await_change(before, after, request="CHECK #r 0 2001"):
     deadline = time.monotonic() + 40
-    while (reply := ask("CHECK #r 0 2001")) == before:
-        assert time.monotonic() < deadline, "the change to shades.csv was never used"
+    while (reply := ask(request)) == before:
+        assert time.monotonic() < deadline, "the change was never used"
     assert reply == after, reply
 
 
@@ -110,6 +110,13 @@ def withdraw_while_broken():
     largest_requests()
 
 
+def garble_the_first_row():
+    header, first, *rows = bundle_rows()
+    replace_file("bundles.csv", [",,,", header, '"' + first, *rows], ending="")
+    await_change(GO, "STOP #r bundle=0 reason=unknown spares=none\n", "CHECK #r 0 1")
+    largest_requests()
+
+
 def main():
     os.mkdir("records")
     replace_file("bundles.csv", bundle_rows())
@@ -122,6 +129,7 @@ def main():
         timed("5,000 scans from 50 stations", whole_line)
         timed("a reload", lambda: reload_while_asked(server))
         timed("a withdrawal while bundles.csv is broken", withdraw_while_broken)
+        timed("a quote that's left open in the first row", garble_the_first_row)
         server.terminate()
         assert server.wait(10) == 0
     finally:
