@@ -44,4 +44,5 @@
 - In either file, a blank line is skipped, and so is a row whose cells are all empty or only spaces, quoted or not. It may have any number of cells and stand anywhere, even above the header or in a broken file. Tabs and no-break spaces count as spaces.
 - A row with anything in any cell is read, even if that's in an extra column.
 - A mistake's line number counts the skipped rows.
+- A stray quote costs only its own row. But if a later one closes it at the end of a cell, the lines between are that cell's text, and not rows.
 - A file with no final line break is broken even if its last row is one of empty cells, since that may be the start of a longer one.

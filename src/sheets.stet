@@ -122,6 +122,9 @@ fn for_each_row(file: Str, text: Str, columns: [Str], read_row: fn(Row) fails Ba
 fn for_each_readable_row(text: Str, columns: [Str], read_row: fn(Row) fails BadRow) {
   var reader = csv.line_reader(','), names = List<Text>(), lines = text.split('\n')
   reader.reread_after_error = true
+
+  // The rows that an open quote runs over are only read again if they're within this limit.
+  reader.max_row_bytes = Size.largest()
   loop {
     invariant names.size == 0 or every column in columns { names.has(column) }
 
