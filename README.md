@@ -71,17 +71,18 @@ These hold for any datagram and any records in memory. src/promises.stet defines
 - The offending bundle was scanned, and the reason given is true of it. The bundle, the reason and `with=` are the ones that come first in the order that NOTES.md gives.
 - The spares that are found for a bundle are exactly the other spares of its panel that would get a go-ahead in its place and hold enough pieces. For a stop, that's as many as the smallest other bundle, and for spoiled panels it's the count. They come smallest first, then by number, and each only once. An unknown or repeated number gets none.
 
-**Broken files** (src/withdrawals.stet, src/sheets.stet). The first two start from the rows that were salvaged, and finding those is only tested.
+**Broken files** (src/withdrawals.stet, src/sheets.stet). The first three start from the rows that were salvaged. Finding those, and telling whether the file is still being written, are only tested.
 - After withdrawals, a scan passes only if it passed before and its shades are all still listed as approved. No bundle is new, or is cut differently, larger or more of a spare than it was, or than its row says.
+- A bundle with no salvaged row is in no scan that passes, and is no spare for any, so long as some row of bundles.csv was salvaged and it isn't being written.
 - A scan that passed still does, if its own bundles and approvals weren't touched. A bundle whose row is as it was stays as it was.
 - No text makes the CSV parsing, the salvaging or the withdrawing panic.
 
 No proof covers running out of memory, or the limit of 10 seconds of work on one request.
 
 ## What's only tested
-- That the records in memory are what the files say, which includes how names are compared and which rows of a broken file can be read.
+- That the records in memory are what the files say, which includes how names are compared, that cleared rows are skipped, and which rows of a broken file can be read.
 - Noticing that a file has changed, is broken or is still being written, and putting the new records, or what's left of the old ones, into use.
 - Taking each datagram from the socket, whole and with its sender, and answering it just once.
 - Stations that ask at the same time, starting and shutting down.
 
-src/model.tests compares whole replies with a separate, plain model on random factories. src/sheets.tests writes random records as CSV and reads them back. test/factory.py runs the built server on 250,000 bundles, with good files and a broken one.
+src/model.tests compares whole replies with a separate, plain model on random factories. src/sheets.tests writes random records as CSV and reads them back. test/factory.py runs the built server on 250,000 bundles, with good files and broken ones.

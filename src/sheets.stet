@@ -43,6 +43,8 @@ pub fn parse(bundles_csv: Str, shades_csv: Str) -> Records fails BadSheet {
 
 // Reads what it can of files that `parse` refused.
 pub fn salvage(bundles_csv: Str, shades_csv: Str) -> Listing {
+  // Nothing in the text, such as how it ends, can excuse a missing row.
+  claim not result.is_being_written
   claim never panics
 
   // A row that's cut short may name another pair, such as one that has just been withdrawn.

@@ -1,7 +1,7 @@
 // What the server goes by while a records file is broken. Nothing new is taken from the files, but
 // whatever they've withdrawn is dropped, so a mistake in one row can't keep an old approval alive.
 import ./bundles { Bundle, Name, Number }
-import ./promises { are_approved_in, belong_together, is_same_cut }
+import ./promises { are_approved_in, belong_together, can_replace, is_same_cut }
 import ./records { Records }
 import ./shades { Approvals }
 
@@ -73,6 +73,23 @@ pub proof fn no_row_is_overruled(records: Records, listing: Listing, number: Num
       } else {
         keeps_unlisted_bundles(listing)
       }
+  }
+}
+
+// A bundle that the cutting room pulled is in no go-ahead, and isn't a spare for anything.
+pub proof fn a_pulled_bundle_is_never_sewn(
+  records: Records,
+  listing: Listing,
+  pulled: Bundle,
+  scan: [Number],
+  replaced: Number,
+) {
+  require not listing.bundles.has(pulled.number), not listing.is_being_written
+  require any number: Number { listing.bundles.has(number) }
+
+  claim if apply(records, listing) returns kept {
+    (if scan.has(pulled.number) { not belong_together(kept, scan) })
+      and (if scan.has(replaced) { not can_replace(kept, scan, replaced, pulled) })
   }
 }
 
