@@ -1,17 +1,7 @@
 # Notes
 
 ## Open questions about the spec
-- **What counts while a records file is broken?** Rule 7 wants no go-ahead from it, and no stop to the line. So nothing new counts until both files are mended, but a withdrawal does, and only the scans that it touches stop. A bundle or an approval whose own row is garbled counts as withdrawn, except as rule 7 says. What's withdrawn stays so until both files are mended, even an approval that's back in a good shades.csv.
-- **Does an unfinished last row of bundles.csv count?** Yes, if it can be read, since it may be a real change. So a last cell that's cut short can withdraw what nobody touched, as when `yes` is lost, or bundle 13 is read as 1. The alternative is to miss a change in that row.
-- **When is a file whole?** When it ends with a line break and has been left alone for a second. So an export that dies at a line break, even after the header, withdraws every bundle after it. And while bundles.csv is written in place every second, as by appending, nothing new counts and a deleted bundle stays. A closing row in each file would settle both, but the cutting room would have to write it.
-- **What do layer numbers have to do?** Piece 7 is sewn to piece 7, so numbered bundles have to cover exactly the same layers. They needn't come from one lay, since a garment may use several fabrics. A spare that was recut has no layer numbers and goes with any. A spare that has them is held to them.
-- **May a station scan a left without its right?** No. Otherwise the two sleeves could be sewn on in two scans, and their shades never compared.
-- **Is a scan the whole garment?** It needn't be, and the server remembers no earlier scan. So a station has to scan the bundles that are already sewn in too, or their shades aren't compared.
-- **What if two bundles are wrong,** as when both sleeves clash with both front and back? The spec speaks of one offending bundle, so one is named. No single spare would pass the check, so none is offered.
-- **How many pieces are enough?** In place of an offending bundle, as many as the smallest of the other bundles holds. For spoiled panels, as many as the station asks for, but a `SPOILED` that gets a `STOP` goes by the first rule.
-- **May a bundle hold more pieces than it has layers?** Yes, since a layer may yield several. So 200 typed for 20 is believed, and such a spare is offered for 200. The alternative is to refuse that row.
-- **Is a suggested spare reserved?** No. The server only reads the cutting records, so two stations may be offered the same spare until the cutting room lowers its count.
-- **Is a shade pairing approved for one style, or for all?** For all, and in both directions. A shade always goes with itself.
+None.
 
 ## Rules that must always hold
 1. I get a go-ahead exactly when my bundles belong together. Each is in the records, is scanned once and has pieces left. Every two have the same style and size, the same layers if both are numbered, and the same shade or an approved pair. No piece comes twice, and every left has its right and every right its left.
@@ -27,22 +17,40 @@
    - A scan that passed still does, if its own bundles and approvals have stayed listed as they were. An approval is listed only if its row has its line break.
 
 ## Other rules
+### Scans and replies
+- Piece 7 is sewn to piece 7, so numbered bundles have to cover exactly the same layers. They needn't come from one lay, since a garment may use several fabrics. A spare that was recut has no layer numbers and goes with any. A spare that has them is held to them.
+- A station may not scan a left without its right. Otherwise the two sleeves could be sewn on in two scans, and their shades never compared.
+- A scan needn't be the whole garment, and the server remembers no earlier scan. So a station has to scan the bundles that are already sewn in too, or their shades aren't compared.
+- A shade pairing is approved for all styles, and in both directions. A shade always goes with itself.
 - A number that's unknown or scanned twice is reported before any other fault, and the lowest such number is the one named. One that's both is reported as unknown.
 - Otherwise the blame goes to a faulty bundle that has a spare, then to the one with the most clashes, then to the highest number.
 - A bundle's clash is reported before its being empty, and that before its being unpaired. It's the clash with the lowest number, and the first of style, size, same piece, layers and shade.
-- A spare is always the same panel as the bundle that it replaces, but may be its other side. Spares with equally many pieces are listed by number.
-- A bundle that isn't marked as a spare is never suggested, even if it would fit.
-- A lost row counts as a deleted one, since a pause costs less than a ruined garment. So a copy of bundles.csv that's cut off stops the bundles past the cut, and a missing shades.csv withdraws every approval. An approval on a last line with no line break is lost too, since `A1` there may be the start of `A12`.
-- A SIGHUP says that the files are finished, so they're read at once. But if bundles.csv stops in the middle of a line, the server first waits a second to see whether it's still being written.
-- While a file is broken, a withdrawn bundle is reported as `unknown`, and a withdrawn approval as `shade`. Putting its row back has no effect until both files are mended.
+- If two bundles are wrong, as when both sleeves clash with both front and back, one is named. No single spare would pass the check, so none is offered.
 - Leading zeros in a bundle's number don't count, and replies leave them out.
 - Of a request's mistakes, a bad tag is reported first, then a bad count, then too few or too many bundles, then a bad number.
 - Commands are in capitals. A reply to a bad tag has just `#` for its tag.
+
+### Spares
+- A spare is always the same panel as the bundle that it replaces, but may be its other side. Spares with equally many pieces are listed by number.
+- A bundle that isn't marked as a spare is never suggested, even if it would fit.
+- In place of an offending bundle, enough pieces are as many as the smallest of the other bundles holds. For spoiled panels, they're as many as the station asks for. But a `SPOILED` that's stopped gets the very `STOP` that `CHECK` would, so its count plays no part.
+- A suggested spare isn't reserved. The server only reads the cutting records, so two stations may be offered the same spare until the cutting room lowers its count.
+
+### Reading the files
 - Styles, sizes, panels and shades are compared without regard to case, spaces around them or how an accent was typed. Different accents are different names.
 - A count of pieces or a layer number above 2^56 is refused.
+- A bundle may hold more pieces than it has layers, since a layer may yield several. So 200 typed for 20 is believed, and such a spare is offered for 200.
 - The files' columns may be in any order and case, and extra ones are ignored. A side may be written `L` or `R`.
 - In either file, a blank line is skipped, and so is a row whose cells are all empty or only spaces, quoted or not. It may have any number of cells and stand anywhere, even above the header or in a broken file. Tabs and no-break spaces count as spaces.
 - A row with anything in any cell is read, even if that's in an extra column.
 - A mistake's line number counts the skipped rows.
-- A stray quote costs only its own row. But if a later one closes it at the end of a cell, the lines between are that cell's text, and not rows.
+- A file is whole when it ends with a line break and has been left alone for a second. It has no closing row. So an export that dies at a line break, even after the header, withdraws every bundle after it. And while bundles.csv is written in place every second, as by appending, nothing new counts and a deleted bundle stays.
 - A file with no final line break is broken even if its last row is one of empty cells, since that may be the start of a longer one.
+- A SIGHUP says that the files are finished, so they're read at once. But if bundles.csv stops in the middle of a line, the server first waits a second to see whether it's still being written.
+
+### While a file is broken
+- Nothing new counts until both files are mended, but a withdrawal does, and only the scans that it touches stop. A bundle or an approval whose own row is garbled counts as withdrawn, with rule 7's two exceptions.
+- A withdrawn bundle is reported as `unknown`, and a withdrawn approval as `shade`. It stays withdrawn until both files are mended, even if its row is put back, and even an approval that's back in a good shades.csv.
+- A lost row counts as a deleted one, since a pause costs less than a ruined garment. So a copy of bundles.csv that's cut off stops the bundles past the cut, and a missing shades.csv withdraws every approval. An approval on a last line with no line break is lost too, since `A1` there may be the start of `A12`.
+- An unfinished last row of bundles.csv counts if it can be read, since it may be a real change. So a last cell that's cut short can withdraw what nobody touched, as when `yes` is lost, or bundle 13 is read as 1.
+- A stray quote costs only its own row. But if a later one closes it at the end of a cell, the lines between are that cell's text, and not rows.
