@@ -15,6 +15,9 @@ None.
    - An approval that I withdraw stops counting within seconds.
    - A bundle with no readable row, as when I delete or garble it, gets no go-ahead and isn't offered as a spare, from a few seconds after I finish saving and however the file ends. There are just two exceptions, in which it stays as it was: bundles.csv has no readable row at all, or it's still being written.
    - A scan that passed still does, if its own bundles and approvals have stayed listed as they were. An approval is listed only if its row has its line break.
+8. If I make all the swaps that I'm given and scan again, I get a go-ahead for the garments that I was promised.
+9. I'm never told to pull a bundle that I marked as sewn in.
+10. I'm never told `swaps=none` when there's a plan, or given more swaps than are needed.
 
 ## Other rules
 ### Scans and replies
@@ -25,7 +28,7 @@ None.
 - A number that's unknown or scanned twice is reported before any other fault, and the lowest such number is the one named. One that's both is reported as unknown.
 - Otherwise the blame goes to a faulty bundle that has a spare, then to the one with the most clashes, then to the highest number.
 - A bundle's clash is reported before its being empty, and that before its being unpaired. It's the clash with the lowest number, and the first of style, size, same piece, layers and shade.
-- If two bundles are wrong, as when both sleeves clash with both front and back, one is named. No single spare would pass the check, so none is offered.
+- If two bundles are wrong, as when both sleeves clash with both front and back, one is named. No single spare would pass the check, so `CHECK` offers none, and it takes a `REPLACE` to mend both.
 - Leading zeros in a bundle's number don't count, and replies leave them out.
 - Of a request's mistakes, a bad tag is reported first, then a bad count, then too few or too many bundles, then a bad number.
 - Commands are in capitals. A reply to a bad tag has just `#` for its tag.
@@ -35,6 +38,14 @@ None.
 - A bundle that isn't marked as a spare is never suggested, even if it would fit.
 - In place of an offending bundle, enough pieces are as many as the smallest of the other bundles holds. For spoiled panels, they're as many as the station asks for. But a `SPOILED` that's stopped gets the very `STOP` that `CHECK` would, so its count plays no part.
 - A suggested spare isn't reserved. The server only reads the cutting records, so two stations may be offered the same spare until the cutting room lowers its count.
+
+### Plans
+- A plan has one to four swaps, pulls no starred bundle and keeps at least one. Each pulled bundle gets its own spare of the same panel from outside the scan, which holds as many pieces as the smallest bundle that stays.
+- The best plan has the fewest swaps, then the most garments, the fewest pieces in its spares, the fewest changes of side, and the lowest numbers.
+- Having no side counts as a side of its own. So a lone left may be swapped for a spare of its panel that has no side, as `CHECK` allows, and that's a change of side.
+- A scanned bundle is never used as a spare, even if it's marked as one and the plan pulls it.
+- A star doesn't excuse a fault. If a starred bundle is empty, or two of them clash, there's no plan.
+- A search that gives up says `too_hard` even if it has found a plan, since that may not be the best.
 
 ### Reading the files
 - Styles, sizes, panels and shades are compared without regard to case, spaces around them or how an accent was typed. Different accents are different names.
