@@ -225,14 +225,13 @@ test "the model is compared on every kind of answer" {
 }
 
 test "any bytes after a command get one short line, and no go-ahead without records" (
-  is_check: Bool,
   bytes: List<u8>,
 ) {
   records = sheets.parse(
     "bundle,style,size,panel,side,first_layer,last_layer,shade,pieces,spare\n",
     "shade,approved_with\n",
   )
-  start = if is_check { "CHECK #t " } else { "SPOILED #t x1 " }
+  start = each("CHECK #t ", "SPOILED #t x1 ", "REPLACE #t ", "REPLACE #t *")
   reply = protocol.reply_to(records, concat([start, bytes])) else panic("a command gets a reply")
   expect reply.starts_with("ERROR #t ") or reply.starts_with("STOP #t ")
   expect reply.size < 100 and reply.lines().size == 1

@@ -2,9 +2,10 @@
 import ./bundles { Number, parse_number }
 import ./promises { belong_together }
 import ./records { Records }
+import ./remedies { Remedy }
 import ./rules { Fault }
-import ./scans { Numbers, Scan }
-import ./verdicts { Stop }
+import ./scans { MarkedScan, Numbers, Scan }
+import ./verdicts { Stop, Verdict }
 import ./wire
 
 // With this many, the longest reply is under 600 bytes, so it isn't split into fragments.
@@ -12,8 +13,13 @@ const max_spares_listed = 20
 const max_tag_size = 32
 const tag_characters = ascii_set_where(c => c is 'a'..='z' | 'A'..='Z' | '0'..='9' | '-' | '_')
 
-type Command = check | spoiled
-type Request = check(Numbers) | spoiled(Numbers, needed: Size)  // The spoiled bundle comes first.
+type Command = check | spoiled | replace
+
+type Request =
+  | check(Numbers)
+  | spoiled(Numbers, needed: Size)  // The spoiled bundle comes first.
+  | replace(Numbers, sewn_in: List<Number>)
+
 type Mistake = bad_tag | bad_number | bad_count | too_few_bundles | too_many_bundles
 
 // Returns none for a datagram that doesn't begin with a command. No reply begins with one, so two
@@ -23,7 +29,8 @@ pub fn reply_to(records: Records, datagram: [u8]) -> Text? {
 
   // Every number in the datagram counts, and nothing garbled gets a go-ahead.
   claim (result is some(reply) and reply.starts_with("GO"))
-    == (wire.is_check(sent) and belong_together(records, wire.numbers_in(sent[2..])))
+    == ((wire.is_check(sent) and belong_together(records, wire.numbers_in(sent[2..])))
+      or (wire.is_replace(sent) and belong_together(records, wire.marked_numbers_in(sent[2..]))))
 
   // A request gets the verdict on its own numbers, with its own tag.
   claim if wire.is_check(sent) {
@@ -42,7 +49,7 @@ pub fn reply_to(records: Records, datagram: [u8]) -> Text? {
 
   // Anything else gets an error if it begins with a command, and otherwise nothing.
   claim (result is not none) == wire.has_command(sent)
-  claim if result is some(reply) and not wire.is_check(sent) and not wire.is_spoiled(sent) {
+  claim if result is some(reply) and not wire.is_request(sent) {
     reply.starts_with("ERROR ") and reply == wire.error_line(sent)
   }
 
@@ -60,10 +67,7 @@ pub fn reply_to(records: Records, datagram: [u8]) -> Text? {
     :check(numbers) => {
       scan = Scan(numbers)
       proof promises.reordering_keeps_belonging(records, scan.numbers, numbers)
-      match verdicts.check(records, scan) {
-        :go(garments) => "GO {tag} garments={garments}\n"
-        :stop(stop) => stop_line(tag, stop)
-      }
+      verdict_line(tag, verdicts.check(records, scan))
     }
     :spoiled(numbers, needed) => match verdicts.replace_spoiled(
       records,
@@ -73,6 +77,10 @@ pub fn reply_to(records: Records, datagram: [u8]) -> Text? {
     ) {
       :spares(spares) => "SPARES {tag} bundle={numbers[0]} {spare_fields(spares)}\n"
       :stop(stop) => stop_line(tag, stop)
+    }
+    :replace(numbers, sewn_in) => {
+      marked = MarkedScan(numbers, sewn_in)
+      remedy_line(tag, remedies.find(records, marked))
     }
   }
 }
@@ -111,6 +119,7 @@ pub proof fn order_changes_no_reply(records: Records, a: [u8], b: [u8]) {
 table command_named(word: Str) -> Command? {
   "CHECK"   => :check
   "SPOILED" => :spoiled
+  "REPLACE" => :replace
   else      => none
 }
 
@@ -128,6 +137,10 @@ fn parse_request(command: Command, words: [Str]) -> Request fails Mistake {
     :spoiled => {
       needed = parse_count(words.first() else fail :bad_count) else fail :bad_count
       :spoiled(parse_numbers(words[1..]), needed)
+    }
+    :replace => {
+      numbers = parse_numbers(words.map(word => word.trim_prefix("*")))
+      :replace(numbers, words.filter_map(word => parse_number(try word.strip_prefix("*"))))
     }
   }
 }
@@ -153,6 +166,22 @@ fn parse_numbers(words: [Str]) -> Numbers fails Mistake {
 // ## Replies
 
 fn error_line(tag: Str, mistake: Mistake) -> Text { "ERROR {tag} reason={mistake.name}\n" }
+
+fn verdict_line(tag: Str, verdict: Verdict) -> Text {
+  claim result == wire.verdict_line(tag, verdict)
+
+  match verdict {
+    :go(garments) => "GO {tag} garments={garments}\n"
+    :stop(stop) => stop_line(tag, stop)
+  }
+}
+
+fn remedy_line(tag: Str, remedy: Remedy) -> Text {
+  match remedy {
+    :as_checked(verdict) => verdict_line(tag, verdict)
+    :too_hard => "ERROR {tag} reason=too_hard\n"
+  }
+}
 
 fn stop_line(tag: Str, stop: Stop) -> Text {
   claim result == wire.stop_line(tag, stop)

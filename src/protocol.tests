@@ -185,3 +185,23 @@ test "spoiled panels need a count and the rest of the garment" {
   expect ask("SPOILED", arguments) == "ERROR reason=bad_count"
   expect ask("SPOILED", "x2 11") == "ERROR reason=too_few_bundles"
 }
+
+// ## REPLACE
+
+test "a scan that passes or was misread gets what CHECK gives, starred or not" {
+  scan = each("11 12 13 14", "*11 12", "*11 *012", "11 *11", "*11 *11 2", "*99 11 2", "99 *98")
+  expect ask("REPLACE", scan) == ask("CHECK", scan.replace("*", ""))
+}
+
+test "a star counts only just before a number, and only in REPLACE" {
+  word = each("**12", "12*", "1*2", "*", "*12*", "* 12", "*-12", "*1000000000000000000")
+  expect ask("REPLACE", "11 {word}") == "ERROR reason=bad_number"
+  expect ask("CHECK", "11 *12") == "ERROR reason=bad_number"
+  expect ask("SPOILED", each("x1 11 *12", "x1 *11 12")) == "ERROR reason=bad_number"
+}
+
+test "REPLACE takes as many bundles as CHECK does" {
+  expect ask("REPLACE", each("", "*11", "**")) == "ERROR reason=too_few_bundles"
+  expect ask("REPLACE", " *11".repeat(64)) == "STOP bundle=11 reason=scanned_twice spares=none"
+  expect ask("REPLACE", " *11".repeat(65)) == "ERROR reason=too_many_bundles"
+}

@@ -22,3 +22,10 @@ pub proof fn order_is_forgotten(a: Numbers, b: Numbers) {
 
   claim identical(Scan(a), Scan(b))
 }
+
+// A scan in which some bundles are marked as already sewn in. It forgets their order too.
+pub type MarkedScan { pub readonly scan: Scan, pub readonly sewn_in: List<Number> }
+
+pub fn MarkedScan.new(numbers: Numbers, sewn_in: [Number]) -> MarkedScan {
+  MarkedScan { scan: Scan(numbers), sewn_in: sewn_in.sorted() }
+}

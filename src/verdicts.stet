@@ -165,7 +165,7 @@ fn find_stop(records: Records, scan: Scan) -> Stop? {
   suspects.max_by(suspect => suspect.rank())?.stop
 }
 
-fn find_misread(records: Records, scan: Scan) -> Stop? {
+pub fn find_misread(records: Records, scan: Scan) -> Stop? {
   claim (result is none) == are_known_and_distinct(records, scan.numbers)
   claim if result is some(stop) { is_right(records, scan, stop) }
   claim if result is some(stop) {
@@ -223,7 +223,7 @@ fn spares_for(records: Records, scan: Scan, replaced: Number, needed: Size) -> L
 
 // ## The scanned bundles
 
-fn look_up(records: Records, scan: Scan) -> List<Bundle> {
+pub fn look_up(records: Records, scan: Scan) -> List<Bundle> {
   proved require are_known_and_distinct(records, scan.numbers)
 
   claim result == bundles_of(records, scan.numbers)

@@ -53,8 +53,27 @@ pub spec fn is_spoiled(words: [List<u8>]) -> Bool {
     and is_scan(words[3..])
 }
 
+pub spec fn is_starred(word: [u8]) -> Bool { word.size > 0 and word[0] == '*' }
+
+pub spec fn without_stars(words: [List<u8>]) -> [List<u8>] {
+  words.map(word => if is_starred(word) { word[1..] } else { word })
+}
+
+pub spec fn marked_numbers_in(words: [List<u8>]) -> [Number] { numbers_in(without_stars(words)) }
+
+pub spec fn is_replace(words: [List<u8>]) -> Bool {
+  words.size >= 2
+    and words[0] == "REPLACE"
+    and is_tag(words[1])
+    and is_scan(without_stars(words[2..]))
+}
+
+pub spec fn is_request(words: [List<u8>]) -> Bool {
+  is_check(words) or is_spoiled(words) or is_replace(words)
+}
+
 pub spec fn has_command(words: [List<u8>]) -> Bool {
-  words.size > 0 and (words[0] == "CHECK" or words[0] == "SPOILED")
+  words.size > 0 and (words[0] == "CHECK" or words[0] == "SPOILED" or words[0] == "REPLACE")
 }
 
 // ## Replies
@@ -80,7 +99,7 @@ pub spec fn error_line(words: [List<u8>]) -> [u8] {
 }
 
 spec fn mistake_after_tag(command: [u8], words: [List<u8>]) -> [u8] {
-  if command == "CHECK" { return mistake_in_scan(words) }
+  if command == "CHECK" or command == "REPLACE" { return mistake_in_scan(words) }
   if words.size == 0 or not is_count(words[0]) { "bad_count" } else { mistake_in_scan(words[1..]) }
 }
 

@@ -1,0 +1,18 @@
+// Tells a station everything that it has to swap before it may sew.
+import ./records { Records }
+import ./rules
+import ./scans { MarkedScan }
+import ./verdicts { Verdict }
+
+pub type Remedy = as_checked(Verdict) | too_hard
+
+pub fn find(records: Records, marked: MarkedScan) -> Remedy {
+  if verdicts.find_misread(records, marked.scan) is some(stop) { return :as_checked(:stop(stop)) }
+
+  scanned = verdicts.look_up(records, marked.scan)
+  if scanned.all(bundle => rules.fault_of(records.approvals, bundle, scanned) is none) {
+    return :as_checked(verdicts.check(records, marked.scan))
+  }
+
+  :too_hard  // There's no search for a plan yet.
+}
