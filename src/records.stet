@@ -43,6 +43,8 @@ pub fn Records.add(edit self, bundle: Bundle) -> Bool {
 }
 
 pub fn Records.spares_on(self, shelf: Shelf) -> [Bundle] {
+  from self
+
   claim promises.are_distinct(result)
   claim every spare in result {
     spare.is_spare and shelf_of(spare) == shelf and @bundles.get(spare.number) == spare

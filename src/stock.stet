@@ -1,0 +1,108 @@
+// The spares that are worth trying in a job.
+import ./bundles { Bundle, Layers, Name, Side }
+import ./jobs { Job, Place, max_swaps }
+import ./palettes { Palette, Swatch }
+import ./records { Records, Shelf }
+
+// A spare for one place. If it's used, the scanned bundles that it clashes with have to go too.
+pub data Option { spare: Swatch, changes_side: Bool, rivals: List<Place> }
+
+// A place's options, with the best first in each list.
+pub data Options { all: List<Option>, by_layers: Map<Layers?, List<Option>> }
+
+// There are options for each scanned bundle, in the job's order.
+pub data Stock { palette: Palette, options: List<Options> }
+
+pub fn Stock.new(records: Records, job: Job) -> Stock {
+  from records
+
+  spares = List.filled_by(job.scanned.size, place => best_of_each_kind(records, job, place))
+  var shades = Set.of(job.scanned.map(bundle => bundle.shade))
+  for kinds in spares {
+    for spare in kinds { shades.add(spare.shade) }
+  }
+
+  palette = Palette(records.approvals, shades)
+  scanned = job.scanned.map(bundle => palette.swatch_of(bundle))
+  options = List.filled_by(job.scanned.size, place => {
+    Options(spares[place].filter_map(spare => option_for(job, palette, scanned, place, spare)))
+  })
+
+  Stock { palette, options }
+}
+
+fn Options.new(take all: List<Option>) -> Options {
+  all.sort_by(option => option.rank())
+  Options { by_layers: all.group_by(option => option.spare.bundle.layers), all }
+}
+
+// Lower is better, by the same order as for whole plans.
+pub fn Option.rank(self) -> (Int, Bool, Int) {
+  (@spare.bundle.pieces, @changes_side, @spare.bundle.number)
+}
+
+// Returns the options that go with these layers, as two lists.
+pub fn Options.going_with(self, layers: Layers?) -> ([Option], [Option]) {
+  if layers is none { (@all, []) } else { (@with_layers(none), @with_layers(layers)) }
+}
+
+fn Options.with_layers(self, layers: Layers?) -> [Option] {
+  if @by_layers.get(layers) is some(options) { options } else { [] }
+}
+
+// Spares of one kind, on one shelf, go with just the same bundles.
+data Kind { side: Side?, layers: Layers?, shade: Str }
+
+// Of each kind, a best plan can only use the smallest spare that holds enough.
+fn best_of_each_kind(records: Records, job: Job, place: Place) -> List<read Bundle> {
+  from records
+
+  if not job.may_pull(place) { return [] }
+
+  pulled = job.scanned[place]
+  anchor = job.scanned[job.anchor]
+  needs_a_side = job.needs_a_side(pulled)
+  in_scan = Set.of(job.scanned.map(bundle => bundle.number))
+  var best = Map<Kind, read Bundle>()
+  for spare in records.spares_on(Shelf {
+    style: anchor.style,
+    size: anchor.size,
+    panel: pulled.panel,
+  }) {
+    if spare.pieces < anchor.pieces or (spare.side is not none) != needs_a_side { continue }
+    if in_scan.has(spare.number) or not records.approvals.allows(spare.shade, anchor.shade) {
+      continue
+    }
+
+    kind = Kind { side: spare.side, layers: spare.layers, shade: spare.shade }
+    if best.get(kind) is some(other)
+        and (other.pieces, other.number) < (spare.pieces, spare.number) {
+      continue
+    }
+
+    best[kind] = spare
+  }
+
+  best.values()
+}
+
+// Returns none if the spare clashes with too many bundles, or with one that has to stay.
+fn option_for(
+  job: Job,
+  palette: Palette,
+  scanned: [Swatch],
+  place: Place,
+  spare: Bundle,
+) -> Option? {
+  from spare
+
+  swatch = palette.swatch_of(spare)
+  var rivals = List<Place>()
+  for other, bundle in scanned {
+    if other == place or palette.agree(swatch, bundle) { continue }
+    if rivals.size + 1 == max_swaps or not job.may_pull(other) { return none }
+    rivals.push(other)
+  }
+
+  Option { spare: swatch, changes_side: spare.side != job.scanned[place].side, rivals }
+}
