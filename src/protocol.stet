@@ -179,7 +179,11 @@ fn verdict_line(tag: Str, verdict: Verdict) -> Text {
 fn remedy_line(tag: Str, remedy: Remedy) -> Text {
   match remedy {
     :as_checked(verdict) => verdict_line(tag, verdict)
-    :too_hard => "ERROR {tag} reason=too_hard\n"
+    :swap(plan) => {
+      swaps = plan.swaps.map(swap => "{swap.pulled}:{swap.spare}").join(",")
+      "SWAP {tag} swaps={swaps} garments={plan.garments}\n"
+    }
+    :no_plan => "SWAP {tag} swaps=none\n"
   }
 }
 

@@ -1,10 +1,11 @@
 // Tells a station everything that it has to swap before it may sew.
+import ./plans { Plan }
 import ./records { Records }
 import ./rules
 import ./scans { MarkedScan }
 import ./verdicts { Verdict }
 
-pub type Remedy = as_checked(Verdict) | too_hard
+pub type Remedy = as_checked(Verdict) | swap(Plan) | no_plan
 
 pub fn find(records: Records, marked: MarkedScan) -> Remedy {
   if verdicts.find_misread(records, marked.scan) is some(stop) { return :as_checked(:stop(stop)) }
@@ -14,5 +15,5 @@ pub fn find(records: Records, marked: MarkedScan) -> Remedy {
     return :as_checked(verdicts.check(records, marked.scan))
   }
 
-  :too_hard  // There's no search for a plan yet.
+  if plans.best(records, scanned, marked.sewn_in) is some(plan) { :swap(plan) } else { :no_plan }
 }

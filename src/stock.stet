@@ -42,11 +42,15 @@ pub fn Option.rank(self) -> (Int, Bool, Int) {
 }
 
 // Returns the options that go with these layers, as two lists.
-pub fn Options.going_with(self, layers: Layers?) -> ([Option], [Option]) {
-  if layers is none { (@all, []) } else { (@with_layers(none), @with_layers(layers)) }
+pub fn Options.going_with(self, layers: Layers?) -> [[Option]; 2] {
+  from self
+
+  if layers is none { [@all, []] } else { [@with_layers(none), @with_layers(layers)] }
 }
 
 fn Options.with_layers(self, layers: Layers?) -> [Option] {
+  from self
+
   if @by_layers.get(layers) is some(options) { options } else { [] }
 }
 

@@ -20,7 +20,7 @@ fn options_for(
   records = sheets.parse("{scanned_rows}{spares.join("\n")}\n", "shade,approved_with\na,b\nc,b\n")
   job = Job { scanned: records.bundles.values()[..4], sewn_in, anchor: 0 }
   stock = Stock(records, job)
-  (first, second) = stock.options[pulled - 1].going_with(layers)
+  [first, second] = stock.options[pulled - 1].going_with(layers)
   (first + second).map(
     option => "{option.spare.bundle.number} {option.rivals.map(place => place + 1)}"
   )

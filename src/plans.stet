@@ -1,0 +1,107 @@
+// Searches for the best plan. It starts from the bundles that have to go, and gives each a spare in
+// turn. A spare may force other bundles out, and nothing else is ever pulled.
+import ./bundles { Bundle, Layers, Number }
+import ./jobs { Job, Place, max_swaps }
+import ./records { Records }
+import ./stock { Option, Stock }
+
+pub data Swap { pulled: Number, spare: Number }
+
+pub Swap is Ordered
+
+// The swaps are listed by the pulled bundle's number.
+pub data Plan { swaps: List<Swap>, garments: Size }
+
+// Returns none if there's no plan. The scanned bundles have to have a fault.
+pub fn best(records: Records, scanned: [Bundle], sewn_in: [Number]) -> Plan? {
+  var searches = List<Search>()
+  for job in jobs.jobs_for(scanned, sewn_in) {
+    openings = job.openings(records.approvals)
+    if not openings.is_empty() {
+      searches.push(Search { stock: Stock(records, job), job, openings })
+    }
+  }
+
+  for size in 1..=max_swaps {
+    var leader: Rank? = none
+    for search in searches { search.run(size, edit leader) }
+    if leader is some(rank) {
+      return Plan { swaps: rank.swaps, garments: -rank.minus_garments }
+    }
+  }
+
+  none
+}
+
+// Of two plans with as many swaps, the better has the lower rank.
+data Rank { minus_garments: Int, pieces: Int, changes_of_side: Int, swaps: List<Swap> }
+
+Rank is Ordered
+
+// A plan in the making. The first of its pulled bundles have their spares, in the same order.
+data Draft { pulled: List<Place>, chosen: List<read Option> = [], layers: Layers? = none }
+
+data Search { job: Job, openings: List<List<Place>>, stock: Stock }
+
+// Makes each plan with `size` swaps the leader if it's better. There mustn't be a smaller one.
+fn Search.run(self, size: Size, edit leader: Rank?) {
+  var drafts = @openings.filter(pulled => pulled.size <= size).map(pulled => Draft { pulled })
+  while drafts.pop() is some(draft) {
+    rank = @best_case(draft) else continue
+    if draft.pulled.size == size and leader is some(to_beat) and to_beat <= rank { continue }
+    if draft.chosen.size == draft.pulled.size {
+      leader = rank
+      continue
+    }
+
+    // The best options go on top, so that a good leader soon rules out most of the rest.
+    for options in @stock.options[draft.pulled[draft.chosen.size]].going_with(draft.layers) {
+      for option in reverse options {
+        if @fits(draft, option) and (copy draft).with_option(option, size) is some(next) {
+          drafts.push(next)
+        }
+      }
+    }
+  }
+}
+
+// Gives each bundle that lacks a spare its best one, as if those needn't agree with each other. No
+// plan that completes the draft, and pulls no more, is better. Returns none if it's a dead end.
+fn Search.best_case(self, draft: Draft) -> Rank? {
+  var rank = Rank { minus_garments: -@job.garments(), pieces: 0, changes_of_side: 0, swaps: [] }
+  for at, place in draft.pulled {
+    option = draft.chosen.get(at) else try @best_fit(draft, place)
+    rank.pieces += option.spare.bundle.pieces
+    if option.changes_side { rank.changes_of_side += 1 }
+    rank.swaps.push(Swap { pulled: @job.scanned[place].number, spare: option.spare.bundle.number })
+  }
+
+  rank.swaps.sort()
+  rank
+}
+
+fn Search.best_fit(self, draft: Draft, place: Place) -> read Option? {
+  from self
+
+  var best: read Option? = none
+  for options in @stock.options[place].going_with(draft.layers) {
+    option = options.first_where(option => @fits(draft, option)) else continue
+    if not (best is some(other) and other.rank() < option.rank()) { best = option }
+  }
+
+  best
+}
+
+fn Search.fits(self, draft: Draft, option: Option) -> Bool {
+  draft.chosen.all(other => @stock.palette.agree(option.spare, other.spare))
+}
+
+// Gives the next bundle its spare. Returns none if more than `size` bundles would have to go.
+fn Draft.with_option(take self, take option: read Option, size: Size) -> Draft? {
+  for rival in option.rivals { @pulled.push_unique(rival) }
+  if @pulled.size > size { return none }
+
+  @layers = @layers else option.spare.bundle.layers
+  @chosen.push(option)
+  self
+}
