@@ -114,6 +114,72 @@ fn Factory.reply(self, numbers: [Int], asked: Int? = none) -> Text {
   "STOP #t bundle={offender.number} reason={reason} spares={@spares_for(scan, offender)}\n"
 }
 
+// ## The model of REPLACE
+
+data Exchange { pulled: Row, spare: Row }
+
+// Every way to give up to four unstarred rows their own spares, with the lowest number first.
+fn Factory.ways_to_swap(self, scan: [Row], starred: [Int]) -> List<List<Exchange>> {
+  var ways: List<List<Exchange>> = [[]]
+  for pulled in scan.sorted_by(row => row.number) {
+    if starred.has(pulled.number) { continue }
+    spares = @rows.filter(row => row.is_spare and row.panel == pulled.panel and not scan.has(row))
+    for way in ways.filter(way => way.size < 4) {
+      for spare in spares {
+        if not way.any(made => made.spare == spare) {
+          ways.push(way + [Exchange { pulled, spare }])
+        }
+      }
+    }
+  }
+
+  ways
+}
+
+fn staying(scan: [Row], way: [Exchange]) -> List<Row> {
+  scan.filter(row => not way.any(made => made.pulled == row))
+}
+
+fn Factory.is_plan(self, scan: [Row], way: [Exchange]) -> Bool {
+  kept = staying(scan, way)
+  not way.is_empty()
+    and not kept.is_empty()
+    and way.all(made => made.spare.pieces >= fewest_pieces(kept))
+    and @passes(kept + way.map(made => made.spare))
+}
+
+// What makes one plan better than another, in order. Lower is better.
+fn merits(scan: [Row], plan: [Exchange]) -> List<Int> {
+  totals: List<Int> = [
+    plan.size,
+    -fewest_pieces(staying(scan, plan)),
+    plan.sum(made => made.spare.pieces),
+    plan.count(made => made.spare.side != made.pulled.side),
+  ]
+  totals + plan.flat_map(made => [made.pulled.number, made.spare.number])
+}
+
+// Returns the one reply that REPLACE may give, and what settled it.
+fn Factory.remedy(self, numbers: [Int], starred: [Int]) -> (Text, Text) {
+  checked = @reply(numbers)
+  if ["GO", "unknown", "scanned_twice"].any(word => checked.contains(word)) {
+    return (checked, "as checked")
+  }
+
+  scan = numbers.filter_map(number => @row(number))
+  plans = @ways_to_swap(scan, starred)
+    .filter(way => @is_plan(scan, way))
+    .sorted_by(plan => merits(scan, plan))
+  best = plans.first() else return ("SWAP #t swaps=none\n", "none")
+
+  swaps = best.map(made => "{made.pulled.number}:{made.spare.number}").join(",")
+  reply = "SWAP #t swaps={swaps} garments={fewest_pieces(staying(scan, best))}\n"
+  next = plans.get(1) else return (reply, "the only plan")
+  (ours, theirs) = (merits(scan, best), merits(scan, next))
+  rule = [1, 2, 3, 4].first_where(rule => ours[rule - 1] != theirs[rule - 1]) else 5
+  (reply, "{best.size} swaps, by rule {rule}")
+}
+
 // ## Small factories
 
 const slots: List<(Text, Text)> = [
@@ -165,7 +231,48 @@ fn Factory.random_scan(self, edit rng: random.Rng) -> List<Int> {
   numbers
 }
 
-fn Factory.ask(self, request: Str, numbers: [Int]) -> Text {
+// A scan with several faults, and a shelf that often mends them. Counts vary little, so that plans
+// tie, and in some factories most bundles were recut, so that the spares settle the layers.
+fn random_trouble(edit rng: random.Rng) -> (Factory, List<Int>) {
+  shades: List<Text> = ["a", "b", "c", "d"]
+  panels = slots + [("collar", ""), ("pocket", "")]
+  scanned = panels[rng.below(3)..4 + rng.below(3)]
+  recut_in_ten = [0, 5, 10][rng.below(3)]
+  var numbers = List.filled_by(4 * scanned.size, i => 1 + i)
+  rng.shuffle(edit numbers)
+
+  var rows = List<Row>(), approved = List<(Text, Text)>()
+  for at, number in numbers {
+    (panel, side) = scanned[at % scanned.size]
+    is_scanned = at < scanned.size
+    is_recut = rng.below(10) < if is_scanned { recut_in_ten } else { 5 }
+    rows.push(Row {
+      number,
+      style: "tee",
+      size: usually(edit rng, "m", if is_scanned { "l" } else { "m" }),
+      panel,
+      side: usually(edit rng, side, ["", "left", "right"][rng.below(3)]),
+      layers: if is_recut { "," } else { ["1,3", "1,3", "1,3", "2,3"][rng.below(4)] },
+      shade: shades[rng.below(4)],
+      pieces: if is_scanned {
+        [0, 1, 2, 2, 2, 3, 3][rng.below(7)]
+      } else {
+        [2, 3, 3, 3, 4][rng.below(5)]
+      },
+      is_spare: is_recut or rng.below(10) < if is_scanned { 3 } else { 9 },
+    })
+  }
+
+  for at, a in shades {
+    for b in shades[..at] {
+      if rng.below(3) > 0 { approved.push((a, b)) }
+    }
+  }
+
+  (Factory { rows, approved }, numbers[..scanned.size])
+}
+
+fn Factory.ask(self, request: Str, numbers: [Int], starred: [Int] = []) -> Text {
   var bundles_csv = "bundle,style,size,panel,side,first_layer,last_layer,shade,pieces,spare\n"
   for row in @rows {
     bundles_csv += "{row.number},{row.style},{row.size},{row.panel},{row.side},{row.layers},"
@@ -174,7 +281,8 @@ fn Factory.ask(self, request: Str, numbers: [Int]) -> Text {
 
   pairs = @approved.map(((a, b)) => "{a},{b}\n").join("")
   records = sheets.parse(bundles_csv, "shade,approved_with\n{pairs}")
-  words = numbers.map(number => "{number}").join(" ")
+  words =
+    numbers.map(number => if starred.has(number) { "*{number}" } else { "{number}" }).join(" ")
   protocol.reply_to(records, "{request} {words}") else panic("a command gets a reply")
 }
 
@@ -222,6 +330,56 @@ test "the model is compared on every kind of answer" {
   }
 
   expect kinds.has("unknown") and kinds.has("scanned_twice")
+}
+
+// Returns what settled the reply.
+fn compare_one_remedy(edit rng: random.Rng, factory: Factory, numbers: [Int]) -> Text {
+  var starred = List<Int>()
+  for number in numbers {
+    if rng.below(8) == 0 { starred.push(number) }
+  }
+
+  (expected, settled_by) = factory.remedy(numbers, starred)
+  reply = factory.ask("REPLACE #t", numbers, starred)
+  expect reply == expected
+  expect factory.ask("REPLACE #t", numbers.reversed(), starred) == reply
+
+  // Making the swaps gets the go-ahead that was promised.
+  if reply.starts_with("SWAP") and field(reply, "swaps") != "none" {
+    var rescan = copy numbers
+    for swap in field(reply, "swaps").split(',') {
+      [pulled, spare] = swap.split(':').filter_map(word => word.to_int()) else panic("it's a pair")
+      expect not starred.has(pulled)
+      rescan = rescan.map(number => if number == pulled { spare } else { number })
+    }
+
+    expect factory.ask("CHECK #t", rescan) == "GO #t garments={field(reply, "garments")}\n"
+  }
+
+  settled_by
+}
+
+fn compare_in_trouble(seed: u64) -> Text {
+  var rng = random.new(seed)
+  (factory, numbers) = random_trouble(edit rng)
+  compare_one_remedy(edit rng, factory, numbers)
+}
+
+test "the plans agree with the model" (seed: u64) {
+  _ = compare_in_trouble(seed)
+
+  var rng = random.new(seed)
+  factory = random_factory(edit rng)
+  numbers = factory.random_scan(edit rng)
+  _ = compare_one_remedy(edit rng, factory, numbers)
+}
+
+test "the model is compared on plans of every size, and on every rule for the best" {
+  set_time_limit(120s)
+  kinds = Set.of(List.filled_by(2000, seed => compare_in_trouble(u64(seed))))
+  expect kinds.has("as checked") and kinds.has("none") and kinds.has("the only plan")
+  for size in 1..=4 { expect kinds.any(kind => kind.starts_with("{size} swaps")) }
+  for rule in 1..=5 { expect kinds.any(kind => kind.ends_with("rule {rule}")) }
 }
 
 test "any bytes after a command get one short line, and no go-ahead without records" (
