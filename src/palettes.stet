@@ -1,35 +1,45 @@
-// The approvals among a few shades, as a table. A search compares shades millions of times, which
-// is too often to look up their names.
-import ./bundles { Bundle, Name }
-import ./rules
+// A search compares bundles millions of times, which is too often to look up their names. So it
+// numbers the panels and the shades that it may meet, and keeps their approvals in a table.
+import ./bundles { Bundle, Layers, Name, Number, Side }
 import ./shades { Approvals }
 
-// Each shade's row has an entry for itself and for each shade before it.
-pub type Palette { ids: Map<Name, Size>, rows: List<List<Bool>> }
+// Each shade's row in `approved` has an entry for itself and for each shade before it.
+pub type Palette { panels: List<Name>, shades: Map<Name, Size>, approved: List<List<Bool>> }
 
-// A bundle, with its shade's id in a palette.
-pub data Swatch { bundle: read Bundle, shade: Size }
+// A bundle whose panel and shade are numbered by a palette.
+pub data Swatch {
+  number: Number,
+  panel: Size,
+  side: Side?,
+  layers: Layers?,
+  shade: Size,
+  pieces: Size,
+}
 
-pub fn Palette.new(approvals: Approvals, shades: Set<Name>) -> Palette {
-  names = shades.keys()
-  var ids = Map<Name, Size>(), rows = List<List<Bool>>()
-  for id, name in names {
-    ids[name] = id
-    rows.push(names[..id + 1].map(other => approvals.allows(name, other)))
+pub fn Palette.new(approvals: Approvals, take panels: List<Name>, shade_names: [Name]) -> Palette {
+  var shades = Map<Name, Size>(), approved = List<List<Bool>>()
+  for id, name in shade_names {
+    shades[name] = id
+    approved.push(shade_names[..id + 1].map(other => approvals.allows(name, other)))
   }
 
-  Palette { ids, rows }
+  Palette { panels, shades, approved }
 }
 
 pub fn Palette.swatch_of(self, bundle: Bundle) -> Swatch {
-  from bundle
-
-  Swatch { bundle, shade: @ids[bundle.shade] }
+  Swatch {
+    number: bundle.number,
+    panel: @panels.find(bundle.panel) else panic("the palette has every scanned panel"),
+    side: bundle.side,
+    layers: bundle.layers,
+    shade: @shades[bundle.shade],
+    pieces: bundle.pieces,
+  }
 }
 
 // Whether two bundles of the same style and size may be in one garment.
 pub fn Palette.agree(self, a: Swatch, b: Swatch) -> Bool {
-  @rows[max(a.shade, b.shade)][min(a.shade, b.shade)]
-    and (a.bundle.layers is none or b.bundle.layers is none or a.bundle.layers == b.bundle.layers)
-    and (a.bundle.panel != b.bundle.panel or rules.is_pair(a.bundle, b.bundle))
+  @approved[max(a.shade, b.shade)][min(a.shade, b.shade)]
+    and (a.layers is none or b.layers is none or a.layers == b.layers)
+    and (a.panel != b.panel or (a.side is not none and b.side is not none and a.side != b.side))
 }

@@ -47,7 +47,7 @@ data Search { job: Job, openings: List<List<Place>>, stock: Stock }
 fn Search.run(self, size: Size, edit leader: Rank?) {
   var drafts = @openings.filter(pulled => pulled.size <= size).map(pulled => Draft { pulled })
   while drafts.pop() is some(draft) {
-    rank = @best_case(draft) else continue
+    rank = @best_case(draft, size) else continue
     if draft.pulled.size == size and leader is some(to_beat) and to_beat <= rank { continue }
     if draft.chosen.size == draft.pulled.size {
       leader = rank
@@ -55,53 +55,48 @@ fn Search.run(self, size: Size, edit leader: Rank?) {
     }
 
     // The best options go on top, so that a good leader soon rules out most of the rest.
-    for options in @stock.options[draft.pulled[draft.chosen.size]].going_with(draft.layers) {
-      for option in reverse options {
-        if @fits(draft, option) and (copy draft).with_option(option, size) is some(next) {
-          drafts.push(next)
-        }
-      }
+    for option in reverse @options_for(draft, draft.pulled[draft.chosen.size]) {
+      if @fits(draft, option, size) { drafts.push((copy draft).with_option(option.value)) }
     }
   }
 }
 
 // Gives each bundle that lacks a spare its best one, as if those needn't agree with each other. No
 // plan that completes the draft, and pulls no more, is better. Returns none if it's a dead end.
-fn Search.best_case(self, draft: Draft) -> Rank? {
+fn Search.best_case(self, draft: Draft, size: Size) -> Rank? {
   var rank = Rank { minus_garments: -@job.garments(), pieces: 0, changes_of_side: 0, swaps: [] }
-  for at, place in draft.pulled {
-    option = draft.chosen.get(at) else try @best_fit(draft, place)
-    rank.pieces += option.spare.bundle.pieces
+  for at, place in reverse draft.pulled {
+    option = draft.chosen.get(at)
+      else (try @options_for(draft, place).first_where(option => @fits(draft, option, size))).value
+    rank.pieces += option.spare.pieces
     if option.changes_side { rank.changes_of_side += 1 }
-    rank.swaps.push(Swap { pulled: @job.scanned[place].number, spare: option.spare.bundle.number })
+    rank.swaps.push(Swap { pulled: @job.scanned[place].number, spare: option.spare.number })
   }
 
   rank.swaps.sort()
   rank
 }
 
-fn Search.best_fit(self, draft: Draft, place: Place) -> read Option? {
+fn Search.options_for(self, draft: Draft, place: Place) -> [Frozen<Option>] {
   from self
 
-  var best: read Option? = none
-  for options in @stock.options[place].going_with(draft.layers) {
-    option = options.first_where(option => @fits(draft, option)) else continue
-    if not (best is some(other) and other.rank() < option.rank()) { best = option }
+  @stock.options[place].going_with(draft.layers)
+}
+
+// Whether the option agrees with the draft's spares, and no more than `size` bundles would go.
+fn Search.fits(self, draft: Draft, option: Option, size: Size) -> Bool {
+  // The latest spare is the likeliest to object, since the draft was no dead end without it.
+  for other in reverse draft.chosen {
+    if not @stock.palette.agree(option.spare, other.spare) { return false }
   }
 
-  best
+  draft.pulled.size + option.rivals.count(rival => not draft.pulled.has(rival)) <= size
 }
 
-fn Search.fits(self, draft: Draft, option: Option) -> Bool {
-  draft.chosen.all(other => @stock.palette.agree(option.spare, other.spare))
-}
-
-// Gives the next bundle its spare. Returns none if more than `size` bundles would have to go.
-fn Draft.with_option(take self, take option: read Option, size: Size) -> Draft? {
+// Gives the next bundle its spare.
+fn Draft.with_option(take self, take option: read Option) -> Draft {
   for rival in option.rivals { @pulled.push_unique(rival) }
-  if @pulled.size > size { return none }
-
-  @layers = @layers else option.spare.bundle.layers
+  @layers = @layers else option.spare.layers
   @chosen.push(option)
   self
 }

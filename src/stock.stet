@@ -7,22 +7,25 @@ import ./records { Records, Shelf }
 // A spare for one place. If it's used, the scanned bundles that it clashes with have to go too.
 pub data Option { spare: Swatch, changes_side: Bool, rivals: List<Place> }
 
-// A place's options, with the best first in each list.
-pub data Options { all: List<Option>, by_layers: Map<Layers?, List<Option>> }
+// A place's options, with the best first in each list. A list in `by_layers` has the best option of
+// each side and shade among those that have these layers or were recut.
+pub type Options {
+  all: List<Frozen<Option>> = [],
+  recut: List<Frozen<Option>> = [],
+  by_layers: Map<Layers, List<Frozen<Option>>> = Map(),
+}
 
 // There are options for each scanned bundle, in the job's order.
 pub data Stock { palette: Palette, options: List<Options> }
 
 pub fn Stock.new(records: Records, job: Job) -> Stock {
-  from records
-
   spares = List.filled_by(job.scanned.size, place => best_of_each_kind(records, job, place))
   var shades = Set.of(job.scanned.map(bundle => bundle.shade))
   for kinds in spares {
     for spare in kinds { shades.add(spare.shade) }
   }
 
-  palette = Palette(records.approvals, shades)
+  palette = Palette(records.approvals, job.scanned.map(bundle => bundle.panel), shades.keys())
   scanned = job.scanned.map(bundle => palette.swatch_of(bundle))
   options = List.filled_by(job.scanned.size, place => {
     Options(spares[place].filter_map(spare => option_for(job, palette, scanned, place, spare)))
@@ -31,27 +34,42 @@ pub fn Stock.new(records: Records, job: Job) -> Stock {
   Stock { palette, options }
 }
 
-fn Options.new(take all: List<Option>) -> Options {
-  all.sort_by(option => option.rank())
-  Options { by_layers: all.group_by(option => option.spare.bundle.layers), all }
+fn Options.new(take unsorted: List<Option>) -> Options {
+  unsorted.sort_by(option => option.rank())
+  var options = Options {}
+  for option in take unsorted { options.add(Frozen.of(option)) }
+  options
 }
 
 // Lower is better, by the same order as for whole plans.
-pub fn Option.rank(self) -> (Int, Bool, Int) {
-  (@spare.bundle.pieces, @changes_side, @spare.bundle.number)
+fn Option.rank(self) -> (Int, Bool, Int) { (@spare.pieces, @changes_side, @spare.number) }
+
+// The option mustn't be better than any that was added before.
+fn Options.add(edit self, take option: Frozen<Option>) {
+  if option.spare.layers is some(layers) {
+    if not @by_layers.has(layers) { @by_layers[layers] = @recut }
+    add_unless_alike(edit @by_layers[layers], option)
+  } else {
+    for _, edit options in @by_layers { add_unless_alike(edit options, option) }
+    @recut.push(option)
+  }
+
+  @all.push(option)
 }
 
-// Returns the options that go with these layers, as two lists.
-pub fn Options.going_with(self, layers: Layers?) -> [[Option]; 2] {
-  from self
-
-  if layers is none { [@all, []] } else { [@with_layers(none), @with_layers(layers)] }
+fn add_unless_alike(edit options: List<Frozen<Option>>, take option: Frozen<Option>) {
+  is_new = options.all(
+    other => other.spare.shade != option.spare.shade or other.spare.side != option.spare.side
+  )
+  if is_new { options.push(option) }
 }
 
-fn Options.with_layers(self, layers: Layers?) -> [Option] {
+// Returns the options that are worth trying once a plan's other spares have these layers.
+pub fn Options.going_with(self, layers: Layers?) -> [Frozen<Option>] {
   from self
 
-  if @by_layers.get(layers) is some(options) { options } else { [] }
+  wanted = layers else return @all
+  if @by_layers.get(wanted) is some(options) { options } else { @recut }
 }
 
 // Spares of one kind, on one shelf, go with just the same bundles.
@@ -98,8 +116,6 @@ fn option_for(
   place: Place,
   spare: Bundle,
 ) -> Option? {
-  from spare
-
   swatch = palette.swatch_of(spare)
   var rivals = List<Place>()
   for other, bundle in scanned {

@@ -20,10 +20,8 @@ fn options_for(
   records = sheets.parse("{scanned_rows}{spares.join("\n")}\n", "shade,approved_with\na,b\nc,b\n")
   job = Job { scanned: records.bundles.values()[..4], sewn_in, anchor: 0 }
   stock = Stock(records, job)
-  [first, second] = stock.options[pulled - 1].going_with(layers)
-  (first + second).map(
-    option => "{option.spare.bundle.number} {option.rivals.map(place => place + 1)}"
-  )
+  stock.options[pulled - 1].going_with(layers)
+    .map(option => "{option.spare.number} {option.rivals.map(place => place + 1)}")
 }
 
 test "only the smallest spare of a kind that holds enough is an option" {
@@ -51,4 +49,16 @@ test "an option lists the bundles that would have to go too, and none of those i
   expect options_for(2, spares, sewn_in: [4]) == ["91 []"]
   expect options_for(2, spares, sewn_in: [2]).is_empty()
   expect options_for(2, spares, layers: Layers { first: 2, last: 20 }) == ["90 [3, 4]", "92 [3, 4]"]
+}
+
+test "once the layers are settled, only the better of a recut spare and a numbered one is tried" {
+  spares: List<Str> = [
+    "90,tee,m,back,,,,a,20,yes",
+    "91,tee,m,back,,1,20,a,21,yes",
+    "92,tee,m,back,,1,20,b,22,yes",
+    "93,tee,m,back,,,,b,23,yes",
+  ]
+  expect options_for(2, spares) == ["90 []", "91 []", "92 []", "93 []"]
+  expect options_for(2, spares, layers: bundles.Layers { first: 1, last: 20 }) == ["90 []", "92 []"]
+  expect options_for(2, spares, layers: bundles.Layers { first: 2, last: 20 }) == ["90 []", "93 []"]
 }
