@@ -184,6 +184,7 @@ fn remedy_line(tag: Str, remedy: Remedy) -> Text {
       "SWAP {tag} swaps={swaps} garments={plan.garments}\n"
     }
     :no_plan => "SWAP {tag} swaps=none\n"
+    :too_hard => "ERROR {tag} reason=too_hard\n"
   }
 }
 

@@ -5,7 +5,7 @@ import ./rules
 import ./scans { MarkedScan }
 import ./verdicts { Verdict }
 
-pub type Remedy = as_checked(Verdict) | swap(Plan) | no_plan
+pub type Remedy = as_checked(Verdict) | swap(Plan) | no_plan | too_hard
 
 pub fn find(records: Records, marked: MarkedScan) -> Remedy {
   if verdicts.find_misread(records, marked.scan) is some(stop) { return :as_checked(:stop(stop)) }
@@ -15,5 +15,6 @@ pub fn find(records: Records, marked: MarkedScan) -> Remedy {
     return :as_checked(verdicts.check(records, marked.scan))
   }
 
-  if plans.best(records, scanned, marked.sewn_in) is some(plan) { :swap(plan) } else { :no_plan }
+  best = plans.best(records, scanned, marked.sewn_in) catch _ { return :too_hard }
+  if best is some(plan) { :swap(plan) } else { :no_plan }
 }

@@ -19,7 +19,8 @@ fn options_for(
 ) -> List<Text> {
   records = sheets.parse("{scanned_rows}{spares.join("\n")}\n", "shade,approved_with\na,b\nc,b\n")
   job = Job { scanned: records.bundles.values()[..4], sewn_in, anchor: 0 }
-  stock = Stock(records, job)
+  var effort = Effort {}
+  stock = Stock(records, job, edit effort)
   stock.options[pulled - 1].going_with(layers)
     .map(option => "{option.spare.number} {option.rivals.map(place => place + 1)}")
 }
