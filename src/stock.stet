@@ -4,6 +4,7 @@ import ./effort { Effort }
 import ./jobs { Job, Place, max_swaps }
 import ./palettes { Palette, Swatch }
 import ./records { Records, Shelf }
+import ./rules
 
 const steps_per_lookup = 25  // of a name, or of anything in a large map
 
@@ -107,9 +108,8 @@ fn best_of_each_kind(
   for spare in records.spares_on(shelf) {
     effort.spend(steps_per_lookup)
     if spare.pieces < anchor.pieces or (spare.side is not none) != needs_a_side { continue }
-    if in_scan.has(spare.number) or not records.approvals.allows(spare.shade, anchor.shade) {
-      continue
-    }
+    if in_scan.has(spare.number) { continue }
+    if rules.clash_between(records.approvals, spare, anchor) is not none { continue }
 
     kind = Kind { side: spare.side, layers: spare.layers, shade: spare.shade }
     if best.get(kind) is some(other)
