@@ -7,13 +7,16 @@ import io
 import net
 import serving
 import tasks
+import ./lanes { LongSearches }
 import ./live_records { Latest, Live }
 import ./protocol
 import ./wire
 
 // This is all that UDP can carry, so an oversized request gets an error and not silence.
 const max_datagram_size = 65_535
-const max_requests_at_once = 64
+
+// Searches that are waiting for their turns mustn't take every place.
+const max_requests_at_once = 1024
 
 data Options is cli.Cli {
   listen: net.Address,  // where the stations send their scans
@@ -41,14 +44,16 @@ fn answer(socket: net.Socket, datagram: Datagram) {
   claim before Udp.reply(_, receiver, bytes) {
     receiver == datagram.sender
       and any Live.get() returned records {
-        protocol.reply_to(records.value, datagram.bytes) is some(reply) and reply == bytes
+        any steps: Size {
+          protocol.reply_to(records.value, datagram.bytes, steps) is some(reply) and reply == bytes
+        }
       }
   }
 
   claim never uses Udp except [Udp.reply]
   claim Udp.reply.calls.size == if wire.has_command(wire.words_of(datagram.bytes)) { 1 } else { 0 }
 
-  reply = protocol.reply_to(Live.get().value, datagram.bytes) else return
+  reply = lanes.reply_to(datagram.bytes) else return
   _ = Udp.reply(socket, datagram.sender, reply)  // If it's lost, the station asks again.
 }
 
@@ -75,7 +80,7 @@ fn main() -> u8 {
   port = LocalPort.of_socket(socket) else panic("an open UDP socket has a port")
   Console.line("listening on {options.listen.line_with_port(port)}")
 
-  with Live = Latest { records } {
+  with Live = Latest { records }, LongSearches = lanes.turns_for_long_searches() {
     was_told_to_stop = tasks.cancel_when(
       () => tasks.cancel_when(() => serve(socket), () => live_records.follow(folder)),
       () => { _ = Signal.wait_for_term() },

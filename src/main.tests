@@ -681,3 +681,20 @@ test "a spare that a broken file withdraws is in no plan" {
       == "SWAP #u swaps=2001:8007,2002:8008 garments=20\n"
   })
 }
+
+test "stations that ask for plans at once each get their own, and nothing is reserved" {
+  with_polos(() => {
+    simulate(only: [], () => {
+      _ = tasks.map_index(4, i => {
+        (star, swaps) = if i % 2 == 0 {
+          ("", "2001:8007,2002:8008")
+        } else {
+          ("*", "2003:8002,2004:8001,2006:8006")
+        }
+
+        reply = ask("REPLACE #s{i} {star}2001 2002 2003 2004 2006", station: "station-{i}")
+        expect reply == "SWAP #s{i} swaps={swaps} garments=20\n"
+      })
+    })
+  })
+}

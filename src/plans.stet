@@ -1,7 +1,7 @@
 // Searches for the best plan. It starts from the bundles that have to go, and gives each a spare in
 // turn. A spare may force other bundles out, and nothing else is ever pulled.
 import ./bundles { Bundle, Layers, Number }
-import ./effort { Effort, TooHard, max_steps }
+import ./effort { Effort, TooHard }
 import ./jobs { Job, Place, max_swaps }
 import ./records { Records }
 import ./stock { Option, Stock }
@@ -16,12 +16,8 @@ pub Swap is Ordered
 pub data Plan { swaps: List<Swap>, garments: Size }
 
 // Returns none if there's no plan. The scanned bundles have to have a fault.
-pub fn best(
-  records: Records,
-  scanned: [Bundle],
-  sewn_in: [Number],
-  steps: Size = max_steps,
-) -> Plan? fails TooHard {
+pub fn best(records: Records, scanned: [Bundle], sewn_in: [Number], steps: Size) -> Plan?
+    fails TooHard {
   var effort = Effort { steps_left: steps }, searches = List<Search>()
   for job in jobs.jobs_for(scanned, sewn_in) {
     openings = job.openings(records.approvals)

@@ -1,5 +1,6 @@
 // Turns a station's datagram into the reply. README.md describes both.
 import ./bundles { Number, parse_number }
+import ./effort { max_steps }
 import ./promises { belong_together }
 import ./records { Records }
 import ./remedies { Remedy }
@@ -23,8 +24,8 @@ type Request =
 type Mistake = bad_tag | bad_number | bad_count | too_few_bundles | too_many_bundles
 
 // Returns none for a datagram that doesn't begin with a command. No reply begins with one, so two
-// servers can't be tricked into answering each other forever.
-pub fn reply_to(records: Records, datagram: [u8]) -> Text? {
+// servers can't be tricked into answering each other forever. `steps` limits the search for a plan.
+pub fn reply_to(records: Records, datagram: [u8], steps: Size = max_steps) -> Text? {
   spec sent = wire.words_of(datagram)
 
   // Every number in the datagram counts, and nothing garbled gets a go-ahead.
@@ -80,13 +81,16 @@ pub fn reply_to(records: Records, datagram: [u8]) -> Text? {
     }
     :replace(numbers, sewn_in) => {
       marked = MarkedScan(numbers, sewn_in)
-      remedy_line(tag, remedies.find(records, marked))
+      remedy_line(tag, remedies.find(records, marked, steps))
     }
   }
 }
 
+// Whether a try with more steps might get a better reply.
+pub fn gave_up(reply: Str) -> Bool { reply.ends_with(" reason=too_hard\n") }
+
 // Two requests that differ only in the order of the scan get the same reply, byte for byte.
-pub proof fn order_changes_no_reply(records: Records, a: [u8], b: [u8]) {
+pub proof fn order_changes_no_reply(records: Records, a: [u8], b: [u8], steps: Size) {
   spec first = wire.words_of(a)
   spec second = wire.words_of(b)
 
@@ -94,7 +98,9 @@ pub proof fn order_changes_no_reply(records: Records, a: [u8], b: [u8]) {
       and wire.is_check(second)
       and first[1] == second[1]
       and is_permutation(wire.numbers_in(first[2..]), wire.numbers_in(second[2..])) {
-    if reply_to(records, a) returns reply and reply_to(records, b) returns other { reply == other }
+    if reply_to(records, a, steps) returns reply and reply_to(records, b, steps) returns other {
+      reply == other
+    }
   } by {
     // Both become the same Scan.
     scans.order_is_forgotten(wire.numbers_in(first[2..]), wire.numbers_in(second[2..]))
@@ -107,7 +113,9 @@ pub proof fn order_changes_no_reply(records: Records, a: [u8], b: [u8]) {
       and first[2] == second[2]
       and first[3] == second[3]
       and is_permutation(wire.numbers_in(first[3..]), wire.numbers_in(second[3..])) {
-    if reply_to(records, a) returns reply and reply_to(records, b) returns other { reply == other }
+    if reply_to(records, a, steps) returns reply and reply_to(records, b, steps) returns other {
+      reply == other
+    }
   } by {
     // Both become the same Scan.
     scans.order_is_forgotten(wire.numbers_in(first[3..]), wire.numbers_in(second[3..]))

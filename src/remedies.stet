@@ -7,7 +7,7 @@ import ./verdicts { Verdict }
 
 pub type Remedy = as_checked(Verdict) | swap(Plan) | no_plan | too_hard
 
-pub fn find(records: Records, marked: MarkedScan) -> Remedy {
+pub fn find(records: Records, marked: MarkedScan, steps: Size) -> Remedy {
   if verdicts.find_misread(records, marked.scan) is some(stop) { return :as_checked(:stop(stop)) }
 
   scanned = verdicts.look_up(records, marked.scan)
@@ -15,6 +15,6 @@ pub fn find(records: Records, marked: MarkedScan) -> Remedy {
     return :as_checked(verdicts.check(records, marked.scan))
   }
 
-  best = plans.best(records, scanned, marked.sewn_in) catch _ { return :too_hard }
+  best = plans.best(records, scanned, marked.sewn_in, steps) catch _ { return :too_hard }
   if best is some(plan) { :swap(plan) } else { :no_plan }
 }

@@ -128,6 +128,27 @@ def seconds_for(request, reply):
     return time.monotonic() - start
 
 
+def others_go_on_during_a_flood():
+    """The hard requests that get a turn take all the threads that they may, and the rest wait."""
+    waiting = [send(far_harder.request()) for _ in range(70)]
+    check = f"CHECK #t {all_alike.first} {all_alike.first + 2}"
+    go = "GO #t garments=20\n"
+    assert seconds_for(check, go) < 1
+    seconds = seconds_for(all_alike.request(), all_alike.plan(0, 0, 0, 0))
+    print(f"a plan, behind {len(waiting)} hard requests: {seconds:.3f} s")
+
+    start = time.monotonic()
+    with open("records/shades.csv", "w") as file:
+        file.write("shade,approved_with\n")
+    while reply_to(send(check)) == go:
+        assert time.monotonic() - start < 30, "the withdrawal waited for the searches"
+        time.sleep(0.1)
+    print(f"a withdrawal, meanwhile: {time.monotonic() - start:.3f} s")
+
+    # One that gets its turn after the withdrawal has no shades left to choose from.
+    assert {reply_to(station) for station in waiting} <= {TOO_HARD, NONE}
+
+
 def write_records():
     os.mkdir("records")
     rows.extend(f"tee-{i % 500},m,p{i % 2},,1,20,lot,20," for i in range(len(rows), BUNDLES))
@@ -150,6 +171,7 @@ def main():
             # The worst take half a second, which is too near the limit to judge on a busy machine.
             assert seconds < 1 or title in WORST
         print(f"giving up: {seconds_for(far_harder.request(), TOO_HARD):.3f} s")
+        others_go_on_during_a_flood()
         server.terminate()
         assert server.wait(10) == 0
     finally:

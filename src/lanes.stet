@@ -1,0 +1,43 @@
+// Works out each reply where it won't hold up the others. Most need no search, and are worked out
+// at once. A search gets a short try on another thread, and only a long one waits for its turn.
+import cores
+import semaphore
+import ./effort { max_steps }
+import ./live_records { Live }
+import ./protocol
+
+const short_try_steps = 40_000_000
+const max_wait_for_turn = 10s
+
+pub shared port LongSearches = semaphore.Semaphore
+
+// Threads take long jobs in order, so one is kept free for short tries and for reloads. Otherwise a
+// queue of hard requests would keep a withdrawal from being taken up.
+pub fn turns_for_long_searches() -> semaphore.Semaphore {
+  semaphore.Semaphore.new(max(cores.count() - 1, 1))
+}
+
+// Each try goes by the records that are in use when it begins. If a try gets no turn, or the server
+// is shutting down, the `too_hard` from the one before it stands.
+pub fn reply_to(datagram: [u8]) -> Text? {
+  at_once = try protocol.reply_to(Live.get().value, datagram, steps: 0)
+  if not protocol.gave_up(at_once) { return at_once }
+
+  short = on_another_thread(datagram, short_try_steps) else at_once
+  if not protocol.gave_up(short) { return short }
+
+  long = semaphore.with_permit(
+    LongSearches,
+    max_wait_for_turn,
+    () => on_another_thread(datagram, max_steps),
+  ) catch _ {
+    none
+  }
+
+  long else short
+}
+
+fn on_another_thread(datagram: [u8], steps: Size) -> Text? {
+  records = Live.get()
+  try cores.compute(() => protocol.reply_to(records.value, datagram, steps))
+}
