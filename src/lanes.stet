@@ -38,6 +38,10 @@ pub fn reply_to(datagram: [u8]) -> Text? {
 }
 
 fn on_another_thread(datagram: [u8], steps: Size) -> Text? {
+  claim if result is some(reply) {
+    any Live.get() returned records { protocol.reply_to(records.value, datagram, steps) == reply }
+  }
+
   records = Live.get()
   try cores.compute(() => protocol.reply_to(records.value, datagram, steps))
 }

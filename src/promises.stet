@@ -1,6 +1,7 @@
 // What it means for bundles to belong together, in the words of NOTES.md. Only claims use these.
 // They're kept apart from rules.stet on purpose, so that one slip can't change both.
 import ./bundles { Bundle, Number }
+import ./plans { Swap }
 import ./records { Records }
 import ./rules { Clash, Fault }
 import ./shades { Approvals }
@@ -227,6 +228,57 @@ pub spec fn are_smallest_first(records: Records, offered: [Number]) -> Bool {
         and (a.pieces, a.number) < (b.pieces, b.number)
     }
   }
+}
+
+// ## Plans
+
+pub spec fn is_pulled(swaps: [Swap], number: Number) -> Bool {
+  any swap in swaps { swap.pulled == number }
+}
+
+pub spec fn in_place_of(swaps: [Swap], number: Number) -> Number {
+  if swaps.first_where(swap => swap.pulled == number) is some(swap) { swap.spare } else { number }
+}
+
+pub spec fn after_swaps(scan: [Number], swaps: [Swap]) -> [Number] {
+  scan.map(number => in_place_of(swaps, number))
+}
+
+// Whether it's a spare of the right panel from outside the scan, which would last at least until a
+// bundle that stays runs out.
+pub spec fn has_a_fit_spare(records: Records, scan: [Number], swaps: [Swap], swap: Swap) -> Bool {
+  records.bundles.get(swap.pulled) is some(pulled)
+    and records.bundles.get(swap.spare) is some(spare)
+    and spare.is_spare
+    and spare.panel == pulled.panel
+    and not scan.has(swap.spare)
+    and any number in scan {
+      not is_pulled(swaps, number)
+        and records.bundles.get(number) is some(kept)
+        and kept.pieces <= spare.pieces
+    }
+}
+
+// No two swaps can share a spare, since the new scan would then have it twice.
+pub spec fn is_plan(records: Records, scan: [Number], sewn_in: [Number], swaps: [Swap]) -> Bool {
+  1 <= swaps.size <= 4
+    and swaps.all_distinct(swap => swap.pulled)
+    and belong_together(records, after_swaps(scan, swaps))
+    and every swap in swaps {
+      scan.has(swap.pulled)
+        and not sewn_in.has(swap.pulled)
+        and has_a_fit_spare(records, scan, swaps, swap)
+    }
+}
+
+// Whether the smallest of these bundles holds just that many pieces.
+pub spec fn make_exactly(records: Records, numbers: [Number], garments: Int) -> Bool {
+  (every number in numbers {
+    records.bundles.get(number) is some(b) and garments <= b.pieces
+  })
+    and any number in numbers {
+      records.bundles.get(number) is some(b) and garments == b.pieces
+    }
 }
 
 // ## Changes to the records

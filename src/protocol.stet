@@ -48,6 +48,13 @@ pub fn reply_to(records: Records, datagram: [u8], steps: Size = max_steps) -> Te
     }
   }
 
+  claim if wire.is_replace(sent) {
+    spec marked = MarkedScan(wire.marked_numbers_in(sent[2..]), wire.starred_numbers_in(sent[2..]))
+    if remedies.find(records, marked, steps) returns remedy {
+      result is some(reply) and reply == wire.remedy_line(sent[1], remedy)
+    }
+  }
+
   // Anything else gets an error if it begins with a command, and otherwise nothing.
   claim (result is not none) == wire.has_command(sent)
   claim if result is some(reply) and not wire.is_request(sent) {
@@ -81,6 +88,7 @@ pub fn reply_to(records: Records, datagram: [u8], steps: Size = max_steps) -> Te
     }
     :replace(numbers, sewn_in) => {
       marked = MarkedScan(numbers, sewn_in)
+      proof promises.reordering_keeps_belonging(records, marked.scan.numbers, numbers)
       remedy_line(tag, remedies.find(records, marked, steps))
     }
   }
@@ -120,6 +128,28 @@ pub proof fn order_changes_no_reply(records: Records, a: [u8], b: [u8], steps: S
     // Both become the same Scan.
     scans.order_is_forgotten(wire.numbers_in(first[3..]), wire.numbers_in(second[3..]))
   }
+
+  // Each star stays with its number.
+  claim if wire.is_replace(first)
+      and wire.is_replace(second)
+      and first[1] == second[1]
+      and is_permutation(wire.marked_numbers_in(first[2..]), wire.marked_numbers_in(second[2..]))
+      and is_permutation(
+        wire.starred_numbers_in(first[2..]),
+        wire.starred_numbers_in(second[2..]),
+      ) {
+    if reply_to(records, a, steps) returns reply and reply_to(records, b, steps) returns other {
+      reply == other
+    }
+  } by {
+    // Both become the same MarkedScan.
+    scans.marks_are_unordered(
+      wire.marked_numbers_in(first[2..]),
+      wire.marked_numbers_in(second[2..]),
+      wire.starred_numbers_in(first[2..]),
+      wire.starred_numbers_in(second[2..]),
+    )
+  }
 }
 
 // ## Requests
@@ -146,10 +176,7 @@ fn parse_request(command: Command, words: [Str]) -> Request fails Mistake {
       needed = parse_count(words.first() else fail :bad_count) else fail :bad_count
       :spoiled(parse_numbers(words[1..]), needed)
     }
-    :replace => {
-      numbers = parse_numbers(words.map(word => word.trim_prefix("*")))
-      :replace(numbers, words.filter_map(word => parse_number(try word.strip_prefix("*"))))
-    }
+    :replace => :replace(parse_marked_numbers(words), starred_numbers(words))
   }
 }
 
@@ -171,6 +198,19 @@ fn parse_numbers(words: [Str]) -> Numbers fails Mistake {
   words.map(word => parse_number(word) else fail Mistake.bad_number)
 }
 
+fn parse_marked_numbers(words: [Str]) -> Numbers fails Mistake {
+  claim succeeds == wire.is_marked_scan(words)
+  claim if succeeds { result == wire.marked_numbers_in(words) }
+
+  parse_numbers(words.map(word => word.trim_prefix("*")))
+}
+
+fn starred_numbers(words: [Str]) -> List<Number> {
+  claim if wire.is_marked_scan(words) { result == wire.starred_numbers_in(words) }
+
+  words.filter_map(word => parse_number(try word.strip_prefix("*")))
+}
+
 // ## Replies
 
 fn error_line(tag: Str, mistake: Mistake) -> Text { "ERROR {tag} reason={mistake.name}\n" }
@@ -185,6 +225,8 @@ fn verdict_line(tag: Str, verdict: Verdict) -> Text {
 }
 
 fn remedy_line(tag: Str, remedy: Remedy) -> Text {
+  claim result == wire.remedy_line(tag, remedy)
+
   match remedy {
     :as_checked(verdict) => verdict_line(tag, verdict)
     :swap(plan) => {

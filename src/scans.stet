@@ -27,5 +27,21 @@ pub proof fn order_is_forgotten(a: Numbers, b: Numbers) {
 pub type MarkedScan { pub readonly scan: Scan, pub readonly sewn_in: List<Number> }
 
 pub fn MarkedScan.new(numbers: Numbers, sewn_in: [Number]) -> MarkedScan {
+  claim identical(result.scan, Scan(numbers))
+  claim is_permutation(result.sewn_in, sewn_in)
+
   MarkedScan { scan: Scan(numbers), sewn_in: sewn_in.sorted() }
+}
+
+pub proof fn marks_are_unordered(
+  a: Numbers,
+  b: Numbers,
+  a_marks: List<Number>,
+  b_marks: List<Number>,
+) {
+  require is_permutation(a, b), is_permutation(a_marks, b_marks)
+
+  claim identical(MarkedScan(a, a_marks), MarkedScan(b, b_marks))
+
+  order_is_forgotten(a, b)
 }

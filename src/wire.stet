@@ -2,6 +2,8 @@
 // these. The limits are written out, and nothing is shared with protocol.stet, so that one slip
 // can't change both.
 import ./bundles { Number }
+import ./plans { Swap }
+import ./remedies { Remedy }
 import ./rules { Clash, Fault }
 import ./verdicts { Offer, Stop, Verdict }
 
@@ -55,17 +57,24 @@ pub spec fn is_spoiled(words: [List<u8>]) -> Bool {
 
 pub spec fn is_starred(word: [u8]) -> Bool { word.size > 0 and word[0] == '*' }
 
-pub spec fn without_stars(words: [List<u8>]) -> [List<u8>] {
-  words.map(word => if is_starred(word) { word[1..] } else { word })
+pub spec fn without_star(word: [u8]) -> [u8] {
+  if is_starred(word) { word[1..] } else { word }
 }
 
-pub spec fn marked_numbers_in(words: [List<u8>]) -> [Number] { numbers_in(without_stars(words)) }
+pub spec fn is_marked_scan(words: [List<u8>]) -> Bool {
+  2 <= words.size <= 64 and every word in words { is_number(without_star(word)) }
+}
+
+pub spec fn marked_numbers_in(words: [List<u8>]) -> [Number] {
+  words.map(word => number_in(without_star(word)))
+}
+
+pub spec fn starred_numbers_in(words: [List<u8>]) -> [Number] {
+  words.filter(word => is_starred(word)).map(word => number_in(without_star(word)))
+}
 
 pub spec fn is_replace(words: [List<u8>]) -> Bool {
-  words.size >= 2
-    and words[0] == "REPLACE"
-    and is_tag(words[1])
-    and is_scan(without_stars(words[2..]))
+  words.size >= 2 and words[0] == "REPLACE" and is_tag(words[1]) and is_marked_scan(words[2..])
 }
 
 pub spec fn is_request(words: [List<u8>]) -> Bool {
@@ -90,6 +99,25 @@ pub spec fn offer_line(tag: [u8], spoiled: Number, offer: Offer) -> [u8] {
     :spares(spares) => "SPARES ".bytes + tag + bundle_field(spoiled) + spare_fields(spares) + "\n"
     :stop(stop) => stop_line(tag, stop)
   }
+}
+
+pub spec fn remedy_line(tag: [u8], remedy: Remedy) -> [u8] {
+  match remedy {
+    :as_checked(verdict) => verdict_line(tag, verdict)
+    :swap(plan) => "SWAP ".bytes
+      + tag
+      + " swaps="
+      + swap_list(plan.swaps)
+      + " garments="
+      + signed_decimal(plan.garments)
+      + "\n"
+    :no_plan => "SWAP ".bytes + tag + " swaps=none\n"
+    :too_hard => "ERROR ".bytes + tag + " reason=too_hard\n"
+  }
+}
+
+spec fn swap_list(swaps: [Swap]) -> [u8] {
+  swaps.map(swap => signed_decimal(swap.pulled) + ":" + signed_decimal(swap.spare)).join(",")
 }
 
 // For words that begin with a command but aren't a request. The first mistake is the one reported.
