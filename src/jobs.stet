@@ -24,6 +24,10 @@ pub fn jobs_for(scanned: [Bundle], sewn_in: [Number]) -> List<Job> {
   jobs
 }
 
+pub spec fn Job.are_places(self, places: [Place]) -> Bool {
+  places.all_distinct(place => place) and every place in places { place < @scanned.size }
+}
+
 pub fn Job.garments(self) -> Size { @scanned[@anchor].pieces }
 
 pub fn Job.may_pull(self, place: Place) -> Bool {
@@ -42,6 +46,9 @@ pub fn Job.needs_a_side(self, bundle: Bundle) -> Bool {
 // Every plan pulls all the bundles in one of them. There are at most 16, since a clash has two ends
 // and only four bundles may go.
 pub fn Job.openings(self, approvals: Approvals) -> List<List<Place>> {
+  claim every pulled in result { @are_places(pulled) }
+  claim never panics
+
   var openings: List<List<Place>> = [[]]
   for place, bundle in @scanned {
     if place < @anchor or bundle.pieces == 0 or (bundle.side is not none) != @needs_a_side(bundle) {
@@ -60,6 +67,9 @@ pub fn Job.openings(self, approvals: Approvals) -> List<List<Place>> {
 
 fn Job.pulling_one_of(self, places: [Place], openings: [List<Place>]) -> List<List<Place>> {
   require every place in places { place < @scanned.size }
+  proved require every pulled in openings { @are_places(pulled) }
+
+  claim every pulled in result { @are_places(pulled) }
 
   var extended = List<List<Place>>()
   for pulled in openings {
