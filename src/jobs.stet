@@ -1,7 +1,8 @@
 // Works out which of the scanned bundles have to go, whatever spares there are.
 import ./bundles { Bundle, Number }
+import ./records { Records }
 import ./rules
-import ./shades { Approvals }
+import ./targets { Target }
 
 pub const max_swaps = 4
 
@@ -15,13 +16,17 @@ pub data Job { scanned: List<Bundle>, sewn_in: List<Number>, anchor: Place }
 
 // Every plan belongs to one of these, and those that make the most garments come first.
 pub fn jobs_for(scanned: [Bundle], sewn_in: [Number]) -> List<Job> {
-  smallest_first = scanned.sorted_by(bundle => bundle.pieces)
-  var jobs = List<Job>()
-  for anchor in reverse 0..min(scanned.size, max_swaps + 1) {
-    jobs.push(Job { scanned: smallest_first, sewn_in, anchor })
-  }
+  claim has_each_anchor(result, smallest_first(scanned), sewn_in)
 
-  jobs
+  sorted = smallest_first(scanned)
+  count = min(scanned.size, max_swaps + 1)
+  found = List.filled_by(count, i => Job { scanned: sorted, sewn_in, anchor: count - 1 - i })
+  prove every anchor in 0..count { found[count - 1 - anchor].anchor == anchor }
+  found
+}
+
+pub fn smallest_first(bundles: [Bundle]) -> List<Bundle> {
+  bundles.sorted_by(bundle => bundle.pieces)
 }
 
 pub spec fn Job.are_places(self, places: [Place]) -> Bool {
@@ -45,18 +50,30 @@ pub fn Job.needs_a_side(self, bundle: Bundle) -> Bool {
 // Returns ways to pull bundles that leave no clash, and no bundle that's empty or wrongly sided.
 // Every plan pulls all the bundles in one of them. There are at most 16, since a clash has two ends
 // and only four bundles may go.
-pub fn Job.openings(self, approvals: Approvals) -> List<List<Place>> {
+pub fn Job.openings(self, records: Records) -> List<List<Place>> {
   claim every pulled in result { @are_places(pulled) }
+  claim every target: Target {
+    if target.mends(records, self) { has_one_for(result, target) }
+  }
+
   claim never panics
 
   var openings: List<List<Place>> = [[]]
   for place, bundle in @scanned {
+    invariant every target: Target {
+      if target.mends(records, self) { has_one_for(openings, target) }
+    }
+
     if place < @anchor or bundle.pieces == 0 or (bundle.side is not none) != @needs_a_side(bundle) {
       openings = @pulling_one_of([place], openings)
     }
 
     for other in 0..place {
-      if rules.clash_between(approvals, bundle, @scanned[other]) is not none {
+      invariant every target: Target {
+        if target.mends(records, self) { has_one_for(openings, target) }
+      }
+
+      if rules.clash_between(records.approvals, bundle, @scanned[other]) is not none {
         openings = @pulling_one_of([place, other], openings)
       }
     }
@@ -70,17 +87,62 @@ fn Job.pulling_one_of(self, places: [Place], openings: [List<Place>]) -> List<Li
   proved require every pulled in openings { @are_places(pulled) }
 
   claim every pulled in result { @are_places(pulled) }
-
-  var extended = List<List<Place>>()
-  for pulled in openings {
-    if places.any(place => pulled.has(place)) {
-      extended.push(pulled)
-    } else if pulled.size < max_swaps {
-      for place in places {
-        if @may_pull(place) { extended.push(pulled + [place]) }
-      }
+  claim every target: Target {
+    if @pulls_one_of(places, target) and has_one_for(openings, target) {
+      has_one_for(result, target)
     }
   }
 
+  var extended = List<List<Place>>()
+  for at, pulled in openings {
+    invariant every target: Target {
+      if @pulls_one_of(places, target) and has_one_for(openings[..at], target) {
+        has_one_for(extended, target)
+      }
+    }
+
+    extended += @with_one_of(places, pulled)
+  }
+
   extended
+}
+
+fn Job.with_one_of(self, places: [Place], pulled: [Place]) -> List<List<Place>> {
+  require every place in places { place < @scanned.size }
+  proved require @are_places(pulled)
+
+  claim every longer in result { @are_places(longer) }
+  claim every target: Target {
+    if @pulls_one_of(places, target) and target.pulls_all(pulled) { has_one_for(result, target) }
+  }
+
+  if places.any(place => pulled.has(place)) { return [pulled] }
+  prove every target: Target {
+    every place in places {
+      if target.pulls_all(pulled) and target.pulled.has(place) { pulled.size < target.pulled.size }
+    }
+  } by {
+    targets.pulls_no_fewer(target, pulled + [place])
+  }
+
+  if pulled.size >= max_swaps { return [] }
+  places.filter(place => @may_pull(place)).map(place => pulled + [place])
+}
+
+// ## Terms for the proof that no plan is missed
+
+pub spec fn has_each_anchor(jobs: [Job], scanned: [Bundle], sewn_in: [Number]) -> Bool {
+  every anchor in 0..min(scanned.size, 5) {
+    any job in jobs {
+      job.scanned == scanned and job.sewn_in == sewn_in and job.anchor == anchor
+    }
+  }
+}
+
+spec fn Job.pulls_one_of(self, places: [Place], target: Target) -> Bool {
+  target.belongs_to(self) and any place in places { target.pulled.has(place) }
+}
+
+pub spec fn has_one_for(openings: [List<Place>], target: Target) -> Bool {
+  any pulled in openings { target.pulls_all(pulled) }
 }

@@ -8,7 +8,7 @@ fn openings_of(rows: [Str], sewn_in: [Number] = []) -> List<Text> {
   records = sheets.parse(csv, "shade,approved_with\n")
   var found = List<Text>()
   for job in jobs_for(records.bundles.values(), sewn_in) {
-    for pulled in job.openings(records.approvals) {
+    for pulled in job.openings(records) {
       numbers = pulled.map(place => job.scanned[place].number).sorted()
       found.push("{job.garments()}: {numbers}")
     }

@@ -1,7 +1,9 @@
 // A search compares bundles millions of times, which is too often to look up their names. So it
 // numbers the panels and the shades that it may meet, and keeps their approvals in a table.
 import ./bundles { Bundle, Layers, Name, Number, Side }
+import ./promises { are_left_and_right }
 import ./shades { Approvals }
+import ./targets { Target }
 
 // Each shade's row in `approved` has an entry for itself and for each shade before it.
 pub type Palette {
@@ -25,9 +27,20 @@ pub data Swatch {
 pub fn Palette.new(approvals: Approvals, take panels: List<Name>, shade_names: [Name]) -> Palette {
   claim result.panels == old panels
   claim every name in shade_names { result.shades.has(name) }
+  claim every a: Name, b: Name {
+    if approvals.allows(a, b) { result.may_allow(a, b) }
+  }
 
   var shades = Map<Name, Size>(), approved = List<List<Bool>>()
   for id, name in shade_names {
+    invariant approved.size == id
+    invariant every known, at in shades { at < id and shade_names[at] == known }
+    invariant every i, row in approved {
+      row.size == i + 1 and every j, is_approved in row {
+        is_approved == approvals.allows(shade_names[i], shade_names[j])
+      }
+    }
+
     shades[name] = id
     approved.push(shade_names[..id + 1].map(other => approvals.allows(name, other)))
   }
@@ -44,7 +57,7 @@ pub spec fn Palette.has(self, swatch: Swatch) -> Bool { swatch.shade < @approved
 pub fn Palette.swatch_of(self, bundle: Bundle) -> Swatch {
   proved require @covers(bundle)
 
-  claim @has(result)
+  claim @has(result) and @describes(result, bundle) and result.layers == bundle.layers
   claim never panics
 
   Swatch {
@@ -61,9 +74,46 @@ pub fn Palette.swatch_of(self, bundle: Bundle) -> Swatch {
 pub fn Palette.agree(self, a: Swatch, b: Swatch) -> Bool {
   proved require @has(a) and @has(b)
 
+  claim every target: Target, i: Size, j: Size {
+    if @accepts(target) and @stands_in(a, target, i) and @stands_in(b, target, j) and i != j {
+      result
+    }
+  }
+
   claim never panics
 
   @approved[max(a.shade, b.shade)][min(a.shade, b.shade)]
     and (a.layers is none or b.layers is none or a.layers == b.layers)
     and (a.panel != b.panel or (a.side is not none and b.side is not none and a.side != b.side))
+}
+
+// ## Terms for the proof that no plan is missed
+
+pub spec fn Palette.describes(self, swatch: Swatch, bundle: Bundle) -> Bool {
+  @panels.get(swatch.panel) == bundle.panel
+    and swatch.side == bundle.side
+    and @shades.get(bundle.shade) == swatch.shade
+}
+
+// Whether the swatch would go with the rest of the target, just as the bundle in that place does.
+pub spec fn Palette.stands_in(self, swatch: Swatch, target: Target, place: Int) -> Bool {
+  0 <= place < target.garment.size
+    and @describes(swatch, target.garment[place])
+    and target.allows(swatch.layers)
+}
+
+pub spec fn Palette.may_allow(self, a: Name, b: Name) -> Bool {
+  if @shades.get(a) is some(i) and @shades.get(b) is some(j) {
+    @approved[max(i, j)][min(i, j)]
+  } else {
+    true
+  }
+}
+
+pub spec fn Palette.accepts(self, target: Target) -> Bool {
+  every i, a in target.garment {
+    every j, b in target.garment {
+      i == j or (@may_allow(a.shade, b.shade) and (a.panel != b.panel or are_left_and_right(a, b)))
+    }
+  }
 }

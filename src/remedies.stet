@@ -1,9 +1,11 @@
 // Tells a station everything that it has to swap before it may sew.
+import ./jobs
 import ./plans { Plan, Swap }
 import ./promises { after_swaps, are_known_and_distinct, belong_together, is_plan, make_exactly }
 import ./records { Records }
 import ./rules
 import ./scans { MarkedScan, Scan }
+import ./targets
 import ./verdicts { Verdict }
 
 pub type Remedy = as_checked(Verdict) | swap(Plan) | no_plan | too_hard
@@ -23,11 +25,33 @@ pub fn find(records: Records, marked: MarkedScan, steps: Size) -> Remedy {
     every swap in plan.swaps { not marked.sewn_in.has(swap.pulled) }
   }
 
+  // It's never told that there's no plan when there is, or given more swaps than are needed.
+  claim every swaps: List<Swap> {
+    if is_plan(records, scan, marked.sewn_in, swaps) {
+      result is not :no_plan and if result is :swap(plan) { plan.swaps.size <= swaps.size }
+    }
+  }
+
   // `check` would also look for single spares, which is wasted work if a plan is needed.
   if verdicts.find_misread(records, marked.scan) is none {
     scanned = verdicts.look_up(records, marked.scan)
     if scanned.any(bundle => rules.fault_of(records.approvals, bundle, scanned) is not none) {
       best = plans.best(records, scanned, marked.sewn_in, steps) catch _ { return :too_hard }
+      prove every swaps: List<Swap> {
+        if is_plan(records, scan, marked.sewn_in, swaps) {
+          best is some(found) and found.swaps.size <= swaps.size
+        }
+      } by {
+        targets.a_plan_has_a_job(
+          records,
+          scan,
+          marked.sewn_in,
+          swaps,
+          scanned,
+          jobs.jobs_for(scanned, marked.sewn_in),
+        )
+      }
+
       plan = best else return :no_plan
 
       // Only a bug in the search could fail this, and an error is better than a ruined garment.

@@ -3,8 +3,10 @@ import ./bundles { Bundle, Layers, Name, Side }
 import ./effort { Effort }
 import ./jobs { Job, Place, max_swaps }
 import ./palettes { Palette, Swatch }
+import ./promises
 import ./records { Records, Shelf }
 import ./rules
+import ./targets { Target }
 
 const steps_per_lookup = 25  // of a name, or of anything in a large map
 const steps_per_listed_option = 4
@@ -23,6 +25,20 @@ pub type Options {
   claim every _, options in @by_layers {
     every option in options { @all.has(option) }
   }
+  claim every option in @recut { option.spare.layers is none }
+  claim every layers, options in @by_layers {
+    every option in options { option.spare.layers is none or option.spare.layers == layers }
+  }
+  claim every option in @all {
+    if option.spare.layers is some(layers) { @by_layers.has(layers) } else { @recut.has(option) }
+  }
+  claim every layers, options in @by_layers {
+    every option in @all {
+      if option.spare.layers is none or option.spare.layers == layers {
+        has_its_like(options, option)
+      }
+    }
+  }
 
 // There are options for each scanned bundle, in the job's order.
 pub data Stock { palette: Palette, options: List<Options> }
@@ -39,15 +55,25 @@ pub spec fn Option.is_for(self, job: Job, palette: Palette) -> Bool {
 
 pub fn Stock.new(records: Records, job: Job, edit effort: Effort) -> Stock {
   claim if succeeds { result.is_for(job) }
+  claim if succeeds {
+    every target: Target {
+      if target.mends(records, job) { result.serves(target) }
+    }
+  }
+
   claim never panics
 
   var spares = List<List<read Bundle>>()
   for place in 0..job.scanned.size {
+    invariant spares.size == place
+    invariant every done, kinds in spares { has_each_kind(records, job, done, kinds) }
+
     spares.push(best_of_each_kind(records, job, place, edit effort))
   }
 
   palette = palette_for(records, job, spares, edit effort)
   scanned = job.scanned.map(bundle => palette.swatch_of(bundle))
+  prove are_swatches_of(job, palette, scanned)
   var options = List<Options>()
   for place, kinds in spares {
     invariant options.size == place
@@ -55,13 +81,69 @@ pub fn Stock.new(records: Records, job: Job, edit effort: Effort) -> Stock {
       every option in done.all { option.value.is_for(job, palette) }
     }
 
-    effort.spend(kinds.size, scanned.size + 4 * steps_per_lookup)
-    usable = kinds.filter_map(spare => option_for(job, palette, scanned, place, spare))
-    prove every option in usable { option.is_for(job, palette) }
-    options.push(Options(usable, edit effort))
+    invariant every target: Target {
+      every done in 0..place {
+        if target.mends(records, job) and target.pulled.has(done) {
+          options[done].serves(palette, done, target)
+        }
+      }
+    }
+
+    options.push(options_from(job, palette, scanned, place, kinds, edit effort))
   }
 
   Stock { palette, options }
+}
+
+fn options_from(
+  job: Job,
+  palette: Palette,
+  scanned: [Swatch],
+  place: Place,
+  kinds: [read Bundle],
+  edit effort: Effort,
+) -> Options {
+  proved require place < job.scanned.size and are_swatches_of(job, palette, scanned)
+  proved require every spare in kinds {
+    palette.covers(spare) and spare.panel == job.scanned[place].panel
+  }
+
+  claim if succeeds {
+    every option in result.all { option.value.is_for(job, palette) }
+  }
+
+  claim if succeeds {
+    every target: Target {
+      if is_sought(job, palette, place, target) and has_kind_of(kinds, target.garment[place]) {
+        result.serves(palette, place, target)
+      }
+    }
+  }
+
+  claim never panics
+
+  effort.spend(kinds.size, scanned.size + 4 * steps_per_lookup)
+  usable = kinds.filter_map(spare => option_for(job, palette, scanned, place, spare))
+  prove every option in usable {
+    option.is_for(job, palette) and option.is_fair(job, palette, place)
+  }
+
+  prove every target: Target {
+    if is_sought(job, palette, place, target) and has_kind_of(kinds, target.garment[place]) {
+      any option in usable { palette.stands_in(option.spare, target, place) }
+    }
+  }
+
+  options = Options(usable, edit effort)
+  prove every target: Target {
+    if is_sought(job, palette, place, target) and has_kind_of(kinds, target.garment[place]) {
+      options.serves(palette, place, target)
+    }
+  } by {
+    a_stand_in_is_enough(job, palette, place, options, target)
+  }
+
+  options
 }
 
 fn palette_for(
@@ -81,6 +163,12 @@ fn palette_for(
   claim if succeeds {
     every kinds in spares {
       every spare in kinds { result.covers(spare) }
+    }
+  }
+
+  claim if succeeds {
+    every target: Target {
+      if target.mends(records, job) { result.accepts(target) }
     }
   }
 
@@ -112,6 +200,12 @@ fn Options.new(usable: [Option], edit effort: Effort) -> Options {
     every option in result.all { usable.has(option.value) }
   }
 
+  claim if succeeds {
+    every option in usable {
+      any kept in result.all { kept.value == option }
+    }
+  }
+
   var options = Options {}
   for option in usable.sorted_by(option => option.rank()) {
     if option.spare.layers is none {
@@ -131,6 +225,8 @@ fn Option.rank(self) -> (Int, Bool, Int) { (@spare.pieces, @changes_side, @spare
 
 // The option mustn't be better than any that was added before.
 fn Options.add(edit self, take option: Frozen<Option>) {
+  claim @all == old @all + [old option]
+
   if option.spare.layers is some(layers) {
     if not @by_layers.has(layers) { @by_layers[layers] = @recut }
     add_unless_alike(edit @by_layers[layers], option)
@@ -154,6 +250,15 @@ pub fn Options.going_with(self, layers: Layers?) -> [Frozen<Option>] {
   from self
 
   claim every option in result { @all.has(option) }
+  claim if layers is none { result == @all }
+  claim if layers is not none {
+    (every option in result { option.spare.layers is none or option.spare.layers == layers })
+      and every option in @all {
+        if option.spare.layers is none or option.spare.layers == layers {
+          has_its_like(result, option)
+        }
+      }
+  }
 
   wanted = layers else return @all
   if @by_layers.get(wanted) is some(options) { options } else { @recut }
@@ -161,6 +266,10 @@ pub fn Options.going_with(self, layers: Layers?) -> [Frozen<Option>] {
 
 // Spares of one kind, on one shelf, go with just the same bundles.
 data Kind { side: Side?, layers: Layers?, shade: Str }
+
+fn Kind.of(spare: Bundle) -> Kind {
+  Kind { side: spare.side, layers: spare.layers, shade: spare.shade }
+}
 
 // Of each kind, a best plan can only use the smallest spare that holds enough.
 fn best_of_each_kind(
@@ -172,10 +281,7 @@ fn best_of_each_kind(
   from records
   require place < job.scanned.size
 
-  claim if succeeds {
-    every spare in result { spare.panel == job.scanned[place].panel }
-  }
-
+  claim if succeeds { has_each_kind(records, job, place, result) }
   claim never panics
 
   if not job.may_pull(place) { return [] }
@@ -186,19 +292,35 @@ fn best_of_each_kind(
   needs_a_side = job.needs_a_side(pulled)
   in_scan = Set.of(job.scanned.map(bundle => bundle.number))
   var best = Map<Kind, read Bundle>()
-  for spare in records.spares_on(shelf) {
+  on_shelf = records.spares_on(shelf)
+  for at, spare in on_shelf {
+    invariant every kind, kept in best { kept.panel == pulled.panel and kind == Kind.of(kept) }
+    invariant every earlier in on_shelf[..at] {
+      if could_be_used(records, job, place, earlier) { best.has(Kind.of(earlier)) }
+    }
+
     effort.spend(steps_per_lookup)
     if spare.pieces < anchor.pieces or (spare.side is not none) != needs_a_side { continue }
     if in_scan.has(spare.number) { continue }
     if rules.clash_between(records.approvals, spare, anchor) is not none { continue }
 
-    kind = Kind { side: spare.side, layers: spare.layers, shade: spare.shade }
+    kind = Kind.of(spare)
     if best.get(kind) is some(other)
         and (other.pieces, other.number) < (spare.pieces, spare.number) {
       continue
     }
 
     best[kind] = spare
+  }
+
+  prove every target: Target {
+    if target.mends(records, job) and target.pulled.has(place) {
+      on_shelf.has(target.garment[place])
+        and could_be_used(records, job, place, target.garment[place])
+    }
+  } by {
+    prove target.garment[job.anchor] == anchor
+    prove promises.agree(records.approvals, target.garment[place], target.garment[job.anchor])
   }
 
   best.values()
@@ -212,19 +334,134 @@ fn option_for(
   place: Place,
   spare: Bundle,
 ) -> Option? {
-  proved require place < scanned.size == job.scanned.size
-  proved require palette.covers(spare) and every swatch in scanned { palette.has(swatch) }
+  proved require place < job.scanned.size and are_swatches_of(job, palette, scanned)
+  proved require palette.covers(spare) and spare.panel == job.scanned[place].panel
 
-  claim if result is some(option) { option.is_for(job, palette) }
+  claim if result is some(option) {
+    option.is_for(job, palette) and option.is_fair(job, palette, place)
+  }
+
+  claim every target: Target {
+    if is_sought(job, palette, place, target) and Kind.of(spare) == Kind.of(target.garment[place]) {
+      result is some(option) and palette.stands_in(option.spare, target, place)
+    }
+  }
+
   claim never panics
 
   swatch = palette.swatch_of(spare)
   var rivals = List<Place>()
   for other, bundle in scanned {
+    invariant rivals.all_distinct(rival => rival) and rivals.size < max_swaps
+    invariant every rival in rivals { rival < other and rival != place }
+    invariant every target: Target {
+      if is_sought(job, palette, place, target) and palette.stands_in(swatch, target, place) {
+        target.pulls_all(rivals)
+      }
+    }
+
     if other == place or palette.agree(swatch, bundle) { continue }
+    prove every target: Target {
+      if is_sought(job, palette, place, target) and palette.stands_in(swatch, target, place) {
+        target.pulled.has(other) and rivals.size + 2 <= target.pulled.size
+      }
+    } by {
+      prove target.pulled.has(other) or palette.stands_in(bundle, target, other)
+      targets.pulls_no_fewer(target, rivals + [other, place])
+    }
+
     if rivals.size + 1 == max_swaps or not job.may_pull(other) { return none }
     rivals.push(other)
   }
 
   Option { spare: swatch, changes_side: spare.side != job.scanned[place].side, rivals }
+}
+
+// ## Terms for the proof that no plan is missed
+
+// Whatever spares have been chosen so far, each of the target's has an option to stand in for it.
+pub spec fn Stock.serves(self, target: Target) -> Bool {
+  @palette.accepts(target) and every place in target.pulled {
+    place < @options.size and @options[place].serves(@palette, place, target)
+  }
+}
+
+pub spec fn Options.serves(self, palette: Palette, place: Int, target: Target) -> Bool {
+  (any option in @all { option.value.suits(palette, place, target) })
+    and any option in @going_with(target.layers) { option.value.suits(palette, place, target) }
+}
+
+pub spec fn Option.suits(self, palette: Palette, place: Int, target: Target) -> Bool {
+  palette.stands_in(@spare, target, place) and target.pulls_all(@rivals)
+}
+
+// It forces out no bundle that could have stayed.
+spec fn Option.is_fair(self, job: Job, palette: Palette, place: Int) -> Bool {
+  job.scanned.get(place) is some(pulled)
+    and palette.panels.get(@spare.panel) == pulled.panel
+    and every target: Target {
+      if is_sought(job, palette, place, target) and palette.stands_in(@spare, target, place) {
+        target.pulls_all(@rivals)
+      }
+    }
+}
+
+spec fn is_sought(job: Job, palette: Palette, place: Int, target: Target) -> Bool {
+  0 <= place < job.scanned.size
+    and target.belongs_to(job)
+    and palette.accepts(target)
+    and target.pulled.has(place)
+}
+
+spec fn are_swatches_of(job: Job, palette: Palette, swatches: [Swatch]) -> Bool {
+  swatches.size == job.scanned.size and every place, swatch in swatches {
+    palette.has(swatch)
+      and palette.describes(swatch, job.scanned[place])
+      and swatch.layers == job.scanned[place].layers
+  }
+}
+
+spec fn has_its_like(options: [Frozen<Option>], option: Option) -> Bool {
+  any other in options {
+    other.spare.shade == option.spare.shade and other.spare.side == option.spare.side
+  }
+}
+
+spec fn has_kind_of(kinds: [read Bundle], spare: Bundle) -> Bool {
+  any other in kinds { Kind.of(other) == Kind.of(spare) }
+}
+
+spec fn has_each_kind(records: Records, job: Job, place: Int, kinds: [read Bundle]) -> Bool {
+  0 <= place < job.scanned.size
+    and (every spare in kinds { spare.panel == job.scanned[place].panel })
+    and every target: Target {
+      if target.mends(records, job) and target.pulled.has(place) {
+        has_kind_of(kinds, target.garment[place])
+      }
+    }
+}
+
+spec fn could_be_used(records: Records, job: Job, place: Int, spare: Bundle) -> Bool {
+  job.scanned.get(place) is some(pulled)
+    and targets.is_on_offer(records, job, spare)
+    and (spare.side is not none) == job.needs_a_side(pulled)
+    and promises.agree(records.approvals, spare, job.scanned[job.anchor])
+}
+
+proof fn a_stand_in_is_enough(
+  job: Job,
+  palette: Palette,
+  place: Int,
+  options: Options,
+  target: Target,
+) {
+  require is_sought(job, palette, place, target)
+  require every option in options.all { option.value.is_fair(job, palette, place) }
+  require any option in options.all { palette.stands_in(option.spare, target, place) }
+
+  claim options.serves(palette, place, target)
+
+  prove any option in options.going_with(target.layers) {
+    palette.stands_in(option.spare, target, place)
+  }
 }
