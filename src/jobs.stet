@@ -60,19 +60,11 @@ pub fn Job.openings(self, records: Records) -> List<List<Place>> {
 
   var openings: List<List<Place>> = [[]]
   for place, bundle in @scanned {
-    invariant every target: Target {
-      if target.mends(records, self) { has_one_for(openings, target) }
-    }
-
     if place < @anchor or bundle.pieces == 0 or (bundle.side is not none) != @needs_a_side(bundle) {
       openings = @pulling_one_of([place], openings)
     }
 
     for other in 0..place {
-      invariant every target: Target {
-        if target.mends(records, self) { has_one_for(openings, target) }
-      }
-
       if rules.clash_between(records.approvals, bundle, @scanned[other]) is not none {
         openings = @pulling_one_of([place, other], openings)
       }
@@ -94,15 +86,7 @@ fn Job.pulling_one_of(self, places: [Place], openings: [List<Place>]) -> List<Li
   }
 
   var extended = List<List<Place>>()
-  for at, pulled in openings {
-    invariant every target: Target {
-      if @pulls_one_of(places, target) and has_one_for(openings[..at], target) {
-        has_one_for(extended, target)
-      }
-    }
-
-    extended += @with_one_of(places, pulled)
-  }
+  for pulled in openings { extended += @with_one_of(places, pulled) }
 
   extended
 }

@@ -78,16 +78,7 @@ fn best_of_size(searches: [Search], size: Size, edit effort: Effort) -> Rank? {
   }
 
   var leader: Rank? = none
-  for at, search in searches {
-    invariant if leader is some(rank) { rank.swaps.size <= size }
-    invariant leader is not none or every target: Target {
-      every done in searches[..at] {
-        if done.can_reach(target) { target.pulled.size > size }
-      }
-    }
-
-    search.run(size, edit leader, edit effort)
-  }
+  for search in searches { search.run(size, edit leader, edit effort) }
 
   leader
 }
@@ -180,8 +171,6 @@ fn Search.branch(self, draft: Draft, size: Size, edit drafts: List<Draft>, edit 
   spec place = draft.pulled[draft.spares.size]
   options = @options_for(draft, draft.spares.size, edit effort)
   for at, option in reverse options {
-    invariant every waiting in old drafts { drafts.has(waiting) }
-    invariant every waiting in drafts { @has(waiting, size) }
     invariant every target: Target {
       every done in options[at..] {
         if @seeks(target, size)
@@ -209,7 +198,6 @@ fn Search.best_case(self, draft: Draft, size: Size, edit effort: Effort) -> Rank
   var rank = Rank { minus_garments: -@job.garments(), pieces: 0, changes_of_side: 0, swaps: [] }
   for at, place in reverse draft.pulled {
     invariant 0 <= rank.pieces <= (draft.pulled.size - at) * Size.largest()
-    invariant rank.swaps.size == draft.pulled.size - at
 
     pulled = @job.scanned[place]
     spare = draft.spares.get(at) else try @best_fit(draft, at, size, edit effort)
@@ -283,7 +271,6 @@ fn Search.fits(self, draft: Draft, option: Option, size: Size) -> Bool {
       grown(draft.pulled, option).size <= target.pulled.size
     }
   } by {
-    prove @job.are_places(grown(draft.pulled, option))
     targets.pulls_no_fewer(target, grown(draft.pulled, option))
   }
 

@@ -25,10 +25,14 @@ pub type Options {
   claim every _, options in @by_layers {
     every option in options { @all.has(option) }
   }
+
+  // Each list has only options that go with its layers.
   claim every option in @recut { option.spare.layers is none }
   claim every layers, options in @by_layers {
     every option in options { option.spare.layers is none or option.spare.layers == layers }
   }
+
+  // An option that goes with a list's layers is left out only if one like it is there.
   claim every option in @all {
     if option.spare.layers is some(layers) { @by_layers.has(layers) } else { @recut.has(option) }
   }
@@ -73,7 +77,6 @@ pub fn Stock.new(records: Records, job: Job, edit effort: Effort) -> Stock {
 
   palette = palette_for(records, job, spares, edit effort)
   scanned = job.scanned.map(bundle => palette.swatch_of(bundle))
-  prove are_swatches_of(job, palette, scanned)
   var options = List<Options>()
   for place, kinds in spares {
     invariant options.size == place
@@ -124,9 +127,6 @@ fn options_from(
 
   effort.spend(kinds.size, scanned.size + 4 * steps_per_lookup)
   usable = kinds.filter_map(spare => option_for(job, palette, scanned, place, spare))
-  prove every option in usable {
-    option.is_for(job, palette) and option.is_fair(job, palette, place)
-  }
 
   prove every target: Target {
     if is_sought(job, palette, place, target) and has_kind_of(kinds, target.garment[place]) {
@@ -186,10 +186,6 @@ fn palette_for(
 
   effort.spend(shades.size, shades.size / 2 * steps_per_lookup)
   panels = job.scanned.map(bundle => bundle.panel)
-  prove every bundle in job.scanned { panels.has(bundle.panel) }
-  prove every kinds in spares {
-    every spare in kinds { panels.has(spare.panel) }
-  }
 
   prove every shade: Name { shades.keys().has(shade) == shades.has(shade) }
   Palette(records.approvals, panels, shades.keys())
@@ -320,7 +316,6 @@ fn best_of_each_kind(
     }
   } by {
     prove target.garment[job.anchor] == anchor
-    prove promises.agree(records.approvals, target.garment[place], target.garment[job.anchor])
   }
 
   best.values()
@@ -366,7 +361,6 @@ fn option_for(
         target.pulled.has(other) and rivals.size + 2 <= target.pulled.size
       }
     } by {
-      prove target.pulled.has(other) or palette.stands_in(bundle, target, other)
       targets.pulls_no_fewer(target, rivals + [other, place])
     }
 
@@ -460,8 +454,4 @@ proof fn a_stand_in_is_enough(
   require any option in options.all { palette.stands_in(option.spare, target, place) }
 
   claim options.serves(palette, place, target)
-
-  prove any option in options.going_with(target.layers) {
-    palette.stands_in(option.spare, target, place)
-  }
 }

@@ -107,8 +107,6 @@ pub proof fn a_plan_has_a_job(
   claim target.pulled.size == swaps.size
   claim any job in all_jobs { target.mends(records, job) }
 
-  permutation_distinct(scanned, sorted, bundle => bundle.number)
-  prove are_scanned(records, scan, sorted)
   the_places_are_those_pulled(records, scan, sewn_in, swaps, sorted)
   prove promises.has_a_fit_spare(records, scan, swaps, swaps[0])
   prove any bundle in sorted { not is_pulled(swaps, bundle.number) }
@@ -141,8 +139,6 @@ proof fn the_places_are_those_pulled(
   prove every swap in swaps {
     scanned.get(place_of(scanned, swap.pulled))?.number == swap.pulled
   }
-
-  prove every place, bundle in scanned { place_of(scanned, bundle.number) == place }
 }
 
 // Each place has what the plan puts there, and together they make a garment.
@@ -166,26 +162,11 @@ proof fn the_swaps_make_a_garment(
   claim garment.all_distinct(bundle => bundle.number)
   claim promises.is_garment(records.approvals, garment)
 
-  prove every bundle in scanned { rescan.has(in_place_of(swaps, bundle.number)) }
   prove every place, bundle in scanned {
     records.bundles.get(in_place_of(swaps, bundle.number)) == garment[place]
       and garment[place].number == in_place_of(swaps, bundle.number)
   }
 
-  prove every i in 0..scan.size, j in 0..scan.size {
-    i == j or in_place_of(swaps, scan[i]) != in_place_of(swaps, scan[j])
-  } by {
-    prove i == j or rescan[i] != rescan[j]
-  }
-
-  prove promises.is_within(garment, bundles_of(records, rescan))
-  prove every number in rescan {
-    any bundle in garment {
-      bundle.number == number and records.bundles.get(number) == bundle
-    }
-  }
-
-  prove promises.is_within(bundles_of(records, rescan), garment)
   promises.only_members_matter(records.approvals, garment, bundles_of(records, rescan))
 }
 
@@ -221,8 +202,6 @@ proof fn a_plan_mends_its_job(records: Records, scan: [Number], swaps: [Swap], j
       or (garment[place] == bundle and place >= job.anchor and bundle.pieces > 0)
   }
 
-  prove every place in target.pulled { job.may_pull(place) }
-  prove target.belongs_to(job)
   prove every bundle in job.scanned {
     is_pulled(swaps, bundle.number) or bundle.pieces >= job.garments()
   }
