@@ -1,5 +1,5 @@
 // Works out each reply where it won't hold up the others. Most need no search, and are worked out
-// at once. A search gets a short try on another thread, and only a long one waits for its turn.
+// at once. Searches take turns on other threads, but a short one needn't wait for its turn.
 import cores
 import semaphore
 import ./effort { max_steps }
@@ -23,18 +23,22 @@ pub fn reply_to(datagram: [u8]) -> Text? {
   at_once = try protocol.reply_to(Live.get().value, datagram, steps: 0)
   if not protocol.gave_up(at_once) { return at_once }
 
+  if in_turn(datagram, max_wait: 0s) is some(reply) { return reply }
+
   short = on_another_thread(datagram, short_try_steps) else at_once
   if not protocol.gave_up(short) { return short }
+  in_turn(datagram, max_wait_for_turn) else short
+}
 
-  long = semaphore.with_permit(
+// Makes the full search. Returns none if no turn came free in time.
+fn in_turn(datagram: [u8], max_wait: Duration) -> Text? {
+  semaphore.with_permit(
     LongSearches,
-    max_wait_for_turn,
+    max_wait,
     () => on_another_thread(datagram, max_steps),
   ) catch _ {
     none
   }
-
-  long else short
 }
 
 fn on_another_thread(datagram: [u8], steps: Size) -> Text? {
