@@ -8,6 +8,7 @@ import time
 
 ADDRESS = ("127.0.0.1", int(os.environ["PORT"]))
 BUNDLES = 1_000_000
+CORES = 4
 PANELS = 64
 SPARES = 500
 
@@ -50,7 +51,7 @@ class Coat:
         return "REPLACE #t " + " ".join(str(self.first + panel) for panel in range(PANELS))
 
     def plan(self, *picks):
-        """The reply that swaps panels 0, 2, 4 and 6 for the spares at these places on their shelves."""
+        """The reply that swaps panels 0, 2, 4 and 6 for these spares from their shelves."""
         swaps = [
             f"{self.first + panel}:{self.first + PANELS + panel * SPARES + pick}"
             for panel, pick in zip([0, 2, 4, 6], picks)
@@ -128,14 +129,24 @@ def seconds_for(request, reply):
     return time.monotonic() - start
 
 
+def a_plan_comes_while_every_turn_is_taken():
+    start = time.monotonic()
+    waiting = [send(far_harder.request()) for _ in range(CORES - 1)]
+    seconds = seconds_for(all_alike.request(), all_alike.plan(0, 0, 0, 0))
+    print(f"a large plan, beside {len(waiting)} hard requests: {seconds:.3f} s")
+    assert {reply_to(station) for station in waiting} == {TOO_HARD}
+    print(f"giving up: {time.monotonic() - start:.3f} s")
+
+
 def others_go_on_during_a_flood():
     """The hard requests that get a turn take all the threads that they may, and the rest wait."""
     waiting = [send(far_harder.request()) for _ in range(70)]
     check = f"CHECK #t {all_alike.first} {all_alike.first + 2}"
     go = "GO #t garments=20\n"
     assert seconds_for(check, go) < 1
-    seconds = seconds_for(all_alike.request(), all_alike.plan(0, 0, 0, 0))
-    print(f"a plan, behind {len(waiting)} hard requests: {seconds:.3f} s")
+    first = all_alike.first
+    plan = f"SWAP #t swaps={first}:{first + PANELS} garments=20\n"
+    assert seconds_for(f"REPLACE #t {first} {first + 1}", plan) < 1
 
     start = time.monotonic()
     with open("records/shades.csv", "w") as file:
@@ -162,15 +173,16 @@ def write_records():
 def main():
     write_records()
     command = [os.environ["PROGRAM"], "--listen", "%s:%d" % ADDRESS, "--records", "records"]
-    server = subprocess.Popen(command, stdout=subprocess.PIPE, text=True)
+    env = os.environ | {"STET_CORES": str(CORES)}
+    server = subprocess.Popen(command, stdout=subprocess.PIPE, text=True, env=env)
     try:
         assert server.stdout.readline().startswith("listening on")
         for title, (coat, reply) in (ORDINARY | WORST).items():
             seconds = seconds_for(coat.request(), reply)
             print(f"{title}: {seconds:.3f} s")
-            # The worst take half a second, which is too near the limit to judge on a busy machine.
+            # The worst take half a second as shipped, but the build that tests get is slower.
             assert seconds < 1 or title in WORST
-        print(f"giving up: {seconds_for(far_harder.request(), TOO_HARD):.3f} s")
+        a_plan_comes_while_every_turn_is_taken()
         others_go_on_during_a_flood()
         server.terminate()
         assert server.wait(10) == 0
