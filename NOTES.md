@@ -1,7 +1,7 @@
 # Notes
 
 ## Open questions about the spec
-None.
+- May a swamped server say `too_hard` for a shelf that isn't hard? The ticket allows it only for a far harder shelf, but also says never to go silent. It does so for now, after the waits that README.md gives, so that a queue of searches can't hold up the other stations or a withdrawal.
 
 ## Rules that must always hold
 1. I get a go-ahead exactly when my bundles belong together. Each is in the records, is scanned once and has pieces left. Every two have the same style and size, the same layers if both are numbered, and the same shade or an approved pair. No piece comes twice, and every left has its right and every right its left.
@@ -46,6 +46,8 @@ None.
 - A scanned bundle is never used as a spare, even if it's marked as one and the plan pulls it.
 - A star doesn't excuse a fault. If a starred bundle is empty, or two of them clash, there's no plan.
 - A search that gives up says `too_hard` even if it has found a plan, since that may not be the best.
+- A search that's cut off by a shutdown says `too_hard` too, so that the station isn't left waiting.
+- A search goes by the records that were in use when it began, which is after any wait for its turn.
 
 ### Reading the files
 - Styles, sizes, panels and shades are compared without regard to case, spaces around them or how an accent was typed. Different accents are different names.

@@ -1,5 +1,5 @@
 # Garment Panel Match
-A UDP server for a sewing line. A station sends the numbers of the bundles that it's about to join. The server checks their style, size, lefts and rights, layer numbers and shades against the cutting records, and answers with a go-ahead, or with the offending bundle and the spares that would work. It also finds spares for spoiled panels.
+A UDP server for a sewing line. A station sends the numbers of the bundles that it's about to join. The server checks their style, size, lefts and rights, layer numbers and shades against the cutting records, and answers with a go-ahead, or with the offending bundle and the spares that would work. It also finds spares for spoiled panels, and plans several swaps when one isn't enough.
 
     stet build
     tmp/main --listen 127.0.0.1:7400 --records example
@@ -15,6 +15,12 @@ Then, in bash:
 
 In the second, the body and the collar both match the sleeves, but not each other.
 
+When both sleeves are from the wrong dye batch, no single spare helps, but `REPLACE` gives the whole remedy. The star says that the body is already sewn in.
+
+    ask 'CHECK #5 1101 1102 1103 1104'        # STOP #5 bundle=1104 reason=shade with=1102 spares=none
+    ask 'REPLACE #6 *1101 1102 1103 1104'     # SWAP #6 swaps=1102:8101,1103:8102 garments=20
+    ask 'CHECK #7 1101 8101 8102 1104'        # GO #7 garments=20
+
 ## The protocol
 A request is one datagram of words, and its reply is one line. Requests change nothing, so if no reply comes, send it again. The tag is `#` and up to 32 ASCII letters, digits, `-` or `_`. It comes back in the reply, so use a new one for each scan, and ignore a late reply to an earlier one.
 
@@ -22,6 +28,7 @@ A request is one datagram of words, and its reply is one line. Requests change n
 |-|-|
 | `CHECK #tag BUNDLE BUNDLE…` | `GO #tag garments=N`, where N is how many the smallest bundle can make, or a `STOP` |
 | `SPOILED #tag xCOUNT BUNDLE BUNDLE…`, for COUNT spoiled pieces of the first bundle | `SPARES #tag bundle=B spares=…`, or the `STOP` that `CHECK` would give |
+| `REPLACE #tag BUNDLE BUNDLE…`, with a `*` just before any that's sewn in | `SWAP #tag swaps=PULL:SPARE,… garments=N`, or `SWAP #tag swaps=none`. If the bundles belong together, or a number is unknown or scanned twice, it's what `CHECK` would give |
 
 A scan has 2 to 64 bundles. **Include those that are already sewn in,** since only scanned bundles are compared. A stop is `STOP #tag bundle=B reason=R spares=…`, and a clash also names the other bundle, as `with=` after the reason.
 
@@ -37,6 +44,17 @@ A scan has 2 to 64 bundles. **Include those that are already sewn in,** since on
 `spares=` is `none`, or up to 20 numbers with commas between, smallest bundle first. If there are others, `more=N` follows. A malformed request gets `ERROR #tag reason=R`, where R is `bad_tag`, `bad_number`, `bad_count`, `too_few_bundles` or `too_many_bundles`. A datagram that doesn't begin with a command gets nothing.
 
 There's no sign-in, and a reply can be larger than its request, so listen only on the factory's own network.
+
+### Plans
+A plan has one to four swaps, listed by the pulled bundle's number, after which the scan gets a go-ahead. It pulls no starred bundle, and at least one bundle stays. Each pulled bundle gets its own spare of the same panel from outside the scan, which may be the other side. Each spare holds at least as many pieces as the smallest bundle that stays, and that number is `garments`. Nothing is reserved.
+
+The reply has the plan with the fewest swaps, then the most garments, the fewest pieces in its spares, the fewest changes of side, and the lowest numbers.
+
+With a million bundles, a scan of 64, and 500 spares of each panel in ten shades, it usually takes a tenth of a second or less. The hardest such shelves that we could build take about 0.6 seconds. Other stations are answered meanwhile.
+
+**The search gives up after 400 million steps,** which is 2 to 3 seconds, with `ERROR #tag reason=too_hard`. A step is about one comparison of two spares, and those hardest shelves take under half as many. It takes a shelf such as one with 100 shades of each panel, in which many sets of three spares match and no four do, or one with thousands of shades that are all approved with a scanned bundle's.
+
+A server that's swamped gives the same error, and it's then worth asking again. It runs one long search for each of its cores but one, and another waits 10 seconds for its turn. One of under 40 million steps needs no turn, unless it has waited 5 seconds for a thread.
 
 ## The cutting records
 The folder holds two CSV files in UTF-8, like those in [example/](example). Each must end with a line break. A row of empty cells, which a spreadsheet writes for a cleared row, is skipped.
@@ -60,9 +78,9 @@ A million bundles load in about 2 seconds and take about 300 MB, or 800 MB durin
 These hold for any datagram and any records in memory. src/promises.stet defines the claims' terms, and src/wire.stet what requests and replies look like.
 
 **Requests and replies** (src/protocol.stet, src/main.stet)
-- A datagram gets `GO` exactly when it's a well-formed `CHECK` and all the bundles that it names belong together. That is, they're known, different and not empty, every two agree in style, size, layers and shade, no piece comes twice, and each left or right has its pair.
-- A well-formed request gets the verdict on its own numbers, with its own tag, spelled as above and cut at 20 spares. Anything else that begins with a command gets an `ERROR` for its first mistake, with its own tag if that's a good one. The rest get nothing.
-- Scanning in another order gives the same reply, byte for byte, so long as a spoiled bundle stays first.
+- A datagram gets `GO` exactly when it's a well-formed `CHECK` or `REPLACE` and all the bundles that it names belong together. That is, they're known, different and not empty, every two agree in style, size, layers and shade, no piece comes twice, and each left or right has its pair.
+- A well-formed request gets the verdict or the remedy for its own numbers and stars, with its own tag, spelled as above and cut at 20 spares. Anything else that begins with a command gets an `ERROR` for its first mistake, with its own tag if that's a good one. The rest get nothing.
+- Scanning in another order gives the same reply, byte for byte, so long as a spoiled bundle stays first, each star stays with its number, and a search is allowed as many steps.
 - Working out a reply always ends, and never panics. Answering a datagram sends that reply once, to the sender, and nothing else is sent.
 
 **Verdicts** (src/verdicts.stet, src/shades.stet)
@@ -70,6 +88,11 @@ These hold for any datagram and any records in memory. src/promises.stet defines
 - Every two different shades in a go-ahead are approved with each other. An approval adds that one pair and no other.
 - The offending bundle was scanned, and the reason given is true of it. The bundle, the reason and `with=` are the ones that come first in the order that NOTES.md gives.
 - The spares that are found for a bundle are exactly the other spares of its panel that would get a go-ahead in its place and hold enough pieces. For a stop, that's as many as the smallest other bundle, and for spoiled panels it's the count. They come smallest first, then by number, and each only once. An unknown or repeated number gets none.
+
+**Plans** (src/remedies.stet, src/targets.stet)
+- A `REPLACE` gets what `CHECK` would give exactly when its bundles belong together, or a number is unknown or repeated.
+- The swaps that are sent make a plan, as defined above. So they pull no starred bundle, and making them gets a go-ahead for just the garments that were promised. That's checked on every call, and the check is proved right. A plan that failed it would get `too_hard`.
+- The reply is never `swaps=none` when there's a plan, and no plan has fewer swaps than the one that's sent. That the search doesn't give up too soon, and which of the shortest plans it picks, are only tested.
 
 **Broken files** (src/withdrawals.stet, src/sheets.stet). The first three start from the rows that were salvaged. Finding those, and telling whether the file is still being written, are only tested.
 - After withdrawals, a scan passes only if it passed before and its shades are all still listed as approved. No bundle is new, or is cut differently, larger or more of a spare than it was, or than its row says.
@@ -83,6 +106,7 @@ No proof covers running out of memory, or the limit of 10 seconds of work on one
 - That the records in memory are what the files say, which includes how names are compared, that cleared rows are skipped, and which rows of a broken file can be read.
 - Noticing that a file has changed, is broken or is still being written, and putting the new records, or what's left of the old ones, into use.
 - Taking each datagram from the socket, whole and with its sender, and answering it just once.
+- That a plan is the best of those with the fewest swaps, how long it takes, and when the reply is `too_hard`.
 - Stations that ask at the same time, starting and shutting down.
 
-src/model.tests compares whole replies with a separate, plain model on random factories. src/sheets.tests writes random records as CSV and reads them back. test/factory.py runs the built server on 250,000 bundles, with good files and broken ones.
+src/model.tests compares whole replies with a separate, plain model on random factories. src/sheets.tests writes random records as CSV and reads them back. test/factory.py runs the built server on 250,000 bundles, with good files and broken ones. test/shelves.py asks it for plans on hard shelves, with a million bundles.

@@ -498,6 +498,12 @@ const example_csv = """
   1003,RUN-TEE,M,sleeve,right,1,20,NAVY-B,20,no
   1004,RUN-TEE,M,collar,,1,20,NAVY-A,20,no
   1014,RUN-TEE,M,collar,,1,20,NAVY-C,20,no
+  1101,RUN-TEE,L,body,,1,20,NAVY-A,20,no
+  1102,RUN-TEE,L,sleeve,left,1,20,NAVY-C,20,no
+  1103,RUN-TEE,L,sleeve,right,1,20,NAVY-C,20,no
+  1104,RUN-TEE,L,collar,,1,20,NAVY-A,20,no
+  8101,RUN-TEE,L,sleeve,left,,,NAVY-B,22,yes
+  8102,RUN-TEE,L,sleeve,right,,,NAVY-B,20,yes
   9001,RUN-TEE,M,collar,,,,NAVY-B,25,yes
   9002,RUN-TEE,M,collar,,,,NAVY-A,4,yes
   9003,RUN-TEE,M,sleeve,left,,,NAVY-A,3,yes
@@ -580,6 +586,16 @@ test "a row that's only partly cleared is a mistake, and its line number counts 
 }
 
 // ## Plans of several swaps
+
+test "the pair of sleeves in README.md is swapped as it shows" {
+  with_example(() => {
+    expect ask("CHECK #5 1101 1102 1103 1104")
+      == "STOP #5 bundle=1104 reason=shade with=1102 spares=none\n"
+    expect ask("REPLACE #6 *1101 1102 1103 1104")
+      == "SWAP #6 swaps=1102:8101,1103:8102 garments=20\n"
+    expect ask("CHECK #7 1101 8101 8102 1104") == "GO #7 garments=20\n"
+  })
+}
 
 const polo_rows = """
   2001,POLO,M,front,,1,20,RED-A,20,no
