@@ -50,7 +50,7 @@ A plan has one to four swaps, listed by the pulled bundle's number, after which 
 
 The reply has the plan with the fewest swaps, then the most garments, the fewest pieces in its spares, the fewest changes of side, and the lowest numbers.
 
-With a million bundles, a scan of 64, and 500 spares of each panel in ten shades, it usually takes a tenth of a second or less. The hardest such shelves that we could build take about 0.6 seconds. Other stations are answered meanwhile.
+With a million bundles, a scan of 64, and 500 spares of each panel in ten shades, it usually takes a tenth of a second or less. The hardest such shelves that we could build take 0.5 to 0.8 seconds. Other stations are answered meanwhile.
 
 **The search gives up after 400 million steps,** which is 2 to 3 seconds, with `ERROR #tag reason=too_hard`. A step is about one comparison of two spares, and those hardest shelves take under half as many. It takes a shelf such as one with 100 shades of each panel, in which many sets of three spares match and no four do, or one with thousands of shades that are all approved with a scanned bundle's.
 
