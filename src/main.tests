@@ -714,3 +714,18 @@ test "stations that ask for plans at once each get their own, and nothing is res
     })
   })
 }
+
+// ## Holds
+
+const holds_header = "shade,approved_with,hold\n"
+
+test "the server doesn't start on a row that's neither a hold nor an approval" {
+  row = each("NAVY-A,NAVY-B,yes", "NAVY-C,,no", "NAVY-C,,", "NAVY-C,,soon", ",,yes")
+  scenarios.run(main, autostart: false, () => {
+    write_file("records/bundles.csv", example_csv)
+    write_file("records/shades.csv", "{holds_header}{row}\n")
+    result = run_command("--listen 127.0.0.1:8090 --records records")
+    expect result.exit_code == 2
+    expect result.stderr.contains("shades.csv: line 2: ")
+  })
+}

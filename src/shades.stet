@@ -1,12 +1,13 @@
-// The pairs of shades that may be sewn into one garment.
+// The pairs of shades that may be sewn into one garment, and the shades that mayn't be sewn at all.
 import ./bundles { Name }
 
-// Each pair is listed under just one of its shades.
-pub type Approvals { partners: Map<Name, Set<Name>> = Map() }
+// Each pair is listed under just one of its shades. A hold isn't a clash, so it leaves them alone.
+pub type Approvals { partners: Map<Name, Set<Name>> = Map(), on_hold: Set<Name> = Set() }
 
 pub fn Approvals.new() -> Approvals {
   // Until something is approved, a shade goes only with itself.
   claim every x: Name, y: Name { result.allows(x, y) == (x == y) }
+  claim every x: Name { not result.is_on_hold(x) }
 
   Approvals {}
 }
@@ -17,7 +18,17 @@ pub fn Approvals.approve(edit self, a: Name, b: Name) {
     @allows(x, y) == ((old self).allows(x, y) or (x == a and y == b) or (x == b and y == a))
   }
 
+  claim every x: Name { @is_on_hold(x) == (old self).is_on_hold(x) }
+
   @partners.get_or_insert(a, Set()).add(b)
+}
+
+pub fn Approvals.hold(edit self, shade: Name) {
+  // This stops the one shade, and none that's approved with it.
+  claim every x: Name { @is_on_hold(x) == ((old self).is_on_hold(x) or x == shade) }
+  claim every x: Name, y: Name { @allows(x, y) == (old self).allows(x, y) }
+
+  @on_hold.add(shade)
 }
 
 pub fn Approvals.shared_with(self, other: Approvals) -> Approvals {
@@ -31,5 +42,7 @@ pub fn Approvals.shared_with(self, other: Approvals) -> Approvals {
 }
 
 pub fn Approvals.allows(self, a: Name, b: Name) -> Bool { a == b or @lists(a, b) or @lists(b, a) }
+
+pub fn Approvals.is_on_hold(self, shade: Name) -> Bool { @on_hold.has(shade) }
 
 fn Approvals.lists(self, a: Name, b: Name) -> Bool { @partners.get(a) is some(set) and set.has(b) }

@@ -10,7 +10,6 @@ import ./withdrawals { Listing }
 
 pub const bundles_file = "bundles.csv"
 pub const shades_file = "shades.csv"
-const shade_columns: [Str] = ["shade", "approved_with"]
 
 pub data BadSheet { file: Text, problem: Text }
 
@@ -28,9 +27,7 @@ pub fn parse(bundles_csv: Str, shades_csv: Str) -> Records fails BadSheet {
   claim never panics
 
   var approvals = Approvals.new()
-  for_each_row(shades_file, shades_csv, shade_columns, row => {
-    approvals.approve(name_in(row, "shade"), name_in(row, "approved_with"))
-  })
+  for_each_row(shades_file, shades_csv, shade_columns, row => add_shade_row(edit approvals, row))
 
   var records = Records.new(approvals)
   for_each_row(bundles_file, bundles_csv, bundle_columns, row => {
@@ -50,7 +47,7 @@ pub fn salvage(bundles_csv: Str, shades_csv: Str) -> Listing {
   // A row that's cut short may name another pair, such as one that has just been withdrawn.
   var listing = Listing { approvals: Approvals.new() }
   for_each_readable_row(whole_lines_of(shades_csv), shade_columns, row => {
-    listing.approvals.approve(name_in(row, "shade"), name_in(row, "approved_with"))
+    add_shade_row(edit listing.approvals, row)
   })
 
   for_each_readable_row(bundles_csv, bundle_columns, row => {
@@ -64,6 +61,8 @@ pub fn salvage(bundles_csv: Str, shades_csv: Str) -> Listing {
 }
 
 // ## Rows and cells
+
+data Columns { needed: [Str], optional: [Str] = [] }
 
 // There's a cell for each name.
 data Row { line: Int, names: [Text], cells: [Text] }
@@ -85,16 +84,20 @@ fn next_row(edit reader: csv.Reader) -> Bool {
 
 fn column_name(heading: Str) -> Text { heading.trim().lower_ascii() }
 
-fn header_problem(names: [Text], columns: [Str]) -> Text? {
-  for column in columns {
+fn header_problem(names: [Text], columns: Columns) -> Text? {
+  for column in columns.needed {
     if not names.has(column) { return "there's no column named {column}" }
+    if names.count(name => name == column) > 1 { return "two columns are named {column}" }
+  }
+
+  for column in columns.optional {
     if names.count(name => name == column) > 1 { return "two columns are named {column}" }
   }
 
   none
 }
 
-fn for_each_row(file: Str, text: Str, columns: [Str], read_row: fn(Row) fails BadRow) {
+fn for_each_row(file: Str, text: Str, columns: Columns, read_row: fn(Row) fails BadRow) {
   // A copy that stopped short could turn shade A12 into A1, and so approve the wrong pair.
   if not text.ends_with("\n") {
     fail BadSheet { file, problem: "it doesn't end with a line break, so it may be cut off" }
@@ -121,14 +124,14 @@ fn for_each_row(file: Str, text: Str, columns: [Str], read_row: fn(Row) fails Ba
 }
 
 // A bad row is skipped, even one with a stray quote. A bad header leaves no readable rows.
-fn for_each_readable_row(text: Str, columns: [Str], read_row: fn(Row) fails BadRow) {
+fn for_each_readable_row(text: Str, columns: Columns, read_row: fn(Row) fails BadRow) {
   var reader = csv.line_reader(','), names = List<Text>(), lines = text.split('\n')
   reader.reread_after_error = true
 
   // The rows that an open quote runs over are only read again if they're within this limit.
   reader.max_row_bytes = Size.largest()
   loop {
-    invariant names.size == 0 or every column in columns { names.has(column) }
+    invariant names.size == 0 or every column in columns.needed { names.has(column) }
 
     step = if reader.reread_next() is some(again) {
       again
@@ -161,15 +164,47 @@ fn name_in(row: Row, column: Str) -> Name {
   name_of(cell(row, column)) else refuse(row, "{column} is blank")
 }
 
+fn is_yes_in(row: Row, column: Str) -> Bool {
+  match cell(row, column).lower_ascii() {
+    "yes" => true
+    "no" | "" => false
+    else => refuse(row, "{column} must be yes, no or blank")
+  }
+}
+
+// ## Shades
+
+const shade_columns = Columns { needed: ["shade", "approved_with"], optional: ["hold"] }
+
+fn add_shade_row(edit approvals: Approvals, row: Row) {
+  if held_shade_in(row) is some(shade) {
+    approvals.hold(shade)
+  } else {
+    approvals.approve(name_in(row, "shade"), name_in(row, "approved_with"))
+  }
+}
+
+// Returns none if the row isn't marked as a hold.
+fn held_shade_in(row: Row) -> Name? {
+  if not row.names.has("hold") or not is_yes_in(row, "hold") { return none }
+  if name_of(cell(row, "approved_with")) is not none {
+    refuse(row, "a hold must leave approved_with blank")
+  }
+
+  name_in(row, "shade")
+}
+
 // ## Bundles
 
-const bundle_columns: [Str] = [
-  "bundle", "style", "size", "panel", "side", "first_layer", "last_layer", "shade", "pieces",
-  "spare",
-]
+const bundle_columns = Columns {
+  needed: [
+    "bundle", "style", "size", "panel", "side", "first_layer", "last_layer", "shade", "pieces",
+    "spare",
+  ],
+}
 
 fn bundle_in(row: Row) -> Bundle {
-  is_spare = is_spare_in(row)
+  is_spare = is_yes_in(row, "spare")
   layers = layers_in(row)
   if layers is none and not is_spare { refuse(row, "only a spare may have no layer numbers") }
 
@@ -206,12 +241,4 @@ fn layers_in(row: Row) -> Layers? {
   last = count_in(row, "last_layer")
   if not (1 <= first <= last) { refuse(row, "layers must run upward from 1 or more") }
   Layers { first, last }
-}
-
-fn is_spare_in(row: Row) -> Bool {
-  match cell(row, "spare").lower_ascii() {
-    "yes" => true
-    "no" | "" => false
-    else => refuse(row, "spare must be yes, no or blank")
-  }
 }

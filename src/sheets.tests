@@ -362,3 +362,70 @@ test "a row with anything in any cell is read, even if that's in an extra column
   expect problem_with("{header.trim()},note\n{row}\n").starts_with("bundles.csv: line 2: ")
   expect problem_with("{row}\n{header}") == "bundles.csv: line 1: there's no column named bundle"
 }
+
+// ## Holds
+
+const no_holds = "shade,approved_with,hold\n"
+
+test "a row that's neither a hold nor an approval is refused, and salvaged as neither" {
+  (row, problem) = each(
+    ("a,b,yes", "a hold must leave approved_with blank"),
+    ("a,a,yes", "a hold must leave approved_with blank"),
+    ("a,,no", "approved_with is blank"),
+    ("a,,", "approved_with is blank"),
+    ("a,,soon", "hold must be yes, no or blank"),
+    ("a,b,y", "hold must be yes, no or blank"),
+    (",,yes", "shade is blank"),
+    (",,no", "shade is blank"),
+  )
+  expect problem_with(header, "{no_holds}{row}\n") == "shades.csv: line 2: {problem}"
+  expect salvage(header, "{no_holds}{row}\n").approvals == Approvals.new()
+}
+
+test "a hold needs its column, just once, and then every row needs its cell" {
+  expect problem_with(header, each("{no_shades}a,,yes\n", "{no_holds}a,b\n"))
+    == "shades.csv: a row has a different number of cells than the header, on line 2"
+  expect problem_with(header, "shade,approved_with,hold, Hold\n")
+    == "shades.csv: line 1: two columns are named hold"
+  expect problem_with("{header.trim()},hold,hold\n1,tee,m,back,,1,20,a,20,,yes,soon\n") == "none"
+}
+
+// With no partner, it's a hold.
+data ShadeEntry { shade: Spelling, partner: Spelling?, is_typed_plainly: Bool }
+
+fn ShadeEntry.cells(self) -> List<Text> {
+  if @partner is some(partner) {
+    [@shade.typed, partner.typed, if @is_typed_plainly { "" } else { " No" }]
+  } else if @is_typed_plainly {
+    [@shade.typed, "", "yes"]
+  } else {
+    [@shade.typed, " \u{a0}", "YES "]
+  }
+}
+
+fn shades_csv_of(entries: [ShadeEntry], order: [Int]) -> Text {
+  headings: List<Text> = ["shade", "approved_with", "Hold"]
+  rows = [headings] + entries.map(entry => entry.cells())
+  rows.map(cells => "{order.map(at => cells[at]).join(",")}\n").join("")
+}
+
+test "a shade is on hold exactly when a row says so, and keeps its approvals" (
+  entries: List<ShadeEntry>,
+  seed: u64,
+) {
+  var order = [0, 1, 2], rng = random.new(seed)
+  rng.shuffle(edit order)
+  shades_csv = shades_csv_of(entries, order)
+  approvals = parse(header, shades_csv).approvals
+  expect salvage(header, shades_csv).approvals == approvals
+
+  pairs = entries.filter_map(entry => "{entry.shade.typed},{(try entry.partner).typed}\n")
+  without_holds = parse(header, no_shades + pairs.join("")).approvals
+  for a in Spelling.all {
+    expect approvals.is_on_hold(a.meant)
+      == entries.any(entry => entry.partner is none and entry.shade.meant == a.meant)
+    for b in Spelling.all {
+      expect approvals.allows(a.meant, b.meant) == without_holds.allows(a.meant, b.meant)
+    }
+  }
+}
