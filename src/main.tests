@@ -729,3 +729,42 @@ test "the server doesn't start on a row that's neither a hold nor an approval" {
     expect result.stderr.contains("shades.csv: line 2: ")
   })
 }
+
+const navy_c_hold = "navy-c ,,Yes\n"
+const held_shades = "{holds_header}NAVY-A,NAVY-B,\n{navy_c_hold}NAVY-B,NAVY-C,no\nGREY-Z,,yes\n"
+
+fn with_hold(scene: fn()) { with_server_on(example_csv, held_shades, scene) }
+
+test "a collar on hold is stopped though it's approved with the sleeves, and other shades go on" {
+  with_hold(() => {
+    expect ask("CHECK #a 1002 1003 1014") == "STOP #a bundle=1014 reason=on_hold spares=9001\n"
+    expect ask("CHECK #b 1002 1003 9001") == "GO #b garments=20\n"
+    expect ask("SPOILED #c x2 1002 1003 1014") == "STOP #c bundle=1014 reason=on_hold spares=9001\n"
+    expect ask("CHECK #j 1001 1002 1003 1004") == "GO #j garments=20\n"
+  })
+}
+
+test "a scan that's all in one shade on hold is stopped at its highest number" {
+  with_hold(() => {
+    expect ask("CHECK #d 1103 1102") == "STOP #d bundle=1103 reason=on_hold spares=none\n"
+  })
+}
+
+test "a hold is reported before a clash, and after an unknown number" {
+  with_hold(() => {
+    expect ask("CHECK #e 1001 1002 1003 1014") == "STOP #e bundle=1014 reason=on_hold spares=9001\n"
+    expect ask("CHECK #f 1014 7") == "STOP #f bundle=7 reason=unknown spares=none\n"
+  })
+}
+
+test "a hold is lifted and put back within seconds, and the shade's approvals are as they were" {
+  with_hold(() => {
+    change("shades", held_shades.replace(navy_c_hold, ""))
+    expect ask("CHECK #k 1002 1003 1014") == "GO #k garments=20\n"
+    expect ask("CHECK #l 1001 1002 1003 1014")
+      == "STOP #l bundle=1014 reason=shade with=1001 spares=9001\n"
+
+    change("shades", held_shades)
+    expect ask("CHECK #m 1002 1003 1014") == "STOP #m bundle=1014 reason=on_hold spares=9001\n"
+  })
+}

@@ -29,8 +29,12 @@ pub spec fn has_its_pair(bundle: Bundle, garment: [Bundle]) -> Bool {
   bundle.side is none or any other in garment { are_left_and_right(bundle, other) }
 }
 
+pub spec fn is_usable(approvals: Approvals, bundle: Bundle) -> Bool {
+  bundle.pieces > 0 and not approvals.is_on_hold(bundle.shade)
+}
+
 pub spec fn fits(approvals: Approvals, bundle: Bundle, garment: [Bundle]) -> Bool {
-  bundle.pieces > 0
+  is_usable(approvals, bundle)
     and agrees_with_all(approvals, bundle, garment)
     and has_its_pair(bundle, garment)
 }
@@ -64,6 +68,10 @@ pub spec fn belong_together(records: Records, numbers: [Number]) -> Bool {
 
 // ## Faults
 
+pub spec fn is_held(records: Records, number: Number) -> Bool {
+  records.bundles.get(number) is some(bundle) and records.approvals.is_on_hold(bundle.shade)
+}
+
 pub spec fn disagree_on(approvals: Approvals, kind: Clash, a: Bundle, b: Bundle) -> Bool {
   match kind {
     :style => a.style != b.style
@@ -82,6 +90,7 @@ pub spec fn has_fault(
 ) -> Bool {
   match fault {
     :scanned_twice | :unknown => false
+    :on_hold => approvals.is_on_hold(bundle.shade)
     :clash(kind, number) => number != bundle.number and any other in garment {
       other.number == number and disagree_on(approvals, kind, bundle, other)
     }
@@ -129,8 +138,9 @@ pub spec fn is_first_fault(
   garment: [Bundle],
   fault: Fault,
 ) -> Bool {
+  if approvals.is_on_hold(bundle.shade) { return fault is :on_hold }
   match fault {
-    :scanned_twice | :unknown => false
+    :scanned_twice | :unknown | :on_hold => false
     :clash(kind, number) => every other in garment {
       if other.number == number {
         agree_before(approvals, kind, bundle, other)

@@ -250,6 +250,7 @@ fn fault_fields(fault: Fault) -> Text {
   match fault {
     :scanned_twice => "reason=scanned_twice"
     :unknown => "reason=unknown"
+    :on_hold => "reason=on_hold"
     :clash(kind, other) => "reason={kind.name} with={other}"
     :empty => "reason=empty"
     :unpaired => "reason=unpaired"

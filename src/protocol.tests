@@ -22,7 +22,8 @@ const shirt = """
   """
 
 // Shades a and c both go with b, but not with each other.
-const approved = "shade,approved_with\na,b\nC,B\n"
+// Shade h goes with a, but it's on hold.
+const approved = "shade,approved_with,hold\na,b,\nC,B,\na,h,\nh,,yes\n"
 
 // Asks with the shirt's records and these extra rows, and returns the reply without its tag.
 fn ask(command: Str, arguments: Str, rows: [Str] = []) -> Text {
@@ -184,6 +185,35 @@ test "spoiled panels need a count and the rest of the garment" {
   arguments = each("", "2 11 12", "x0 11 12", "x 11 12", "x-1 11 12", "x{"9".repeat(30)} 11 12")
   expect ask("SPOILED", arguments) == "ERROR reason=bad_count"
   expect ask("SPOILED", "x2 11") == "ERROR reason=too_few_bundles"
+}
+
+// ## Holds
+
+test "a hold comes before any other reason for its bundle, but after a misread number" {
+  rows: [Str; 1] = [each("50,polo,l,front,left,2,9,h,0,", "50,tee,m,back,left,1,20,h,0,")]
+  expect ask("CHECK", "11 50", rows) == "STOP bundle=50 reason=on_hold spares=none"
+  expect ask("CHECK", "11 50 50", rows) == "STOP bundle=50 reason=scanned_twice spares=none"
+  expect ask("CHECK", "11 50 99", rows) == "STOP bundle=99 reason=unknown spares=none"
+}
+
+test "a hold isn't a clash, so a bundle that clashes is blamed ahead of it" {
+  expect ask("CHECK", "11 2 50", ["50,tee,m,collar,,1,20,h,20,"])
+    == "STOP bundle=2 reason=size with=11 spares=none"
+  expect ask("CHECK", "11 12 3 50", ["50,tee,m,collar,,,,h,20,yes"])
+    == "STOP bundle=3 reason=layers with=11 spares=none"
+}
+
+test "a spare that's on hold isn't offered, and doesn't draw the blame to its bundle" {
+  held = "90,tee,m,back,,,,h,20,yes"
+  rows: List<Str> = [held, "91,tee,m,back,,,,a,21,yes"]
+  expect ask("CHECK", "11 5", rows) == "STOP bundle=5 reason=empty spares=91"
+  expect ask("SPOILED", "x1 12 11", rows) == "SPARES bundle=12 spares=91"
+  expect ask("CHECK", "11 2", [held]) == "STOP bundle=11 reason=size with=2 spares=none"
+}
+
+test "no spare is offered while another scanned bundle is on hold" {
+  rows: List<Str> = ["50,tee,m,collar,,1,20,h,20,", "91,tee,m,back,,,,a,20,yes"]
+  expect ask("CHECK", "11 5 50", rows) == "STOP bundle=50 reason=on_hold spares=none"
 }
 
 // ## REPLACE

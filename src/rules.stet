@@ -1,12 +1,18 @@
 // What may be wrong with a bundle, given the others that it's to be joined to.
 import ./bundles { Bundle, Number }
-import ./promises { agree, agrees_with_all, are_left_and_right, fits }
+import ./promises { agree, agrees_with_all, are_left_and_right, fits, is_usable }
 import ./shades { Approvals }
 
 // The ways that two bundles can disagree.
 pub type Clash = style | size | same_piece | layers | shade
 
-pub type Fault = scanned_twice | unknown | clash(kind: Clash, other: Number) | empty | unpaired
+pub type Fault =
+  | scanned_twice
+  | unknown
+  | on_hold
+  | clash(kind: Clash, other: Number)
+  | empty
+  | unpaired
 
 pub fn clash_between(approvals: Approvals, a: Bundle, b: Bundle) -> Clash? {
   claim (result is none) == agree(approvals, a, b)
@@ -39,16 +45,18 @@ pub fn count_clashes(approvals: Approvals, bundle: Bundle, garment: [Bundle]) ->
   garment.count(other => clashes_with(approvals, bundle, other))
 }
 
-// A clash is reported first, since a left often lacks its right only because it's the wrong bundle.
+// A hold is reported first. A clash is next, since a left often lacks its right only because it's
+// the wrong bundle.
 pub fn fault_of(approvals: Approvals, bundle: Bundle, garment: [Bundle]) -> Fault? {
   claim (result is none) == fits(approvals, bundle, garment)
   claim if result is some(fault) { promises.has_fault(approvals, bundle, garment, fault) }
   claim (result is none or result is :unpaired)
-    == (bundle.pieces > 0 and agrees_with_all(approvals, bundle, garment))
+    == (is_usable(approvals, bundle) and agrees_with_all(approvals, bundle, garment))
   claim if result is some(fault) and promises.are_in_number_order(garment) {
     promises.is_first_fault(approvals, bundle, garment, fault)
   }
 
+  if approvals.is_on_hold(bundle.shade) { return :on_hold }
   for other in garment {
     if other.number != bundle.number and clash_between(approvals, bundle, other) is some(kind) {
       return :clash(kind, other.number)

@@ -1,6 +1,6 @@
 // Finds the spares that could take a bundle's place.
 import ./bundles { Bundle, Number }
-import ./promises { agrees_with_all, has_its_pair, is_completed_by }
+import ./promises { agrees_with_all, has_its_pair, is_completed_by, is_usable }
 import ./records { Records, Shelf }
 import ./rules
 import ./shades { Approvals }
@@ -49,7 +49,7 @@ pub spec fn would_do(
 
 spec fn lack_only_pairs(approvals: Approvals, others: [Bundle]) -> Bool {
   every other in others {
-    other.pieces > 0 and agrees_with_all(approvals, other, others)
+    is_usable(approvals, other) and agrees_with_all(approvals, other, others)
   }
 }
 

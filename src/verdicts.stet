@@ -2,7 +2,7 @@
 import ./bundles { Bundle, Number }
 import ./promises {
   are_known_and_distinct, belong_together, blame_rank, bundles_of, can_replace, comes_first,
-  is_fairly_blamed, keeps_up, swapped,
+  is_fairly_blamed, is_held, keeps_up, swapped,
 }
 import ./records { Records }
 import ./rules { Fault }
@@ -28,6 +28,13 @@ pub fn check(records: Records, scan: Scan) -> Verdict {
       records.approvals.allows(records.bundles[a].shade, records.bundles[b].shade)
     }
   }
+
+  // Nor does a shade that's on hold, and no other shade is said to be.
+  claim if result is :go(_) {
+    every number in scan.numbers { not is_held(records, number) }
+  }
+
+  claim if result is :stop(stop) and stop.fault is :on_hold { is_held(records, stop.offender) }
 
   // No bundle runs out before that many garments are sewn, and one is used up by then.
   claim if result is :go(garments) {

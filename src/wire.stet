@@ -152,6 +152,7 @@ pub spec fn fault_fields(fault: Fault) -> [u8] {
     :clash(:layers, other) => "reason=layers with=".bytes + signed_decimal(other)
     :clash(:same_piece, other) => "reason=same_piece with=".bytes + signed_decimal(other)
     :clash(:shade, other) => "reason=shade with=".bytes + signed_decimal(other)
+    :on_hold => "reason=on_hold"
     :empty => "reason=empty"
     :unpaired => "reason=unpaired"
   }
