@@ -47,9 +47,9 @@ pub fn Job.needs_a_side(self, bundle: Bundle) -> Bool {
   @scanned.any(other => other.panel == bundle.panel and other.number != bundle.number)
 }
 
-// Returns ways to pull bundles that leave no clash, and no bundle that's empty or wrongly sided.
-// Every plan pulls all the bundles in one of them. There are at most 16, since a clash has two ends
-// and only four bundles may go.
+// Returns ways to pull bundles that leave no clash, and no bundle that's empty, on hold or wrongly
+// sided. Every plan pulls all the bundles in one of them. There are at most 16, since a clash has
+// two ends and only four bundles may go.
 pub fn Job.openings(self, records: Records) -> List<List<Place>> {
   claim every pulled in result { @are_places(pulled) }
   claim every target: Target {
@@ -60,7 +60,10 @@ pub fn Job.openings(self, records: Records) -> List<List<Place>> {
 
   var openings: List<List<Place>> = [[]]
   for place, bundle in @scanned {
-    if place < @anchor or bundle.pieces == 0 or (bundle.side is not none) != @needs_a_side(bundle) {
+    if place < @anchor
+        or bundle.pieces == 0
+        or records.approvals.is_on_hold(bundle.shade)
+        or (bundle.side is not none) != @needs_a_side(bundle) {
       openings = @pulling_one_of([place], openings)
     }
 

@@ -768,3 +768,12 @@ test "a hold is lifted and put back within seconds, and the shade's approvals ar
     expect ask("CHECK #m 1002 1003 1014") == "STOP #m bundle=1014 reason=on_hold spares=9001\n"
   })
 }
+
+test "a bundle on hold is swapped out, unless it's sewn in" {
+  with_hold(() => {
+    expect ask("REPLACE #g 1002 1003 1014") == "SWAP #g swaps=1014:9001 garments=20\n"
+    expect ask("REPLACE #h 1002 1003 *1014") == "SWAP #h swaps=none\n"
+    expect ask("REPLACE #i *1101 1102 1103 1104")
+      == "SWAP #i swaps=1102:8101,1103:8102 garments=20\n"
+  })
+}

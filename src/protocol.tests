@@ -235,3 +235,21 @@ test "REPLACE takes as many bundles as CHECK does" {
   expect ask("REPLACE", " *11".repeat(64)) == "STOP bundle=11 reason=scanned_twice spares=none"
   expect ask("REPLACE", " *11".repeat(65)) == "ERROR reason=too_many_bundles"
 }
+
+test "a plan passes over a spare that's on hold, even if it's the smallest or the only one" {
+  held = "90,tee,m,back,,,,h,20,yes"
+  expect ask("REPLACE", "11 5", [held, "91,tee,m,back,,,,a,21,yes"])
+    == "SWAP swaps=5:91 garments=20"
+  expect ask("REPLACE", "11 5", [held]) == "SWAP swaps=none"
+}
+
+test "a scan that's all on hold has no plan, since one bundle has to stay" {
+  rows: List<Str> = [
+    "50,tee,m,front,,1,20,h,20,",
+    "51,tee,m,back,,1,20,h,20,",
+    "90,tee,m,front,,,,a,20,yes",
+    "91,tee,m,back,,,,a,20,yes",
+  ]
+  expect ask("REPLACE", "50 51", rows) == "SWAP swaps=none"
+  expect ask("REPLACE", "50 51 13 14", rows) == "SWAP swaps=50:90,51:91 garments=20"
+}

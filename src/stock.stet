@@ -297,7 +297,7 @@ fn best_of_each_kind(
 
     effort.spend(steps_per_lookup)
     if spare.pieces < anchor.pieces or (spare.side is not none) != needs_a_side { continue }
-    if in_scan.has(spare.number) { continue }
+    if in_scan.has(spare.number) or records.approvals.is_on_hold(spare.shade) { continue }
     if rules.clash_between(records.approvals, spare, anchor) is not none { continue }
 
     kind = Kind.of(spare)
@@ -438,6 +438,7 @@ spec fn has_each_kind(records: Records, job: Job, place: Int, kinds: [read Bundl
 spec fn could_be_used(records: Records, job: Job, place: Int, spare: Bundle) -> Bool {
   job.scanned.get(place) is some(pulled)
     and targets.is_on_offer(records, job, spare)
+    and not records.approvals.is_on_hold(spare.shade)
     and (spare.side is not none) == job.needs_a_side(pulled)
     and promises.agree(records.approvals, spare, job.scanned[job.anchor])
 }

@@ -33,6 +33,7 @@ pub spec fn Target.belongs_to(self, job: Job) -> Bool {
 pub spec fn Target.mends(self, records: Records, job: Job) -> Bool {
   @belongs_to(job)
     and (every place in @pulled { is_on_offer(records, job, @garment[place]) })
+    and (every bundle in @garment { not records.approvals.is_on_hold(bundle.shade) })
     and every i in 0..@garment.size, j in 0..@garment.size {
       i == j or agree(records.approvals, @garment[i], @garment[j])
     }
