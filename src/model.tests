@@ -16,7 +16,7 @@ data Row {
   is_spare: Bool,
 }
 
-data Factory { rows: List<Row>, approved: List<(Text, Text)> }
+data Factory { rows: List<Row>, approved: List<(Text, Text)>, held: List<Text> = [] }
 
 // ## The model
 
@@ -43,7 +43,7 @@ fn is_unpaired(row: Row, scan: [Row]) -> Bool {
 
 fn Factory.passes(self, scan: [Row]) -> Bool {
   for i, a in scan {
-    if a.pieces == 0 or is_unpaired(a, scan) { return false }
+    if @held.has(a.shade) or a.pieces == 0 or is_unpaired(a, scan) { return false }
     for b in scan[..i] {
       if clash_reasons.any(reason => @is_true(reason, a, b)) { return false }
     }
@@ -73,6 +73,7 @@ fn Factory.rivals_of(self, row: Row, scan: [Row]) -> List<Row> {
 }
 
 fn Factory.reason_for(self, row: Row, scan: [Row]) -> Text? {
+  if @held.has(row.shade) { return "on_hold" }
   if @rivals_of(row, scan).first() is some(rival) {
     reasons = clash_reasons.filter(reason => @is_true(reason, row, rival))
     return "{reasons[0]} with={rival.number}"
@@ -223,6 +224,11 @@ fn random_factory(edit rng: random.Rng) -> Factory {
   Factory { rows, approved }
 }
 
+// The shades may repeat, and no bundle has the last.
+fn Factory.put_shades_on_hold(edit self, edit rng: random.Rng, count: Size) {
+  for _ in 0..count { @held.push(["a", "b", "c", "d", "z"][rng.below(5)]) }
+}
+
 // Some have extra bundles, which may be repeats, or numbers that aren't in the records.
 fn Factory.random_scan(self, edit rng: random.Rng) -> List<Int> {
   var numbers = List.filled_by(2 + rng.below(3), slot => slot + slots.size * rng.below(6))
@@ -279,8 +285,9 @@ fn Factory.ask(self, request: Str, numbers: [Int], starred: [Int] = []) -> Text 
     bundles_csv += "{row.shade},{row.pieces},{if row.is_spare { "yes" } else { "no" }}\n"
   }
 
-  pairs = @approved.map(((a, b)) => "{a},{b}\n").join("")
-  records = sheets.parse(bundles_csv, "shade,approved_with\n{pairs}")
+  pairs = @approved.map(((a, b)) => "{a},{b},\n").join("")
+  holds = @held.map(shade => "{shade},,yes\n").join("")
+  records = sheets.parse(bundles_csv, "shade,approved_with,hold\n{holds}{pairs}")
   words =
     numbers.map(number => if starred.has(number) { "*{number}" } else { "{number}" }).join(" ")
   protocol.reply_to(records, "{request} {words}") else panic("a command gets a reply")
@@ -297,9 +304,9 @@ fn field(reply: Str, name: Str) -> Text {
 }
 
 // Returns what kind of answer it was.
-fn compare_one_scan(seed: u64) -> Text {
-  var rng = random.new(seed)
-  factory = random_factory(edit rng)
+fn compare_one_scan(seed: u64, holds: Size = 0) -> Text {
+  var rng = random.new(seed), factory = random_factory(edit rng)
+  factory.put_shades_on_hold(edit rng, holds)
   numbers = factory.random_scan(edit rng)
   reply = factory.ask("CHECK #t", numbers)
   expect reply == factory.reply(numbers)
@@ -359,9 +366,10 @@ fn compare_one_remedy(edit rng: random.Rng, factory: Factory, numbers: [Int]) ->
   settled_by
 }
 
-fn compare_in_trouble(seed: u64) -> Text {
+fn compare_in_trouble(seed: u64, holds: Size = 0) -> Text {
   var rng = random.new(seed)
-  (factory, numbers) = random_trouble(edit rng)
+  var (factory, numbers) = random_trouble(edit rng)
+  factory.put_shades_on_hold(edit rng, holds)
   compare_one_remedy(edit rng, factory, numbers)
 }
 
@@ -380,6 +388,22 @@ test "the model is compared on plans of every size, and on every rule for the be
   expect kinds.has("as checked") and kinds.has("none") and kinds.has("the only plan")
   for size in 1..=4 { expect kinds.any(kind => kind.starts_with("{size} swaps")) }
   for rule in 1..=5 { expect kinds.any(kind => kind.ends_with("rule {rule}")) }
+}
+
+test "the replies and the plans agree with the model when shades are on hold" (seed: u64) {
+  for holds in 1..=2 {
+    _ = compare_one_scan(seed, holds)
+    _ = compare_in_trouble(seed, holds)
+  }
+}
+
+test "the model is compared on stops for a hold, and on plans of every size beside one" {
+  set_time_limit(120s)
+  stops = Set.of(List.filled_by(500, seed => compare_one_scan(u64(seed), holds: 1)))
+  expect stops.has("on_hold") and stops.has("on_hold, with spares") and stops.has("go, with spares")
+
+  plans = Set.of(List.filled_by(1000, seed => compare_in_trouble(u64(seed), holds: 1)))
+  for size in 1..=4 { expect plans.any(kind => kind.starts_with("{size} swaps")) }
 }
 
 test "any bytes after a command get one short line, and no go-ahead without records" (
