@@ -732,6 +732,7 @@ test "the server doesn't start on a row that's neither a hold nor an approval" {
 
 const navy_c_hold = "navy-c ,,Yes\n"
 const held_shades = "{holds_header}NAVY-A,NAVY-B,\n{navy_c_hold}NAVY-B,NAVY-C,no\nGREY-Z,,yes\n"
+const unheld_shades = held_shades.replace(navy_c_hold, "")
 
 fn with_hold(scene: fn()) { with_server_on(example_csv, held_shades, scene) }
 
@@ -759,7 +760,7 @@ test "a hold is reported before a clash, and after an unknown number" {
 
 test "a hold is lifted and put back within seconds, and the shade's approvals are as they were" {
   with_hold(() => {
-    change("shades", held_shades.replace(navy_c_hold, ""))
+    change("shades", unheld_shades)
     expect ask("CHECK #k 1002 1003 1014") == "GO #k garments=20\n"
     expect ask("CHECK #l 1001 1002 1003 1014")
       == "STOP #l bundle=1014 reason=shade with=1001 spares=9001\n"
@@ -775,5 +776,73 @@ test "a bundle on hold is swapped out, unless it's sewn in" {
     expect ask("REPLACE #h 1002 1003 *1014") == "SWAP #h swaps=none\n"
     expect ask("REPLACE #i *1101 1102 1103 1104")
       == "SWAP #i swaps=1102:8101,1103:8102 garments=20\n"
+  })
+}
+
+const collar_on_hold = "STOP #a bundle=1014 reason=on_hold spares=9001\n"
+
+test "a new hold counts while either file is broken, and stays until both are mended" {
+  (bundles, shades_ending) = each(("{example_csv}oops\n", ""), ("", ""), (example_csv, "oops\n"))
+  with_server_on(example_csv, unheld_shades, () => {
+    change("bundles", bundles)
+    change("shades", unheld_shades + shades_ending)
+    wait(100s)
+    expect ask("CHECK #a 1002 1003 1014") == "GO #a garments=20\n"
+
+    change("shades", held_shades + shades_ending)
+    expect ask("CHECK #a 1002 1003 1014") == collar_on_hold
+    expect ask("REPLACE #b 1002 1003 1014") == "SWAP #b swaps=1014:9001 garments=20\n"
+    expect ask("CHECK #c 1001 1002 1003 1004") == "GO #c garments=20\n"
+
+    change("shades", unheld_shades + shades_ending)
+    expect ask("CHECK #a 1002 1003 1014") == collar_on_hold
+
+    change("bundles", example_csv)
+    change("shades", unheld_shades)
+    expect ask("CHECK #a 1002 1003 1014") == "GO #a garments=20\n"
+  })
+}
+
+test "however shades.csv is broken, no hold is lifted" {
+  broken: Text? = each(
+    held_shades.replace("Yes", "Yse"),
+    held_shades.replace("navy-c", "\"navy-c"),
+    held_shades.replace(",hold", ""),
+    held_shades.cut_text(",Yes").0,
+    "{unheld_shades}oops\n",
+    unheld_shades.trim_end(),
+    "",
+    none,
+  )
+  with_hold(() => {
+    change("shades", broken?.bytes)
+    expect ask("CHECK #d 1103 1102") == "STOP #d bundle=1103 reason=on_hold spares=none\n"
+    expect ask("CHECK #e 1002 1003") == "GO #e garments=20\n"
+  })
+}
+
+test "a hold that's deleted while bundles.csv is broken is lifted once that's mended" {
+  with_hold(() => {
+    change("bundles", "{example_csv}oops\n")
+    change("shades", unheld_shades)
+    expect ask("CHECK #a 1002 1003 1014") == collar_on_hold
+
+    change("bundles", example_csv)
+    expect ask("CHECK #a 1002 1003 1014") == "GO #a garments=20\n"
+  })
+}
+
+test "stations that ask as a hold comes in each get their own answer, from before it or after" {
+  with_server_on(example_csv, unheld_shades, () => {
+    simulate(only: [], () => {
+      _ = tasks.map_index(4, i => {
+        if i == 0 { reload_config([("records/shades.csv", held_shades)]) }
+        reply = ask("REPLACE #s{i} 1002 1003 1014", station: "station-{i}")
+        expect reply == "GO #s{i} garments=20\n"
+          or reply == "SWAP #s{i} swaps=1014:9001 garments=20\n"
+      })
+    })
+
+    expect ask("CHECK #a 1002 1003 1014") == collar_on_hold
   })
 }

@@ -302,11 +302,13 @@ pub spec fn is_same_cut(a: Bundle, b: Bundle) -> Bool {
     and a.shade == b.shade
 }
 
+// Every two of the scan's shades are approved, and none is on hold.
 pub spec fn are_approved_in(approvals: Approvals, records: Records, scan: [Number]) -> Bool {
   every x in scan, y in scan {
     records.bundles.get(x) is some(a)
       and records.bundles.get(y) is some(b)
       and approvals.allows(a.shade, b.shade)
+      and not approvals.is_on_hold(a.shade)
   }
 }
 

@@ -31,14 +31,19 @@ pub fn Approvals.hold(edit self, shade: Name) {
   @on_hold.add(shade)
 }
 
-pub fn Approvals.shared_with(self, other: Approvals) -> Approvals {
+// Keeps the pairs that both approve, and the holds that either has.
+pub fn Approvals.narrowed_by(self, other: Approvals) -> Approvals {
   claim every x: Name, y: Name {
     result.allows(x, y) == (@allows(x, y) and other.allows(x, y))
   }
 
+  claim every x: Name {
+    result.is_on_hold(x) == (@is_on_hold(x) or other.is_on_hold(x))
+  }
+
   var kept = copy @partners
   for a, edit partners in kept { partners.retain(b => other.allows(a, b)) }
-  Approvals { partners: kept }
+  Approvals { partners: kept, on_hold: @on_hold.union(other.on_hold) }
 }
 
 pub fn Approvals.allows(self, a: Name, b: Name) -> Bool { a == b or @lists(a, b) or @lists(b, a) }

@@ -1,5 +1,6 @@
 // What the server goes by while a records file is broken. Nothing new is taken from the files, but
 // whatever they've withdrawn is dropped, so a mistake in one row can't keep an old approval alive.
+// A new hold counts as a withdrawal, and lifting one counts as something new.
 import ./bundles { Bundle, Name, Number }
 import ./promises { are_approved_in, belong_together, can_replace, is_same_cut }
 import ./records { Records }
@@ -20,6 +21,11 @@ pub fn apply(records: Records, listing: Listing) -> Records {
       == (records.approvals.allows(x, y) and listing.approvals.allows(x, y))
   }
 
+  claim every x: Name {
+    result.approvals.is_on_hold(x)
+      == (records.approvals.is_on_hold(x) or listing.approvals.is_on_hold(x))
+  }
+
   claim every number: Number {
     result.bundles.get(number)
       == if records.bundles.get(number) is some(bundle) {
@@ -31,7 +37,7 @@ pub fn apply(records: Records, listing: Listing) -> Records {
 
   claim never panics
 
-  var kept = Records.new(records.approvals.shared_with(listing.approvals))
+  var kept = Records.new(records.approvals.narrowed_by(listing.approvals))
   for _, bundle in records.bundles {
     if what_remains(bundle, listing) is some(remainder) { _ = kept.add(remainder) }
   }
@@ -111,7 +117,8 @@ pub proof fn stock_is_only_withdrawn(records: Records, listing: Listing, number:
   }
 }
 
-// A scan that passes now passed before the file broke, and its shades are all still approved.
+// A scan that passes now passed before the file broke, and its shades are all still approved, with
+// none on hold.
 pub proof fn no_go_ahead_is_gained(records: Records, listing: Listing, scan: [Number]) {
   claim if apply(records, listing) returns kept and belong_together(kept, scan) {
     belong_together(records, scan) and are_approved_in(listing.approvals, records, scan)
@@ -132,7 +139,7 @@ spec fn is_still_in_stock(bundle: Bundle, listing: Listing) -> Bool {
     }
 }
 
-// A scan that passed still does, unless one of its own bundles or approvals was touched.
+// A scan that passed still does, unless one of its own bundles, approvals or shades was touched.
 pub proof fn the_line_goes_on(records: Records, listing: Listing, scan: [Number]) {
   require belong_together(records, scan)
   require every number in scan { is_still_in_stock(records.bundles[number], listing) }

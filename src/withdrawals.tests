@@ -56,3 +56,11 @@ test "wherever bundles.csv is cut off after its first row, just the bundles past
       == records_of(rows.filter(row => copied.contains(row)).join("\n")).bundles
   }
 }
+
+test "a hold counts if it's old or new, and leaves the shade's approvals alone" {
+  holds_header = "shade,approved_with,hold\n"
+  records = sheets.parse(header, "{holds_header}a,b,\na,,yes\n")
+  kept = apply(records, sheets.salvage(header, "{holds_header}a,b,\noops\nc,,yes\n")).approvals
+  expect kept.is_on_hold("a") and kept.is_on_hold("c") and not kept.is_on_hold("b")
+  expect kept.allows("a", "b")
+}
