@@ -846,3 +846,11 @@ test "stations that ask as a hold comes in each get their own answer, from befor
     expect ask("CHECK #a 1002 1003 1014") == collar_on_hold
   })
 }
+
+test "a hold that's typed at the end counts, even if it's saved with no line break" {
+  with_server_on(example_csv, unheld_shades, () => {
+    change("shades", "{unheld_shades}NAVY-C,,yes")
+    expect ask("CHECK #a 1002 1003 1014") == collar_on_hold
+    expect ask("CHECK #b 1001 1002 1003 1004") == "GO #b garments=20\n"
+  })
+}

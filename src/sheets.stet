@@ -50,6 +50,15 @@ pub fn salvage(bundles_csv: Str, shades_csv: Str) -> Listing {
     add_shade_row(edit listing.approvals, row)
   })
 
+  // A hold needn't wait for its line break, unless it's the shade's name that may be cut short.
+  if not shades_csv.ends_with("\n") {
+    for_each_readable_row(shades_csv, shade_columns, row => {
+      if row.names.last() != "shade" and held_shade_in(row) is some(shade) {
+        listing.approvals.hold(shade)
+      }
+    })
+  }
+
   for_each_readable_row(bundles_csv, bundle_columns, row => {
     bundle = bundle_in(row)
     if listing.bundles.get_or_insert(bundle.number, bundle) != bundle {

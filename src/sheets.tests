@@ -429,3 +429,18 @@ test "a shade is on hold exactly when a row says so, and keeps its approvals" (
     }
   }
 }
+
+test "wherever shades.csv is cut off, no other shade is held, and no hold that's sure is lost" (
+  first: Spelling,
+  last: Spelling,
+) {
+  order = each([0, 1, 2], [0, 2, 1], [1, 0, 2], [2, 0, 1], [1, 2, 0], [2, 1, 0])
+  holds = [first, last].map(shade => ShadeEntry { shade, partner: none, is_typed_plainly: true })
+  whole = shades_csv_of(holds, order)
+  is_shade_last = order[2] == 0
+  sure_from = if is_shade_last { whole.size } else { whole.size - 1 }
+  for size in shades_csv_of(holds[..1], order).size..=whole.size {
+    expected = parse(header, shades_csv_of(holds[..if size < sure_from { 1 } else { 2 }], order))
+    expect salvage(header, whole.bytes[..size].utf8_lossy()).approvals == expected.approvals
+  }
+}
