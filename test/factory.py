@@ -117,6 +117,22 @@ def garble_the_first_row():
     largest_requests()
 
 
+def hold_while_broken():
+    """Every shirt's shade goes on hold, and so does the one that the coat's spares have."""
+    header, *pairs = shade_rows()
+    held = [*(f"lot-{shirt}" for shirt in range(SHIRTS)), "dye-0"]
+    rows = [f"{header},hold", *(f"{pair}," for pair in pairs), *(f"{name},,yes" for name in held)]
+    replace_file("shades.csv", rows, ending="")
+    await_change(GO, "STOP #r bundle=5 reason=on_hold spares=none\n", "CHECK #r 4 5")
+
+    rest = " ".join(map(str, COAT[1:]))
+    stop = f"STOP {TAG} bundle={COAT[0]} reason=on_hold spares=none"
+    expect(f"CHECK {TAG} {COAT[0]} {rest}", stop)
+    expect(f"SPOILED {TAG} x20 {COAT[0]} {rest}", stop)
+    expect(f"REPLACE {TAG} {COAT[0]} {rest}", f"SWAP {TAG} swaps=none")
+    expect(f"CHECK {TAG} {rest}", f"GO {TAG} garments=20")
+
+
 def main():
     os.mkdir("records")
     replace_file("bundles.csv", bundle_rows())
@@ -130,6 +146,7 @@ def main():
         timed("a reload", lambda: reload_while_asked(server))
         timed("a withdrawal while bundles.csv is broken", withdraw_while_broken)
         timed("a quote that's left open in the first row", garble_the_first_row)
+        timed("50,000 holds while both files are broken", hold_while_broken)
         server.terminate()
         assert server.wait(10) == 0
     finally:
