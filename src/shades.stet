@@ -48,6 +48,9 @@ pub fn Approvals.narrowed_by(self, other: Approvals) -> Approvals {
 
 pub fn Approvals.allows(self, a: Name, b: Name) -> Bool { a == b or @lists(a, b) or @lists(b, a) }
 
-pub fn Approvals.is_on_hold(self, shade: Name) -> Bool { @on_hold.has(shade) }
+// This is asked of every spare on a shelf, so it skips hashing the name when there are no holds.
+pub fn Approvals.is_on_hold(self, shade: Name) -> Bool {
+  not @on_hold.is_empty() and @on_hold.has(shade)
+}
 
 fn Approvals.lists(self, a: Name, b: Name) -> Bool { @partners.get(a) is some(set) and set.has(b) }
