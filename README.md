@@ -1,5 +1,5 @@
 # Garment Panel Match
-A UDP server for a sewing line. A station sends the numbers of the bundles that it's about to join. The server checks their style, size, lefts and rights, layer numbers and shades against the cutting records, and answers with a go-ahead, or with the offending bundle and the spares that would work. It also finds spares for spoiled panels, and plans several swaps when one isn't enough.
+A UDP server for a sewing line. A station sends the numbers of the bundles that it's about to join. The server checks their style, size, lefts and rights, layer numbers and shades against the cutting records, and answers with a go-ahead, or with the offending bundle and the spares that would work. It also finds spares for spoiled panels, plans several swaps when one isn't enough, and stops a dye batch that's been put on hold.
 
     stet build
     tmp/main --listen 127.0.0.1:7400 --records example
@@ -35,6 +35,7 @@ A scan has 2 to 64 bundles. **Include those that are already sewn in,** since on
 | Reason | The bundle |
 |-|-|
 | `unknown`, `scanned_twice` | isn't in the records, or is in the scan twice |
+| `on_hold` | is of a shade that's [on hold](#holds) |
 | `style`, `size`, `layers` | clashes with another in that way |
 | `same_piece` | clashes by being the same piece as another, such as a second left sleeve |
 | `shade` | clashes by having a shade that isn't approved with another's |
@@ -59,10 +60,11 @@ A server that's swamped gives the same error, and it's then worth asking again. 
 ## The cutting records
 The folder holds two CSV files in UTF-8, like those in [example/](example). Each must end with a line break. A row of empty cells, which a spreadsheet writes for a cleared row, is skipped.
 - **bundles.csv** has a row for each bundle. `bundle` is up to 18 digits, `side` is `left`, `right` or blank, `pieces` is how many good ones it holds, and `spare` is `yes`, `no` or blank. Only a spare may leave its layers blank, and it then goes with any.
-- **shades.csv** has a row for each approved pair.
+- **shades.csv** has a row for each approved pair, and one for each [hold](#holds).
 
 The server reloads them within a few seconds of a change, or at SIGHUP. If either has a mistake, it logs the line, and at the start exits with code 2. If it's already running, it carries on with **what's left of the last good records after withdrawals,** until both files are mended:
 - Nothing is added: no bundle, approval, spare or higher count.
+- A new hold counts if its row can be read, and no hold is lifted.
 - An approval goes unless shades.csv still has a readable row for it, with its line break.
 - A bundle takes a lower count, or stops being a spare, as its row says. It goes if its row is otherwise changed, garbled, deleted or contradicted by another, however the file ends. So a copy that's cut off stops the bundles past the cut.
 
@@ -74,11 +76,28 @@ A file that's being written in place counts as broken until it has been left alo
 
 A million bundles load in about 2 seconds and take about 300 MB, or 800 MB during a reload or while a file is broken.
 
+### Holds
+To stop the line from sewing a dye batch, give shades.csv a third column, `hold`, which is `yes`, `no` or blank. A row with `yes` names a shade and leaves `approved_with` blank. Every other row is an approval, and **needs its third cell too,** even if that's blank.
+
+    shade,approved_with,hold
+    NAVY-C,,yes
+    NAVY-A,NAVY-B,
+    NAVY-B,NAVY-C,
+
+With that in example/, within a few seconds:
+
+    ask 'CHECK #8 1002 1003 1014'             # STOP #8 bundle=1014 reason=on_hold spares=9001
+    ask 'REPLACE #9 1002 1003 1014'           # SWAP #9 swaps=1014:9001 garments=20
+
+A scan with a bundle of that shade gets no go-ahead, even if it's all in that shade, and no spare of that shade is offered. `on_hold` comes before any other reason for the same bundle, but the stop may name another faulty bundle first. `REPLACE` swaps it out like any other, unless it's starred.
+
+The row may stand anywhere, be repeated, or name a shade that no bundle has. Delete it to lift the hold, and the shade's approvals are as they were. A file that stops short at a line break looks whole and lifts the holds past the cut, so they're safest at the top.
+
 ## What's proved
 These hold for any datagram and any records in memory. src/promises.stet defines the claims' terms, and src/wire.stet what requests and replies look like.
 
 **Requests and replies** (src/protocol.stet, src/main.stet)
-- A datagram gets `GO` exactly when it's a well-formed `CHECK` or `REPLACE` and all the bundles that it names belong together. That is, they're known, different and not empty, every two agree in style, size, layers and shade, no piece comes twice, and each left or right has its pair.
+- A datagram gets `GO` exactly when it's a well-formed `CHECK` or `REPLACE` and all the bundles that it names belong together. That is, they're known, different, not empty and not on hold, every two agree in style, size, layers and shade, no piece comes twice, and each left or right has its pair.
 - A well-formed request gets the verdict or the remedy for its own numbers and stars, with its own tag, spelled as above and cut at 20 spares. Anything else that begins with a command gets an `ERROR` for its first mistake, with its own tag if that's a good one. The rest get nothing.
 - Scanning in another order gives the same reply, byte for byte, so long as a spoiled bundle stays first, each star stays with its number, and a search is allowed as many steps.
 - Working out a reply always ends, and never panics. Answering a datagram sends that reply once, to the sender, and nothing else is sent.
@@ -86,6 +105,7 @@ These hold for any datagram and any records in memory. src/promises.stet defines
 **Verdicts** (src/verdicts.stet, src/shades.stet)
 - A go-ahead is for as many garments as the smallest bundle holds.
 - Every two different shades in a go-ahead are approved with each other. An approval adds that one pair and no other.
+- No bundle in a go-ahead has a shade that's on hold, and `on_hold` is said only of one that has. A hold stops that one shade, and changes no approval.
 - The offending bundle was scanned, and the reason given is true of it. The bundle, the reason and `with=` are the ones that come first in the order that NOTES.md gives.
 - The spares that are found for a bundle are exactly the other spares of its panel that would get a go-ahead in its place and hold enough pieces. For a stop, that's as many as the smallest other bundle, and for spoiled panels it's the count. They come smallest first, then by number, and each only once. An unknown or repeated number gets none.
 
@@ -94,19 +114,20 @@ These hold for any datagram and any records in memory. src/promises.stet defines
 - The swaps that are sent make a plan, as defined above. So they pull no starred bundle, and making them gets a go-ahead for just the garments that were promised. That's checked on every call, and the check is proved right. A plan that failed it would get `too_hard`.
 - The reply is never `swaps=none` when there's a plan, and no plan has fewer swaps than the one that's sent. That the search doesn't give up too soon, and which of the shortest plans it picks, are only tested.
 
-**Broken files** (src/withdrawals.stet, src/sheets.stet). The first three start from the rows that were salvaged. Finding those, and telling whether the file is still being written, are only tested.
-- After withdrawals, a scan passes only if it passed before and its shades are all still listed as approved. No bundle is new, or is cut differently, larger or more of a spare than it was, or than its row says.
+**Broken files** (src/withdrawals.stet, src/sheets.stet). The first four start from the rows that were salvaged. Finding those, and telling whether the file is still being written, are only tested.
+- After withdrawals, a scan passes only if it passed before and its shades are all still listed as approved, with none on hold. No bundle is new, or is cut differently, larger or more of a spare than it was, or than its row says.
+- A shade is then on hold exactly when it was before or a salvaged row says so.
 - A bundle with no salvaged row is in no scan that passes, and is no spare for any, so long as some row of bundles.csv was salvaged and it isn't being written.
-- A scan that passed still does, if its own bundles and approvals weren't touched. A bundle whose row is as it was stays as it was.
+- A scan that passed still does, if its own bundles and approvals weren't touched and none of its shades was put on hold. A bundle whose row is as it was stays as it was.
 - No text makes the CSV parsing, the salvaging or the withdrawing panic.
 
 No proof covers running out of memory, or the limit of 10 seconds of work on one request.
 
 ## What's only tested
-- That the records in memory are what the files say, which includes how names are compared, that cleared rows are skipped, and which rows of a broken file can be read.
+- That the records in memory are what the files say, including which rows are holds, how names are compared, that cleared rows are skipped, and which rows of a broken file can be read.
 - Noticing that a file has changed, is broken or is still being written, and putting the new records, or what's left of the old ones, into use.
 - Taking each datagram from the socket, whole and with its sender, and answering it just once.
 - That a plan is the best of those with the fewest swaps, how long it takes, and when the reply is `too_hard`.
 - Stations that ask at the same time, starting and shutting down.
 
-src/model.tests compares whole replies with a separate, plain model on random factories. src/sheets.tests writes random records as CSV and reads them back. test/factory.py runs the built server on 250,000 bundles, with good files and broken ones. test/shelves.py asks it for plans on hard shelves, with a million bundles.
+src/model.tests compares whole replies with a separate, plain model on random factories. src/sheets.tests writes random records as CSV and reads them back. test/factory.py runs the built server on 250,000 bundles, with good files, broken ones and 50,000 holds. test/shelves.py asks it for plans on hard shelves, with a million bundles.

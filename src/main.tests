@@ -770,6 +770,14 @@ test "a hold is lifted and put back within seconds, and the shade's approvals ar
   })
 }
 
+test "the hold in README.md works as it shows" {
+  with_example(() => {
+    change("shades", "{holds_header}NAVY-C,,yes\nNAVY-A,NAVY-B,\nNAVY-B,NAVY-C,\n")
+    expect ask("CHECK #8 1002 1003 1014") == "STOP #8 bundle=1014 reason=on_hold spares=9001\n"
+    expect ask("REPLACE #9 1002 1003 1014") == "SWAP #9 swaps=1014:9001 garments=20\n"
+  })
+}
+
 test "a bundle on hold is swapped out, unless it's sewn in" {
   with_hold(() => {
     expect ask("REPLACE #g 1002 1003 1014") == "SWAP #g swaps=1014:9001 garments=20\n"
