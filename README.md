@@ -94,12 +94,12 @@ A scan with a bundle of that shade gets no go-ahead, even if it's all in that sh
 The row may stand anywhere, be repeated, or name a shade that no bundle has. Delete it to lift the hold, and the shade's approvals are as they were. A file that stops short at a line break looks whole and lifts the holds past the cut, so they're safest at the top.
 
 ## What's proved
-These hold for any datagram and any records in memory. src/promises.stet defines the claims' terms, and src/wire.stet what requests and replies look like.
+These hold for any datagram and any records in memory. **That those records match the files, holds included, is [only tested](#whats-only-tested).** src/promises.stet defines the claims' terms, and src/wire.stet what requests and replies look like.
 
 **Requests and replies** (src/protocol.stet, src/main.stet)
 - A datagram gets `GO` exactly when it's a well-formed `CHECK` or `REPLACE` and all the bundles that it names belong together. That is, they're known, different, not empty and not on hold, every two agree in style, size, layers and shade, no piece comes twice, and each left or right has its pair.
-- A well-formed request gets the verdict or the remedy for its own numbers and stars, with its own tag, spelled as above and cut at 20 spares. Anything else that begins with a command gets an `ERROR` for its first mistake, with its own tag if that's a good one. The rest get nothing.
-- Scanning in another order gives the same reply, byte for byte, so long as a spoiled bundle stays first, each star stays with its number, and a search is allowed as many steps.
+- A well-formed request gets the answer for its own numbers and stars, with its own tag, in the form given above and with at most 20 spares listed. Anything else that begins with a command gets an `ERROR` for its first mistake, with its own tag if that's a good one. The rest get nothing.
+- Scanning in another order gives the same reply, so long as a spoiled bundle stays first and each star stays with its number. For a plan, that assumes the same limit on the search. A swamped server lowers the limit, so it may say `too_hard` one time and not the next.
 - Working out a reply always ends, and never panics. Answering a datagram sends that reply once, to the sender, and nothing else is sent.
 
 **Verdicts** (src/verdicts.stet, src/shades.stet)
@@ -111,15 +111,16 @@ These hold for any datagram and any records in memory. src/promises.stet defines
 
 **Plans** (src/remedies.stet, src/targets.stet)
 - A `REPLACE` gets what `CHECK` would give exactly when its bundles belong together, or a number is unknown or repeated.
-- The swaps that are sent make a plan, as defined above. So they pull no starred bundle, and making them gets a go-ahead for just the garments that were promised. That's checked on every call, and the check is proved right. A plan that failed it would get `too_hard`.
+- The swaps that are sent make a plan, as defined above. So they pull no starred bundle, and making them gets a go-ahead for just the garments that were promised. That's checked on every call, by a check that's proved to let no bad plan through. If it failed, the reply would be `too_hard`.
 - The reply is never `swaps=none` when there's a plan, and no plan has fewer swaps than the one that's sent. That the search doesn't give up too soon, and which of the shortest plans it picks, are only tested.
 
-**Broken files** (src/withdrawals.stet, src/sheets.stet). The first four start from the rows that were salvaged. Finding those, and telling whether the file is still being written, are only tested.
-- After withdrawals, a scan passes only if it passed before and its shades are all still listed as approved, with none on hold. No bundle is new, or is cut differently, larger or more of a spare than it was, or than its row says.
-- A shade is then on hold exactly when it was before or a salvaged row says so.
-- A bundle with no salvaged row is in no scan that passes, and is no spare for any, so long as some row of bundles.csv was salvaged and it isn't being written.
-- A scan that passed still does, if its own bundles and approvals weren't touched and none of its shades was put on hold. A bundle whose row is as it was stays as it was.
-- No text makes the CSV parsing, the salvaging or the withdrawing panic.
+**Broken files** (src/withdrawals.stet, src/sheets.stet). These start from the rows that the server could still read. Picking those out is only tested, and [REVIEWS.md](REVIEWS.md) has a case where it goes wrong.
+- While a file is broken, a scan passes only if it passed before, each pair of its shades still has a readable approval, and none is on hold.
+- No bundle is added. One that stays has the same style, size, panel, side, layers and shade. It has no more pieces than before or than its row says, and is a spare only if it was one and its row agrees.
+- A shade is on hold exactly when it was before, or a readable row puts it on hold.
+- A bundle with no readable row gets no go-ahead and isn't offered as a spare, unless bundles.csv has no readable row at all or is still being written.
+- A bundle stays as it was if its row is readable and unchanged, and no other row contradicts it. A scan of such bundles that passed still does, if its approvals are still readable and none of its shades was put on hold. A row that nobody touched can become unreadable, as when the header changes or the file is cut off.
+- No text in either file makes reading it, or taking up its withdrawals, panic.
 
 No proof covers running out of memory, or the limit of 10 seconds of work on one request.
 
