@@ -862,3 +862,47 @@ test "a hold that's typed at the end counts, even if it's saved with no line bre
     expect ask("CHECK #b 1001 1002 1003 1004") == "GO #b garments=20\n"
   })
 }
+
+// ## Cells of several lines
+
+const navy_shades = "{holds_header}NAVY-A,NAVY-B,\nNAVY-B,NAVY-C,\n"
+const check_sleeves = "CHECK #a 1102 1103"  // Both are NAVY-C.
+const sleeves_held = "STOP #a bundle=1103 reason=on_hold spares=none\n"
+const sleeves_free = "GO #a garments=20\n"
+
+fn with_navy(scene: fn()) { with_server_on(example_csv, navy_shades, scene) }
+
+const noted_shades = "shade,approved_with,hold,note\nNAVY-A,NAVY-B,,\n"
+
+test "a line in the last row's note isn't an approval, even with no final line break" {
+  with_navy(() => {
+    change("shades", "{noted_shades}GREY-A,GREY-B,,\"replaces:\nNAVY-B,NAVY-C,,old\nLan\"")
+    expect ask("CHECK #c 1002 1003 1014")
+      == "STOP #c bundle=1014 reason=shade with=1002 spares=9001\n"
+  })
+}
+
+test "a line in the last row's note isn't a hold, even with no final line break" {
+  note = "retest passed, so removed:\nNAVY-C,,yes,failed wash\nLan"
+  with_navy(() => {
+    change("shades", "{noted_shades}NAVY-B,NAVY-C,,\"{note}\"")
+    expect ask(check_sleeves) == sleeves_free
+  })
+}
+
+test "a bundle with a CRLF in a name stays while a file is broken" {
+  bundles = example_csv.replace("1004,RUN-TEE,M,collar", "1004,RUN-TEE,M,\"collar\r\nrib\"")
+  with_server_on(bundles, navy_shades, () => {
+    change("shades", "{navy_shades}oops\n")
+    expect ask("CHECK #b 1001 1002 1003 1004") == "GO #b garments=20\n"
+  })
+}
+
+test "a hold on a name with a CRLF in it counts while a file is broken" {
+  name = "\"NAVY-C\r\nlot 7\""
+  with_server_on(example_csv.replace("NAVY-C", name), navy_shades, () => {
+    change("bundles", none)
+    change("shades", "{navy_shades}{name},,yes\n")
+    expect ask(check_sleeves) == sleeves_held
+  })
+}
