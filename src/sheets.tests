@@ -444,3 +444,77 @@ test "wherever shades.csv is cut off, no other shade is held, and no hold that's
     expect salvage(header, whole.bytes[..size].utf8_lossy()).approvals == expected.approvals
   }
 }
+
+// ## Quoted cells
+
+// What a quoted cell may hold. Some of it would pass for a row if the quotes were overlooked.
+table Scrap  | meant: Str {
+  word       | "lot 7"
+  comma      | ","
+  quote      | "\""
+  lf         | "\n"
+  crlf       | "\r\n"
+  cr         | "\r"
+  approval   | "\nx,y,,,\n"
+  hold       | "\nx,,yes,,\n"
+  bundle_row | "\n9,tee,m,back,,1,20,a,20,,,\n"
+}
+
+type Scraps = List<Scrap> where it.size <= 4
+
+// It begins with a word, so that it isn't blank, and its first quote can't close a stray one.
+fn quoted(scraps: Scraps) -> Text {
+  "\"a{scraps.map(scrap => scrap.meant.replace("\"", "\"\"")).join("")}\""
+}
+
+// A row's last two cells, which are ignored: a quoted note, and a cell that may spoil the row.
+table Notes   | before: Str | after: Str {
+  plain       | ""          | ","
+  note_last   | ","         | ""
+  inch_before | "2\" wide," | ""
+  inch_after  | ""          | ",2\" wide"
+  open_before | "\"oops,"   | ""
+  bare_cr     | ""          | ",a\rb"
+  extra_cell  | ""          | ",,"
+}
+
+// What's on the line above a row.
+table Above  | typed: Str {
+  nothing    | ""
+  short_row  | "oops\n"
+  inch_mark  | "2\" wide\n"
+  open_quote | "\"oops\n"
+}
+
+data NotedRow { above: Above, name: Scraps, note: Scraps, notes: Notes, is_hold: Bool }
+
+fn NotedRow.is_good(self) -> Bool { @notes is :plain | :note_last }
+
+fn NotedRow.ending(self) -> Text { "{@notes.before}{quoted(@note)}{@notes.after}" }
+
+test "a quoted cell reads the same in a broken file as in a good one, and is never a row" (
+  rows: [NotedRow; 3],
+) {
+  line_break = each("\n", "\r\n")
+  has_final_break = each(true, false)
+  var bundles_csv = "{header.trim()},note,other\n", shades_csv = "{no_holds.trim()},note,other\n"
+  var good_bundles = copy bundles_csv, good_shades = copy shades_csv
+  for at, row in rows {
+    ending = if at < 2 or has_final_break { line_break } else { "" }
+    bundle_row = "{at},tee,m,{quoted(row.name)},,1,20,a,20,,{row.ending()}"
+    is_hold = row.is_hold and row.is_good()
+    shade_row = "{quoted(row.name)},{if is_hold { ",yes" } else { "b," }},{row.ending()}"
+    bundles_csv += "{row.above.typed}{bundle_row}{ending}"
+    shades_csv += "{row.above.typed}{shade_row}{ending}"
+
+    // Only an approval needs its line break.
+    if row.is_good() {
+      good_bundles += "{bundle_row}\n"
+      if is_hold or ending != "" { good_shades += "{shade_row}\n" }
+    }
+  }
+
+  good = parse(good_bundles, good_shades)
+  expect salvage(bundles_csv, shades_csv)
+    == Listing { approvals: good.approvals, bundles: good.bundles }
+}
