@@ -20,6 +20,7 @@
 10. I'm never told `swaps=none` when there's a plan, or given more swaps than are needed.
 11. I get no go-ahead for a scan with a bundle whose shade is on hold.
 12. I'm told `on_hold` only of a bundle whose shade I put on hold.
+13. Text inside a properly quoted cell never counts as a row.
 
 ## Other rules
 ### Scans and replies
@@ -73,4 +74,4 @@
 - A hold on a last line with no line break counts, unless `shade` is the last column, where `A1` may be the start of `A12`.
 - A lost row counts as a deleted one, since a pause costs less than a ruined garment. So a copy of bundles.csv that's cut off stops the bundles past the cut, and a missing shades.csv withdraws every approval. An approval on a last line with no line break is lost too, since `A1` there may be the start of `A12`.
 - An unfinished last row of bundles.csv counts if it can be read, since it may be a real change. So a last cell that's cut short can withdraw what nobody touched, as when `yes` is lost, or bundle 13 is read as 1.
-- A stray quote costs only its own row. But if a later one closes it at the end of a cell, the lines between are that cell's text, and not rows.
+- A stray quote costs only its own row, which takes in the lines of any properly quoted cell beside it. But if a later quote closes it at the end of a cell, the lines between are that cell's text, and not rows.

@@ -72,6 +72,10 @@ That has two limits, in which **a bundle with no readable row stays as it was, a
 - bundles.csv has no readable row at all, as when it's missing or its header is wrong.
 - bundles.csv is still being written.
 
+A properly quoted cell reads the same in a broken file as in a good one, however many lines it has. But **a stray quote can leave the rows in doubt:**
+- Two ditto marks (`"`) read as one quoted cell, so the rows between them are lost, holds included. The file may even look good.
+- A quoted note with an inch mark that isn't doubled, or one that the file cuts off, isn't properly quoted. Its later lines are read as rows, so one may keep an approval or a bundle, or hold a shade.
+
 A file that's being written in place counts as broken until it has been left alone for a second or two, so send a SIGHUP only once it's finished. It's best to write a new file and rename it over the old, which works however often it's done. A file that stops short at a line break looks whole.
 
 A million bundles load in about 2 seconds and take about 300 MB, or 800 MB during a reload or while a file is broken.
@@ -114,7 +118,7 @@ These hold for any datagram and any records in memory. **That those records matc
 - The swaps that are sent make a plan, as defined above. So they pull no starred bundle, and making them gets a go-ahead for just the garments that were promised. That's checked on every call, by a check that's proved to let no bad plan through. If it failed, the reply would be `too_hard`.
 - The reply is never `swaps=none` when there's a plan, and no plan has fewer swaps than the one that's sent. That the search doesn't give up too soon, and which of the shortest plans it picks, are only tested.
 
-**Broken files** (src/withdrawals.stet, src/sheets.stet). These start from the rows that the server could still read. Picking those out is only tested, and [REVIEWS.md](REVIEWS.md) has a case where it goes wrong.
+**Broken files** (src/withdrawals.stet, src/sheets.stet). These start from the rows that the server could still read. Picking those out is only tested.
 - While a file is broken, a scan passes only if it passed before, each pair of its shades still has a readable approval, and none is on hold.
 - No bundle is added. One that stays has the same style, size, panel, side, layers and shade. It has no more pieces than before or than its row says, and is a spare only if it was one and its row agrees.
 - A shade is on hold exactly when it was before, or a readable row puts it on hold.

@@ -4,6 +4,7 @@
 import csv
 import unicode
 import ./bundles { Bundle, Layers, Name, Side, name_of, parse_number }
+import ./loose_csv
 import ./records { Records }
 import ./shades { Approvals }
 import ./withdrawals { Listing }
@@ -44,20 +45,16 @@ pub fn salvage(bundles_csv: Str, shades_csv: Str) -> Listing {
   claim not result.is_being_written
   claim never panics
 
-  // A row that's cut short may name another pair, such as one that has just been withdrawn.
   var listing = Listing { approvals: Approvals.new() }
-  for_each_readable_row(whole_lines_of(shades_csv), shade_columns, row => {
-    add_shade_row(edit listing.approvals, row)
+  for_each_readable_row(shades_csv, shade_columns, row => {
+    // A row that's cut short may name another pair, such as one that has just been withdrawn. But a
+    // hold needn't wait for its line break, unless it's the shade's name that may be cut short.
+    if not row.is_cut_off {
+      add_shade_row(edit listing.approvals, row)
+    } else if row.names.last() != "shade" and held_shade_in(row) is some(shade) {
+      listing.approvals.hold(shade)
+    }
   })
-
-  // A hold needn't wait for its line break, unless it's the shade's name that may be cut short.
-  if not shades_csv.ends_with("\n") {
-    for_each_readable_row(shades_csv, shade_columns, row => {
-      if row.names.last() != "shade" and held_shade_in(row) is some(shade) {
-        listing.approvals.hold(shade)
-      }
-    })
-  }
 
   for_each_readable_row(bundles_csv, bundle_columns, row => {
     bundle = bundle_in(row)
@@ -74,11 +71,7 @@ pub fn salvage(bundles_csv: Str, shades_csv: Str) -> Listing {
 data Columns { needed: [Str], optional: [Str] = [] }
 
 // There's a cell for each name.
-data Row { line: Int, names: [Text], cells: [Text] }
-
-fn whole_lines_of(text: Str) -> Str {
-  if text.find_last('\n') is some(at) { text[..at] } else { "" }
-}
+data Row { line: Int, names: [Text], cells: [Text], is_cut_off: Bool = false }
 
 // A spreadsheet exports a cleared row as empty cells, and it's skipped as a blank line is.
 fn is_cleared(cells: [Text]) -> Bool { cells.all(text => unicode.trim(text).is_empty()) }
@@ -134,30 +127,17 @@ fn for_each_row(file: Str, text: Str, columns: Columns, read_row: fn(Row) fails 
 
 // A bad row is skipped, even one with a stray quote. A bad header leaves no readable rows.
 fn for_each_readable_row(text: Str, columns: Columns, read_row: fn(Row) fails BadRow) {
-  var reader = csv.line_reader(','), names = List<Text>(), lines = text.split('\n')
-  reader.reread_after_error = true
-
-  // The rows that an open quote runs over are only read again if they're within this limit.
-  reader.max_row_bytes = Size.largest()
-  loop {
+  var reader = loose_csv.Reader(text), names = List<Text>()
+  while reader.next() {
     invariant names.size == 0 or every column in columns.needed { names.has(column) }
 
-    step = if reader.reread_next() is some(again) {
-      again
-    } else if lines.next() is some(line) {
-      reader.add_line(line.trim_suffix("\r"))
-    } else if reader.is_mid_row() {
-      reader.end()
-    } else {
-      return
-    }
-
-    if step is not :row or is_cleared(reader.row) { continue }
+    if reader.is_garbled or is_cleared(reader.cells) { continue }
     if names.is_empty() {
-      names = reader.row.map(column_name)
+      names = reader.cells.map(column_name)
       if header_problem(names, columns) is not none { return }
-    } else if reader.row.size == names.size {
-      read_row(Row { line: reader.line, names, cells: reader.row }) catch _ {}
+    } else if reader.cells.size == names.size {
+      row = Row { line: reader.line, names, cells: reader.cells, is_cut_off: reader.is_cut_off }
+      read_row(row) catch _ {}
     }
   }
 }

@@ -1,0 +1,78 @@
+// Splits CSV that may have mistakes into rows. `csv.LineReader` won't do, since after a mistake in
+// one cell it takes the lines of another, properly quoted one for rows.
+
+const cell_ends = ascii_set(",\n")
+const only_in_quotes = ascii_set("\"\r")
+
+// The fields are about the row that was read last.
+pub type Reader {
+  pub readonly line: Size = 1,
+  pub readonly cells: List<Text> = [],
+  pub readonly is_garbled: Bool = false,  // It has a stray quote or CR, which stays in its cell.
+  pub readonly is_cut_off: Bool = false,  // It has no line break, so it may be cut short.
+  rest: Str,
+  next_line: Size = 1,
+}
+  claim @next_line + @rest.size <= Size.largest()
+
+pub fn Reader.new(text: Str) -> Reader { Reader { rest: text.trim_prefix("\u{feff}") } }
+
+// Returns false if no rows are left.
+pub fn Reader.next(edit self) -> Bool {
+  claim never panics
+
+  if @rest.is_empty() { return false }
+  (@line, @is_garbled) = (@next_line, false)
+  @cells.clear()
+  var rest = @rest
+  loop {
+    invariant rest.size <= @rest.size
+
+    if quoted_cell(rest) is some((inside, after)) {
+      @cells.push(inside.replace("\"\"", "\""))
+      rest = after
+    } else {
+      (typed, after) = unquoted_cell(rest)
+      if typed.find_in(only_in_quotes) is not none { @is_garbled = true }
+      @cells.push(typed)
+      rest = after
+    }
+
+    rest = rest.strip_prefix(",") else break
+  }
+
+  @is_cut_off = not rest.starts_with("\n")
+  rest = rest.trim_prefix("\n")
+  @next_line += @rest.first_bytes(@rest.size - rest.size).count("\n")
+  @rest = rest
+  true
+}
+
+// Returns the text between the quotes, and what follows from the comma or LF on. Returns none
+// unless the text begins with a quote that's closed at the end of a cell.
+fn quoted_cell(text: Str) -> (Str, Str)? {
+  from text
+  claim if result is some((_, after)) { after.size <= text.size }
+
+  opened = try text.strip_prefix("\"")
+  var rest = opened
+  loop {
+    invariant rest.size <= opened.size
+
+    rest = try rest.cut('"').1
+    rest = rest.strip_prefix("\"") else break
+  }
+
+  (extra, after) = unquoted_cell(rest)
+  if extra.is_empty() { (opened.first_bytes(opened.size - rest.size - 1), after) } else { none }
+}
+
+// Returns the text up to a comma or a line break, and what follows from the comma or LF on.
+fn unquoted_cell(text: Str) -> (Str, Str) {
+  from text
+  claim result.1.size <= text.size
+
+  end = text.find_in(cell_ends) else text.size
+  (typed, after) = (text[..end], text[end..])
+  (if after.starts_with(",") { typed } else { typed.trim_suffix("\r") }, after)
+}
