@@ -906,3 +906,39 @@ test "a hold on a name with a CRLF in it counts while a file is broken" {
     expect ask(check_sleeves) == sleeves_held
   })
 }
+
+// ## Holds with a slip in them
+
+test "a hold with a slip in it is logged, and stops just its shade until it's deleted" {
+  (shades, row) = each(
+    (navy_shades, "NAVY-C,,y"),
+    (navy_shades, "NAVY-C,-,yes"),
+    (navy_shades, "NAVY-C,,yes\u{a0}"),
+    (navy_shades, "NAVY-C,,yes,failed wash, retest Monday"),
+    (navy_shades, "NAVY-C,,yes,bled on a 2\" swatch"),
+    (example_shades, "NAVY-C,,yes"),
+  )
+  with_server_on(example_csv, shades, () => {
+    since = checkpoint()
+    change("shades", "{shades}{row}\n")
+    expect ask(check_sleeves) == sleeves_held
+    expect since.was_logged("line 4")
+    expect ask("CHECK #b 1001 1002 1003 1004") == "GO #b garments=20\n"
+
+    result = run_command("--listen 127.0.0.1:8091 --records records")
+    expect result.exit_code == 2 and result.stderr.contains("line 4")
+
+    change("shades", shades)
+    expect ask(check_sleeves) == sleeves_free
+  })
+}
+
+test "any other slip is logged, and holds nothing" {
+  row = each("NAVY-C,,", "NAVY-C,,no", "NAVY-C,NAVY-B,n", "NAVY-C,NAVY-B,,ok, by Lan")
+  with_navy(() => {
+    since = checkpoint()
+    change("shades", "{navy_shades}{row}\n")
+    expect since.was_logged("line 4")
+    expect ask(check_sleeves) == sleeves_free
+  })
+}
