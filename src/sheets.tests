@@ -518,3 +518,94 @@ test "a quoted cell reads the same in a broken file as in a good one, and is nev
   expect salvage(bundles_csv, shades_csv)
     == Listing { approvals: good.approvals, bundles: good.bundles }
 }
+
+// ## Holds with a slip in them
+
+type Meaning = yes | no | other  // A blank cell means no.
+
+table HoldCell | typed: Str     | meant: Meaning {
+  yes          | "Yes"          | :yes
+  spaced_yes   | "\t yes\u{a0}" | :yes
+  quoted_yes   | "\"yes\""      | :yes
+  blank        | ""             | :no
+  spaces       | " \u{a0}"      | :no
+  no           | "NO"           | :no
+  spaced_no    | "no\u{a0}"     | :no
+  y            | "y"            | :other
+  n            | "n"            | :other
+  inch_mark    | "yes\""        | :other
+}
+
+table PartnerCell | typed: Str | is_blank: Bool {
+  blank           | ""         | true
+  spaces          | "\u{a0}"   | true
+  quoted          | "\"\""     | true
+  dash            | "-"        | false
+  shade           | "b"        | false
+}
+
+// What follows a row's last cell.
+table Tail    | typed: Str {
+  nothing     | ""
+  empty_cells | ",,"
+  note        | ",yes, by Lan"
+  long_note   | ",\"see\nb,,yes\n\""
+  inch_mark   | ",a 2\" swatch"
+  open_quote  | ",\"see, yes"
+  text_after  | ",\"see\" Lan"
+}
+
+data Slip { shade: Spelling, partner: PartnerCell, hold: HoldCell, tail: Tail }
+
+fn Slip.is_a_hold(self) -> Bool {
+  @hold.meant is :yes or (@partner.is_blank and @hold.meant is :other)
+}
+
+test "whatever else is wrong with a row, it holds its shade exactly when it's marked to" (
+  slip: Slip,
+  note: Spelling,
+  has_hold_column: Bool,
+  seed: u64,
+) {
+  var order = [0, 1, 2, 3], rng = random.new(seed)
+  rng.shuffle(edit order[..if has_hold_column { 4 } else { 3 }])
+  headings = ["shade", "approved_with", "note", "hold"]
+  names = order.map(at => headings[at]).filter(name => has_hold_column or name != "hold")
+  note_cell = each(note.typed, "2\" wide")
+  cells = [slip.shade.typed, slip.partner.typed, note_cell, slip.hold.typed]
+  row = order.map(at => cells[at]).join(",") + slip.tail.typed
+
+  approvals = salvage(header, "{names.join(",")}\n{row}{each("\n", "\r\n")}").approvals
+  for name in Spelling.all.map(spelling => spelling.meant) + ["b", "-", "yes"] {
+    expect approvals.is_on_hold(name) == (name == slip.shade.meant and slip.is_a_hold())
+  }
+}
+
+test "a row's missing cells are blank, unless the file's end or an open quote may hide them" {
+  (text, is_held) = each(
+    ("shade,hold,approved_with\na,y\n", true),
+    ("shade,hold,approved_with\na,yes", true),
+    ("shade,hold,approved_with\na,n", false),
+    ("shade,hold,approved_with\na,\"no,b\n", false),
+    ("shade,approved_with,hold\na,\n", false),
+    ("shade,approved_with,hold\na,,y", true),
+    ("shade,approved_with,hold\na,,\"yes\n", true),
+    ("shade,note,approved_with,hold\na,\"was,,yes\n", false),
+    ("hold,shade,approved_with\nyes,a", false),
+    ("hold,approved_with,shade\ny,,a", false),
+    ("hold,approved_with,shade\ny,,a,", true),
+  )
+  expect salvage(header, text).approvals.is_on_hold("a") == is_held
+}
+
+test "wherever a file of approvals is cut off, no shade is held" (
+  shade: Spelling,
+  partner: Spelling,
+) {
+  order = each([0, 1, 2], [0, 2, 1], [1, 0, 2], [2, 0, 1], [1, 2, 0], [2, 1, 0])
+  plain = shades_csv_of([ShadeEntry { shade, partner, is_typed_plainly: false }], order)
+  whole = plain.replace(" No", each("no", "\"no\""))
+  for size in 0..whole.size {
+    expect salvage(header, whole.bytes[..size].utf8_lossy()).approvals == Approvals.new()
+  }
+}
