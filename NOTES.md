@@ -1,7 +1,7 @@
 # Notes
 
 ## Open questions about the spec
-- Does a new hold count while a file is broken? Rule 7 let a scan go on if its own bundles and approvals were untouched, and the ticket on holds doesn't mention broken files. It counts for now, as a withdrawal does, since otherwise a typo in any row would keep a failed dye batch on the line.
+None.
 
 ## Rules that must always hold
 1. I get a go-ahead exactly when my bundles belong together. Each is in the records, is scanned once, has pieces left and isn't of a shade that's on hold. Every two have the same style and size, the same layers if both are numbered, and the same shade or an approved pair. No piece comes twice, and every left has its right and every right its left.
@@ -12,7 +12,7 @@
 6. The bundle that I'm told to pull is one that I scanned, and what's said to be wrong with it is true.
 7. A garbled datagram never gets me a go-ahead, and doesn't stop the line. While a records file is broken:
    - I get no go-ahead that the last good records wouldn't give.
-   - An approval that I withdraw stops counting within seconds, and a hold that I add counts as soon, if its row can be read.
+   - An approval that I withdraw stops counting within seconds, and a hold that I add counts as soon, if its row can be read or has only a slip that README.md allows for. Such a row is a hold for rules 11 and 12 too.
    - A bundle with no readable row, as when I delete or garble it, gets no go-ahead and isn't offered as a spare, from a few seconds after I finish saving and however the file ends. There are just two exceptions, in which it stays as it was: bundles.csv has no readable row at all, or it's still being written.
    - A scan that passed still does, if its own bundles and approvals have stayed listed as they were, and none of its shades has been put on hold. An approval is listed only if its row has its line break.
 8. If I make all the swaps that I'm given and scan again, I get a go-ahead for the garments that I was promised.
@@ -70,8 +70,10 @@
 - Nothing new counts until both files are mended, but a withdrawal or a hold does, and only the scans that it touches stop. A bundle or an approval whose own row is garbled counts as withdrawn, with rule 7's two exceptions.
 - A withdrawn bundle is reported as `unknown`, and a withdrawn approval as `shade`. It stays withdrawn until both files are mended, even if its row is put back, and even an approval that's back in a good shades.csv.
 - No hold is lifted until both files are mended, even if its row is deleted or garbled, or shades.csv is missing. That includes a hold that was added meanwhile.
-- A row with a mistake, such as `NAVY-C,,soon` or `NAVY-A,NAVY-B,yes`, puts nothing on hold.
-- A hold on a last line with no line break counts, unless `shade` is the last column, where `A1` may be the start of `A12`.
+- A row with a mistake holds only the shade in its `shade` cell, so `NAVY-A,NAVY-B,yes` holds NAVY-A. It approves nothing.
+- An inch mark in an unquoted cell doesn't keep a row's cells from being counted, wherever it stands. A cell that begins with a stray quote is read with that quote, so `NAVY-C,,"yes` holds, but no later cell is counted.
+- A cell that a short row lacks is blank. But it's unknown after such a quote, or on a last line with no line break. So with `hold` as the second column, a last line of `NAVY-A,n` holds nothing, as it may be the start of an approval.
+- A hold on a last line with no line break counts, unless the line ends in its `shade` cell, where `A1` may be the start of `A12`.
 - A lost row counts as a deleted one, since a pause costs less than a ruined garment. So a copy of bundles.csv that's cut off stops the bundles past the cut, and a missing shades.csv withdraws every approval. An approval on a last line with no line break is lost too, since `A1` there may be the start of `A12`.
 - An unfinished last row of bundles.csv counts if it can be read, since it may be a real change. So a last cell that's cut short can withdraw what nobody touched, as when `yes` is lost, or bundle 13 is read as 1.
 - A stray quote costs only its own row, which takes in the lines of any properly quoted cell beside it. But if a later quote closes it at the end of a cell, the lines between are that cell's text, and not rows.

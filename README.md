@@ -64,7 +64,7 @@ The folder holds two CSV files in UTF-8, like those in [example/](example). Each
 
 The server reloads them within a few seconds of a change, or at SIGHUP. If either has a mistake, it logs the line, and at the start exits with code 2. If it's already running, it carries on with **what's left of the last good records after withdrawals,** until both files are mended:
 - Nothing is added: no bundle, approval, spare or higher count.
-- A new hold counts if its row can be read, and no hold is lifted.
+- A new hold counts, even with [some slips](#holds) in its row, and no hold is lifted.
 - An approval goes unless shades.csv still has a readable row for it, with its line break.
 - A bundle takes a lower count, or stops being a spare, as its row says. It goes if its row is otherwise changed, garbled, deleted or contradicted by another, however the file ends. So a copy that's cut off stops the bundles past the cut.
 
@@ -96,6 +96,12 @@ With that in example/, within a few seconds:
 A scan with a bundle of that shade gets no go-ahead, even if it's all in that shade, and no spare of that shade is offered. `on_hold` comes before any other reason for the same bundle, but the stop may name another faulty bundle first. `REPLACE` swaps it out like any other, unless it's starred.
 
 The row may stand anywhere, be repeated, or name a shade that no bundle has. Delete it to lift the hold, and the shade's approvals are as they were. A file that stops short at a line break looks whole and lifts the holds past the cut, so they're safest at the top.
+
+A row with a mistake is logged and breaks the file, so a start exits with code 2. But a running server still holds the shade in its `shade` cell if either is true:
+- Its `hold` cell says `yes`, with any spaces around it, as in `NAVY-C,-,yes`.
+- Its `approved_with` is blank, and its `hold` cell is neither blank nor `no`, as in `NAVY-C,,y`.
+
+Cells are counted from the left, however many there are, and despite a stray quote in a later one. With no `hold` column, the cell just past the header's last stands for it. **No other slip holds anything,** so `NAVY-C,,` and `NAVY-C,yes,` don't. Nor does a name that may be cut short, or any row under a header that can't be read.
 
 ## What's proved
 These hold for any datagram and any records in memory. **That those records match the files, holds included, is [only tested](#whats-only-tested).** src/promises.stet defines the claims' terms, and src/wire.stet what requests and replies look like.

@@ -9,7 +9,10 @@ pub type Reader {
   pub readonly line: Size = 1,
   pub readonly cells: List<Text> = [],
   pub readonly is_garbled: Bool = false,  // It has a stray quote or CR, which stays in its cell.
-  pub readonly is_cut_off: Bool = false,  // It has no line break, so it may be cut short.
+
+  // Its last cell may be cut short, and others may be missing. Either the row has no line break, or
+  // that cell begins with a stray quote, after which there's no telling which commas end cells.
+  pub readonly is_cut_off: Bool = false,
   rest: Str,
   next_line: Size = 1,
 }
@@ -22,26 +25,27 @@ pub fn Reader.next(edit self) -> Bool {
   claim never panics
 
   if @rest.is_empty() { return false }
-  (@line, @is_garbled) = (@next_line, false)
+  (@line, @is_garbled, @is_cut_off) = (@next_line, false, false)
   @cells.clear()
   var rest = @rest
   loop {
     invariant rest.size <= @rest.size
 
     if quoted_cell(rest) is some((inside, after)) {
-      @cells.push(inside.replace("\"\"", "\""))
+      if not @is_cut_off { @cells.push(inside.replace("\"\"", "\"")) }
       rest = after
     } else {
       (typed, after) = unquoted_cell(rest)
+      if not @is_cut_off { @cells.push(typed) }
       if typed.find_in(only_in_quotes) is not none { @is_garbled = true }
-      @cells.push(typed)
+      if typed.starts_with("\"") { @is_cut_off = true }
       rest = after
     }
 
     rest = rest.strip_prefix(",") else break
   }
 
-  @is_cut_off = not rest.starts_with("\n")
+  if not rest.starts_with("\n") { @is_cut_off = true }
   rest = rest.trim_prefix("\n")
   @next_line += @rest.first_bytes(@rest.size - rest.size).count("\n")
   @rest = rest

@@ -46,17 +46,17 @@ pub fn salvage(bundles_csv: Str, shades_csv: Str) -> Listing {
   claim never panics
 
   var listing = Listing { approvals: Approvals.new() }
-  for_each_readable_row(shades_csv, shade_columns, row => {
-    // A row that's cut short may name another pair, such as one that has just been withdrawn. But a
-    // hold needn't wait for its line break, unless it's the shade's name that may be cut short.
-    if not row.is_cut_off {
-      add_shade_row(edit listing.approvals, row)
-    } else if row.names.last() != "shade" and held_shade_in(row) is some(shade) {
+  for_each_loose_row(shades_csv, shade_columns, row => {
+    if shade_marked_for_hold(row) is some(shade) {
       listing.approvals.hold(shade)
+    } else if row.is_well_formed() and not row.is_cut_off {
+      // A row that's cut short may name another pair, such as one that has just been withdrawn.
+      add_shade_row(edit listing.approvals, row)
     }
   })
 
-  for_each_readable_row(bundles_csv, bundle_columns, row => {
+  for_each_loose_row(bundles_csv, bundle_columns, row => {
+    if not row.is_well_formed() { return }
     bundle = bundle_in(row)
     if listing.bundles.get_or_insert(bundle.number, bundle) != bundle {
       listing.disputed.add(bundle.number)
@@ -70,8 +70,16 @@ pub fn salvage(bundles_csv: Str, shades_csv: Str) -> Listing {
 
 data Columns { needed: [Str], optional: [Str] = [] }
 
-// There's a cell for each name.
-data Row { line: Int, names: [Text], cells: [Text], is_cut_off: Bool = false }
+// Only a broken file's rows can be garbled or cut off, which `loose_csv.Reader` explains.
+data Row {
+  line: Int,
+  names: [Text],
+  cells: [Text],
+  is_garbled: Bool = false,
+  is_cut_off: Bool = false,
+}
+
+fn Row.is_well_formed(self) -> Bool { not @is_garbled and @cells.size == @names.size }
 
 // A spreadsheet exports a cleared row as empty cells, and it's skipped as a blank line is.
 fn is_cleared(cells: [Text]) -> Bool { cells.all(text => unicode.trim(text).is_empty()) }
@@ -125,28 +133,46 @@ fn for_each_row(file: Str, text: Str, columns: Columns, read_row: fn(Row) fails 
   }
 }
 
-// A bad row is skipped, even one with a stray quote. A bad header leaves no readable rows.
-fn for_each_readable_row(text: Str, columns: Columns, read_row: fn(Row) fails BadRow) {
+// Passes on every row, whatever is wrong with it, and skips any that's refused. A bad header leaves
+// no rows.
+fn for_each_loose_row(text: Str, columns: Columns, read_row: fn(Row) fails BadRow) {
   var reader = loose_csv.Reader(text), names = List<Text>()
   while reader.next() {
     invariant names.size == 0 or every column in columns.needed { names.has(column) }
 
-    if reader.is_garbled or is_cleared(reader.cells) { continue }
-    if names.is_empty() {
+    if is_cleared(reader.cells) { continue }
+    if not names.is_empty() {
+      row = Row {
+        line: reader.line,
+        names,
+        cells: reader.cells,
+        is_garbled: reader.is_garbled,
+        is_cut_off: reader.is_cut_off,
+      }
+
+      read_row(row) catch _ {}
+    } else if not reader.is_garbled {
       names = reader.cells.map(column_name)
       if header_problem(names, columns) is not none { return }
-    } else if reader.cells.size == names.size {
-      row = Row { line: reader.line, names, cells: reader.cells, is_cut_off: reader.is_cut_off }
-      read_row(row) catch _ {}
     }
   }
 }
 
 fn refuse(row: Row, problem: Str) -> never { fail BadRow { line: row.line, problem } }
 
-fn cell(row: Row, column: Str) -> Str {
-  at = row.names.find_where(name => name == column) else panic("the header was checked")
-  row.cells[at].trim()
+fn Row.position_of(self, column: Str) -> Int {
+  @names.find_where(name => name == column) else panic("the header was checked")
+}
+
+// The row has to be well formed.
+fn cell(row: Row, column: Str) -> Str { row.cells[row.position_of(column)].trim() }
+
+// A missing cell is blank, but if the row is cut off it's unknown, and this returns none.
+fn loose_cell(row: Row, at: Int) -> Str? {
+  from row
+
+  if row.cells.get(at) is some(text) { return unicode.trim(text) }
+  if row.is_cut_off { none } else { "" }
 }
 
 fn name_in(row: Row, column: Str) -> Name {
@@ -181,6 +207,21 @@ fn held_shade_in(row: Row) -> Name? {
   }
 
   name_in(row, "shade")
+}
+
+// Finds a hold even in a row with a mistake, since a slip mustn't keep a failed batch on the line.
+fn shade_marked_for_hold(row: Row) -> Name? {
+  hold_at = row.names.find_where(name => name == "hold") else row.names.size
+  is_marked = match (try loose_cell(row, hold_at)).lower_ascii() {
+    "yes" => true
+    "no" | "" => false
+    else => loose_cell(row, row.position_of("approved_with")) == ""
+  }
+
+  // A name that's cut short may be another shade's.
+  shade_at = row.position_of("shade")
+  if not is_marked or (row.is_cut_off and shade_at == row.cells.size - 1) { return none }
+  name_of(try loose_cell(row, shade_at))
 }
 
 // ## Bundles

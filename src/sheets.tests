@@ -367,19 +367,22 @@ test "a row with anything in any cell is read, even if that's in an extra column
 
 const no_holds = "shade,approved_with,hold\n"
 
-test "a row that's neither a hold nor an approval is refused, and salvaged as neither" {
-  (row, problem) = each(
-    ("a,b,yes", "a hold must leave approved_with blank"),
-    ("a,a,yes", "a hold must leave approved_with blank"),
-    ("a,,no", "approved_with is blank"),
-    ("a,,", "approved_with is blank"),
-    ("a,,soon", "hold must be yes, no or blank"),
-    ("a,b,y", "hold must be yes, no or blank"),
-    (",,yes", "shade is blank"),
-    (",,no", "shade is blank"),
+test "a row that's neither a hold nor an approval is refused, and approves nothing" {
+  (row, problem, is_held) = each(
+    ("a,b,yes", "a hold must leave approved_with blank", true),
+    ("a,a,yes", "a hold must leave approved_with blank", true),
+    ("a,,no", "approved_with is blank", false),
+    ("a,,", "approved_with is blank", false),
+    ("a,,soon", "hold must be yes, no or blank", true),
+    ("a,b,y", "hold must be yes, no or blank", false),
+    (",,yes", "shade is blank", false),
+    (",,no", "shade is blank", false),
   )
   expect problem_with(header, "{no_holds}{row}\n") == "shades.csv: line 2: {problem}"
-  expect salvage(header, "{no_holds}{row}\n").approvals == Approvals.new()
+
+  var expected = Approvals.new()
+  if is_held { expected.hold("a") }
+  expect salvage(header, "{no_holds}{row}\n").approvals == expected
 }
 
 test "a hold needs its column, just once, and then every row needs its cell" {
@@ -434,11 +437,18 @@ test "wherever shades.csv is cut off, no other shade is held, and no hold that's
   first: Spelling,
   last: Spelling,
 ) {
-  order = each([0, 1, 2], [0, 2, 1], [1, 0, 2], [2, 0, 1], [1, 2, 0], [2, 1, 0])
+  // Each order of columns, and the end of the last row that its hold doesn't need.
+  (order, unneeded) = each(
+    ([0, 1, 2], "es\n"),
+    ([1, 0, 2], "es\n"),
+    ([0, 2, 1], ",\n"),
+    ([2, 0, 1], "\n"),
+    ([1, 2, 0], ""),
+    ([2, 1, 0], ""),
+  )
   holds = [first, last].map(shade => ShadeEntry { shade, partner: none, is_typed_plainly: true })
   whole = shades_csv_of(holds, order)
-  is_shade_last = order[2] == 0
-  sure_from = if is_shade_last { whole.size } else { whole.size - 1 }
+  sure_from = whole.size - unneeded.size
   for size in shades_csv_of(holds[..1], order).size..=whole.size {
     expected = parse(header, shades_csv_of(holds[..if size < sure_from { 1 } else { 2 }], order))
     expect salvage(header, whole.bytes[..size].utf8_lossy()).approvals == expected.approvals
