@@ -942,3 +942,27 @@ test "any other slip is logged, and holds nothing" {
     expect ask(check_sleeves) == sleeves_free
   })
 }
+
+// ## One name, typed two ways
+
+test "an approval or a hold finds its shade with the tone on either vowel, but not another tone" {
+  with_server_on(example_csv.replace("NAVY-C", "HỎA-1"), navy_shades, () => {
+    approved = "{navy_shades}NAVY-B,hoả-1,\n"
+    change("shades", approved)
+    expect ask("CHECK #c 1002 1003 1014") == "GO #c garments=20\n"
+
+    change("shades", "{approved}HÒA-1,,yes\n")
+    expect ask(check_sleeves) == sleeves_free
+
+    change("shades", "{approved}HÒA-1,,yes\nHOẢ-1,,yes\n")
+    expect ask(check_sleeves) == sleeves_held
+  })
+}
+
+test "a hold stops its shade however a keyboard typed the name" {
+  (held, cut) = each(("THUỶ", "THỦY"), ("KHỎE", "KHOẺ"), ("NAVY\u{a0}C", "NAVY C"))
+  with_server_on(example_csv.replace("NAVY-C", cut), navy_shades, () => {
+    change("shades", "{navy_shades}{held},,yes\n")
+    expect ask(check_sleeves) == sleeves_held
+  })
+}
