@@ -153,6 +153,8 @@ table Spelling | typed: Str                  | meant: Str {
   capitals     | " A1 "                      | "a1"
   composed     | "ĐỎ"                        | "đỏ"
   decomposed   | "đo\u{309}"                 | "đỏ"
+  tone_first   | "HỎA 1"                     | "hỏa 1"
+  tone_second  | "hoả\u{a0}1"                | "hỏa 1"
   unaccented   | "Đo"                        | "đo"
   quoted       | "\"Lô 7, \"\"B\"\"\""       | "lô 7, \"b\""
   longer       | "a12"                       | "a12"
