@@ -55,6 +55,8 @@ None.
 
 ### Reading the files
 - Styles, sizes, panels and shades are compared without regard to case, spaces around them or how an accent was typed. Different accents are different names.
+- In `oa`, `oe` and `uy`, a tone mark counts the same on either vowel. That's so of no other vowels, such as `oă` or `uê`.
+- A no-break space (U+00A0) inside a name is a space. No other gap is, and two spaces aren't one.
 - A count of pieces or a layer number above 2^56 is refused.
 - A bundle may hold more pieces than it has layers, since a layer may yield several. So 200 typed for 20 is believed, and such a spare is offered for 200.
 - The files' columns may be in any order and case, and extra ones are ignored. A side may be written `L` or `R`.

@@ -62,6 +62,8 @@ The folder holds two CSV files in UTF-8, like those in [example/](example). Each
 - **bundles.csv** has a row for each bundle. `bundle` is up to 18 digits, `side` is `left`, `right` or blank, `pieces` is how many good ones it holds, and `spare` is `yes`, `no` or blank. Only a spare may leave its layers blank, and it then goes with any.
 - **shades.csv** has a row for each approved pair, and one for each [hold](#holds).
 
+In styles, sizes, panels and shades, case doesn't count, and nor does how an accent was typed. So `HOẢ-1` is `hỏa-1`, and a no-break space is a space. Other spellings differ: `NAVY C` isn't `NAVY-C`.
+
 The server reloads them within a few seconds of a change, or at SIGHUP. If either has a mistake, it logs the line, and at the start exits with code 2. If it's already running, it carries on with **what's left of the last good records after withdrawals,** until both files are mended:
 - Nothing is added: no bundle, approval, spare or higher count.
 - A new hold counts, even with [some slips](#holds) in its row, and no hold is lifted.

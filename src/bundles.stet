@@ -28,7 +28,47 @@ pub fn parse_number(digits: Str) -> Number? { Number.of(try digits.parse_digits(
 
 // Vietnamese keyboards write an accented letter as one character or as several, and people vary
 // the case, so every name is reduced to one spelling. Returns none if it's blank.
-pub fn name_of(typed: Str) -> Name? { Name.of(unicode.name_key(typed)) }
+pub fn name_of(typed: Str) -> Name? {
+  key = unicode.name_key(typed)
+  Name.of(if key.is_ascii() { key } else { respelled(key) })
+}
+
+// Makes each no-break space a space, and puts the tone of oa, oe or uy on the first vowel.
+fn respelled(key: Str) -> Text {
+  var name = "", previous = ' '
+  name.reserve(key.size)
+  for letter in key.chars {
+    if with_tone_first(previous, letter) is some(vowels) {
+      _ = name.pop()
+      name.add(vowels)
+    } else {
+      name.push_char(if letter == '\u{a0}' { ' ' } else { letter })
+    }
+
+    previous = letter
+  }
+
+  name
+}
+
+table with_tone_first(first: Char, second: Char) -> Str? {
+  'o' | 'à' => "òa"
+  'o' | 'á' => "óa"
+  'o' | 'ả' => "ỏa"
+  'o' | 'ã' => "õa"
+  'o' | 'ạ' => "ọa"
+  'o' | 'è' => "òe"
+  'o' | 'é' => "óe"
+  'o' | 'ẻ' => "ỏe"
+  'o' | 'ẽ' => "õe"
+  'o' | 'ẹ' => "ọe"
+  'u' | 'ỳ' => "ùy"
+  'u' | 'ý' => "úy"
+  'u' | 'ỷ' => "ủy"
+  'u' | 'ỹ' => "ũy"
+  'u' | 'ỵ' => "ụy"
+  _   | _   => none
+}
 
 expect parse_number("000123") == 123
 expect parse_number(each("", "-1", "+1", "1.0", "12a", "1000000000000000000")) is none
