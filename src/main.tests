@@ -3,8 +3,8 @@ import file_details
 import io
 import tasks
 import server/scenarios {
-  checkpoint, main_host, reload_config, remove_file, run_command, send_sigterm, set_disk_fault,
-  start_command, udp_connect_to, wait, write_bytes, write_file,
+  becomes_true, checkpoint, main_host, reload_config, remove_file, run_command, send_sigterm,
+  set_disk_fault, start_command, udp_connect_to, wait, write_bytes, write_file,
 }
 
 with scenarios
@@ -964,5 +964,47 @@ test "a hold stops its shade however a keyboard typed the name" {
   with_server_on(example_csv.replace("NAVY-C", cut), navy_shades, () => {
     change("shades", "{navy_shades}{held},,yes\n")
     expect ask(check_sleeves) == sleeves_held
+  })
+}
+
+// ## Holds that match no bundle
+
+const navy_c_missed = "shades.csv: line 4: the hold on \"NAVY C\" matches no bundle"
+
+test "a hold that matches no bundle is logged at a reload, until it's corrected" {
+  with_navy(() => {
+    wait(3s)
+    since = checkpoint()
+    change("shades", "{navy_shades}NAVY C,,yes\n")
+    expect ask(check_sleeves) == sleeves_free
+    expect since.log_lines().filter(line => line.contains("no bundle")) == [navy_c_missed]
+
+    corrected = checkpoint()
+    change("shades", "{navy_shades}NAVY-C,,yes\n")
+    expect ask(check_sleeves) == sleeves_held
+    expect corrected.was_logged("reload: 14 bundles") and not corrected.was_logged("no bundle")
+  })
+}
+
+test "a start logs the first 20 holds that match no bundle, counts the rest, and runs" {
+  count = each(1, 20, 21, 50)
+  rows = List.filled_by(count, at => "Đỏ {at},,yes\nnavy-c,,yes\n").join("")
+  var expected = List.filled_by(
+    min(count, 20),
+    at => "shades.csv: line {4 + 2 * at}: the hold on \"Đỏ {at}\" matches no bundle",
+  )
+  if count > 20 {
+    expected.push("shades.csv: holds that match no bundle: {count - 20} more")
+  }
+
+  scenarios.run(main, autostart: false, () => {
+    write_file("records/bundles.csv", example_csv)
+    write_file("records/shades.csv", "{navy_shades}{rows}")
+    server = start_command("--listen 127.0.0.1:8090 --records records")
+    expect becomes_true(3s, () => server.stdout().contains("listening"))
+    expect server.stderr() == "{expected.join("\n")}\n"
+    expect ask(check_sleeves) == sleeves_held
+    server.signal(:term)
+    expect server.wait_for_exit(1s) == 0
   })
 }
