@@ -97,7 +97,11 @@ With that in example/, within a few seconds:
 
 A scan with a bundle of that shade gets no go-ahead, even if it's all in that shade, and no spare of that shade is offered. `on_hold` comes before any other reason for the same bundle, but the stop may name another faulty bundle first. `REPLACE` swaps it out like any other, unless it's starred.
 
-The row may stand anywhere, be repeated, or name a shade that no bundle has. Delete it to lift the hold, and the shade's approvals are as they were. A file that stops short at a line break looks whole and lifts the holds past the cut, so they're safest at the top.
+A hold that matches no bundle is no mistake, but it may be misspelled. So the start and each good reload log the first 20, and then how many more there are:
+
+    shades.csv: line 4: the hold on "NAVY C" matches no bundle
+
+The row may stand anywhere, or be repeated. Delete it to lift the hold, and the shade's approvals are as they were. A file that stops short at a line break looks whole and lifts the holds past the cut, so they're safest at the top.
 
 A row with a mistake is logged and breaks the file, so a start exits with code 2. But a running server still holds the shade in its `shade` cell if either is true:
 - Its `hold` cell says `yes`, with any spaces around it, as in `NAVY-C,-,yes`.

@@ -6,13 +6,14 @@ import settings
 import system { FileTime }
 import tasks
 import ./records { Records }
-import ./sheets
+import ./sheets { Hold }
 import ./snapshots { Snapshot }
 import ./withdrawals { Listing }
 
 const check_interval = 1s
 const max_unsettled_checks = 5
 const max_retry_pause = 60s
+const max_holds_logged = 20
 
 // A request reads one version from start to end, and a reload swaps in the next as a whole.
 pub shared port Live = Latest { get, set }
@@ -88,11 +89,29 @@ fn reload(files: Files) -> Bool {
 fn parse(files: Files) -> Frozen<Records> {
   bundles_csv = files.bundles.text()
   shades_csv = files.shades.text()
-  records = cores.compute(() => Frozen.of(sheets.parse(bundles_csv, shades_csv))) catch e {
+  parsed = cores.compute(() => {
+    records = sheets.parse(bundles_csv, shades_csv)
+    unmatched = sheets.unmatched(sheets.holds_in(shades_csv), records)
+    (Frozen.of(records), Frozen.of(unmatched))
+  }) catch e {
     fail settings.invalid("--records", "{e}")
   }
 
-  records else fail settings.invalid("--records", "reading them was interrupted")
+  (records, unmatched) =
+    parsed else fail settings.invalid("--records", "reading them was interrupted")
+  log_unmatched(unmatched.value)
+  records
+}
+
+fn log_unmatched(holds: [Hold]) {
+  for hold in holds.first_items(max_holds_logged) {
+    Log.line("shades.csv: line {hold.line}: the hold on {hold.typed} matches no bundle")
+  }
+
+  unlogged = holds.size - max_holds_logged
+  if unlogged > 0 {
+    Log.line("shades.csv: holds that match no bundle: {unlogged} more")
+  }
 }
 
 fn drop_withdrawn(files: Files) {

@@ -39,6 +39,43 @@ pub fn parse(bundles_csv: Str, shades_csv: Str) -> Records fails BadSheet {
   records
 }
 
+pub data Hold { line: Int, typed: Text, shade: Name }
+
+// Lists the holds in a shades.csv that `parse` accepted.
+pub fn holds_in(shades_csv: Str) -> List<Hold> fails BadSheet {
+  claim never panics
+
+  var holds = List<Hold>()
+  for_each_row(shades_file, shades_csv, shade_columns, row => {
+    if held_shade_in(row) is some(shade) {
+      holds.push(Hold { line: row.line, typed: cell(row, "shade"), shade })
+    }
+  })
+
+  holds
+}
+
+// These stop nothing, so they may be misspelled.
+pub fn unmatched(holds: [Hold], records: Records) -> List<Hold> {
+  claim every hold: Hold {
+    result.has(hold)
+      == (holds.has(hold) and every _, bundle in records.bundles { bundle.shade != hold.shade })
+  }
+
+  if holds.is_empty() { return [] }
+  var unseen = Set.of(holds.map(hold => hold.shade))
+  for _, bundle in records.bundles {
+    invariant every hold in holds {
+      unseen.has(hold.shade)
+        == every number, other in records.bundles { _rest.has(number) or other.shade != hold.shade }
+    }
+
+    _ = unseen.swap_remove(bundle.shade)
+  }
+
+  holds.filter(hold => unseen.has(hold.shade))
+}
+
 // Reads what it can of files that `parse` refused.
 pub fn salvage(bundles_csv: Str, shades_csv: Str) -> Listing {
   // Nothing in the text, such as how it ends, can excuse a missing row.

@@ -435,6 +435,23 @@ test "a shade is on hold exactly when a row says so, and keeps its approvals" (
   }
 }
 
+test "a hold is unmatched exactly when no bundle has its shade, however either is typed" (
+  entries: List<ShadeEntry>,
+  in_stock: [Spelling; 3],
+) {
+  rows = List.filled_by(3, at => "{at},tee,m,back,,1,20,{in_stock[at].typed},{at},\n").join("")
+  shades_csv = shades_csv_of(entries, [0, 1, 2])
+  var expected = List<Int>()
+  for at, entry in entries {
+    if entry.partner is none and in_stock.all(it => it.meant != entry.shade.meant) {
+      expected.push(at + 2)
+    }
+  }
+
+  found = unmatched(holds_in(shades_csv), parse("{header}{rows}", shades_csv))
+  expect found.map(hold => hold.line) == expected
+}
+
 test "wherever shades.csv is cut off, no other shade is held, and no hold that's sure is lost" (
   first: Spelling,
   last: Spelling,
