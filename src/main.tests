@@ -3,8 +3,8 @@ import file_details
 import io
 import tasks
 import server/scenarios {
-  becomes_true, checkpoint, main_host, reload_config, remove_file, run_command, send_sigterm,
-  set_disk_fault, start_command, udp_connect_to, wait, write_bytes, write_file,
+  HostProcess, becomes_true, checkpoint, main_host, reload_config, remove_file, run_command,
+  send_sigterm, set_disk_fault, start_command, udp_connect_to, wait, write_bytes, write_file,
 }
 
 with scenarios
@@ -1007,4 +1007,76 @@ test "a start logs the first 20 holds that match no bundle, counts the rest, and
     server.signal(:term)
     expect server.wait_for_exit(1s) == 0
   })
+}
+
+// ## A start during a save
+
+// Writes a file in place, as a slow export does.
+fn write_slowly(name: Str, parts: [Text], pause: Duration) {
+  var written = ""
+  for part in parts {
+    if not written.is_empty() { wait(pause) }
+    written += part
+    write_file("records/{name}.csv", written)
+  }
+}
+
+// Runs a scene in which the files are there, but the server hasn't been started.
+fn before_start(scene: fn()) {
+  scenarios.run(main, autostart: false, () => {
+    write_file("records/bundles.csv", example_csv)
+    write_file("records/shades.csv", "{navy_shades}NAVY-C,,yes\n")
+    scene()
+  })
+}
+
+fn start_server() -> HostProcess { start_command("--listen 127.0.0.1:8090 --records records") }
+
+// Asks about ten times a second, and returns each different reply.
+fn replies_to(request: Str, time: Duration) -> List<Text> {
+  var replies = List<Text>()
+  until = checkpoint().at + time.ms()
+  while checkpoint().at < until {
+    udp_connect_to("station", 8090)
+    reply = write_bytes("station", request, 100ms).bytes().utf8_lossy()
+    if reply.is_empty() { wait(50ms) } else { _ = replies.push_unique(reply) }
+  }
+
+  replies
+}
+
+// The file's first line, then some rows that don't matter, and then those that do.
+fn parts_of(name: Str, filler_count: Size) -> List<Text> {
+  (whole, filler) = if name == "shades" {
+    ("{navy_shades}NAVY-C,,yes\n", ",GREY-X,")
+  } else {
+    (example_csv, ",tee,m,back,,1,20,a,20,")
+  }
+
+  (header, rest) = whole.cut('\n')
+  ["{header}\n"] + List.filled_by(filler_count, at => "{at}{filler}\n") + ["{rest else ""}"]
+}
+
+test "a server that's started during a save answers only from the finished file" {
+  (name, request, reply) = each(
+    ("shades", check_sleeves, sleeves_held),
+    ("bundles", "CHECK #b 1001 1002 1003 1004", "GO #b garments=20\n"),
+  )
+  before_start(() => {
+    _ = tasks.all(
+      () => write_slowly(name, parts_of(name, 50), 100ms),
+      () => {
+        wait(500ms)
+        server = start_server()
+        expect replies_to(request, 8s) == [reply]
+        expect server.stderr().contains("waiting")
+        stop(server)
+      },
+    )
+  })
+}
+
+fn stop(server: HostProcess) {
+  server.signal(:term)
+  expect server.wait_for_exit(1s) == 0
 }
