@@ -1080,3 +1080,50 @@ fn stop(server: HostProcess) {
   server.signal(:term)
   expect server.wait_for_exit(1s) == 0
 }
+
+type ShortPause = Int where 1 <= it <= 9  // in tenths of a second
+type StartTime = Int where 0 <= it <= 30  // likewise
+
+// The text in so many parts, each of which ends at a line break or anywhere.
+fn cut_up(parts: [Text], is_by_line: Bool) -> List<Text> {
+  if is_by_line { return copy parts }
+  whole = parts.join("")
+  whole.bytes.chunks(whole.size.ceil_div(parts.size)).map(bytes => bytes.utf8_lossy())
+}
+
+test "whenever it's started, and however slowly each file is saved, a held shade gets no go-ahead" (
+  pauses: [ShortPause?; 2],
+  start_time: StartTime,
+  is_by_line: Bool,
+) {
+  before_start(() => {
+    _ = tasks.map_index(3, at => {
+      if ["shades", "bundles"].get(at) is some(name) {
+        pause = pauses[at] else return
+
+        // The saves last from 3 to 4 seconds.
+        write_slowly(name, cut_up(parts_of(name, 30 / pause), is_by_line), 100ms * pause)
+      } else {
+        wait(100ms * start_time)
+        server = start_server()
+        expect replies_to(check_sleeves, 7s - 100ms * start_time) == [sleeves_held]
+        stop(server)
+      }
+    })
+  })
+}
+
+test "a SIGHUP during the start doesn't vouch for a save that begins after it" {
+  before_start(() => {
+    server = start_server()
+    wait(200ms)
+    server.signal(:hup)
+    wait(200ms)
+    remove_file("records/shades.csv")
+    _ = tasks.all(
+      () => write_slowly("shades", parts_of("shades", 30), 100ms),
+      () => { expect replies_to(check_sleeves, 6s) == [sleeves_held] },
+    )
+    stop(server)
+  })
+}
