@@ -21,6 +21,7 @@ None.
 11. I get no go-ahead for a scan with a bundle whose shade is on hold.
 12. I'm told `on_hold` only of a bundle whose shade I put on hold.
 13. Text inside a properly quoted cell never counts as a row.
+14. Starting the server during a save never gets a held shade a go-ahead, unless the save stalls for a second.
 
 ## Other rules
 ### Scans and replies
@@ -67,7 +68,8 @@ None.
 - A mistake's line number counts the skipped rows.
 - A file is whole when it ends with a line break and has been left alone for a second. It has no closing row. So an export that dies at a line break, even after the header, withdraws every bundle or approval after it, and lifts every hold after it. And while bundles.csv is written in place every second, as by appending, nothing new counts and a deleted bundle stays.
 - A file with no final line break is broken even if its last row is one of empty cells, since that may be the start of a longer one.
-- A SIGHUP says that the files are finished, so they're read at once. But if bundles.csv stops in the middle of a line, the server first waits a second to see whether it's still being written.
+- A SIGHUP says that the files are finished, so they're read at once. But if bundles.csv stops in the middle of a line, the server first waits a second to see whether it's still being written. One that comes during the start is ignored.
+- At the start, both files have to be left alone for the same second. Until then the server doesn't listen, and a SIGTERM or SIGINT ends it by that signal, not with code 0.
 
 ### While a file is broken
 - Nothing new counts until both files are mended, but a withdrawal or a hold does, and only the scans that it touches stop. A bundle or an approval whose own row is garbled counts as withdrawn, with rule 7's two exceptions.

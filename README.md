@@ -80,6 +80,8 @@ A properly quoted cell reads the same in a broken file as in a good one, however
 
 A file that's being written in place counts as broken until it has been left alone for a second or two, so send a SIGHUP only once it's finished. It's best to write a new file and rename it over the old, which works however often it's done. A file that stops short at a line break looks whole.
 
+A start takes a second to see that both files are finished. If one is being written in place, the server logs that it's waiting, and answers nothing meanwhile. After 30 seconds it gives up, and exits with code 2. **A save that stalls for a second looks finished,** at the start as later.
+
 A million bundles load in about 2 seconds and take about 300 MB, or 800 MB during a reload or while a file is broken.
 
 ### Holds

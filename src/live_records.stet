@@ -13,6 +13,7 @@ import ./withdrawals { Listing }
 const check_interval = 1s
 const max_unsettled_checks = 5
 const max_retry_pause = 60s
+const max_wait_at_start = 30s
 const max_holds_logged = 20
 
 // A request reads one version from start to end, and a reload swaps in the next as a whole.
@@ -24,13 +25,36 @@ pub fn Latest.get(self) -> Frozen<Records> { @records }
 
 pub fn Latest.set(edit self, take records: Frozen<Records>) { @records = records }
 
-pub fn load(folder: Path) -> Frozen<Records> { parse(read_files(folder)) }
+// Reads the first records, from files that have been left alone for one check since they were read.
+// There are no earlier ones to go by meanwhile, so the server has to wait.
+pub fn load(folder: Path) -> Frozen<Records> {
+  deadline = Clock.monotonic() + max_wait_at_start
+  var has_logged = false
+  loop {
+    files = read_files(folder)
+    if tasks.sleep(check_interval) is not :woke { fail interrupted() }
+
+    name = files.being_written() else return parse(files)
+    if Clock.monotonic() >= deadline {
+      fail settings.invalid("--records", "after {max_wait_at_start}, {name} is still being written")
+    }
+
+    if not has_logged { Log.line("waiting for {name}, which is still being written") }
+    has_logged = true
+  }
+}
+
+fn interrupted() -> settings.Invalid {
+  settings.invalid("--records", "reading them was interrupted")
+}
 
 // Runs until it's canceled. A change is read once the files have stayed the same for one check.
 // `settings.on_reload` won't do, since it reads neither file while one is empty or keeps changing,
 // and a withdrawal in the other would go unseen.
 pub fn follow(folder: Path) {
-  var hangups = 0, seen = stamps_of(folder), unsettled_checks = 0
+  // A SIGHUP that came during the start says nothing about a save that has begun since.
+  :again(earlier_hangups) = Reload.wait(-1) else return
+  var hangups = earlier_hangups, seen = stamps_of(folder), unsettled_checks = 0
   var tried: Stamps? = none, retry_at: MonotonicTime? = none, retry_pause = check_interval
   loop {
     wakening = tasks.limit_waits(check_interval, () => Reload.wait(hangups))
@@ -70,7 +94,7 @@ pub fn follow(folder: Path) {
 
 // Takes up the files, unless one is broken or still being written.
 fn reload(files: Files) -> Bool {
-  if files.bundles.is_being_written() or files.shades.is_being_written() {
+  if files.being_written() is not none {
     Log.line("reload: a file is still being written, so only withdrawals are taken up")
     return false
   }
@@ -97,8 +121,7 @@ fn parse(files: Files) -> Frozen<Records> {
     fail settings.invalid("--records", "{e}")
   }
 
-  (records, unmatched) =
-    parsed else fail settings.invalid("--records", "reading them was interrupted")
+  (records, unmatched) = parsed else fail interrupted()
   log_unmatched(unmatched.value)
   records
 }
@@ -133,6 +156,12 @@ type Files { bundles: Snapshot, shades: Snapshot }
 
 fn read_files(folder: Path) -> Files {
   Files { bundles: Snapshot.of(bundles_path(folder)), shades: Snapshot.of(shades_path(folder)) }
+}
+
+// Names a file that may have been written to since it was read.
+fn Files.being_written(self) -> Str? {
+  if @bundles.is_being_written() { return sheets.bundles_file }
+  if @shades.is_being_written() { sheets.shades_file } else { none }
 }
 
 // These change when a file does. One that's missing or out of reach has none.

@@ -84,7 +84,7 @@ test "a SIGHUP while the records are first being read doesn't end the server" {
     wait(1s)
     server.signal(:hup)
     set_disk_fault(:ok)
-    wait(1s)
+    wait(2s)
     expect server.exit_code() is none
     expect ask("CHECK #a 1 2 3") == "GO #a garments=19\n"
     server.signal(:term)
@@ -1124,6 +1124,56 @@ test "a SIGHUP during the start doesn't vouch for a save that begins after it" {
       () => write_slowly("shades", parts_of("shades", 30), 100ms),
       () => { expect replies_to(check_sleeves, 6s) == [sleeves_held] },
     )
+    stop(server)
+  })
+}
+
+test "a start gives up on a file that's still being written after 30 seconds, and says which" {
+  name = each("shades", "bundles")
+  before_start(() => {
+    _ = tasks.all(
+      () => write_slowly(name, parts_of(name, 70), 500ms),
+      () => {
+        wait(100ms)
+        server = start_server()
+        expect server.wait_for_exit(29.5s) is none
+        expect server.wait_for_exit(2s) == 2 and server.stdout() == ""
+        expect server.stderr().lines() == [
+          "waiting for {name}.csv, which is still being written",
+          "--records: after 30s, {name}.csv is still being written",
+        ]
+      },
+    )
+  })
+}
+
+test "a signal stops a server that's waiting to start" {
+  before_start(() => {
+    _ = tasks.all(
+      () => write_slowly("shades", parts_of("shades", 10), 500ms),
+      () => {
+        wait(100ms)
+        server = start_server()
+        expect server.wait_for_exit(2s) is none
+        server.signal(:term)
+        expect server.wait_for_exit(100ms) is not none
+      },
+    )
+  })
+}
+
+test "files that are renamed into place, at any pace, don't keep the server from starting" {
+  pause = each(50ms, 300ms, 1s)
+  before_start(() => {
+    server = start_server()
+    until = checkpoint().at + 2_000
+    while checkpoint().at < until {
+      replace_file("bundles", example_csv)
+      replace_file("shades", "{navy_shades}NAVY-C,,yes\n")
+      wait(pause)
+    }
+
+    expect ask(check_sleeves) == sleeves_held and not server.stderr().contains("waiting")
     stop(server)
   })
 }

@@ -38,6 +38,6 @@ pub fn Snapshot.stops_mid_line(self) -> Bool {
 pub fn Snapshot.is_being_written(self) -> Bool {
   match self {
     :opened(file, stat, _) => (file.stat() != stat) catch _ { true }
-    :unreadable(_) => false
+    :unreadable(e) => e.reason is :changed  // It never stayed the same for a whole read.
   }
 }
