@@ -1,7 +1,9 @@
 #!/usr/bin/env python3
 """Starts and stops the built server at the worst moments, which a simulation can't show."""
 import contextlib
+import itertools
 import os
+import signal
 import socket
 import subprocess
 import time
@@ -16,9 +18,10 @@ def write(name, lines):
 
 
 @contextlib.contextmanager
-def started():
+def started(cores=4):
     command = [os.environ["PROGRAM"], "--listen", "%s:%d" % ADDRESS, "--records", "records"]
-    with subprocess.Popen(command, stdout=subprocess.PIPE, text=True) as server:
+    env = os.environ | {"STET_CORES": str(cores)}
+    with subprocess.Popen(command, stdout=subprocess.PIPE, text=True, env=env) as server:
         try:
             yield server
         finally:
@@ -46,5 +49,45 @@ def a_start_waits_for_a_file_that_changes_during_every_read():
             assert station.recv(999) == b"STOP #a bundle=2 reason=on_hold spares=none\n"
 
 
+def write_a_hard_shelf():
+    """Any three of the four empty bundles have spares that match, but not all four."""
+    spares = list(itertools.product(range(1, 5), range(300)))
+    scan = [f"{p},tee,m,p{p},,1,20,A,{20 if p == 5 else 0}," for p in range(1, 6)]
+    shelf = [f"{1000 * p + i},tee,m,p{p},,,,K{p}-{i},20,yes" for p, i in spares]
+    write("bundles", [HEADER, *scan, *shelf])
+    pairs = [
+        f"K{p}-{i},K{q}-{j}"
+        for (p, i), (q, j) in itertools.combinations(spares, 2)
+        if p != q and i % 3 != j % 3
+    ]
+    write("shades", ["shade,approved_with", *(f"A,K{p}-{i}" for p, i in spares), *pairs])
+
+
+def a_shutdown_answers_each_search_once(count, cores, stop):
+    """The first few are in their full searches, and the rest in a short try or waiting for one."""
+    with started(cores) as server:
+        assert server.stdout.readline().startswith("listening on")
+        stations = [send(f"REPLACE #t{at} 1 2 3 4 5") for at in range(count)]
+
+        # Datagrams are taken in order, so this reply shows that the searches are under way.
+        with send("CHECK #a 5") as station:
+            assert station.recv(999) == b"ERROR #a reason=too_few_bundles\n"
+        time.sleep(0.3)
+        server.send_signal(stop)
+        assert server.wait(10) == 0
+
+        for at, station in enumerate(stations):
+            station.setblocking(False)
+            replies = []
+            with station, contextlib.suppress(BlockingIOError):
+                while True:
+                    replies.append(station.recv(999).decode())
+            assert replies == [f"ERROR #t{at} reason=too_hard\n"], f"#t{at} got {replies}"
+
+
 os.mkdir("records")
 a_start_waits_for_a_file_that_changes_during_every_read()
+write_a_hard_shelf()
+a_shutdown_answers_each_search_once(1, 4, signal.SIGTERM)
+a_shutdown_answers_each_search_once(10, 4, signal.SIGTERM)
+a_shutdown_answers_each_search_once(40, 1, signal.SIGINT)
