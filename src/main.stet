@@ -54,7 +54,10 @@ fn answer(socket: net.Socket, datagram: Datagram) {
   claim Udp.reply.calls.size == if wire.has_command(wire.words_of(datagram.bytes)) { 1 } else { 0 }
 
   reply = lanes.reply_to(datagram.bytes) else return
-  _ = Udp.reply(socket, datagram.sender, reply)  // If it's lost, the station asks again.
+
+  // A shutdown cancels this task, and a plain call would then send nothing. If the reply is lost,
+  // the station asks again.
+  _ = as_cleanup(() => Udp.reply(socket, datagram.sender, reply))
 }
 
 // Returns true if it was canceled, and false if the socket failed.
