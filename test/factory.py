@@ -133,6 +133,14 @@ def hold_while_broken():
     expect(f"CHECK {TAG} {rest}", f"GO {TAG} garments=20")
 
 
+def slips_while_broken():
+    """Each row opens a quote that the next one doesn't close, and the last holds a coat's shade."""
+    slips = [f'grey-{i},,y,"bled' for i in range(200_000)]
+    replace_file("shades.csv", ["shade,approved_with,hold", *slips, "dye-2,-,yes"])
+    stop = f"STOP #r bundle={COAT[2]} reason=on_hold spares=none\n"
+    await_change(GO, stop, f"CHECK #r {COAT[1]} {COAT[2]}")
+
+
 def main():
     os.mkdir("records")
     replace_file("bundles.csv", bundle_rows())
@@ -147,6 +155,7 @@ def main():
         timed("a withdrawal while bundles.csv is broken", withdraw_while_broken)
         timed("a quote that's left open in the first row", garble_the_first_row)
         timed("50,000 holds while both files are broken", hold_while_broken)
+        timed("200,000 holds with slips in them", slips_while_broken)
         server.terminate()
         assert server.wait(10) == 0
     finally:
