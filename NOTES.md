@@ -62,7 +62,7 @@ None.
 - A bundle may hold more pieces than it has layers, since a layer may yield several. So 200 typed for 20 is believed, and such a spare is offered for 200.
 - The files' columns may be in any order and case, and extra ones are ignored. A side may be written `L` or `R`.
 - If shades.csv has a `hold` column, it has just one, and every row needs a cell for it, even a blank one.
-- A hold matches any bundle of its shade, even an empty one or a spare. One that matches none is logged for each of its rows, but not while a file is broken.
+- A hold matches any bundle of its shade, even an empty one or a spare. One that matches none is logged for each of its rows, but not while a file is broken. The files are reloaded once just after the start, so it's logged twice then.
 - In either file, a blank line is skipped, and so is a row whose cells are all empty or only spaces, quoted or not. It may have any number of cells and stand anywhere, even above the header or in a broken file. Tabs and no-break spaces count as spaces.
 - A row with anything in any cell is read, even if that's in an extra column.
 - A mistake's line number counts the skipped rows.

@@ -55,7 +55,7 @@ With a million bundles, a scan of 64, and 500 spares of each panel in ten shades
 
 **The search gives up after 400 million steps,** which is 2 to 3 seconds, with `ERROR #tag reason=too_hard`. A step is about one comparison of two spares, and those hardest shelves take under half as many. It takes a shelf such as one with 100 shades of each panel, in which many sets of three spares match and no four do, or one with thousands of shades that are all approved with a scanned bundle's.
 
-A server that's swamped gives the same error, and it's then worth asking again. It runs one long search for each of its cores but one, and another waits 10 seconds for its turn. One of under 40 million steps needs no turn, unless it has waited 5 seconds for a thread.
+A server that's swamped or shutting down gives the same error, and it's then worth asking again. It runs one long search for each of its cores but one, and another waits 10 seconds for its turn. One of under 40 million steps needs no turn, unless it has waited 5 seconds for a thread.
 
 ## The cutting records
 The folder holds two CSV files in UTF-8, like those in [example/](example). Each must end with a line break. A row of empty cells, which a spreadsheet writes for a cleared row, is skipped.
@@ -118,7 +118,7 @@ These hold for any datagram and any records in memory. **That those records matc
 - A datagram gets `GO` exactly when it's a well-formed `CHECK` or `REPLACE` and all the bundles that it names belong together. That is, they're known, different, not empty and not on hold, every two agree in style, size, layers and shade, no piece comes twice, and each left or right has its pair.
 - A well-formed request gets the answer for its own numbers and stars, with its own tag, in the form given above and with at most 20 spares listed. Anything else that begins with a command gets an `ERROR` for its first mistake, with its own tag if that's a good one. The rest get nothing.
 - Scanning in another order gives the same reply, so long as a spoiled bundle stays first and each star stays with its number. For a plan, that assumes the same limit on the search. A swamped server lowers the limit, so it may say `too_hard` one time and not the next.
-- Working out a reply always ends, and never panics. Answering a datagram sends that reply once, to the sender, and nothing else is sent.
+- Working out a reply always ends, and never panics. Answering a datagram hands that reply to the socket once, for the sender, and nothing else is sent. That it still goes out during a shutdown is only tested.
 
 **Verdicts** (src/verdicts.stet, src/shades.stet)
 - A go-ahead is for as many garments as the smallest bundle holds.
@@ -132,6 +132,9 @@ These hold for any datagram and any records in memory. **That those records matc
 - The swaps that are sent make a plan, as defined above. So they pull no starred bundle, and making them gets a go-ahead for just the garments that were promised. That's checked on every call, by a check that's proved to let no bad plan through. If it failed, the reply would be `too_hard`.
 - The reply is never `swaps=none` when there's a plan, and no plan has fewer swaps than the one that's sent. That the search doesn't give up too soon, and which of the shortest plans it picks, are only tested.
 
+**Holds that match no bundle** (src/sheets.stet)
+- A hold is picked out for the log exactly when no bundle has its shade. Finding the holds' rows, and logging them, is only tested.
+
 **Broken files** (src/withdrawals.stet, src/sheets.stet). These start from the rows that the server could still read. Picking those out is only tested.
 - While a file is broken, a scan passes only if it passed before, each pair of its shades still has a readable approval, and none is on hold.
 - No bundle is added. One that stays has the same style, size, panel, side, layers and shade. It has no more pieces than before or than its row says, and is a spare only if it was one and its row agrees.
@@ -143,10 +146,10 @@ These hold for any datagram and any records in memory. **That those records matc
 No proof covers running out of memory, or the limit of 10 seconds of work on one request.
 
 ## What's only tested
-- That the records in memory are what the files say, including which rows are holds, how names are compared, that cleared rows are skipped, and which rows of a broken file can be read.
+- That the records in memory are what the files say, including which rows are holds, with a slip or without, how names are compared, that cleared rows are skipped, which rows of a broken file can be read, and that text in a quoted cell isn't taken for one.
 - Noticing that a file has changed, is broken or is still being written, and putting the new records, or what's left of the old ones, into use.
 - Taking each datagram from the socket, whole and with its sender, and answering it just once.
 - That a plan is the best of those with the fewest swaps, how long it takes, and when the reply is `too_hard`.
-- Stations that ask at the same time, starting and shutting down.
+- Stations that ask at the same time, starting, even during a save, and shutting down.
 
-src/model.tests compares whole replies with a separate, plain model on random factories. src/sheets.tests writes random records as CSV and reads them back. test/factory.py runs the built server on 250,000 bundles, with good files, broken ones and 50,000 holds. test/shelves.py asks it for plans on hard shelves, with a million bundles.
+src/model.tests compares whole replies with a separate, plain model on random factories. src/sheets.tests writes random records as CSV and reads them back. test/factory.py runs the built server on 250,000 bundles, with good files, broken ones and 50,000 holds. test/shelves.py asks it for plans on hard shelves, with a million bundles. test/restarts.py starts it during a save, and stops it during searches.
