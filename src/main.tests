@@ -907,6 +907,25 @@ test "a hold on a name with a CRLF in it counts while a file is broken" {
   })
 }
 
+test "a line in a note isn't a row while the note is still being written, in either file" {
+  (name, opening, line) = each(
+    ("shades", "{noted_shades}NAVY-B,NAVY-C,,\"was:\n", "NAVY-C,,yes,failed wash\n"),
+    (
+      "bundles",
+      example_csv.replace("\n", ",\n") + "7,tee,m,back,,1,20,a,20,,\"was:\n",
+      "1103,RUN-TEE,L,sleeve,right,1,20,NAVY-A,20,no,\n",
+    ),
+  )
+  with_navy(() => {
+    wait(3s)
+    parts = [opening] + List.filled_by(20, _ => "{line}") + ["Lan\"\n"]
+    _ = tasks.all(
+      () => write_slowly(name, parts, 400ms),
+      () => { expect replies_to(check_sleeves, 11s) == [sleeves_free] },
+    )
+  })
+}
+
 // ## Holds with a slip in them
 
 test "a hold with a slip in it is logged, and stops just its shade until it's deleted" {
