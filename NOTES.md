@@ -82,3 +82,4 @@ None.
 - A lost row counts as a deleted one, since a pause costs less than a ruined garment. So a copy of bundles.csv that's cut off stops the bundles past the cut, and a missing shades.csv withdraws every approval. An approval on a last line with no line break is lost too, since `A1` there may be the start of `A12`.
 - An unfinished last row of bundles.csv counts if it can be read, since it may be a real change. So a last cell that's cut short can withdraw what nobody touched, as when `yes` is lost, or bundle 13 is read as 1.
 - A stray quote costs only its own row, which takes in the lines of any properly quoted cell beside it. But if a later quote closes it at the end of a cell, the lines between are that cell's text, and not rows.
+- In a file that's still being written, a quote that isn't closed may be the start of a cell. So no later line is a row until the file has been left alone.

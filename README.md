@@ -76,7 +76,7 @@ That has two limits, in which **a bundle with no readable row stays as it was, a
 
 A properly quoted cell reads the same in a broken file as in a good one, however many lines it has. But **a stray quote can leave the rows in doubt:**
 - Two ditto marks (`"`) read as one quoted cell, so the rows between them are lost, holds included. The file may even look good.
-- A quoted note with an inch mark that isn't doubled, or one that the file cuts off, isn't properly quoted. Its later lines are read as rows, so one may keep an approval or a bundle, or hold a shade.
+- A quoted note with an inch mark that isn't doubled, or one in which a finished file ends, isn't properly quoted. Its later lines are read as rows, so one may keep an approval or a bundle, or hold a shade.
 
 A file that's being written in place counts as broken until it has been left alone for a second or two, so send a SIGHUP only once it's finished. It's best to write a new file and rename it over the old, which works however often it's done. A file that stops short at a line break looks whole.
 

@@ -5,6 +5,7 @@ import io
 import settings
 import system { FileTime }
 import tasks
+import ./loose_csv
 import ./records { Records }
 import ./sheets { Hold }
 import ./snapshots { Snapshot }
@@ -141,9 +142,14 @@ fn drop_withdrawn(files: Files) {
   bundles_csv = files.bundles.readable_text()
   shades_csv = files.shades.readable_text()
   is_being_written = files.bundles.is_being_written()
+  are_shades_being_written = files.shades.is_being_written()
   in_use = Live.get()
   kept = cores.compute(() => {
-    listing = Listing { ..sheets.salvage(bundles_csv, shades_csv), is_being_written }
+    salvaged = sheets.salvage(
+      if is_being_written { loose_csv.up_to_open_quote(bundles_csv) } else { bundles_csv },
+      if are_shades_being_written { loose_csv.up_to_open_quote(shades_csv) } else { shades_csv },
+    )
+    listing = Listing { ..salvaged, is_being_written }
     Frozen.of(withdrawals.apply(in_use.value, listing))
   })
 

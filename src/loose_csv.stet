@@ -13,6 +13,7 @@ pub type Reader {
   // Its last cell may be cut short, and others may be missing. Either the row has no line break, or
   // that cell begins with a stray quote, after which there's no telling which commas end cells.
   pub readonly is_cut_off: Bool = false,
+  has_open_quote: Bool = false,  // A quote in it, or in an earlier row, is never closed.
   rest: Str,
   next_line: Size = 1,
 }
@@ -38,7 +39,11 @@ pub fn Reader.next(edit self) -> Bool {
       (typed, after) = unquoted_cell(rest)
       if not @is_cut_off { @cells.push(typed) }
       if typed.find_in(only_in_quotes) is not none { @is_garbled = true }
-      if typed.starts_with("\"") { @is_cut_off = true }
+      if rest.strip_prefix("\"") is some(opened) {
+        @is_cut_off = true
+        if after_closing_quote(opened) is none { @has_open_quote = true }
+      }
+
       rest = after
     }
 
@@ -52,6 +57,18 @@ pub fn Reader.next(edit self) -> Bool {
   true
 }
 
+// Drops the lines after a quote that's never closed. In a file that's still being written, they may
+// be the text of a cell.
+pub fn up_to_open_quote(text: Str) -> Str {
+  from text
+  claim never panics
+
+  if not text.has('"') { return text }
+  var reader = Reader(text)
+  while not reader.has_open_quote and reader.next() {}
+  text.trim_suffix(reader.rest)
+}
+
 // Returns the text between the quotes, and what follows from the comma or LF on. Returns none
 // unless the text begins with a quote that's closed at the end of a cell.
 fn quoted_cell(text: Str) -> (Str, Str)? {
@@ -59,16 +76,23 @@ fn quoted_cell(text: Str) -> (Str, Str)? {
   claim if result is some((_, after)) { after.size <= text.size }
 
   opened = try text.strip_prefix("\"")
-  var rest = opened
-  loop {
-    invariant rest.size <= opened.size
-
-    rest = try rest.cut('"').1
-    rest = rest.strip_prefix("\"") else break
-  }
-
+  rest = try after_closing_quote(opened)
   (extra, after) = unquoted_cell(rest)
   if extra.is_empty() { (opened.first_bytes(opened.size - rest.size - 1), after) } else { none }
+}
+
+// Returns what follows the first quote that isn't doubled.
+fn after_closing_quote(text: Str) -> Str? {
+  from text
+  claim if result is some(after) { after.size < text.size }
+
+  var rest = text
+  loop {
+    invariant rest.size <= text.size
+
+    rest = try rest.cut('"').1
+    rest = rest.strip_prefix("\"") else return rest
+  }
 }
 
 // Returns the text up to a comma or a line break, and what follows from the comma or LF on.

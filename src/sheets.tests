@@ -548,6 +548,20 @@ test "a quoted cell reads the same in a broken file as in a good one, and is nev
     == Listing { approvals: good.approvals, bundles: good.bundles }
 }
 
+test "wherever a file that's being written has got to, it has just the rows that were begun" (
+  notes: [Scraps; 2],
+) {
+  head = "{no_holds.trim()},note,other\n"
+  first = "a,,yes,{quoted(notes[0])},\n"
+  whole = "{head}{first}b,,yes,,{quoted(notes[1])}\n"
+  for size in head.size..=whole.size {
+    var expected = Approvals.new()
+    if size >= head.size + "a,,y".size { expected.hold("a") }
+    if size >= head.size + first.size + "b,,y".size { expected.hold("b") }
+    expect salvage(header, loose_csv.up_to_open_quote(whole[..size])).approvals == expected
+  }
+}
+
 // ## Holds with a slip in them
 
 type Meaning = yes | no | other  // A blank cell means no.
