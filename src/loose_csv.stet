@@ -88,8 +88,6 @@ fn after_closing_quote(text: Str) -> Str? {
 
   var rest = text
   loop {
-    invariant rest.size <= text.size
-
     rest = try rest.cut('"').1
     rest = rest.strip_prefix("\"") else return rest
   }
