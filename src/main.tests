@@ -3,8 +3,12 @@ import file_details
 import io
 import tasks
 import server/scenarios {
-  HostProcess, becomes_true, checkpoint, main_host, reload_config, remove_file, run_command,
-  send_sigterm, set_disk_fault, start_command, udp_connect_to, wait, write_bytes, write_file,
+  becomes_true, checkpoint, main_host, reload_config, run_command, send_sigterm, set_disk_fault,
+  wait,
+}
+import ./scenes/helpers {
+  ask, before_start, change, path_of, replace_file, replies_to, run_server, save, start_server,
+  stop, with_server, write_slowly,
 }
 
 with scenarios
@@ -19,25 +23,10 @@ const bundles_csv = """
 
 const shades_csv = "shade,approved_with\na,b\n"
 
-fn with_server(scene: fn()) { with_server_on(bundles_csv, shades_csv, scene) }
-
-fn with_server_on(bundles: Str, shades: Str, scene: fn()) {
-  scenarios.run(
-    main,
-    settings: ["--listen", "127.0.0.1:8090", "--records", "records"],
-    files: [("records/bundles.csv", bundles), ("records/shades.csv", shades)],
-    scene,
-  )
-}
-
-// Sends one datagram, and returns the reply, which is empty if none came.
-fn ask(request: [u8], station: Str = "station") -> Text {
-  udp_connect_to(station, 8090)
-  write_bytes(station, request, 1s).bytes().utf8_lossy()
-}
+fn with_tees(scene: fn()) { with_server(bundles_csv, shades_csv, scene) }
 
 test "a station gets a go-ahead, or the number that's wrong" {
-  with_server(() => {
+  with_tees(() => {
     expect ask("CHECK #a 1 2 3\r\n") == "GO #a garments=19\n"
     expect ask("CHECK #b 1 2 77") == "STOP #b bundle=77 reason=unknown spares=none\n"
     expect ask("CHECK #c 1 01") == "STOP #c bundle=1 reason=scanned_twice spares=none\n"
@@ -45,7 +34,7 @@ test "a station gets a go-ahead, or the number that's wrong" {
 }
 
 test "a garbled request gets an error, and the next one is served" {
-  with_server(() => {
+  with_tees(() => {
     expect ask("CHECK") == "ERROR # reason=bad_tag\n"
     expect ask("CHECK 1 2 3") == "ERROR # reason=bad_tag\n"
     expect ask("CHECK #{"t".repeat(33)} 1 2 3") == "ERROR # reason=bad_tag\n"
@@ -58,7 +47,7 @@ test "a garbled request gets an error, and the next one is served" {
 }
 
 test "a datagram that isn't a request gets no reply" {
-  with_server(() => {
+  with_tees(() => {
     for stray in ["GO #a garments=19\n", "ERROR # reason=bad_tag\n", "\0\u{1}\0\0", " "] {
       expect ask(stray) == ""
     }
@@ -66,34 +55,29 @@ test "a datagram that isn't a request gets no reply" {
 }
 
 test "the server doesn't start on bad records" {
-  scenarios.run(main, autostart: false, () => {
-    write_file("records/bundles.csv", "{bundles_csv}1,tee,m,body,,1,20,a,20,\n")
-    write_file("records/shades.csv", shades_csv)
-    result = run_command("--listen 127.0.0.1:8090 --records records")
+  before_start("{bundles_csv}1,tee,m,body,,1,20,a,20,\n", shades_csv, () => {
+    result = run_server()
     expect result.exit_code == 2
     expect result.stderr.contains("bundles.csv: line 5: bundle 1 is listed twice")
   })
 }
 
 test "a SIGHUP while the records are first being read doesn't end the server" {
-  scenarios.run(main, autostart: false, () => {
-    write_file("records/bundles.csv", bundles_csv)
-    write_file("records/shades.csv", shades_csv)
+  before_start(bundles_csv, shades_csv, () => {
     set_disk_fault(:stalled("records"))
-    server = start_command("--listen 127.0.0.1:8090 --records records")
+    server = start_server()
     wait(1s)
     server.signal(:hup)
     set_disk_fault(:ok)
     wait(2s)
     expect server.exit_code() is none
     expect ask("CHECK #a 1 2 3") == "GO #a garments=19\n"
-    server.signal(:term)
-    expect server.wait_for_exit(1s) == 0
+    stop(server)
   })
 }
 
 test "a shutdown is prompt and clean" {
-  with_server(() => {
+  with_tees(() => {
     since = checkpoint()
     send_sigterm()
     expect since.exit_codes() == [0] and checkpoint().at - since.at < 1000
@@ -103,36 +87,36 @@ test "a shutdown is prompt and clean" {
 const new_sleeve = "4,tee,m,sleeve,right,1,20,c,20,\n"
 
 test "new bundles and approvals are taken up without a restart" {
-  with_server(() => {
-    write_file("records/bundles.csv", "{bundles_csv}{new_sleeve}")
+  with_tees(() => {
+    save("bundles", "{bundles_csv}{new_sleeve}")
     wait(5s)
     expect ask("CHECK #a 1 2 4") == "STOP #a bundle=4 reason=shade with=1 spares=none\n"
 
-    reload_config([("records/shades.csv", "{shades_csv}a,c\n")])
+    reload_config([(path_of("shades"), "{shades_csv}a,c\n")])
     wait(100ms)
     expect ask("CHECK #b 1 2 4") == "GO #b garments=19\n"
 
-    write_file("records/shades.csv", shades_csv)
+    save("shades", shades_csv)
     wait(5s)
     expect ask("CHECK #c 1 2 4") == "STOP #c bundle=4 reason=shade with=1 spares=none\n"
   })
 }
 
 test "a broken file is logged, and none of the new records are used until it's mended" {
-  with_server(() => {
+  with_tees(() => {
     since = checkpoint()
-    write_file("records/bundles.csv", "{bundles_csv}{new_sleeve}")
-    write_file("records/shades.csv", "{shades_csv}a,c\nb,\n")
+    save("bundles", "{bundles_csv}{new_sleeve}")
+    save("shades", "{shades_csv}a,c\nb,\n")
     wait(5s)
     expect since.was_logged("shades.csv: line 4: approved_with is blank")
     expect ask("CHECK #a 1 2 3") == "GO #a garments=19\n"
     expect ask("CHECK #b 1 2 4") == "STOP #b bundle=4 reason=unknown spares=none\n"
 
-    remove_file("records/shades.csv")
+    save("shades", none)
     wait(5s)
     expect ask("CHECK #c 1 2 3") == "GO #c garments=19\n"
 
-    write_file("records/shades.csv", "{shades_csv}a,c\n")
+    save("shades", "{shades_csv}a,c\n")
     wait(5s)
     expect ask("CHECK #d 1 2 4") == "GO #d garments=19\n"
   })
@@ -140,13 +124,13 @@ test "a broken file is logged, and none of the new records are used until it's m
 
 // The new sleeve comes with its approval, so a clash of shades would mean a mix of old and new.
 test "stations that ask during a reload each get their own answer, from one set of records" {
-  with_server(() => {
+  with_tees(() => {
     simulate(only: [], () => {
       _ = tasks.map_index(4, i => {
         if i == 0 {
           reload_config([
-            ("records/bundles.csv", "{bundles_csv}{new_sleeve}"),
-            ("records/shades.csv", "{shades_csv}a,c\n"),
+            (path_of("bundles"), "{bundles_csv}{new_sleeve}"),
+            (path_of("shades"), "{shades_csv}a,c\n"),
           ])
         }
 
@@ -167,13 +151,6 @@ const mixed_csv = "{bundles_csv}5,tee,m,collar,,1,20,b,20,\n6,tee,m,collar,,,,b,
 const no_approvals = "shade,approved_with\n"
 const bad_row = "7,tee,m,back,,1,20,a,many,\n"
 
-// Writes a file, or removes it, and waits for the server to notice.
-fn change(name: Str, contents: [u8]?) {
-  path = "records/{name}.csv"
-  if contents is some(bytes) { write_file(path, bytes) } else { remove_file(path) }
-  wait(3s)
-}
-
 test "however bundles.csv is broken, the line goes on, and a withdrawn approval stops counting" {
   broken: List<u8>? = each(
     concat([mixed_csv, bad_row]),
@@ -184,7 +161,7 @@ test "however bundles.csv is broken, the line goes on, and a withdrawn approval 
     concat([""]),
     none,
   )
-  with_server(() => {
+  with_tees(() => {
     change("bundles", mixed_csv)
     since = checkpoint()
     change("bundles", broken)
@@ -204,7 +181,7 @@ test "however bundles.csv is broken, the line goes on, and a withdrawn approval 
 }
 
 test "an approval counts only while a broken shades.csv still lists it" {
-  with_server(() => {
+  with_tees(() => {
     change("bundles", mixed_csv)
     change("shades", "shade,approved_with\nc,\na,b\nb,c")
     expect ask("CHECK #a 2 3 5") == "GO #a garments=19\n"
@@ -217,7 +194,7 @@ test "an approval counts only while a broken shades.csv still lists it" {
 }
 
 test "a row that's cut short doesn't keep a withdrawn approval alive" {
-  with_server(() => {
+  with_tees(() => {
     change("bundles", mixed_csv)
     change("shades", "{shades_csv}a,b2\n")
     expect ask("CHECK #a 2 3 5") == "GO #a garments=19\n"
@@ -237,7 +214,7 @@ test "a bundle that's deleted, changed, garbled or disputed in a broken file get
     "5,tee,m,collar,,1,20,b,none,\n",
     "5,tee,m,collar,,1,20,b,20,\n5,tee,l,collar,,1,20,b,20,\n",
   )
-  with_server(() => {
+  with_tees(() => {
     change("bundles", mixed_csv)
     change("bundles", "{bundles_csv}{rows}")
     expect ask("CHECK #a 2 3 5") == "STOP #a bundle=5 reason=unknown spares=none\n"
@@ -288,7 +265,7 @@ test "however bundles.csv is edited and ends, just the bundles whose rows are in
     or edits.any(it => it is not :keep | :delete)
   stays = edits.map(it => it is :keep or (is_broken and not edits.has(:keep)))
 
-  with_server_on("{header}{rows.join("\n")}\n", shades_csv, () => {
+  with_server("{header}{rows.join("\n")}\n", shades_csv, () => {
     if is_shades_broken { change("shades", "{shades_csv}c,\n") }
     change("bundles", ending.applied_to("{header}{edited}"))
     for collar in [1, 2] {
@@ -308,7 +285,7 @@ test "however bundles.csv is edited and ends, just the bundles whose rows are in
 }
 
 test "a spare that's used up while shades.csv is broken is no longer offered" {
-  with_server(() => {
+  with_tees(() => {
     change("bundles", mixed_csv)
     change("shades", "{shades_csv}c,\n")
     expect ask("SPOILED #a x9 5 2 3") == "SPARES #a bundle=5 spares=6\n"
@@ -320,13 +297,13 @@ test "a spare that's used up while shades.csv is broken is no longer offered" {
 }
 
 test "a file that's written slowly isn't taken for a whole one, and doesn't hold up a withdrawal" {
-  with_server(() => {
+  with_tees(() => {
     change("bundles", mixed_csv)
-    write_file("records/shades.csv", no_approvals)
+    save("shades", no_approvals)
     var written = "{mixed_csv.lines()[0]}\n"
     for number in 100..120 {
       written += "{number},tee,m,back,,1,20,a,20,\n"
-      write_file("records/bundles.csv", written)
+      save("bundles", written)
       wait(400ms)
       expect ask("CHECK #a 1 2 3") == "GO #a garments=19\n"
     }
@@ -338,22 +315,22 @@ test "a file that's written slowly isn't taken for a whole one, and doesn't hold
 }
 
 test "a SIGHUP in the middle of a row doesn't stop the bundles that are still to be written" {
-  with_server(() => {
+  with_tees(() => {
     for size in 100..bundles_csv.size by 10 {
-      reload_config([("records/bundles.csv", bundles_csv[..size])])
+      reload_config([(path_of("bundles"), bundles_csv[..size])])
       wait(300ms)
       expect ask("CHECK #a 1 2 3") == "GO #a garments=19\n"
     }
 
     // Once the file is left alone, they're past the cut.
-    reload_config([("records/bundles.csv", bundles_csv[..100])])
+    reload_config([(path_of("bundles"), bundles_csv[..100])])
     wait(3s)
     expect ask("CHECK #b 1 2 3") == "STOP #b bundle=2 reason=unknown spares=none\n"
   })
 }
 
 test "good files are read once, and a broken one is tried again, less and less often" {
-  with_server(() => {
+  with_tees(() => {
     wait(3s)
     since = checkpoint()
     wait(100s)
@@ -373,13 +350,8 @@ test "good files are read once, and a broken one is tried again, less and less o
 
 // ## Files that are replaced often
 
-// Writes a new file and renames it over the old, as README.md advises.
-fn replace_file(name: Str, contents: Str) {
-  main_host().run_function(() => io.save("records/{name}.csv", contents))
-}
-
 test "a file that's replaced twice a second is still taken up" {
-  with_server(() => {
+  with_tees(() => {
     change("bundles", mixed_csv)
     for _ in 0..30 {
       replace_file("bundles", "{bundles_csv}{new_sleeve}")
@@ -402,7 +374,7 @@ fn version_csv(version: Int) -> Text {
 test "at any pace of replacing either file, the records in use are at most 10 seconds old" (
   rhythm: [(Pause, Bool); 3],
 ) {
-  with_server(() => {
+  with_tees(() => {
     change("bundles", version_csv(1))
     began = checkpoint().at
     var written_at: List<Int> = [began - 10_000]
@@ -435,12 +407,12 @@ test "at any pace of replacing either file, the records in use are at most 10 se
 fn write_keeping_time(name: Str, contents: Str) {
   path: Path = "records/{name}.csv"
   stat = main_host().run_function(() => io.stat(path)) else panic("the file is there")
-  write_file("records/{name}.csv", contents)
+  save(name, contents)
   main_host().run_function(() => file_details.set_times(path, stat.modified, stat.modified))
 }
 
 test "a withdrawal is seen even if the file keeps its size and its time" {
-  with_server(() => {
+  with_tees(() => {
     change("bundles", mixed_csv)
     write_keeping_time("shades", "{no_approvals}a,c\n")
     wait(3s)
@@ -452,12 +424,12 @@ type Saving = in_place | keeping_time | renamed | recreated
 
 fn save_by(saving: Saving, name: Str, contents: Str) {
   match saving {
-    :in_place => write_file("records/{name}.csv", contents)
+    :in_place => save(name, contents)
     :keeping_time => write_keeping_time(name, contents)
     :renamed => replace_file(name, contents)
     :recreated => {
-      remove_file("records/{name}.csv")
-      write_file("records/{name}.csv", contents)
+      save(name, none)
+      save(name, contents)
     }
   }
 }
@@ -465,7 +437,7 @@ fn save_by(saving: Saving, name: Str, contents: Str) {
 test "however either file is saved, a change that keeps its size is in use within seconds" (
   saves: [(Saving, Bool); 4],
 ) {
-  with_server(() => {
+  with_tees(() => {
     change("bundles", version_csv(1))
     var version = 1, is_approved = true
     for (saving, is_bundles) in saves {
@@ -513,7 +485,7 @@ const example_csv = """
 const example_shades = "shade,approved_with\nNAVY-A,NAVY-B\nNAVY-B,NAVY-C\n"
 const collar_row = "1004,RUN-TEE,M,collar,,1,20,NAVY-A,20,no\n"
 
-fn with_example(scene: fn()) { with_server_on(example_csv, example_shades, scene) }
+fn with_example(scene: fn()) { with_server(example_csv, example_shades, scene) }
 
 test "a bundle that's deleted in a save with no final line break is stopped, and no other is" {
   with_example(() => {
@@ -559,7 +531,7 @@ test "a row that's cleared in a spreadsheet counts as deleted, and the file isn'
   cleared =
     example_csv.replace(collar_row, ",,,,,,,,,\n") + "1024,RUN-TEE,M,collar,,1,20,NAVY-A,20,no\n"
   is_there_at_start = each(false, true)
-  with_server_on(if is_there_at_start { cleared } else { example_csv }, example_shades, () => {
+  with_server(if is_there_at_start { cleared } else { example_csv }, example_shades, () => {
     if not is_there_at_start { change("bundles", cleared) }
     expect ask("CHECK #h 1001 1002 1003 1024") == "GO #h garments=20\n"
     expect ask("CHECK #i 1001 1002 1003 1004") == "STOP #i bundle=1004 reason=unknown spares=none\n"
@@ -567,7 +539,7 @@ test "a row that's cleared in a spreadsheet counts as deleted, and the file isn'
 }
 
 test "cleared rows in shades.csv are skipped, even above the header and while a file is broken" {
-  with_server_on(example_csv, ", ,\"\"\n{example_shades},\n", () => {
+  with_server(example_csv, ", ,\"\"\n{example_shades},\n", () => {
     expect ask("CHECK #j 1001 1002 1003 1004") == "GO #j garments=20\n"
     change("bundles", "{example_csv}oops\n")
     expect ask("CHECK #j 1001 1002 1003 1004") == "GO #j garments=20\n"
@@ -576,10 +548,8 @@ test "cleared rows in shades.csv are skipped, even above the header and while a 
 
 test "a row that's only partly cleared is a mistake, and its line number counts the cleared ones" {
   edited = example_csv.replace("1001,", ",,,,,,,,,\n1001,").replace(collar_row, "1004,,,,,,,,,\n")
-  scenarios.run(main, autostart: false, () => {
-    write_file("records/bundles.csv", edited)
-    write_file("records/shades.csv", example_shades)
-    result = run_command("--listen 127.0.0.1:8090 --records records")
+  before_start(edited, example_shades, () => {
+    result = run_server()
     expect result.exit_code == 2
     expect result.stderr.contains("bundles.csv: line 6: ")
   })
@@ -622,7 +592,7 @@ const polo_rows = """
   """
 
 fn with_polos(scene: fn()) {
-  with_server_on("{example_csv}{polo_rows}", "{example_shades}RED-A,RED-B\nRED-A,RED-C\n", scene)
+  with_server("{example_csv}{polo_rows}", "{example_shades}RED-A,RED-B\nRED-A,RED-C\n", scene)
 }
 
 test "both sleeves are swapped at once, for a pair that agrees and holds enough" {
@@ -721,10 +691,8 @@ const holds_header = "shade,approved_with,hold\n"
 
 test "the server doesn't start on a row that's neither a hold nor an approval" {
   row = each("NAVY-A,NAVY-B,yes", "NAVY-C,,no", "NAVY-C,,", "NAVY-C,,soon", ",,yes")
-  scenarios.run(main, autostart: false, () => {
-    write_file("records/bundles.csv", example_csv)
-    write_file("records/shades.csv", "{holds_header}{row}\n")
-    result = run_command("--listen 127.0.0.1:8090 --records records")
+  before_start(example_csv, "{holds_header}{row}\n", () => {
+    result = run_server()
     expect result.exit_code == 2
     expect result.stderr.contains("shades.csv: line 2: ")
   })
@@ -734,7 +702,7 @@ const navy_c_hold = "navy-c ,,Yes\n"
 const held_shades = "{holds_header}NAVY-A,NAVY-B,\n{navy_c_hold}NAVY-B,NAVY-C,no\nGREY-Z,,yes\n"
 const unheld_shades = held_shades.replace(navy_c_hold, "")
 
-fn with_hold(scene: fn()) { with_server_on(example_csv, held_shades, scene) }
+fn with_hold(scene: fn()) { with_server(example_csv, held_shades, scene) }
 
 test "a collar on hold is stopped though it's approved with the sleeves, and other shades go on" {
   with_hold(() => {
@@ -791,7 +759,7 @@ const collar_on_hold = "STOP #a bundle=1014 reason=on_hold spares=9001\n"
 
 test "a new hold counts while either file is broken, and stays until both are mended" {
   (bundles, shades_ending) = each(("{example_csv}oops\n", ""), ("", ""), (example_csv, "oops\n"))
-  with_server_on(example_csv, unheld_shades, () => {
+  with_server(example_csv, unheld_shades, () => {
     change("bundles", bundles)
     change("shades", unheld_shades + shades_ending)
     wait(100s)
@@ -841,10 +809,10 @@ test "a hold that's deleted while bundles.csv is broken is lifted once that's me
 }
 
 test "stations that ask as a hold comes in each get their own answer, from before it or after" {
-  with_server_on(example_csv, unheld_shades, () => {
+  with_server(example_csv, unheld_shades, () => {
     simulate(only: [], () => {
       _ = tasks.map_index(4, i => {
-        if i == 0 { reload_config([("records/shades.csv", held_shades)]) }
+        if i == 0 { reload_config([(path_of("shades"), held_shades)]) }
         reply = ask("REPLACE #s{i} 1002 1003 1014", station: "station-{i}")
         expect reply == "GO #s{i} garments=20\n"
           or reply == "SWAP #s{i} swaps=1014:9001 garments=20\n"
@@ -856,7 +824,7 @@ test "stations that ask as a hold comes in each get their own answer, from befor
 }
 
 test "a hold that's typed at the end counts, even if it's saved with no line break" {
-  with_server_on(example_csv, unheld_shades, () => {
+  with_server(example_csv, unheld_shades, () => {
     change("shades", "{unheld_shades}NAVY-C,,yes")
     expect ask("CHECK #a 1002 1003 1014") == collar_on_hold
     expect ask("CHECK #b 1001 1002 1003 1004") == "GO #b garments=20\n"
@@ -866,11 +834,12 @@ test "a hold that's typed at the end counts, even if it's saved with no line bre
 // ## Cells of several lines
 
 const navy_shades = "{holds_header}NAVY-A,NAVY-B,\nNAVY-B,NAVY-C,\n"
+const navy_c_held = "{navy_shades}NAVY-C,,yes\n"
 const check_sleeves = "CHECK #a 1102 1103"  // Both are NAVY-C.
 const sleeves_held = "STOP #a bundle=1103 reason=on_hold spares=none\n"
 const sleeves_free = "GO #a garments=20\n"
 
-fn with_navy(scene: fn()) { with_server_on(example_csv, navy_shades, scene) }
+fn with_navy(scene: fn()) { with_server(example_csv, navy_shades, scene) }
 
 const noted_shades = "shade,approved_with,hold,note\nNAVY-A,NAVY-B,,\n"
 
@@ -892,7 +861,7 @@ test "a line in the last row's note isn't a hold, even with no final line break"
 
 test "a bundle with a CRLF in a name stays while a file is broken" {
   bundles = example_csv.replace("1004,RUN-TEE,M,collar", "1004,RUN-TEE,M,\"collar\r\nrib\"")
-  with_server_on(bundles, navy_shades, () => {
+  with_server(bundles, navy_shades, () => {
     change("shades", "{navy_shades}oops\n")
     expect ask("CHECK #b 1001 1002 1003 1004") == "GO #b garments=20\n"
   })
@@ -900,7 +869,7 @@ test "a bundle with a CRLF in a name stays while a file is broken" {
 
 test "a hold on a name with a CRLF in it counts while a file is broken" {
   name = "\"NAVY-C\r\nlot 7\""
-  with_server_on(example_csv.replace("NAVY-C", name), navy_shades, () => {
+  with_server(example_csv.replace("NAVY-C", name), navy_shades, () => {
     change("bundles", none)
     change("shades", "{navy_shades}{name},,yes\n")
     expect ask(check_sleeves) == sleeves_held
@@ -937,7 +906,7 @@ test "a hold with a slip in it is logged, and stops just its shade until it's de
     (navy_shades, "NAVY-C,,yes,bled on a 2\" swatch"),
     (example_shades, "NAVY-C,,yes"),
   )
-  with_server_on(example_csv, shades, () => {
+  with_server(example_csv, shades, () => {
     since = checkpoint()
     change("shades", "{shades}{row}\n")
     expect ask(check_sleeves) == sleeves_held
@@ -965,7 +934,7 @@ test "any other slip is logged, and holds nothing" {
 // ## One name, typed two ways
 
 test "an approval or a hold finds its shade with the tone on either vowel, but not another tone" {
-  with_server_on(example_csv.replace("NAVY-C", "HỎA-1"), navy_shades, () => {
+  with_server(example_csv.replace("NAVY-C", "HỎA-1"), navy_shades, () => {
     approved = "{navy_shades}NAVY-B,hoả-1,\n"
     change("shades", approved)
     expect ask("CHECK #c 1002 1003 1014") == "GO #c garments=20\n"
@@ -980,7 +949,7 @@ test "an approval or a hold finds its shade with the tone on either vowel, but n
 
 test "a hold stops its shade however a keyboard typed the name" {
   (held, cut) = each(("THUỶ", "THỦY"), ("KHỎE", "KHOẺ"), ("NAVY\u{a0}C", "NAVY C"))
-  with_server_on(example_csv.replace("NAVY-C", cut), navy_shades, () => {
+  with_server(example_csv.replace("NAVY-C", cut), navy_shades, () => {
     change("shades", "{navy_shades}{held},,yes\n")
     expect ask(check_sleeves) == sleeves_held
   })
@@ -999,7 +968,7 @@ test "a hold that matches no bundle is logged at a reload, until it's corrected"
     expect since.log_lines().filter(line => line.contains("no bundle")) == [navy_c_missed]
 
     corrected = checkpoint()
-    change("shades", "{navy_shades}NAVY-C,,yes\n")
+    change("shades", navy_c_held)
     expect ask(check_sleeves) == sleeves_held
     expect corrected.was_logged("reload: 14 bundles") and not corrected.was_logged("no bundle")
   })
@@ -1016,58 +985,21 @@ test "a start logs the first 20 holds that match no bundle, counts the rest, and
     expected.push("shades.csv: holds that match no bundle: {count - 20} more")
   }
 
-  scenarios.run(main, autostart: false, () => {
-    write_file("records/bundles.csv", example_csv)
-    write_file("records/shades.csv", "{navy_shades}{rows}")
-    server = start_command("--listen 127.0.0.1:8090 --records records")
+  before_start(example_csv, "{navy_shades}{rows}", () => {
+    server = start_server()
     expect becomes_true(3s, () => server.stdout().contains("listening"))
     expect server.stderr() == "{expected.join("\n")}\n"
     expect ask(check_sleeves) == sleeves_held
-    server.signal(:term)
-    expect server.wait_for_exit(1s) == 0
+    stop(server)
   })
 }
 
 // ## A start during a save
 
-// Writes a file in place, as a slow export does.
-fn write_slowly(name: Str, parts: [Text], pause: Duration) {
-  var written = ""
-  for part in parts {
-    if not written.is_empty() { wait(pause) }
-    written += part
-    write_file("records/{name}.csv", written)
-  }
-}
-
-// Runs a scene in which the files are there, but the server hasn't been started.
-fn before_start(scene: fn()) {
-  scenarios.run(main, autostart: false, () => {
-    write_file("records/bundles.csv", example_csv)
-    write_file("records/shades.csv", "{navy_shades}NAVY-C,,yes\n")
-    scene()
-  })
-}
-
-fn start_server() -> HostProcess { start_command("--listen 127.0.0.1:8090 --records records") }
-
-// Asks about ten times a second, and returns each different reply.
-fn replies_to(request: Str, time: Duration) -> List<Text> {
-  var replies = List<Text>()
-  until = checkpoint().at + time.ms()
-  while checkpoint().at < until {
-    udp_connect_to("station", 8090)
-    reply = write_bytes("station", request, 100ms).bytes().utf8_lossy()
-    if reply.is_empty() { wait(50ms) } else { _ = replies.push_unique(reply) }
-  }
-
-  replies
-}
-
 // The file's first line, then some rows that don't matter, and then those that do.
 fn parts_of(name: Str, filler_count: Size) -> List<Text> {
   (whole, filler) = if name == "shades" {
-    ("{navy_shades}NAVY-C,,yes\n", ",GREY-X,")
+    (navy_c_held, ",GREY-X,")
   } else {
     (example_csv, ",tee,m,back,,1,20,a,20,")
   }
@@ -1081,7 +1013,7 @@ test "a server that's started during a save answers only from the finished file"
     ("shades", check_sleeves, sleeves_held),
     ("bundles", "CHECK #b 1001 1002 1003 1004", "GO #b garments=20\n"),
   )
-  before_start(() => {
+  before_start(example_csv, navy_c_held, () => {
     _ = tasks.all(
       () => write_slowly(name, parts_of(name, 50), 100ms),
       () => {
@@ -1093,11 +1025,6 @@ test "a server that's started during a save answers only from the finished file"
       },
     )
   })
-}
-
-fn stop(server: HostProcess) {
-  server.signal(:term)
-  expect server.wait_for_exit(1s) == 0
 }
 
 type ShortPause = Int where 1 <= it <= 9  // in tenths of a second
@@ -1115,7 +1042,7 @@ test "whenever it's started, and however slowly each file is saved, a held shade
   start_time: StartTime,
   is_by_line: Bool,
 ) {
-  before_start(() => {
+  before_start(example_csv, navy_c_held, () => {
     _ = tasks.map_index(3, at => {
       if ["shades", "bundles"].get(at) is some(name) {
         pause = pauses[at] else return
@@ -1133,12 +1060,12 @@ test "whenever it's started, and however slowly each file is saved, a held shade
 }
 
 test "a SIGHUP during the start doesn't vouch for a save that begins after it" {
-  before_start(() => {
+  before_start(example_csv, navy_c_held, () => {
     server = start_server()
     wait(200ms)
     server.signal(:hup)
     wait(200ms)
-    remove_file("records/shades.csv")
+    save("shades", none)
     _ = tasks.all(
       () => write_slowly("shades", parts_of("shades", 30), 100ms),
       () => { expect replies_to(check_sleeves, 6s) == [sleeves_held] },
@@ -1149,7 +1076,7 @@ test "a SIGHUP during the start doesn't vouch for a save that begins after it" {
 
 test "a start gives up on a file that's still being written after 30 seconds, and says which" {
   name = each("shades", "bundles")
-  before_start(() => {
+  before_start(example_csv, navy_c_held, () => {
     _ = tasks.all(
       () => write_slowly(name, parts_of(name, 70), 500ms),
       () => {
@@ -1167,7 +1094,7 @@ test "a start gives up on a file that's still being written after 30 seconds, an
 }
 
 test "a signal stops a server that's waiting to start" {
-  before_start(() => {
+  before_start(example_csv, navy_c_held, () => {
     _ = tasks.all(
       () => write_slowly("shades", parts_of("shades", 10), 500ms),
       () => {
@@ -1183,12 +1110,12 @@ test "a signal stops a server that's waiting to start" {
 
 test "files that are renamed into place, at any pace, don't keep the server from starting" {
   pause = each(50ms, 300ms, 1s)
-  before_start(() => {
+  before_start(example_csv, navy_c_held, () => {
     server = start_server()
     until = checkpoint().at + 2_000
     while checkpoint().at < until {
       replace_file("bundles", example_csv)
-      replace_file("shades", "{navy_shades}NAVY-C,,yes\n")
+      replace_file("shades", navy_c_held)
       wait(pause)
     }
 
