@@ -6,24 +6,17 @@ import server/scenarios {
   becomes_true, checkpoint, main_host, reload_config, run_command, send_sigterm, set_disk_fault,
   wait,
 }
+import ./samples { bundles_header, holds_header, shades_header }
+import ./scenes/factories {
+  check_sleeves, collar_row, example_bundles, example_shades, mixed_bundles, navy_shades,
+  new_sleeve, sleeves_free, sleeves_held, tee_bundles, tee_shades, with_example, with_tees,
+}
 import ./scenes/helpers {
   ask, before_start, change, path_of, replace_file, replies_to, run_server, save, start_server,
   stop, with_server, write_slowly,
 }
 
 with scenarios
-
-const bundles_csv = """
-  bundle,style,size,panel,side,first_layer,last_layer,shade,pieces,spare
-  1,tee,m,body,,1,20,a,20,
-  2,tee,m,sleeve,left,1,20,a,19,
-  3,tee,m,sleeve,right,1,20,a,20,
-
-  """
-
-const shades_csv = "shade,approved_with\na,b\n"
-
-fn with_tees(scene: fn()) { with_server(bundles_csv, shades_csv, scene) }
 
 test "a station gets a go-ahead, or the number that's wrong" {
   with_tees(() => {
@@ -55,7 +48,7 @@ test "a datagram that isn't a request gets no reply" {
 }
 
 test "the server doesn't start on bad records" {
-  before_start("{bundles_csv}1,tee,m,body,,1,20,a,20,\n", shades_csv, () => {
+  before_start("{tee_bundles}1,tee,m,body,,1,20,a,20,\n", tee_shades, () => {
     result = run_server()
     expect result.exit_code == 2
     expect result.stderr.contains("bundles.csv: line 5: bundle 1 is listed twice")
@@ -63,7 +56,7 @@ test "the server doesn't start on bad records" {
 }
 
 test "a SIGHUP while the records are first being read doesn't end the server" {
-  before_start(bundles_csv, shades_csv, () => {
+  before_start(tee_bundles, tee_shades, () => {
     set_disk_fault(:stalled("records"))
     server = start_server()
     wait(1s)
@@ -84,19 +77,17 @@ test "a shutdown is prompt and clean" {
   })
 }
 
-const new_sleeve = "4,tee,m,sleeve,right,1,20,c,20,\n"
-
 test "new bundles and approvals are taken up without a restart" {
   with_tees(() => {
-    save("bundles", "{bundles_csv}{new_sleeve}")
+    save("bundles", "{tee_bundles}{new_sleeve}")
     wait(5s)
     expect ask("CHECK #a 1 2 4") == "STOP #a bundle=4 reason=shade with=1 spares=none\n"
 
-    reload_config([(path_of("shades"), "{shades_csv}a,c\n")])
+    reload_config([(path_of("shades"), "{tee_shades}a,c\n")])
     wait(100ms)
     expect ask("CHECK #b 1 2 4") == "GO #b garments=19\n"
 
-    save("shades", shades_csv)
+    save("shades", tee_shades)
     wait(5s)
     expect ask("CHECK #c 1 2 4") == "STOP #c bundle=4 reason=shade with=1 spares=none\n"
   })
@@ -105,8 +96,8 @@ test "new bundles and approvals are taken up without a restart" {
 test "a broken file is logged, and none of the new records are used until it's mended" {
   with_tees(() => {
     since = checkpoint()
-    save("bundles", "{bundles_csv}{new_sleeve}")
-    save("shades", "{shades_csv}a,c\nb,\n")
+    save("bundles", "{tee_bundles}{new_sleeve}")
+    save("shades", "{tee_shades}a,c\nb,\n")
     wait(5s)
     expect since.was_logged("shades.csv: line 4: approved_with is blank")
     expect ask("CHECK #a 1 2 3") == "GO #a garments=19\n"
@@ -116,7 +107,7 @@ test "a broken file is logged, and none of the new records are used until it's m
     wait(5s)
     expect ask("CHECK #c 1 2 3") == "GO #c garments=19\n"
 
-    save("shades", "{shades_csv}a,c\n")
+    save("shades", "{tee_shades}a,c\n")
     wait(5s)
     expect ask("CHECK #d 1 2 4") == "GO #d garments=19\n"
   })
@@ -129,8 +120,8 @@ test "stations that ask during a reload each get their own answer, from one set 
       _ = tasks.map_index(4, i => {
         if i == 0 {
           reload_config([
-            (path_of("bundles"), "{bundles_csv}{new_sleeve}"),
-            (path_of("shades"), "{shades_csv}a,c\n"),
+            (path_of("bundles"), "{tee_bundles}{new_sleeve}"),
+            (path_of("shades"), "{tee_shades}a,c\n"),
           ])
         }
 
@@ -146,47 +137,45 @@ test "stations that ask during a reload each get their own answer, from one set 
 
 // ## Withdrawals while a file is broken
 
-// Bundle 5 goes with the sleeves because shades a and b are approved, and 6 is a spare for it.
-const mixed_csv = "{bundles_csv}5,tee,m,collar,,1,20,b,20,\n6,tee,m,collar,,,,b,9,yes\n"
-const no_approvals = "shade,approved_with\n"
 const bad_row = "7,tee,m,back,,1,20,a,many,\n"
 
 test "however bundles.csv is broken, the line goes on, and a withdrawn approval stops counting" {
   broken: List<u8>? = each(
-    concat([mixed_csv, bad_row]),
-    concat([mixed_csv, "7,\"tee\n"]),
-    concat([mixed_csv, "7,t", [0xe1], ",m,back,,1,20,a,20,\n"]),
-    concat([mixed_csv[..mixed_csv.size - 10]]),
-    concat([mixed_csv.replace("shade,", "shad,")]),
+    concat([mixed_bundles, bad_row]),
+    concat([mixed_bundles, "7,\"tee\n"]),
+    concat([mixed_bundles, "7,t", [0xe1], ",m,back,,1,20,a,20,\n"]),
+    concat([mixed_bundles[..mixed_bundles.size - 10]]),
+    concat([mixed_bundles.replace("shade,", "shad,")]),
     concat([""]),
     none,
   )
   with_tees(() => {
-    change("bundles", mixed_csv)
+    change("bundles", mixed_bundles)
     since = checkpoint()
     change("bundles", broken)
     expect since.was_logged("bundles.csv")
     wait(100s)
     expect ask("CHECK #a 2 3 5") == "GO #a garments=19\n"
 
-    change("shades", no_approvals)
+    change("shades", shades_header)
     expect ask("CHECK #b 2 3 5") == "STOP #b bundle=5 reason=shade with=2 spares=none\n"
     expect ask("CHECK #c 1 2 3") == "GO #c garments=19\n"
 
-    change("bundles", mixed_csv)
+    change("bundles", mixed_bundles)
     expect ask("CHECK #d 2 3 5") == "STOP #d bundle=5 reason=shade with=2 spares=none\n"
-    change("shades", shades_csv)
+    change("shades", tee_shades)
     expect ask("CHECK #e 2 3 5") == "GO #e garments=19\n"
   })
 }
 
 test "an approval counts only while a broken shades.csv still lists it" {
   with_tees(() => {
-    change("bundles", mixed_csv)
-    change("shades", "shade,approved_with\nc,\na,b\nb,c")
+    change("bundles", mixed_bundles)
+    change("shades", "{shades_header}c,\na,b\nb,c")
     expect ask("CHECK #a 2 3 5") == "GO #a garments=19\n"
 
-    broken: Text? = each("{no_approvals}c,\n", "{no_approvals}a,\n", "{no_approvals}a,c", "", none)
+    broken: Text? =
+      each("{shades_header}c,\n", "{shades_header}a,\n", "{shades_header}a,c", "", none)
     change("shades", broken?.bytes)
     expect ask("CHECK #b 2 3 5") == "STOP #b bundle=5 reason=shade with=2 spares=none\n"
     expect ask("CHECK #c 1 2 3") == "GO #c garments=19\n"
@@ -195,12 +184,12 @@ test "an approval counts only while a broken shades.csv still lists it" {
 
 test "a row that's cut short doesn't keep a withdrawn approval alive" {
   with_tees(() => {
-    change("bundles", mixed_csv)
-    change("shades", "{shades_csv}a,b2\n")
+    change("bundles", mixed_bundles)
+    change("shades", "{tee_shades}a,b2\n")
     expect ask("CHECK #a 2 3 5") == "GO #a garments=19\n"
 
     // The new file approves only a with b2, but its copy stops before the 2.
-    change("shades", "{no_approvals}a,b")
+    change("shades", "{shades_header}a,b")
     expect ask("CHECK #b 2 3 5") == "STOP #b bundle=5 reason=shade with=2 spares=none\n"
     expect ask("CHECK #c 1 2 3") == "GO #c garments=19\n"
   })
@@ -215,8 +204,8 @@ test "a bundle that's deleted, changed, garbled or disputed in a broken file get
     "5,tee,m,collar,,1,20,b,20,\n5,tee,l,collar,,1,20,b,20,\n",
   )
   with_tees(() => {
-    change("bundles", mixed_csv)
-    change("bundles", "{bundles_csv}{rows}")
+    change("bundles", mixed_bundles)
+    change("bundles", "{tee_bundles}{rows}")
     expect ask("CHECK #a 2 3 5") == "STOP #a bundle=5 reason=unknown spares=none\n"
     expect ask("CHECK #b 1 2 3") == "GO #b garments=19\n"
 
@@ -255,7 +244,6 @@ test "however bundles.csv is edited and ends, just the bundles whose rows are in
   ending: Ending,
   is_shades_broken: Bool,
 ) {
-  header = "{bundles_csv.lines()[0]}\n"
   rows = ["0,tee,m,body,,1,20,a,9,no", "1,tee,m,collar,,1,20,b,9,no", "2,tee,m,collar,,,,a,9,yes"]
   edited = List.filled_by(3, at => edits[at].applied_to(rows[at])).join("")
 
@@ -265,9 +253,9 @@ test "however bundles.csv is edited and ends, just the bundles whose rows are in
     or edits.any(it => it is not :keep | :delete)
   stays = edits.map(it => it is :keep or (is_broken and not edits.has(:keep)))
 
-  with_server("{header}{rows.join("\n")}\n", shades_csv, () => {
-    if is_shades_broken { change("shades", "{shades_csv}c,\n") }
-    change("bundles", ending.applied_to("{header}{edited}"))
+  with_server("{bundles_header}{rows.join("\n")}\n", tee_shades, () => {
+    if is_shades_broken { change("shades", "{tee_shades}c,\n") }
+    change("bundles", ending.applied_to("{bundles_header}{edited}"))
     for collar in [1, 2] {
       expect ask("CHECK #a 0 {collar}")
         == if [0, collar].first_where(number => not stays[number]) is some(gone) {
@@ -286,11 +274,11 @@ test "however bundles.csv is edited and ends, just the bundles whose rows are in
 
 test "a spare that's used up while shades.csv is broken is no longer offered" {
   with_tees(() => {
-    change("bundles", mixed_csv)
-    change("shades", "{shades_csv}c,\n")
+    change("bundles", mixed_bundles)
+    change("shades", "{tee_shades}c,\n")
     expect ask("SPOILED #a x9 5 2 3") == "SPARES #a bundle=5 spares=6\n"
 
-    change("bundles", mixed_csv.replace("9,yes", "8,yes"))
+    change("bundles", mixed_bundles.replace("9,yes", "8,yes"))
     expect ask("SPOILED #b x9 5 2 3") == "SPARES #b bundle=5 spares=none\n"
     expect ask("SPOILED #c x8 5 2 3") == "SPARES #c bundle=5 spares=6\n"
   })
@@ -298,9 +286,9 @@ test "a spare that's used up while shades.csv is broken is no longer offered" {
 
 test "a file that's written slowly isn't taken for a whole one, and doesn't hold up a withdrawal" {
   with_tees(() => {
-    change("bundles", mixed_csv)
-    save("shades", no_approvals)
-    var written = "{mixed_csv.lines()[0]}\n"
+    change("bundles", mixed_bundles)
+    save("shades", shades_header)
+    var written: Text = bundles_header
     for number in 100..120 {
       written += "{number},tee,m,back,,1,20,a,20,\n"
       save("bundles", written)
@@ -316,14 +304,14 @@ test "a file that's written slowly isn't taken for a whole one, and doesn't hold
 
 test "a SIGHUP in the middle of a row doesn't stop the bundles that are still to be written" {
   with_tees(() => {
-    for size in 100..bundles_csv.size by 10 {
-      reload_config([(path_of("bundles"), bundles_csv[..size])])
+    for size in 100..tee_bundles.size by 10 {
+      reload_config([(path_of("bundles"), tee_bundles[..size])])
       wait(300ms)
       expect ask("CHECK #a 1 2 3") == "GO #a garments=19\n"
     }
 
     // Once the file is left alone, they're past the cut.
-    reload_config([(path_of("bundles"), bundles_csv[..100])])
+    reload_config([(path_of("bundles"), tee_bundles[..100])])
     wait(3s)
     expect ask("CHECK #b 1 2 3") == "STOP #b bundle=2 reason=unknown spares=none\n"
   })
@@ -341,7 +329,7 @@ test "good files are read once, and a broken one is tried again, less and less o
     wait(200s)
     expect since.log_lines().count(line => line.contains("reload: failed")) == 8
 
-    change("shades", shades_csv)
+    change("shades", tee_shades)
     mended = checkpoint()
     wait(100s)
     expect not mended.was_logged("reload")
@@ -352,9 +340,9 @@ test "good files are read once, and a broken one is tried again, less and less o
 
 test "a file that's replaced twice a second is still taken up" {
   with_tees(() => {
-    change("bundles", mixed_csv)
+    change("bundles", mixed_bundles)
     for _ in 0..30 {
-      replace_file("bundles", "{bundles_csv}{new_sleeve}")
+      replace_file("bundles", "{tee_bundles}{new_sleeve}")
       wait(500ms)
     }
 
@@ -366,8 +354,8 @@ test "a file that's replaced twice a second is still taken up" {
 type Pause = Int where 1 <= it <= 15  // in tenths of a second
 
 // Each version has a higher count, and has its own collar in place of the last one's.
-fn version_csv(version: Int) -> Text {
-  "{bundles_csv}8,tee,m,front,,1,20,a,{version},\n9,tee,m,back,,1,20,b,{version},\n"
+fn bundles_at(version: Int) -> Text {
+  "{tee_bundles}8,tee,m,front,,1,20,a,{version},\n9,tee,m,back,,1,20,b,{version},\n"
     + "{100 + version},tee,m,collar,,1,20,a,20,\n"
 }
 
@@ -375,16 +363,16 @@ test "at any pace of replacing either file, the records in use are at most 10 se
   rhythm: [(Pause, Bool); 3],
 ) {
   with_tees(() => {
-    change("bundles", version_csv(1))
+    change("bundles", bundles_at(1))
     began = checkpoint().at
     var written_at: List<Int> = [began - 10_000]
     while checkpoint().at < began + 20_000 {
       for (pause, is_bundles) in rhythm {
         if is_bundles {
           written_at.push(checkpoint().at)
-          replace_file("bundles", version_csv(written_at.size))
+          replace_file("bundles", bundles_at(written_at.size))
         } else {
-          replace_file("shades", shades_csv)
+          replace_file("shades", tee_shades)
         }
 
         wait(100ms * pause)
@@ -413,8 +401,8 @@ fn write_keeping_time(name: Str, contents: Str) {
 
 test "a withdrawal is seen even if the file keeps its size and its time" {
   with_tees(() => {
-    change("bundles", mixed_csv)
-    write_keeping_time("shades", "{no_approvals}a,c\n")
+    change("bundles", mixed_bundles)
+    write_keeping_time("shades", "{shades_header}a,c\n")
     wait(3s)
     expect ask("CHECK #a 2 3 5") == "STOP #a bundle=5 reason=shade with=2 spares=none\n"
   })
@@ -438,15 +426,15 @@ test "however either file is saved, a change that keeps its size is in use withi
   saves: [(Saving, Bool); 4],
 ) {
   with_tees(() => {
-    change("bundles", version_csv(1))
+    change("bundles", bundles_at(1))
     var version = 1, is_approved = true
     for (saving, is_bundles) in saves {
       if is_bundles {
         version += 1
-        save_by(saving, "bundles", version_csv(version))
+        save_by(saving, "bundles", bundles_at(version))
       } else {
         is_approved = not is_approved
-        save_by(saving, "shades", if is_approved { shades_csv } else { "{no_approvals}a,c\n" })
+        save_by(saving, "shades", if is_approved { tee_shades } else { "{shades_header}a,c\n" })
       }
 
       wait(3s)
@@ -463,33 +451,9 @@ test "however either file is saved, a change that keeps its size is in use withi
 
 // ## The records in example/
 
-const example_csv = """
-  bundle,style,size,panel,side,first_layer,last_layer,shade,pieces,spare
-  1001,RUN-TEE,M,body,,1,20,NAVY-A,20,no
-  1002,RUN-TEE,M,sleeve,left,1,20,NAVY-B,20,no
-  1003,RUN-TEE,M,sleeve,right,1,20,NAVY-B,20,no
-  1004,RUN-TEE,M,collar,,1,20,NAVY-A,20,no
-  1014,RUN-TEE,M,collar,,1,20,NAVY-C,20,no
-  1101,RUN-TEE,L,body,,1,20,NAVY-A,20,no
-  1102,RUN-TEE,L,sleeve,left,1,20,NAVY-C,20,no
-  1103,RUN-TEE,L,sleeve,right,1,20,NAVY-C,20,no
-  1104,RUN-TEE,L,collar,,1,20,NAVY-A,20,no
-  8101,RUN-TEE,L,sleeve,left,,,NAVY-B,22,yes
-  8102,RUN-TEE,L,sleeve,right,,,NAVY-B,20,yes
-  9001,RUN-TEE,M,collar,,,,NAVY-B,25,yes
-  9002,RUN-TEE,M,collar,,,,NAVY-A,4,yes
-  9003,RUN-TEE,M,sleeve,left,,,NAVY-A,3,yes
-
-  """
-
-const example_shades = "shade,approved_with\nNAVY-A,NAVY-B\nNAVY-B,NAVY-C\n"
-const collar_row = "1004,RUN-TEE,M,collar,,1,20,NAVY-A,20,no\n"
-
-fn with_example(scene: fn()) { with_server(example_csv, example_shades, scene) }
-
 test "a bundle that's deleted in a save with no final line break is stopped, and no other is" {
   with_example(() => {
-    change("bundles", example_csv.replace(collar_row, "").trim_end())
+    change("bundles", example_bundles.replace(collar_row, "").trim_end())
     expect ask("CHECK #a 1001 1002 1003 1004") == "STOP #a bundle=1004 reason=unknown spares=none\n"
     expect ask("CHECK #b 1001 1002 1003 9001") == "GO #b garments=20\n"
     expect ask("SPOILED #c x2 1002 1001 1003 9001") == "SPARES #c bundle=1002 spares=9003\n"
@@ -497,7 +461,7 @@ test "a bundle that's deleted in a save with no final line break is stopped, and
 }
 
 test "a bundle that's garbled in a save with no final line break is stopped until it's mended" {
-  garbled = example_csv.replace(collar_row, "1004,RUN-TEE,M,collar,,1,20,NAVY-C,2O,no\n")
+  garbled = example_bundles.replace(collar_row, "1004,RUN-TEE,M,collar,,1,20,NAVY-C,2O,no\n")
   with_example(() => {
     change("bundles", garbled.trim_end())
     expect ask("CHECK #d 1001 1002 1003 1004") == "STOP #d bundle=1004 reason=unknown spares=none\n"
@@ -510,11 +474,11 @@ test "a bundle that's garbled in a save with no final line break is stopped unti
 
 test "a copy that's cut off stops just the bundles past the cut, until it's whole again" {
   with_example(() => {
-    change("bundles", "{example_csv.cut_text("9002").0}9002,RUN")
+    change("bundles", "{example_bundles.cut_text("9002").0}9002,RUN")
     expect ask("CHECK #e 1001 1002 1003 1004") == "GO #e garments=20\n"
     expect ask("SPOILED #f x2 1002 1001 1003 1004") == "SPARES #f bundle=1002 spares=none\n"
 
-    change("bundles", example_csv)
+    change("bundles", example_bundles)
     expect ask("SPOILED #f x2 1002 1001 1003 1004") == "SPARES #f bundle=1002 spares=9003\n"
   })
 }
@@ -528,10 +492,10 @@ test "the bundles stay if bundles.csv is missing or has no bytes" {
 }
 
 test "a row that's cleared in a spreadsheet counts as deleted, and the file isn't broken" {
-  cleared =
-    example_csv.replace(collar_row, ",,,,,,,,,\n") + "1024,RUN-TEE,M,collar,,1,20,NAVY-A,20,no\n"
+  cleared = example_bundles.replace(collar_row, ",,,,,,,,,\n")
+    + "1024,RUN-TEE,M,collar,,1,20,NAVY-A,20,no\n"
   is_there_at_start = each(false, true)
-  with_server(if is_there_at_start { cleared } else { example_csv }, example_shades, () => {
+  with_server(if is_there_at_start { cleared } else { example_bundles }, example_shades, () => {
     if not is_there_at_start { change("bundles", cleared) }
     expect ask("CHECK #h 1001 1002 1003 1024") == "GO #h garments=20\n"
     expect ask("CHECK #i 1001 1002 1003 1004") == "STOP #i bundle=1004 reason=unknown spares=none\n"
@@ -539,15 +503,16 @@ test "a row that's cleared in a spreadsheet counts as deleted, and the file isn'
 }
 
 test "cleared rows in shades.csv are skipped, even above the header and while a file is broken" {
-  with_server(example_csv, ", ,\"\"\n{example_shades},\n", () => {
+  with_example(", ,\"\"\n{example_shades},\n", () => {
     expect ask("CHECK #j 1001 1002 1003 1004") == "GO #j garments=20\n"
-    change("bundles", "{example_csv}oops\n")
+    change("bundles", "{example_bundles}oops\n")
     expect ask("CHECK #j 1001 1002 1003 1004") == "GO #j garments=20\n"
   })
 }
 
 test "a row that's only partly cleared is a mistake, and its line number counts the cleared ones" {
-  edited = example_csv.replace("1001,", ",,,,,,,,,\n1001,").replace(collar_row, "1004,,,,,,,,,\n")
+  edited =
+    example_bundles.replace("1001,", ",,,,,,,,,\n1001,").replace(collar_row, "1004,,,,,,,,,\n")
   before_start(edited, example_shades, () => {
     result = run_server()
     expect result.exit_code == 2
@@ -592,7 +557,7 @@ const polo_rows = """
   """
 
 fn with_polos(scene: fn()) {
-  with_server("{example_csv}{polo_rows}", "{example_shades}RED-A,RED-B\nRED-A,RED-C\n", scene)
+  with_server("{example_bundles}{polo_rows}", "{example_shades}RED-A,RED-B\nRED-A,RED-C\n", scene)
 }
 
 test "both sleeves are swapped at once, for a pair that agrees and holds enough" {
@@ -660,7 +625,7 @@ test "a spare that a broken file withdraws is in no plan" {
   with_polos(() => {
     change(
       "bundles",
-      example_csv + polo_rows.replace("8001,POLO,M,sleeve,right,,,RED-B,20,yes", "8001,oops"),
+      example_bundles + polo_rows.replace("8001,POLO,M,sleeve,right,,,RED-B,20,yes", "8001,oops"),
     )
     expect ask("REPLACE #t 2001 2002 2003 2004 2005") == "SWAP #t swaps=none\n"
     expect ask("REPLACE #u 2001 2002 2003 2004")
@@ -687,25 +652,21 @@ test "stations that ask for plans at once each get their own, and nothing is res
 
 // ## Holds
 
-const holds_header = "shade,approved_with,hold\n"
-
 test "the server doesn't start on a row that's neither a hold nor an approval" {
   row = each("NAVY-A,NAVY-B,yes", "NAVY-C,,no", "NAVY-C,,", "NAVY-C,,soon", ",,yes")
-  before_start(example_csv, "{holds_header}{row}\n", () => {
+  before_start(example_bundles, "{holds_header}{row}\n", () => {
     result = run_server()
     expect result.exit_code == 2
     expect result.stderr.contains("shades.csv: line 2: ")
   })
 }
 
-const navy_c_hold = "navy-c ,,Yes\n"
-const held_shades = "{holds_header}NAVY-A,NAVY-B,\n{navy_c_hold}NAVY-B,NAVY-C,no\nGREY-Z,,yes\n"
-const unheld_shades = held_shades.replace(navy_c_hold, "")
-
-fn with_hold(scene: fn()) { with_server(example_csv, held_shades, scene) }
+// No bundle is of this shade. Its hold stays in the file while the one on NAVY-C comes and goes.
+const grey_hold = "GREY-Z,,yes\n"
+const held_shades = "{holds_header}NAVY-A,NAVY-B,\nnavy-c ,,Yes\nNAVY-B,NAVY-C,no\n{grey_hold}"
 
 test "a collar on hold is stopped though it's approved with the sleeves, and other shades go on" {
-  with_hold(() => {
+  with_example(held_shades, () => {
     expect ask("CHECK #a 1002 1003 1014") == "STOP #a bundle=1014 reason=on_hold spares=9001\n"
     expect ask("CHECK #b 1002 1003 9001") == "GO #b garments=20\n"
     expect ask("SPOILED #c x2 1002 1003 1014") == "STOP #c bundle=1014 reason=on_hold spares=9001\n"
@@ -714,21 +675,21 @@ test "a collar on hold is stopped though it's approved with the sleeves, and oth
 }
 
 test "a scan that's all in one shade on hold is stopped at its highest number" {
-  with_hold(() => {
+  with_example(held_shades, () => {
     expect ask("CHECK #d 1103 1102") == "STOP #d bundle=1103 reason=on_hold spares=none\n"
   })
 }
 
 test "a hold is reported before a clash, and after an unknown number" {
-  with_hold(() => {
+  with_example(held_shades, () => {
     expect ask("CHECK #e 1001 1002 1003 1014") == "STOP #e bundle=1014 reason=on_hold spares=9001\n"
     expect ask("CHECK #f 1014 7") == "STOP #f bundle=7 reason=unknown spares=none\n"
   })
 }
 
 test "a hold is lifted and put back within seconds, and the shade's approvals are as they were" {
-  with_hold(() => {
-    change("shades", unheld_shades)
+  with_example(held_shades, () => {
+    change("shades", navy_shades + grey_hold)
     expect ask("CHECK #k 1002 1003 1014") == "GO #k garments=20\n"
     expect ask("CHECK #l 1001 1002 1003 1014")
       == "STOP #l bundle=1014 reason=shade with=1001 spares=9001\n"
@@ -747,7 +708,7 @@ test "the hold in README.md works as it shows" {
 }
 
 test "a bundle on hold is swapped out, unless it's sewn in" {
-  with_hold(() => {
+  with_example(held_shades, () => {
     expect ask("REPLACE #g 1002 1003 1014") == "SWAP #g swaps=1014:9001 garments=20\n"
     expect ask("REPLACE #h 1002 1003 *1014") == "SWAP #h swaps=none\n"
     expect ask("REPLACE #i *1101 1102 1103 1104")
@@ -758,10 +719,12 @@ test "a bundle on hold is swapped out, unless it's sewn in" {
 const collar_on_hold = "STOP #a bundle=1014 reason=on_hold spares=9001\n"
 
 test "a new hold counts while either file is broken, and stays until both are mended" {
-  (bundles, shades_ending) = each(("{example_csv}oops\n", ""), ("", ""), (example_csv, "oops\n"))
-  with_server(example_csv, unheld_shades, () => {
+  (bundles, shades_ending) =
+    each(("{example_bundles}oops\n", ""), ("", ""), (example_bundles, "oops\n"))
+  lifted = navy_shades + grey_hold
+  with_example(lifted, () => {
     change("bundles", bundles)
-    change("shades", unheld_shades + shades_ending)
+    change("shades", lifted + shades_ending)
     wait(100s)
     expect ask("CHECK #a 1002 1003 1014") == "GO #a garments=20\n"
 
@@ -770,11 +733,11 @@ test "a new hold counts while either file is broken, and stays until both are me
     expect ask("REPLACE #b 1002 1003 1014") == "SWAP #b swaps=1014:9001 garments=20\n"
     expect ask("CHECK #c 1001 1002 1003 1004") == "GO #c garments=20\n"
 
-    change("shades", unheld_shades + shades_ending)
+    change("shades", lifted + shades_ending)
     expect ask("CHECK #a 1002 1003 1014") == collar_on_hold
 
-    change("bundles", example_csv)
-    change("shades", unheld_shades)
+    change("bundles", example_bundles)
+    change("shades", lifted)
     expect ask("CHECK #a 1002 1003 1014") == "GO #a garments=20\n"
   })
 }
@@ -785,12 +748,12 @@ test "however shades.csv is broken, no hold is lifted" {
     held_shades.replace("navy-c", "\"navy-c"),
     held_shades.replace(",hold", ""),
     held_shades.cut_text(",Yes").0,
-    "{unheld_shades}oops\n",
-    unheld_shades.trim_end(),
+    "{navy_shades}{grey_hold}oops\n",
+    "{navy_shades}{grey_hold.trim_end()}",
     "",
     none,
   )
-  with_hold(() => {
+  with_example(held_shades, () => {
     change("shades", broken?.bytes)
     expect ask("CHECK #d 1103 1102") == "STOP #d bundle=1103 reason=on_hold spares=none\n"
     expect ask("CHECK #e 1002 1003") == "GO #e garments=20\n"
@@ -798,18 +761,18 @@ test "however shades.csv is broken, no hold is lifted" {
 }
 
 test "a hold that's deleted while bundles.csv is broken is lifted once that's mended" {
-  with_hold(() => {
-    change("bundles", "{example_csv}oops\n")
-    change("shades", unheld_shades)
+  with_example(held_shades, () => {
+    change("bundles", "{example_bundles}oops\n")
+    change("shades", navy_shades + grey_hold)
     expect ask("CHECK #a 1002 1003 1014") == collar_on_hold
 
-    change("bundles", example_csv)
+    change("bundles", example_bundles)
     expect ask("CHECK #a 1002 1003 1014") == "GO #a garments=20\n"
   })
 }
 
 test "stations that ask as a hold comes in each get their own answer, from before it or after" {
-  with_server(example_csv, unheld_shades, () => {
+  with_example(navy_shades + grey_hold, () => {
     simulate(only: [], () => {
       _ = tasks.map_index(4, i => {
         if i == 0 { reload_config([(path_of("shades"), held_shades)]) }
@@ -824,8 +787,8 @@ test "stations that ask as a hold comes in each get their own answer, from befor
 }
 
 test "a hold that's typed at the end counts, even if it's saved with no line break" {
-  with_server(example_csv, unheld_shades, () => {
-    change("shades", "{unheld_shades}NAVY-C,,yes")
+  with_example(navy_shades + grey_hold, () => {
+    change("shades", "{navy_shades}{grey_hold}NAVY-C,,yes")
     expect ask("CHECK #a 1002 1003 1014") == collar_on_hold
     expect ask("CHECK #b 1001 1002 1003 1004") == "GO #b garments=20\n"
   })
@@ -833,18 +796,12 @@ test "a hold that's typed at the end counts, even if it's saved with no line bre
 
 // ## Cells of several lines
 
-const navy_shades = "{holds_header}NAVY-A,NAVY-B,\nNAVY-B,NAVY-C,\n"
 const navy_c_held = "{navy_shades}NAVY-C,,yes\n"
-const check_sleeves = "CHECK #a 1102 1103"  // Both are NAVY-C.
-const sleeves_held = "STOP #a bundle=1103 reason=on_hold spares=none\n"
-const sleeves_free = "GO #a garments=20\n"
 
-fn with_navy(scene: fn()) { with_server(example_csv, navy_shades, scene) }
-
-const noted_shades = "shade,approved_with,hold,note\nNAVY-A,NAVY-B,,\n"
+const noted_shades = "{holds_header.trim()},note\nNAVY-A,NAVY-B,,\n"
 
 test "a line in the last row's note isn't an approval, even with no final line break" {
-  with_navy(() => {
+  with_example(navy_shades, () => {
     change("shades", "{noted_shades}GREY-A,GREY-B,,\"replaces:\nNAVY-B,NAVY-C,,old\nLan\"")
     expect ask("CHECK #c 1002 1003 1014")
       == "STOP #c bundle=1014 reason=shade with=1002 spares=9001\n"
@@ -853,14 +810,14 @@ test "a line in the last row's note isn't an approval, even with no final line b
 
 test "a line in the last row's note isn't a hold, even with no final line break" {
   note = "retest passed, so removed:\nNAVY-C,,yes,failed wash\nLan"
-  with_navy(() => {
+  with_example(navy_shades, () => {
     change("shades", "{noted_shades}NAVY-B,NAVY-C,,\"{note}\"")
     expect ask(check_sleeves) == sleeves_free
   })
 }
 
 test "a bundle with a CRLF in a name stays while a file is broken" {
-  bundles = example_csv.replace("1004,RUN-TEE,M,collar", "1004,RUN-TEE,M,\"collar\r\nrib\"")
+  bundles = example_bundles.replace("1004,RUN-TEE,M,collar", "1004,RUN-TEE,M,\"collar\r\nrib\"")
   with_server(bundles, navy_shades, () => {
     change("shades", "{navy_shades}oops\n")
     expect ask("CHECK #b 1001 1002 1003 1004") == "GO #b garments=20\n"
@@ -869,7 +826,7 @@ test "a bundle with a CRLF in a name stays while a file is broken" {
 
 test "a hold on a name with a CRLF in it counts while a file is broken" {
   name = "\"NAVY-C\r\nlot 7\""
-  with_server(example_csv.replace("NAVY-C", name), navy_shades, () => {
+  with_server(example_bundles.replace("NAVY-C", name), navy_shades, () => {
     change("bundles", none)
     change("shades", "{navy_shades}{name},,yes\n")
     expect ask(check_sleeves) == sleeves_held
@@ -881,11 +838,11 @@ test "a line in a note isn't a row while the note is still being written, in eit
     ("shades", "{noted_shades}NAVY-B,NAVY-C,,\"was:\n", "NAVY-C,,yes,failed wash\n"),
     (
       "bundles",
-      example_csv.replace("\n", ",\n") + "7,tee,m,back,,1,20,a,20,,\"was:\n",
+      example_bundles.replace("\n", ",\n") + "7,tee,m,back,,1,20,a,20,,\"was:\n",
       "1103,RUN-TEE,L,sleeve,right,1,20,NAVY-A,20,no,\n",
     ),
   )
-  with_navy(() => {
+  with_example(navy_shades, () => {
     wait(3s)
     parts = [opening] + List.filled_by(20, _ => "{line}") + ["Lan\"\n"]
     _ = tasks.all(
@@ -906,7 +863,7 @@ test "a hold with a slip in it is logged, and stops just its shade until it's de
     (navy_shades, "NAVY-C,,yes,bled on a 2\" swatch"),
     (example_shades, "NAVY-C,,yes"),
   )
-  with_server(example_csv, shades, () => {
+  with_example(shades, () => {
     since = checkpoint()
     change("shades", "{shades}{row}\n")
     expect ask(check_sleeves) == sleeves_held
@@ -923,7 +880,7 @@ test "a hold with a slip in it is logged, and stops just its shade until it's de
 
 test "any other slip is logged, and holds nothing" {
   row = each("NAVY-C,,", "NAVY-C,,no", "NAVY-C,NAVY-B,n", "NAVY-C,NAVY-B,,ok, by Lan")
-  with_navy(() => {
+  with_example(navy_shades, () => {
     since = checkpoint()
     change("shades", "{navy_shades}{row}\n")
     expect since.was_logged("line 4")
@@ -934,7 +891,7 @@ test "any other slip is logged, and holds nothing" {
 // ## One name, typed two ways
 
 test "an approval or a hold finds its shade with the tone on either vowel, but not another tone" {
-  with_server(example_csv.replace("NAVY-C", "HỎA-1"), navy_shades, () => {
+  with_server(example_bundles.replace("NAVY-C", "HỎA-1"), navy_shades, () => {
     approved = "{navy_shades}NAVY-B,hoả-1,\n"
     change("shades", approved)
     expect ask("CHECK #c 1002 1003 1014") == "GO #c garments=20\n"
@@ -949,7 +906,7 @@ test "an approval or a hold finds its shade with the tone on either vowel, but n
 
 test "a hold stops its shade however a keyboard typed the name" {
   (held, cut) = each(("THUỶ", "THỦY"), ("KHỎE", "KHOẺ"), ("NAVY\u{a0}C", "NAVY C"))
-  with_server(example_csv.replace("NAVY-C", cut), navy_shades, () => {
+  with_server(example_bundles.replace("NAVY-C", cut), navy_shades, () => {
     change("shades", "{navy_shades}{held},,yes\n")
     expect ask(check_sleeves) == sleeves_held
   })
@@ -960,7 +917,7 @@ test "a hold stops its shade however a keyboard typed the name" {
 const navy_c_missed = "shades.csv: line 4: the hold on \"NAVY C\" matches no bundle"
 
 test "a hold that matches no bundle is logged at a reload, until it's corrected" {
-  with_navy(() => {
+  with_example(navy_shades, () => {
     wait(3s)
     since = checkpoint()
     change("shades", "{navy_shades}NAVY C,,yes\n")
@@ -985,7 +942,7 @@ test "a start logs the first 20 holds that match no bundle, counts the rest, and
     expected.push("shades.csv: holds that match no bundle: {count - 20} more")
   }
 
-  before_start(example_csv, "{navy_shades}{rows}", () => {
+  before_start(example_bundles, "{navy_shades}{rows}", () => {
     server = start_server()
     expect becomes_true(3s, () => server.stdout().contains("listening"))
     expect server.stderr() == "{expected.join("\n")}\n"
@@ -1001,7 +958,7 @@ fn parts_of(name: Str, filler_count: Size) -> List<Text> {
   (whole, filler) = if name == "shades" {
     (navy_c_held, ",GREY-X,")
   } else {
-    (example_csv, ",tee,m,back,,1,20,a,20,")
+    (example_bundles, ",tee,m,back,,1,20,a,20,")
   }
 
   (header, rest) = whole.cut('\n')
@@ -1013,7 +970,7 @@ test "a server that's started during a save answers only from the finished file"
     ("shades", check_sleeves, sleeves_held),
     ("bundles", "CHECK #b 1001 1002 1003 1004", "GO #b garments=20\n"),
   )
-  before_start(example_csv, navy_c_held, () => {
+  before_start(example_bundles, navy_c_held, () => {
     _ = tasks.all(
       () => write_slowly(name, parts_of(name, 50), 100ms),
       () => {
@@ -1042,7 +999,7 @@ test "whenever it's started, and however slowly each file is saved, a held shade
   start_time: StartTime,
   is_by_line: Bool,
 ) {
-  before_start(example_csv, navy_c_held, () => {
+  before_start(example_bundles, navy_c_held, () => {
     _ = tasks.map_index(3, at => {
       if ["shades", "bundles"].get(at) is some(name) {
         pause = pauses[at] else return
@@ -1060,7 +1017,7 @@ test "whenever it's started, and however slowly each file is saved, a held shade
 }
 
 test "a SIGHUP during the start doesn't vouch for a save that begins after it" {
-  before_start(example_csv, navy_c_held, () => {
+  before_start(example_bundles, navy_c_held, () => {
     server = start_server()
     wait(200ms)
     server.signal(:hup)
@@ -1076,7 +1033,7 @@ test "a SIGHUP during the start doesn't vouch for a save that begins after it" {
 
 test "a start gives up on a file that's still being written after 30 seconds, and says which" {
   name = each("shades", "bundles")
-  before_start(example_csv, navy_c_held, () => {
+  before_start(example_bundles, navy_c_held, () => {
     _ = tasks.all(
       () => write_slowly(name, parts_of(name, 70), 500ms),
       () => {
@@ -1094,7 +1051,7 @@ test "a start gives up on a file that's still being written after 30 seconds, an
 }
 
 test "a signal stops a server that's waiting to start" {
-  before_start(example_csv, navy_c_held, () => {
+  before_start(example_bundles, navy_c_held, () => {
     _ = tasks.all(
       () => write_slowly("shades", parts_of("shades", 10), 500ms),
       () => {
@@ -1110,11 +1067,11 @@ test "a signal stops a server that's waiting to start" {
 
 test "files that are renamed into place, at any pace, don't keep the server from starting" {
   pause = each(50ms, 300ms, 1s)
-  before_start(example_csv, navy_c_held, () => {
+  before_start(example_bundles, navy_c_held, () => {
     server = start_server()
     until = checkpoint().at + 2_000
     while checkpoint().at < until {
-      replace_file("bundles", example_csv)
+      replace_file("bundles", example_bundles)
       replace_file("shades", navy_c_held)
       wait(pause)
     }
