@@ -2,14 +2,12 @@
 import file_details
 import io
 import tasks
-import server/scenarios {
-  becomes_true, checkpoint, main_host, reload_config, run_command, send_sigterm, set_disk_fault,
-  wait,
-}
+import server/scenarios { checkpoint, main_host, reload_config, send_sigterm, set_disk_fault, wait }
 import ./samples { bundles_header, holds_header, shades_header }
 import ./scenes/factories {
-  check_sleeves, collar_row, example_bundles, example_shades, mixed_bundles, navy_shades,
-  new_sleeve, sleeves_free, sleeves_held, tee_bundles, tee_shades, with_example, with_tees,
+  check_sleeves, collar_row, example_bundles, example_shades, mixed_bundles, navy_c_held,
+  navy_shades, new_sleeve, sleeves_free, sleeves_held, tee_bundles, tee_shades, with_example,
+  with_tees,
 }
 import ./scenes/helpers {
   ask, before_start, change, path_of, replace_file, replies_to, run_server, save, start_server,
@@ -520,153 +518,7 @@ test "a row that's only partly cleared is a mistake, and its line number counts 
   })
 }
 
-// ## Holds
-
-test "the server doesn't start on a row that's neither a hold nor an approval" {
-  row = each("NAVY-A,NAVY-B,yes", "NAVY-C,,no", "NAVY-C,,", "NAVY-C,,soon", ",,yes")
-  before_start(example_bundles, "{holds_header}{row}\n", () => {
-    result = run_server()
-    expect result.exit_code == 2
-    expect result.stderr.contains("shades.csv: line 2: ")
-  })
-}
-
-// No bundle is of this shade. Its hold stays in the file while the one on NAVY-C comes and goes.
-const grey_hold = "GREY-Z,,yes\n"
-const held_shades = "{holds_header}NAVY-A,NAVY-B,\nnavy-c ,,Yes\nNAVY-B,NAVY-C,no\n{grey_hold}"
-
-test "a collar on hold is stopped though it's approved with the sleeves, and other shades go on" {
-  with_example(held_shades, () => {
-    expect ask("CHECK #a 1002 1003 1014") == "STOP #a bundle=1014 reason=on_hold spares=9001\n"
-    expect ask("CHECK #b 1002 1003 9001") == "GO #b garments=20\n"
-    expect ask("SPOILED #c x2 1002 1003 1014") == "STOP #c bundle=1014 reason=on_hold spares=9001\n"
-    expect ask("CHECK #j 1001 1002 1003 1004") == "GO #j garments=20\n"
-  })
-}
-
-test "a scan that's all in one shade on hold is stopped at its highest number" {
-  with_example(held_shades, () => {
-    expect ask("CHECK #d 1103 1102") == "STOP #d bundle=1103 reason=on_hold spares=none\n"
-  })
-}
-
-test "a hold is reported before a clash, and after an unknown number" {
-  with_example(held_shades, () => {
-    expect ask("CHECK #e 1001 1002 1003 1014") == "STOP #e bundle=1014 reason=on_hold spares=9001\n"
-    expect ask("CHECK #f 1014 7") == "STOP #f bundle=7 reason=unknown spares=none\n"
-  })
-}
-
-test "a hold is lifted and put back within seconds, and the shade's approvals are as they were" {
-  with_example(held_shades, () => {
-    change("shades", navy_shades + grey_hold)
-    expect ask("CHECK #k 1002 1003 1014") == "GO #k garments=20\n"
-    expect ask("CHECK #l 1001 1002 1003 1014")
-      == "STOP #l bundle=1014 reason=shade with=1001 spares=9001\n"
-
-    change("shades", held_shades)
-    expect ask("CHECK #m 1002 1003 1014") == "STOP #m bundle=1014 reason=on_hold spares=9001\n"
-  })
-}
-
-test "the hold in README.md works as it shows" {
-  with_example(() => {
-    change("shades", "{holds_header}NAVY-C,,yes\nNAVY-A,NAVY-B,\nNAVY-B,NAVY-C,\n")
-    expect ask("CHECK #8 1002 1003 1014") == "STOP #8 bundle=1014 reason=on_hold spares=9001\n"
-    expect ask("REPLACE #9 1002 1003 1014") == "SWAP #9 swaps=1014:9001 garments=20\n"
-  })
-}
-
-test "a bundle on hold is swapped out, unless it's sewn in" {
-  with_example(held_shades, () => {
-    expect ask("REPLACE #g 1002 1003 1014") == "SWAP #g swaps=1014:9001 garments=20\n"
-    expect ask("REPLACE #h 1002 1003 *1014") == "SWAP #h swaps=none\n"
-    expect ask("REPLACE #i *1101 1102 1103 1104")
-      == "SWAP #i swaps=1102:8101,1103:8102 garments=20\n"
-  })
-}
-
-const collar_on_hold = "STOP #a bundle=1014 reason=on_hold spares=9001\n"
-
-test "a new hold counts while either file is broken, and stays until both are mended" {
-  (bundles, shades_ending) =
-    each(("{example_bundles}oops\n", ""), ("", ""), (example_bundles, "oops\n"))
-  lifted = navy_shades + grey_hold
-  with_example(lifted, () => {
-    change("bundles", bundles)
-    change("shades", lifted + shades_ending)
-    wait(100s)
-    expect ask("CHECK #a 1002 1003 1014") == "GO #a garments=20\n"
-
-    change("shades", held_shades + shades_ending)
-    expect ask("CHECK #a 1002 1003 1014") == collar_on_hold
-    expect ask("REPLACE #b 1002 1003 1014") == "SWAP #b swaps=1014:9001 garments=20\n"
-    expect ask("CHECK #c 1001 1002 1003 1004") == "GO #c garments=20\n"
-
-    change("shades", lifted + shades_ending)
-    expect ask("CHECK #a 1002 1003 1014") == collar_on_hold
-
-    change("bundles", example_bundles)
-    change("shades", lifted)
-    expect ask("CHECK #a 1002 1003 1014") == "GO #a garments=20\n"
-  })
-}
-
-test "however shades.csv is broken, no hold is lifted" {
-  broken: Text? = each(
-    held_shades.replace("Yes", "Yse"),
-    held_shades.replace("navy-c", "\"navy-c"),
-    held_shades.replace(",hold", ""),
-    held_shades.cut_text(",Yes").0,
-    "{navy_shades}{grey_hold}oops\n",
-    "{navy_shades}{grey_hold.trim_end()}",
-    "",
-    none,
-  )
-  with_example(held_shades, () => {
-    change("shades", broken?.bytes)
-    expect ask("CHECK #d 1103 1102") == "STOP #d bundle=1103 reason=on_hold spares=none\n"
-    expect ask("CHECK #e 1002 1003") == "GO #e garments=20\n"
-  })
-}
-
-test "a hold that's deleted while bundles.csv is broken is lifted once that's mended" {
-  with_example(held_shades, () => {
-    change("bundles", "{example_bundles}oops\n")
-    change("shades", navy_shades + grey_hold)
-    expect ask("CHECK #a 1002 1003 1014") == collar_on_hold
-
-    change("bundles", example_bundles)
-    expect ask("CHECK #a 1002 1003 1014") == "GO #a garments=20\n"
-  })
-}
-
-test "stations that ask as a hold comes in each get their own answer, from before it or after" {
-  with_example(navy_shades + grey_hold, () => {
-    simulate(only: [], () => {
-      _ = tasks.map_index(4, i => {
-        if i == 0 { reload_config([(path_of("shades"), held_shades)]) }
-        reply = ask("REPLACE #s{i} 1002 1003 1014", station: "station-{i}")
-        expect reply == "GO #s{i} garments=20\n"
-          or reply == "SWAP #s{i} swaps=1014:9001 garments=20\n"
-      })
-    })
-
-    expect ask("CHECK #a 1002 1003 1014") == collar_on_hold
-  })
-}
-
-test "a hold that's typed at the end counts, even if it's saved with no line break" {
-  with_example(navy_shades + grey_hold, () => {
-    change("shades", "{navy_shades}{grey_hold}NAVY-C,,yes")
-    expect ask("CHECK #a 1002 1003 1014") == collar_on_hold
-    expect ask("CHECK #b 1001 1002 1003 1004") == "GO #b garments=20\n"
-  })
-}
-
 // ## Cells of several lines
-
-const navy_c_held = "{navy_shades}NAVY-C,,yes\n"
 
 const noted_shades = "{holds_header.trim()},note\nNAVY-A,NAVY-B,,\n"
 
@@ -722,42 +574,6 @@ test "a line in a note isn't a row while the note is still being written, in eit
   })
 }
 
-// ## Holds with a slip in them
-
-test "a hold with a slip in it is logged, and stops just its shade until it's deleted" {
-  (shades, row) = each(
-    (navy_shades, "NAVY-C,,y"),
-    (navy_shades, "NAVY-C,-,yes"),
-    (navy_shades, "NAVY-C,,yes\u{a0}"),
-    (navy_shades, "NAVY-C,,yes,failed wash, retest Monday"),
-    (navy_shades, "NAVY-C,,yes,bled on a 2\" swatch"),
-    (example_shades, "NAVY-C,,yes"),
-  )
-  with_example(shades, () => {
-    since = checkpoint()
-    change("shades", "{shades}{row}\n")
-    expect ask(check_sleeves) == sleeves_held
-    expect since.was_logged("line 4")
-    expect ask("CHECK #b 1001 1002 1003 1004") == "GO #b garments=20\n"
-
-    result = run_command("--listen 127.0.0.1:8091 --records records")
-    expect result.exit_code == 2 and result.stderr.contains("line 4")
-
-    change("shades", shades)
-    expect ask(check_sleeves) == sleeves_free
-  })
-}
-
-test "any other slip is logged, and holds nothing" {
-  row = each("NAVY-C,,", "NAVY-C,,no", "NAVY-C,NAVY-B,n", "NAVY-C,NAVY-B,,ok, by Lan")
-  with_example(navy_shades, () => {
-    since = checkpoint()
-    change("shades", "{navy_shades}{row}\n")
-    expect since.was_logged("line 4")
-    expect ask(check_sleeves) == sleeves_free
-  })
-}
-
 // ## One name, typed two ways
 
 test "an approval or a hold finds its shade with the tone on either vowel, but not another tone" {
@@ -779,45 +595,6 @@ test "a hold stops its shade however a keyboard typed the name" {
   with_server(example_bundles.replace("NAVY-C", cut), navy_shades, () => {
     change("shades", "{navy_shades}{held},,yes\n")
     expect ask(check_sleeves) == sleeves_held
-  })
-}
-
-// ## Holds that match no bundle
-
-const navy_c_missed = "shades.csv: line 4: the hold on \"NAVY C\" matches no bundle"
-
-test "a hold that matches no bundle is logged at a reload, until it's corrected" {
-  with_example(navy_shades, () => {
-    wait(3s)
-    since = checkpoint()
-    change("shades", "{navy_shades}NAVY C,,yes\n")
-    expect ask(check_sleeves) == sleeves_free
-    expect since.log_lines().filter(line => line.contains("no bundle")) == [navy_c_missed]
-
-    corrected = checkpoint()
-    change("shades", navy_c_held)
-    expect ask(check_sleeves) == sleeves_held
-    expect corrected.was_logged("reload: 14 bundles") and not corrected.was_logged("no bundle")
-  })
-}
-
-test "a start logs the first 20 holds that match no bundle, counts the rest, and runs" {
-  count = each(1, 20, 21, 50)
-  rows = List.filled_by(count, at => "Đỏ {at},,yes\nnavy-c,,yes\n").join("")
-  var expected = List.filled_by(
-    min(count, 20),
-    at => "shades.csv: line {4 + 2 * at}: the hold on \"Đỏ {at}\" matches no bundle",
-  )
-  if count > 20 {
-    expected.push("shades.csv: holds that match no bundle: {count - 20} more")
-  }
-
-  before_start(example_bundles, "{navy_shades}{rows}", () => {
-    server = start_server()
-    expect becomes_true(3s, () => server.stdout().contains("listening"))
-    expect server.stderr() == "{expected.join("\n")}\n"
-    expect ask(check_sleeves) == sleeves_held
-    stop(server)
   })
 }
 

@@ -49,6 +49,7 @@ pub const example_shades = "{shades_header}NAVY-A,NAVY-B\nNAVY-B,NAVY-C\n"
 
 // The same approvals, with a column for holds.
 pub const navy_shades = "{holds_header}NAVY-A,NAVY-B,\nNAVY-B,NAVY-C,\n"
+pub const navy_c_held = "{navy_shades}NAVY-C,,yes\n"
 
 // Both of these sleeves are NAVY-C, so the reply shows whether that's on hold.
 pub const check_sleeves = "CHECK #a 1102 1103"
