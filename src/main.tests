@@ -1,6 +1,7 @@
-// These tests run the real main on a simulated network, disk and clock.
+// These tests run the real main on a simulated network, disk and clock. They're about datagrams and
+// the shutdown, and scenes/ has a file for each other subject.
 import server/scenarios { checkpoint, send_sigterm }
-import ./scenes/factories { with_tees }
+import ./scenes/factories { with_example, with_tees }
 import ./scenes/helpers { ask }
 
 with scenarios
@@ -10,6 +11,14 @@ test "a station gets a go-ahead, or the number that's wrong" {
     expect ask("CHECK #a 1 2 3\r\n") == "GO #a garments=19\n"
     expect ask("CHECK #b 1 2 77") == "STOP #b bundle=77 reason=unknown spares=none\n"
     expect ask("CHECK #c 1 01") == "STOP #c bundle=1 reason=scanned_twice spares=none\n"
+  })
+}
+
+test "gaps and leading zeros don't count, but a command has to be in capitals" {
+  with_example(() => {
+    expect ask(" CHECK\t#a  1001\t1004") == "GO #a garments=20\n"
+    expect ask("check #a 1001 1004") == ""
+    expect ask("SPOILED #b x02 001002 1001 1003") == "SPARES #b bundle=1002 spares=9003\n"
   })
 }
 

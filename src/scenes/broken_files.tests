@@ -2,8 +2,8 @@
 import server/scenarios { checkpoint, wait }
 import ../samples { bundles_header, shades_header }
 import ./factories {
-  collar_row, example_bundles, mixed_bundles, new_sleeve, tee_bundles, tee_shades, with_example,
-  with_tees,
+  collar_row, example_bundles, example_shades, mixed_bundles, new_sleeve, tee_bundles, tee_shades,
+  with_example, with_tees,
 }
 import ./helpers { ask, change, save, with_server }
 
@@ -89,6 +89,19 @@ test "a row that's cut short doesn't keep a withdrawn approval alive" {
   })
 }
 
+test "an approval that's put back stays withdrawn until both files are mended" {
+  with_example(() => {
+    change("bundles", "{example_bundles}oops\n")
+    change("shades", example_shades.replace("NAVY-A,NAVY-B\n", ""))
+    change("shades", example_shades)
+    expect ask("CHECK #d 1001 1002 1003")
+      == "STOP #d bundle=1001 reason=shade with=1002 spares=none\n"
+
+    change("bundles", example_bundles)
+    expect ask("CHECK #d 1001 1002 1003") == "GO #d garments=20\n"
+  })
+}
+
 // ## Bundles
 
 test "a bundle that's deleted, changed, garbled or disputed in a broken file gets no go-ahead" {
@@ -129,6 +142,18 @@ test "a bundle that's garbled in a save with no final line break is stopped unti
     change("bundles", garbled.replace("2O", "20"))
     expect ask("CHECK #d 1001 1002 1003 1004")
       == "STOP #d bundle=1004 reason=shade with=1001 spares=9001\n"
+  })
+}
+
+test "a bundle that's put back stays withdrawn until both files are mended" {
+  with_example(() => {
+    change("shades", "{example_shades}oops\n")
+    change("bundles", example_bundles.replace(collar_row, ""))
+    change("bundles", example_bundles)
+    expect ask("CHECK #c 1001 1004") == "STOP #c bundle=1004 reason=unknown spares=none\n"
+
+    change("shades", example_shades)
+    expect ask("CHECK #c 1001 1004") == "GO #c garments=20\n"
   })
 }
 

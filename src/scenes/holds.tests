@@ -185,6 +185,16 @@ test "a hold with a slip in it is logged, and stops just its shade until it's de
   })
 }
 
+test "a hold with a slip in it keeps its shade's spares out of every list and plan" {
+  with_example(() => {
+    expect ask("SPOILED #e x2 1004 1001") == "SPARES #e bundle=1004 spares=9002,9001\n"
+
+    change("shades", "{navy_shades}NAVY-B,,y\n")
+    expect ask("SPOILED #e x2 1004 1001") == "SPARES #e bundle=1004 spares=9002\n"
+    expect ask("REPLACE #f *1101 1102 1103 1104") == "SWAP #f swaps=none\n"
+  })
+}
+
 test "any other slip is logged, and holds nothing" {
   row = each("NAVY-C,,", "NAVY-C,,no", "NAVY-C,NAVY-B,n", "NAVY-C,NAVY-B,,ok, by Lan")
   with_example(navy_shades, () => {
@@ -211,6 +221,18 @@ test "a hold that matches no bundle is logged at a reload, until it's corrected"
     change("shades", navy_c_held)
     expect ask(check_sleeves) == sleeves_held
     expect corrected.was_logged("reload: 14 bundles") and not corrected.was_logged("no bundle")
+  })
+}
+
+test "a hold that matches no bundle isn't logged while a file is broken" {
+  with_example(() => {
+    since = checkpoint()
+    change("bundles", "{example_bundles}oops\n")
+    change("shades", navy_shades + grey_hold)
+    expect not since.was_logged("matches no bundle")
+
+    change("bundles", example_bundles)
+    expect since.was_logged("shades.csv: line 4: the hold on GREY-Z matches no bundle")
   })
 }
 

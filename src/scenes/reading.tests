@@ -99,6 +99,17 @@ test "a hold on a name with a CRLF in it counts while a file is broken" {
 
 // ## One name, typed two ways
 
+test "a left finds its right however their panel was typed, but not without its tone" {
+  (right, reply) = each(
+    ("KHÓA KÉO", "GO #g garments=20\n"),
+    ("KHOA KÉO", "STOP #g bundle=1103 reason=unpaired spares=none\n"),
+  )
+  bundles = example_bundles
+    .replace("1102,RUN-TEE,L,sleeve", "1102,RUN-TEE,L,khoá kéo")
+    .replace("1103,RUN-TEE,L,sleeve", "1103,RUN-TEE,L,{right}")
+  with_server(bundles, example_shades, () => { expect ask("CHECK #g 1102 1103") == reply })
+}
+
 test "an approval or a hold finds its shade with the tone on either vowel, but not another tone" {
   with_server(example_bundles.replace("NAVY-C", "HỎA-1"), navy_shades, () => {
     approved = "{navy_shades}NAVY-B,hoả-1,\n"

@@ -1,8 +1,9 @@
 // Starts that fail, and starts that have to wait for a file.
 import tasks
-import server/scenarios { checkpoint, set_disk_fault, wait }
+import server/scenarios { checkpoint, run_command, set_disk_fault, wait }
 import ./factories {
-  check_sleeves, example_bundles, navy_c_held, sleeves_held, tee_bundles, tee_shades,
+  check_sleeves, example_bundles, example_shades, navy_c_held, navy_shades, sleeves_held,
+  tee_bundles, tee_shades, with_example,
 }
 import ./helpers {
   ask, before_start, replace_file, replies_to, run_server, save, start_server, stop, write_slowly,
@@ -18,6 +19,28 @@ test "the server doesn't start on bad records" {
     expect result.exit_code == 2
     expect result.stderr.contains("bundles.csv: line 5: bundle 1 is listed twice")
   })
+}
+
+test "the server doesn't start without --records" {
+  before_start(example_bundles, example_shades, () => {
+    expect run_command("--listen 127.0.0.1:8090").exit_code == 2
+  })
+}
+
+test "the server doesn't start on a file that's missing or isn't UTF-8, and says which" {
+  (before, after) = example_bundles.cut_text("ody")
+  latin_1: List<u8>? = concat([before, [0xe2], "dy", after else ""])
+  (name, contents, problem) = each(("shades", none, ""), ("bundles", latin_1, "isn't UTF-8 text"))
+  before_start(example_bundles, example_shades, () => {
+    save(name, contents)
+    result = run_server()
+    expect result.exit_code == 2
+    expect result.stderr.contains("{name}.csv") and result.stderr.contains(problem)
+  })
+}
+
+test "the server doesn't start on a port that another is using" {
+  with_example(() => { expect run_server().exit_code == 1 })
 }
 
 // ## A start during a save
@@ -116,6 +139,17 @@ test "files that are renamed into place, at any pace, don't keep the server from
     }
 
     expect ask(check_sleeves) == sleeves_held and not server.stderr().contains("waiting")
+    stop(server)
+  })
+}
+
+test "a file that's renamed into place after the start has read it is still taken up" {
+  before_start(example_bundles, navy_shades, () => {
+    server = start_server()
+    wait(500ms)
+    replace_file("shades", navy_c_held)
+    wait(3s)
+    expect ask(check_sleeves) == sleeves_held
     stop(server)
   })
 }
