@@ -1,9 +1,8 @@
 // Examples of the rules, as a station sees them.
-import ./sheets
+import ./samples { holds_header, records_of }
 
 // Bundles 11 to 14 make a shirt. Each of the others differs from one of those in one way.
 const shirt = """
-  bundle,style,size,panel,side,first_layer,last_layer,shade,pieces,spare
   11,tee,m,front,,1,20,a,20,
   12,tee,m,back,,1,20,a,20,
   13,tee,m,sleeve,left,1,20,a,20,
@@ -23,11 +22,11 @@ const shirt = """
 
 // Shades a and c both go with b, but not with each other.
 // Shade h goes with a, but it's on hold.
-const approved = "shade,approved_with,hold\na,b,\nC,B,\na,h,\nh,,yes\n"
+const approved = "{holds_header}a,b,\nC,B,\na,h,\nh,,yes\n"
 
 // Asks with the shirt's records and these extra rows, and returns the reply without its tag.
 fn ask(command: Str, arguments: Str, rows: [Str] = []) -> Text {
-  records = sheets.parse("{shirt}\n{rows.join("\n")}\n", approved)
+  records = records_of("{shirt}\n{rows.join("\n")}", approved)
   reply = reply_to(records, "{command} #t {arguments}") else panic("a command gets a reply")
   reply.replace(" #t", "").trim()
 }

@@ -1,7 +1,6 @@
-import ./sheets
+import ./samples { records_of }
 
 const rows = """
-  bundle,style,size,panel,side,first_layer,last_layer,shade,pieces,spare
   1,tee,m,front,,1,20,a,20,no
   2,tee,m,sleeve,left,1,20,x,20,no
   3,tee,m,sleeve,right,1,20,x,20,no
@@ -10,12 +9,11 @@ const rows = """
   6,tee,m,sleeve,right,,,a,25,yes
   7,tee,m,sleeve,left,,,a,19,yes
   8,tee,m,front,,,,a,20,yes
-
   """
 
 fn accepts(swaps: [(Int, Int)], garments: Size = 20, sewn_in: Int = 1) -> Bool {
   plan = Plan { swaps: swaps.map(((pulled, spare)) => Swap { pulled, spare }), garments }
-  is_sound(sheets.parse(rows, "shade,approved_with\n"), MarkedScan([1, 2, 3], [sewn_in]), plan)
+  is_sound(records_of(rows), MarkedScan([1, 2, 3], [sewn_in]), plan)
 }
 
 test "the last check accepts a plan, and refuses one that breaks a rule" {

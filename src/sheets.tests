@@ -1,10 +1,8 @@
 import random
 import ./bundles { Number }
+import ./samples { bundles_header, holds_header, shades_header }
 
-const header = "bundle,style,size,panel,side,first_layer,last_layer,shade,pieces,spare\n"
-const no_shades = "shade,approved_with\n"
-
-fn problem_with(bundles_csv: Str, shades_csv: Str = no_shades) -> Text {
+fn problem_with(bundles_csv: Str, shades_csv: Str = shades_header) -> Text {
   _ = parse(bundles_csv, shades_csv) catch e { return "{e}" }
   "none"
 }
@@ -14,7 +12,7 @@ test "a spreadsheet's export is read, whatever its column order, case and extra 
     "\u{feff}Spare,Note,Bundle,Style,Size,Panel,Side,First_Layer,Last_Layer,Shade, Pieces\r\n"
       + ",\"cut 7, table 2\",0012,TEE,M,Tay Áo, L ,21,40,A1,19\r\n"
       + "YES,,13,TEE,M,back,,,,A2,0\r\n",
-    no_shades,
+    shades_header,
   )
   expect records.bundles.values() == [
     Bundle {
@@ -59,44 +57,45 @@ test "a bad row is refused, with its line and what's wrong" {
     ("2,tee,m,front,,1,20,a,999999999999999999,", "pieces is too large"),
     ("2,tee,m,front,,1,20,a,20,maybe", "spare must be yes, no or blank"),
   )
-  expect problem_with("{header}1,tee,m,back,,1,20,a,20,\n{row}\n")
+  expect problem_with("{bundles_header}1,tee,m,back,,1,20,a,20,\n{row}\n")
     == "bundles.csv: line 3: {problem}"
 }
 
 test "a missing column is refused, even if there are no rows" {
-  expect problem_with(header) == "none"
-  expect problem_with(header.replace("side,", ""))
+  expect problem_with(bundles_header) == "none"
+  expect problem_with(bundles_header.replace("side,", ""))
     == "bundles.csv: line 1: there's no column named side"
   expect problem_with("\n") == "bundles.csv: line 1: there's no column named bundle"
 }
 
 test "a row with too few cells or too many is refused" {
-  expect problem_with(header + each("1,tee,m,back,,1,2\n", "1,tee,m,back,,1,20,a,20,,\n"))
+  expect problem_with(bundles_header + each("1,tee,m,back,,1,2\n", "1,tee,m,back,,1,20,a,20,,\n"))
     == "bundles.csv: a row has a different number of cells than the header, on line 2"
 }
 
 test "an approval needs both of its shades" {
-  expect problem_with(header, "{no_shades}a,b\nc,\n")
+  expect problem_with(bundles_header, "{shades_header}a,b\nc,\n")
     == "shades.csv: line 3: approved_with is blank"
-  expect problem_with(header, "a,b\n") == "shades.csv: line 1: there's no column named shade"
+  expect problem_with(bundles_header, "a,b\n")
+    == "shades.csv: line 1: there's no column named shade"
 }
 
 test "a file that was cut off inside a row is refused, even if the row looks whole" {
-  expect problem_with(header, each("{no_shades}a,b1", "{no_shades},", ""))
+  expect problem_with(bundles_header, each("{shades_header}a,b1", "{shades_header},", ""))
     == "shades.csv: it doesn't end with a line break, so it may be cut off"
 }
 
 test "a header that names a column twice is refused" {
-  expect problem_with(header, "shade,approved_with, Shade\n")
+  expect problem_with(bundles_header, "shade,approved_with, Shade\n")
     == "shades.csv: line 1: two columns are named shade"
 }
 
 test "extra columns are ignored even if two have the same name" {
-  expect problem_with(header, "shade,note,approved_with,Note\na,dark,b,light\n") == "none"
+  expect problem_with(bundles_header, "shade,note,approved_with,Note\na,dark,b,light\n") == "none"
 }
 
 test "salvaging a good file finds all that's in it" {
-  bundles_csv = "\u{feff}{header.upper_ascii().trim()},Note\r\n"
+  bundles_csv = "\u{feff}{bundles_header.upper_ascii().trim()},Note\r\n"
     + "1,tee,m,Tay Áo,L,1,20,a,20,,\"cut 7,\r\ntable 2\"\r\n\r\n"
     + "2,tee,m,back,,,,b,3,yes,\r\n"
   shades_csv = "\u{feff}Approved_With,Shade\r\na,b\r\n"
@@ -116,8 +115,8 @@ test "a bad row costs only itself when a file is salvaged" {
     "c,",
   )
   listing = salvage(
-    "{header}1,tee,m,back,,1,20,a,20,\n{bad}\n3,\"tee\",m,back,,1,20,a,20,\n",
-    "{no_shades}a,b\n{bad}\nb,c\n",
+    "{bundles_header}1,tee,m,back,,1,20,a,20,\n{bad}\n3,\"tee\",m,back,,1,20,a,20,\n",
+    "{shades_header}a,b\n{bad}\nb,c\n",
   )
   expect listing.bundles.keys() == [1, 3]
   expect listing.approvals.allows("a", "b") and listing.approvals.allows("b", "c")
@@ -126,7 +125,8 @@ test "a bad row costs only itself when a file is salvaged" {
 test "a quote that's left open costs only its own row, even with megabytes after it" {
   note = "n".repeat(1_000)
   rows = List.filled_by(2_000, at => "{at + 2},tee,m,back,,1,20,a,20,,{note}\n").join("")
-  listing = salvage("{header.trim()},note\n1,\"tee,m,back,,1,20,a,20,,\n{rows}", no_shades)
+  listing =
+    salvage("{bundles_header.trim()},note\n1,\"tee,m,back,,1,20,a,20,,\n{rows}", shades_header)
   expect listing.bundles.size == 2_000 and not listing.bundles.has(1)
 }
 
@@ -134,7 +134,7 @@ test "in either file, a row of any length is salvaged, whatever mistake comes be
   mistake = each("oops", "2,\"tee", "2,t\"ee", "\"2\"x", "2\r,tee")
   note = "n".repeat(each(1, 3_000_000))
   listing = salvage(
-    "{header.trim()},note\n{mistake}\n1,tee,m,back,,1,20,a,20,,{note}\n",
+    "{bundles_header.trim()},note\n{mistake}\n1,tee,m,back,,1,20,a,20,,{note}\n",
     "shade,approved_with,note\n{mistake}\na,b,{note}\n",
   )
   expect listing.bundles.keys() == [1] and listing.approvals.allows("a", "b")
@@ -142,7 +142,8 @@ test "in either file, a row of any length is salvaged, whatever mistake comes be
 
 test "a bundle is disputed if its rows differ" {
   rows = "1,tee,m,back,,1,20,a,20,\n2,tee,m,back,,1,20,a,20,\n"
-  expect salvage("{header}{rows}{rows.replace("2,tee", "2,polo")}", "").disputed.keys() == [2]
+  expect salvage("{bundles_header}{rows}{rows.replace("2,tee", "2,polo")}", "").disputed.keys()
+    == [2]
 }
 
 // ## Any records, however they're typed
@@ -220,7 +221,7 @@ test "every row is read as it was written, in any order of columns" (
 ) {
   var order = List.filled_by(10, at => at), rng = random.new(seed)
   rng.shuffle(edit order)
-  var rows: List<List<Text>> = [header.trim().split(',').map(heading => "{heading}")]
+  var rows: List<List<Text>> = [bundles_header.trim().split(',').map(heading => "{heading}")]
   var expected = Map<Number, Bundle>()
   for entry in entries {
     if expected.has(entry.number) { continue }
@@ -229,17 +230,17 @@ test "every row is read as it was written, in any order of columns" (
   }
 
   bundles_csv = rows.map(cells => "{order.map(at => cells[at]).join(",")}\n").join("")
-  expect parse(bundles_csv, no_shades).bundles == expected
-  expect salvage(bundles_csv, no_shades).bundles == expected
+  expect parse(bundles_csv, shades_header).bundles == expected
+  expect salvage(bundles_csv, shades_header).bundles == expected
 }
 
 test "a pair of shades is approved exactly when a row lists it" (
   pairs: List<(Spelling, Spelling)>,
 ) {
-  shades_csv = no_shades + pairs.map(((a, b)) => "{a.typed},{b.typed}\n").join("")
+  shades_csv = shades_header + pairs.map(((a, b)) => "{a.typed},{b.typed}\n").join("")
   listed = pairs.map(((a, b)) => (a.meant, b.meant))
-  approvals = parse(header, shades_csv).approvals
-  expect salvage(header, shades_csv).approvals == approvals
+  approvals = parse(bundles_header, shades_csv).approvals
+  expect salvage(bundles_header, shades_csv).approvals == approvals
   for a in Spelling.all {
     for b in Spelling.all {
       expect approvals.allows(a.meant, b.meant)
@@ -252,12 +253,13 @@ test "wherever shades.csv is cut off, just the pairs on its whole lines are salv
   first: (Spelling, Spelling),
   second: (Spelling, Spelling),
 ) {
-  var whole: Text = no_shades
+  var whole: Text = shades_header
   for (a, b) in [first, second] {
     row = "{a.typed},{b.typed}\n"
-    expected = parse(header, whole).approvals
+    expected = parse(bundles_header, whole).approvals
     for size in 0..row.size {
-      expect salvage(header, concat([whole, row.bytes[..size]]).utf8_lossy()).approvals == expected
+      expect salvage(bundles_header, concat([whole, row.bytes[..size]]).utf8_lossy()).approvals
+        == expected
     }
 
     whole += row
@@ -289,9 +291,11 @@ test "both readers accept a header exactly when it has each column that's needed
   shades_csv = "{headings.map(heading => heading.typed).join(",")}\n{cells.join(",")}\n"
 
   is_clear = extras.all(extra => extra is none | :note | :note_too | :blank)
-  expect (problem_with(header, shades_csv) == "none") == is_clear
-  expect salvage(header, shades_csv).approvals.allows("a", "b") == is_clear
-  if is_clear { expect parse(header, shades_csv).approvals.allows("a", "b") }
+  expect (problem_with(bundles_header, shades_csv) == "none") == is_clear
+  expect salvage(bundles_header, shades_csv).approvals.allows("a", "b") == is_clear
+  if is_clear {
+    expect parse(bundles_header, shades_csv).approvals.allows("a", "b")
+  }
 }
 
 // ## Cleared rows
@@ -327,8 +331,8 @@ test "both readers skip a row of empty cells as they do a blank line, wherever i
   in_shades: Middle,
   is_from_excel: Bool,
 ) {
-  bundle_lines = [header.trim(), in_bundles.bundle_row, "1,tee,m,back,,1,20,a,20,"]
-  shade_lines = [no_shades.trim(), in_shades.shade_row, "a,b"]
+  bundle_lines = [bundles_header.trim(), in_bundles.bundle_row, "1,tee,m,back,,1,20,a,20,"]
+  shade_lines = [shades_header.trim(), in_shades.shade_row, "a,b"]
   cleared = rows.map(row => row.map(it => it.typed).join(","))
   blank: List<Text> = ["", "", "", ""]
   bundles_csv = padded(bundle_lines, cleared, is_from_excel)
@@ -361,13 +365,12 @@ test "both readers skip a row of empty cells as they do a blank line, wherever i
 test "a row with anything in any cell is read, even if that's in an extra column" {
   at = each(0..11)
   row = List.filled_by(11, column => if column == at { "7" } else { "" }).join(",")
-  expect problem_with("{header.trim()},note\n{row}\n").starts_with("bundles.csv: line 2: ")
-  expect problem_with("{row}\n{header}") == "bundles.csv: line 1: there's no column named bundle"
+  expect problem_with("{bundles_header.trim()},note\n{row}\n").starts_with("bundles.csv: line 2: ")
+  expect problem_with("{row}\n{bundles_header}")
+    == "bundles.csv: line 1: there's no column named bundle"
 }
 
 // ## Holds
-
-const no_holds = "shade,approved_with,hold\n"
 
 test "a row that's neither a hold nor an approval is refused, and approves nothing" {
   (row, problem, is_held) = each(
@@ -380,19 +383,20 @@ test "a row that's neither a hold nor an approval is refused, and approves nothi
     (",,yes", "shade is blank", false),
     (",,no", "shade is blank", false),
   )
-  expect problem_with(header, "{no_holds}{row}\n") == "shades.csv: line 2: {problem}"
+  expect problem_with(bundles_header, "{holds_header}{row}\n") == "shades.csv: line 2: {problem}"
 
   var expected = Approvals.new()
   if is_held { expected.hold("a") }
-  expect salvage(header, "{no_holds}{row}\n").approvals == expected
+  expect salvage(bundles_header, "{holds_header}{row}\n").approvals == expected
 }
 
 test "a hold needs its column, just once, and then every row needs its cell" {
-  expect problem_with(header, each("{no_shades}a,,yes\n", "{no_holds}a,b\n"))
+  expect problem_with(bundles_header, each("{shades_header}a,,yes\n", "{holds_header}a,b\n"))
     == "shades.csv: a row has a different number of cells than the header, on line 2"
-  expect problem_with(header, "shade,approved_with,hold, Hold\n")
+  expect problem_with(bundles_header, "shade,approved_with,hold, Hold\n")
     == "shades.csv: line 1: two columns are named hold"
-  expect problem_with("{header.trim()},hold,hold\n1,tee,m,back,,1,20,a,20,,yes,soon\n") == "none"
+  expect problem_with("{bundles_header.trim()},hold,hold\n1,tee,m,back,,1,20,a,20,,yes,soon\n")
+    == "none"
 }
 
 // With no partner, it's a hold.
@@ -421,11 +425,11 @@ test "a shade is on hold exactly when a row says so, and keeps its approvals" (
   var order = [0, 1, 2], rng = random.new(seed)
   rng.shuffle(edit order)
   shades_csv = shades_csv_of(entries, order)
-  approvals = parse(header, shades_csv).approvals
-  expect salvage(header, shades_csv).approvals == approvals
+  approvals = parse(bundles_header, shades_csv).approvals
+  expect salvage(bundles_header, shades_csv).approvals == approvals
 
   pairs = entries.filter_map(entry => "{entry.shade.typed},{(try entry.partner).typed}\n")
-  without_holds = parse(header, no_shades + pairs.join("")).approvals
+  without_holds = parse(bundles_header, shades_header + pairs.join("")).approvals
   for a in Spelling.all {
     expect approvals.is_on_hold(a.meant)
       == entries.any(entry => entry.partner is none and entry.shade.meant == a.meant)
@@ -448,7 +452,7 @@ test "a hold is unmatched exactly when no bundle has its shade, however either i
     }
   }
 
-  found = unmatched(holds_in(shades_csv), parse("{header}{rows}", shades_csv))
+  found = unmatched(holds_in(shades_csv), parse("{bundles_header}{rows}", shades_csv))
   expect found.map(hold => hold.line) == expected
 }
 
@@ -469,8 +473,9 @@ test "wherever shades.csv is cut off, no other shade is held, and no hold that's
   whole = shades_csv_of(holds, order)
   sure_from = whole.size - unneeded.size
   for size in shades_csv_of(holds[..1], order).size..=whole.size {
-    expected = parse(header, shades_csv_of(holds[..if size < sure_from { 1 } else { 2 }], order))
-    expect salvage(header, whole.bytes[..size].utf8_lossy()).approvals == expected.approvals
+    expected =
+      parse(bundles_header, shades_csv_of(holds[..if size < sure_from { 1 } else { 2 }], order))
+    expect salvage(bundles_header, whole.bytes[..size].utf8_lossy()).approvals == expected.approvals
   }
 }
 
@@ -526,7 +531,8 @@ test "a quoted cell reads the same in a broken file as in a good one, and is nev
 ) {
   line_break = each("\n", "\r\n")
   has_final_break = each(true, false)
-  var bundles_csv = "{header.trim()},note,other\n", shades_csv = "{no_holds.trim()},note,other\n"
+  var bundles_csv = "{bundles_header.trim()},note,other\n"
+  var shades_csv = "{holds_header.trim()},note,other\n"
   var good_bundles = copy bundles_csv, good_shades = copy shades_csv
   for at, row in rows {
     ending = if at < 2 or has_final_break { line_break } else { "" }
@@ -551,14 +557,14 @@ test "a quoted cell reads the same in a broken file as in a good one, and is nev
 test "wherever a file that's being written has got to, it has just the rows that were begun" (
   notes: [Scraps; 2],
 ) {
-  head = "{no_holds.trim()},note,other\n"
+  head = "{holds_header.trim()},note,other\n"
   first = "a,,yes,{quoted(notes[0])},\n"
   whole = "{head}{first}b,,yes,,{quoted(notes[1])}\n"
   for size in head.size..=whole.size {
     var expected = Approvals.new()
     if size >= head.size + "a,,y".size { expected.hold("a") }
     if size >= head.size + first.size + "b,,y".size { expected.hold("b") }
-    expect salvage(header, loose_csv.up_to_open_quote(whole[..size])).approvals == expected
+    expect salvage(bundles_header, loose_csv.up_to_open_quote(whole[..size])).approvals == expected
   }
 }
 
@@ -618,7 +624,7 @@ test "whatever else is wrong with a row, it holds its shade exactly when it's ma
   cells = [slip.shade.typed, slip.partner.typed, note_cell, slip.hold.typed]
   row = order.map(at => cells[at]).join(",") + slip.tail.typed
 
-  approvals = salvage(header, "{names.join(",")}\n{row}{each("\n", "\r\n")}").approvals
+  approvals = salvage(bundles_header, "{names.join(",")}\n{row}{each("\n", "\r\n")}").approvals
   for name in Spelling.all.map(spelling => spelling.meant) + ["b", "-", "yes"] {
     expect approvals.is_on_hold(name) == (name == slip.shade.meant and slip.is_a_hold())
   }
@@ -638,7 +644,7 @@ test "a row's missing cells are blank, unless the file's end or an open quote ma
     ("hold,approved_with,shade\ny,,a", false),
     ("hold,approved_with,shade\ny,,a,", true),
   )
-  expect salvage(header, text).approvals.is_on_hold("a") == is_held
+  expect salvage(bundles_header, text).approvals.is_on_hold("a") == is_held
 }
 
 test "wherever a file of approvals is cut off, no shade is held" (
@@ -649,6 +655,6 @@ test "wherever a file of approvals is cut off, no shade is held" (
   plain = shades_csv_of([ShadeEntry { shade, partner, is_typed_plainly: false }], order)
   whole = plain.replace(" No", each("no", "\"no\""))
   for size in 0..whole.size {
-    expect salvage(header, whole.bytes[..size].utf8_lossy()).approvals == Approvals.new()
+    expect salvage(bundles_header, whole.bytes[..size].utf8_lossy()).approvals == Approvals.new()
   }
 }

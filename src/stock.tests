@@ -1,13 +1,11 @@
-import ./sheets
+import ./samples { records_of, shades_header }
 
 // Bundle 1 is the anchor, and a and c both go with b but not with each other.
 const scanned_rows = """
-  bundle,style,size,panel,side,first_layer,last_layer,shade,pieces,spare
   1,tee,m,front,,,,b,20,yes
   2,tee,m,back,,,,b,21,yes
   3,tee,m,sleeve,left,1,20,a,22,no
   4,tee,m,sleeve,right,1,20,a,23,no
-
   """
 
 // Returns the options for a bundle, each as its spare and the bundles that it clashes with.
@@ -17,7 +15,7 @@ fn options_for(
   sewn_in: [bundles.Number] = [],
   layers: Layers? = none,
 ) -> List<Text> {
-  records = sheets.parse("{scanned_rows}{spares.join("\n")}\n", "shade,approved_with\na,b\nc,b\n")
+  records = records_of("{scanned_rows}\n{spares.join("\n")}", "{shades_header}a,b\nc,b\n")
   job = Job { scanned: records.bundles.values()[..4], sewn_in, anchor: 0 }
   var effort = Effort {}
   stock = Stock(records, job, edit effort)

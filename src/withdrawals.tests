@@ -1,17 +1,13 @@
+import ./samples { bundles_header, holds_header, records_of, shades_header }
 import ./sheets
-
-const header = "bundle,style,size,panel,side,first_layer,last_layer,shade,pieces,spare\n"
-
-fn records_of(rows: Str, pairs: Str = "") -> Records {
-  sheets.parse("{header}{rows}\n", "shade,approved_with\n{pairs}\n")
-}
 
 fn listing_of(records: Records) -> Listing {
   Listing { approvals: records.approvals, bundles: records.bundles }
 }
 
 test "an approval stays only if it's still listed, either way round" {
-  kept = apply(records_of("", "a,b\na,c"), listing_of(records_of("", "b,a\nb,c")))
+  records = records_of("", "{shades_header}a,b\na,c\n")
+  kept = apply(records, listing_of(records_of("", "{shades_header}b,a\nb,c\n")))
   expect kept.approvals.allows("a", "b")
   expect not kept.approvals.allows("a", "c") and not kept.approvals.allows("b", "c")
 }
@@ -42,15 +38,21 @@ test "a bundle with no row stays while the file is being written, but a disputed
 test "every bundle stays if bundles.csv has no row that can be read" {
   row = "1,tee,m,back,,1,20,a,20,"
   records = records_of(row)
-  bundles_csv = each("", "{row}\n", header, "{header}oops\n", "{header.trim()},side\n{row},\n")
+  bundles_csv = each(
+    "",
+    "{row}\n",
+    bundles_header,
+    "{bundles_header}oops\n",
+    "{bundles_header.trim()},side\n{row},\n",
+  )
   expect apply(records, sheets.salvage(bundles_csv, "")).bundles == records.bundles
 }
 
 test "wherever bundles.csv is cut off after its first row, just the bundles past the cut go" {
   rows = ["1,tee,m,back,,1,20,a,20,", "2,tee,m,front,,1,20,a,20,", "3,tee,m,hood,,1,20,a,20,"]
   records = records_of(rows.join("\n"))
-  whole = "{header}{rows.join("\r\n")}\r\n"
-  for size in header.size + rows[0].size..=whole.size {
+  whole = "{bundles_header}{rows.join("\r\n")}\r\n"
+  for size in bundles_header.size + rows[0].size..=whole.size {
     copied = whole[..size]
     expect apply(records, sheets.salvage(copied, "")).bundles
       == records_of(rows.filter(row => copied.contains(row)).join("\n")).bundles
@@ -58,9 +60,9 @@ test "wherever bundles.csv is cut off after its first row, just the bundles past
 }
 
 test "a hold counts if it's old or new, and leaves the shade's approvals alone" {
-  holds_header = "shade,approved_with,hold\n"
-  records = sheets.parse(header, "{holds_header}a,b,\na,,yes\n")
-  kept = apply(records, sheets.salvage(header, "{holds_header}a,b,\noops\nc,,yes\n")).approvals
+  records = records_of("", "{holds_header}a,b,\na,,yes\n")
+  kept =
+    apply(records, sheets.salvage(bundles_header, "{holds_header}a,b,\noops\nc,,yes\n")).approvals
   expect kept.is_on_hold("a") and kept.is_on_hold("c") and not kept.is_on_hold("b")
   expect kept.allows("a", "b")
 }
