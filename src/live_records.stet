@@ -7,6 +7,7 @@ import system { FileTime }
 import tasks
 import ./loose_csv
 import ./records { Records }
+import ./salvage
 import ./sheets { Hold }
 import ./snapshots { Snapshot }
 import ./withdrawals { Listing }
@@ -145,7 +146,7 @@ fn drop_withdrawn(files: Files) {
   are_shades_being_written = files.shades.is_being_written()
   in_use = Live.get()
   kept = cores.compute(() => {
-    salvaged = sheets.salvage(
+    salvaged = salvage.listing_in(
       if is_being_written { loose_csv.up_to_open_quote(bundles_csv) } else { bundles_csv },
       if are_shades_being_written { loose_csv.up_to_open_quote(shades_csv) } else { shades_csv },
     )

@@ -1,0 +1,89 @@
+// What a row of either file says. A row with a mistake is refused, with the reason.
+import ./bundles { Bundle, Layers, Name, Side, name_of, parse_number }
+import ./rows { Columns, Row, cell, refuse }
+import ./shades { Approvals }
+
+// ## Shades
+
+pub const shade_columns = Columns { needed: ["shade", "approved_with"], optional: ["hold"] }
+
+pub fn add_shade_row(edit approvals: Approvals, row: Row) {
+  if held_shade_in(row) is some(shade) {
+    approvals.hold(shade)
+  } else {
+    approvals.approve(name_in(row, "shade"), name_in(row, "approved_with"))
+  }
+}
+
+// Returns none if the row isn't marked as a hold.
+pub fn held_shade_in(row: Row) -> Name? {
+  if not row.names.has("hold") or not is_yes_in(row, "hold") { return none }
+  if name_of(cell(row, "approved_with")) is not none {
+    refuse(row, "a hold must leave approved_with blank")
+  }
+
+  name_in(row, "shade")
+}
+
+// ## Bundles
+
+pub const bundle_columns = Columns {
+  needed: [
+    "bundle", "style", "size", "panel", "side", "first_layer", "last_layer", "shade", "pieces",
+    "spare",
+  ],
+}
+
+pub fn bundle_in(row: Row) -> Bundle {
+  is_spare = is_yes_in(row, "spare")
+  layers = layers_in(row)
+  if layers is none and not is_spare { refuse(row, "only a spare may have no layer numbers") }
+
+  Bundle {
+    number: parse_number(cell(row, "bundle")) else refuse(row, "bundle must be up to 18 digits"),
+    style: name_in(row, "style"),
+    size: name_in(row, "size"),
+    panel: name_in(row, "panel"),
+    side: side_in(row),
+    layers,
+    shade: name_in(row, "shade"),
+    pieces: count_in(row, "pieces"),
+    is_spare,
+  }
+}
+
+fn count_in(row: Row, column: Str) -> Size {
+  number = cell(row, column).parse_digits(10) else refuse(row, "{column} must be a whole number")
+  Size.of(number) else refuse(row, "{column} is too large")
+}
+
+fn side_in(row: Row) -> Side? {
+  match cell(row, "side").lower_ascii() {
+    "" => none
+    "left" | "l" => :left
+    "right" | "r" => :right
+    else => refuse(row, "side must be left, right or blank")
+  }
+}
+
+fn layers_in(row: Row) -> Layers? {
+  if cell(row, "first_layer").is_empty() and cell(row, "last_layer").is_empty() { return none }
+  first = count_in(row, "first_layer")
+  last = count_in(row, "last_layer")
+  if not (1 <= first <= last) { refuse(row, "layers must run upward from 1 or more") }
+  Layers { first, last }
+}
+
+// ## Cells that both files have
+
+fn name_in(row: Row, column: Str) -> Name {
+  name_of(cell(row, column)) else refuse(row, "{column} is blank")
+}
+
+fn is_yes_in(row: Row, column: Str) -> Bool {
+  match cell(row, column).lower_ascii() {
+    "yes" => true
+    "no" | "" => false
+    else => refuse(row, "{column} must be yes, no or blank")
+  }
+}
