@@ -1,28 +1,26 @@
 // What a row of either file says. A row with a mistake is refused, with the reason.
 import ./bundles { Bundle, Layers, Name, Side, name_of, parse_number }
 import ./rows { Columns, Row, cell, refuse }
-import ./shades { Approvals }
 
 // ## Shades
 
 pub const shade_columns = Columns { needed: ["shade", "approved_with"], optional: ["hold"] }
 
-pub fn add_shade_row(edit approvals: Approvals, row: Row) {
-  if held_shade_in(row) is some(shade) {
-    approvals.hold(shade)
-  } else {
-    approvals.approve(name_in(row, "shade"), name_in(row, "approved_with"))
-  }
-}
+pub type ShadeEntry = approval(Name, Name) | hold(Hold)
 
-// Returns none if the row isn't marked as a hold.
-pub fn held_shade_in(row: Row) -> Name? {
-  if not row.names.has("hold") or not is_yes_in(row, "hold") { return none }
+// The line, and the name as it was typed, are for the log.
+pub data Hold { line: Int, typed: Text, shade: Name }
+
+pub fn shade_entry_in(row: Row) -> ShadeEntry {
+  if not row.names.has("hold") or not is_yes_in(row, "hold") {
+    return :approval(name_in(row, "shade"), name_in(row, "approved_with"))
+  }
+
   if name_of(cell(row, "approved_with")) is not none {
     refuse(row, "a hold must leave approved_with blank")
   }
 
-  name_in(row, "shade")
+  :hold(Hold { line: row.line, typed: cell(row, "shade"), shade: name_in(row, "shade") })
 }
 
 // ## Bundles

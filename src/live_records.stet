@@ -8,15 +8,15 @@ import tasks
 import ./loose_csv
 import ./records { Records }
 import ./salvage
-import ./sheets { Hold }
+import ./sheets { Parsed }
 import ./snapshots { Snapshot }
+import ./unmatched_holds
 import ./withdrawals { Listing }
 
 const check_interval = 1s
 const max_unsettled_checks = 5
 const max_retry_pause = 60s
 const max_wait_at_start = 30s
-const max_holds_logged = 20
 
 // A request reads one version from start to end, and a reload swaps in the next as a whole.
 pub shared port Live = Latest { get, set }
@@ -116,27 +116,16 @@ fn parse(files: Files) -> Frozen<Records> {
   bundles_csv = files.bundles.text()
   shades_csv = files.shades.text()
   parsed = cores.compute(() => {
-    records = sheets.parse(bundles_csv, shades_csv)
-    unmatched = sheets.unmatched(sheets.holds_in(shades_csv), records)
+    Parsed { records, holds } = take sheets.parse(bundles_csv, shades_csv)
+    unmatched = unmatched_holds.find(holds, records)
     (Frozen.of(records), Frozen.of(unmatched))
   }) catch e {
     fail settings.invalid("--records", "{e}")
   }
 
   (records, unmatched) = parsed else fail interrupted()
-  log_unmatched(unmatched.value)
+  unmatched_holds.log(unmatched.value)
   records
-}
-
-fn log_unmatched(holds: [Hold]) {
-  for hold in holds.first_items(max_holds_logged) {
-    Log.line("shades.csv: line {hold.line}: the hold on {hold.typed} matches no bundle")
-  }
-
-  unlogged = holds.size - max_holds_logged
-  if unlogged > 0 {
-    Log.line("shades.csv: holds that match no bundle: {unlogged} more")
-  }
 }
 
 fn drop_withdrawn(files: Files) {

@@ -287,7 +287,7 @@ fn Factory.ask(self, request: Str, numbers: [Int], starred: [Int] = []) -> Text 
 
   pairs = @approved.map(((a, b)) => "{a},{b},\n").join("")
   holds = @held.map(shade => "{shade},,yes\n").join("")
-  records = sheets.parse(bundles_csv, "shade,approved_with,hold\n{holds}{pairs}")
+  records = sheets.parse(bundles_csv, "shade,approved_with,hold\n{holds}{pairs}").records
   words =
     numbers.map(number => if starred.has(number) { "*{number}" } else { "{number}" }).join(" ")
   protocol.reply_to(records, "{request} {words}") else panic("a command gets a reply")
@@ -412,7 +412,7 @@ test "any bytes after a command get one short line, and no go-ahead without reco
   records = sheets.parse(
     "bundle,style,size,panel,side,first_layer,last_layer,shade,pieces,spare\n",
     "shade,approved_with\n",
-  )
+  ).records
   start = each("CHECK #t ", "SPOILED #t x1 ", "REPLACE #t ", "REPLACE #t *")
   reply = protocol.reply_to(records, concat([start, bytes])) else panic("a command gets a reply")
   expect reply.starts_with("ERROR #t ") or reply.starts_with("STOP #t ")

@@ -2,7 +2,7 @@
 // it may still put a shade on hold.
 import unicode
 import ./bundles { Name, name_of }
-import ./entries { add_shade_row, bundle_columns, bundle_in, shade_columns }
+import ./entries { bundle_columns, bundle_in, shade_columns, shade_entry_in }
 import ./loose_csv
 import ./rows { BadRow, Columns, Row, column_name, header_problem, is_cleared, position_of }
 import ./shades { Approvals }
@@ -19,7 +19,7 @@ pub fn listing_in(bundles_csv: Str, shades_csv: Str) -> Listing {
       listing.approvals.hold(shade)
     } else if loose.well_formed() is some(row) and not loose.is_cut_off {
       // A row that's cut short may name another pair, such as one that has just been withdrawn.
-      add_shade_row(edit listing.approvals, row)
+      if shade_entry_in(row) is :approval(a, b) { listing.approvals.approve(a, b) }
     }
   })
 

@@ -10,5 +10,5 @@ pub const holds_header = "shade,approved_with,hold\n"
 
 // `rows` are those of bundles.csv, without its header or its last line break.
 pub fn records_of(rows: Str, shades_csv: Str = shades_header) -> Records {
-  sheets.parse("{bundles_header}{rows}\n", shades_csv)
+  sheets.parse("{bundles_header}{rows}\n", shades_csv).records
 }

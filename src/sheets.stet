@@ -2,10 +2,9 @@
 // them all, since a verdict from part of the records could be wrong. salvage.stet then reads the
 // other rows, only to see what has been withdrawn.
 import csv
-import ./bundles { Name }
-import ./entries { add_shade_row, bundle_columns, bundle_in, held_shade_in, shade_columns }
+import ./entries { Hold, bundle_columns, bundle_in, shade_columns, shade_entry_in }
 import ./records { Records }
-import ./rows { BadRow, Columns, Row, cell, column_name, header_problem, is_cleared, refuse }
+import ./rows { BadRow, Columns, Row, column_name, header_problem, is_cleared, refuse }
 import ./shades { Approvals }
 
 pub const bundles_file = "bundles.csv"
@@ -17,11 +16,20 @@ pub BadSheet is Shown {
   fn text(self) -> Text { "{@file}: {@problem}" }
 }
 
-pub fn parse(bundles_csv: Str, shades_csv: Str) -> Records fails BadSheet {
+// `holds` has the rows that put a shade on hold, in the file's order.
+pub data Parsed { records: Records, holds: List<Hold> }
+
+pub fn parse(bundles_csv: Str, shades_csv: Str) -> Parsed fails BadSheet {
   claim never panics
 
-  var approvals = Approvals.new()
-  for_each_row(shades_file, shades_csv, shade_columns, row => add_shade_row(edit approvals, row))
+  var approvals = Approvals.new(), holds = List<Hold>()
+  for_each_row(shades_file, shades_csv, shade_columns, row => match shade_entry_in(row) {
+    :approval(a, b) => approvals.approve(a, b)
+    :hold(hold) => {
+      approvals.hold(hold.shade)
+      holds.push(hold)
+    }
+  })
 
   var records = Records.new(approvals)
   for_each_row(bundles_file, bundles_csv, bundle_columns, row => {
@@ -29,44 +37,7 @@ pub fn parse(bundles_csv: Str, shades_csv: Str) -> Records fails BadSheet {
     if not records.add(bundle) { refuse(row, "bundle {bundle.number} is listed twice") }
   })
 
-  records
-}
-
-pub data Hold { line: Int, typed: Text, shade: Name }
-
-// Lists the holds in a shades.csv that `parse` accepted.
-pub fn holds_in(shades_csv: Str) -> List<Hold> fails BadSheet {
-  claim never panics
-
-  var holds = List<Hold>()
-  for_each_row(shades_file, shades_csv, shade_columns, row => {
-    if held_shade_in(row) is some(shade) {
-      holds.push(Hold { line: row.line, typed: cell(row, "shade"), shade })
-    }
-  })
-
-  holds
-}
-
-// These stop nothing, so they may be misspelled.
-pub fn unmatched(holds: [Hold], records: Records) -> List<Hold> {
-  claim every hold: Hold {
-    result.has(hold)
-      == (holds.has(hold) and every _, bundle in records.bundles { bundle.shade != hold.shade })
-  }
-
-  if holds.is_empty() { return [] }
-  var unseen = Set.of(holds.map(hold => hold.shade))
-  for _, bundle in records.bundles {
-    invariant every hold in holds {
-      unseen.has(hold.shade)
-        == every number, other in records.bundles { _rest.has(number) or other.shade != hold.shade }
-    }
-
-    _ = unseen.swap_remove(bundle.shade)
-  }
-
-  holds.filter(hold => unseen.has(hold.shade))
+  Parsed { records, holds }
 }
 
 fn for_each_row(file: Str, text: Str, columns: Columns, read_row: fn(Row) fails BadRow) {

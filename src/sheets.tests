@@ -3,6 +3,7 @@ import ./bundles { Bundle, Layers, Number, Side }
 import ./loose_csv
 import ./salvage { listing_in }
 import ./samples { bundles_header, holds_header, shades_header }
+import ./unmatched_holds
 import ./withdrawals { Listing }
 
 fn problem_with(bundles_csv: Str, shades_csv: Str = shades_header) -> Text {
@@ -16,7 +17,7 @@ test "a spreadsheet's export is read, whatever its column order, case and extra 
       + ",\"cut 7, table 2\",0012,TEE,M,Tay Áo, L ,21,40,A1,19\r\n"
       + "YES,,13,TEE,M,back,,,,A2,0\r\n",
     shades_header,
-  )
+  ).records
   expect records.bundles.values() == [
     Bundle {
       number: 12,
@@ -102,7 +103,7 @@ test "salvaging a good file finds all that's in it" {
     + "1,tee,m,Tay Áo,L,1,20,a,20,,\"cut 7,\r\ntable 2\"\r\n\r\n"
     + "2,tee,m,back,,,,b,3,yes,\r\n"
   shades_csv = "\u{feff}Approved_With,Shade\r\na,b\r\n"
-  records = parse(bundles_csv, shades_csv)
+  records = parse(bundles_csv, shades_csv).records
   expect records.bundles.size == 2
   expect listing_in(bundles_csv, shades_csv)
     == Listing { approvals: records.approvals, bundles: records.bundles }
@@ -233,7 +234,7 @@ test "every row is read as it was written, in any order of columns" (
   }
 
   bundles_csv = rows.map(cells => "{order.map(at => cells[at]).join(",")}\n").join("")
-  expect parse(bundles_csv, shades_header).bundles == expected
+  expect parse(bundles_csv, shades_header).records.bundles == expected
   expect listing_in(bundles_csv, shades_header).bundles == expected
 }
 
@@ -242,7 +243,7 @@ test "a pair of shades is approved exactly when a row lists it" (
 ) {
   shades_csv = shades_header + pairs.map(((a, b)) => "{a.typed},{b.typed}\n").join("")
   listed = pairs.map(((a, b)) => (a.meant, b.meant))
-  approvals = parse(bundles_header, shades_csv).approvals
+  approvals = parse(bundles_header, shades_csv).records.approvals
   expect listing_in(bundles_header, shades_csv).approvals == approvals
   for a in Spelling.all {
     for b in Spelling.all {
@@ -259,7 +260,7 @@ test "wherever shades.csv is cut off, just the pairs on its whole lines are salv
   var whole: Text = shades_header
   for (a, b) in [first, second] {
     row = "{a.typed},{b.typed}\n"
-    expected = parse(bundles_header, whole).approvals
+    expected = parse(bundles_header, whole).records.approvals
     for size in 0..row.size {
       expect listing_in(bundles_header, concat([whole, row.bytes[..size]]).utf8_lossy()).approvals
         == expected
@@ -297,7 +298,7 @@ test "both readers accept a header exactly when it has each column that's needed
   expect (problem_with(bundles_header, shades_csv) == "none") == is_clear
   expect listing_in(bundles_header, shades_csv).approvals.allows("a", "b") == is_clear
   if is_clear {
-    expect parse(bundles_header, shades_csv).approvals.allows("a", "b")
+    expect parse(bundles_header, shades_csv).records.approvals.allows("a", "b")
   }
 }
 
@@ -354,7 +355,7 @@ test "both readers skip a row of empty cells as they do a blank line, wherever i
   }
 
   if first_mistake is :good {
-    expect parse(bundles_csv, shades_csv) == parse(plain_bundles, plain_shades)
+    expect parse(bundles_csv, shades_csv).records == parse(plain_bundles, plain_shades).records
   } else if first_mistake is :open_quote
       and rows[2..].find_where(row => row.has(:quoted_spaces)) is some(at) {
     // An open quote runs on to the next one, wherever that is, and the mistake shows there.
@@ -428,11 +429,11 @@ test "a shade is on hold exactly when a row says so, and keeps its approvals" (
   var order = [0, 1, 2], rng = random.new(seed)
   rng.shuffle(edit order)
   shades_csv = shades_csv_of(entries, order)
-  approvals = parse(bundles_header, shades_csv).approvals
+  approvals = parse(bundles_header, shades_csv).records.approvals
   expect listing_in(bundles_header, shades_csv).approvals == approvals
 
   pairs = entries.filter_map(entry => "{entry.shade.typed},{(try entry.partner).typed}\n")
-  without_holds = parse(bundles_header, shades_header + pairs.join("")).approvals
+  without_holds = parse(bundles_header, shades_header + pairs.join("")).records.approvals
   for a in Spelling.all {
     expect approvals.is_on_hold(a.meant)
       == entries.any(entry => entry.partner is none and entry.shade.meant == a.meant)
@@ -455,7 +456,8 @@ test "a hold is unmatched exactly when no bundle has its shade, however either i
     }
   }
 
-  found = unmatched(holds_in(shades_csv), parse("{bundles_header}{rows}", shades_csv))
+  parsed = parse("{bundles_header}{rows}", shades_csv)
+  found = unmatched_holds.find(parsed.holds, parsed.records)
   expect found.map(hold => hold.line) == expected
 }
 
@@ -476,8 +478,10 @@ test "wherever shades.csv is cut off, no other shade is held, and no hold that's
   whole = shades_csv_of(holds, order)
   sure_from = whole.size - unneeded.size
   for size in shades_csv_of(holds[..1], order).size..=whole.size {
-    expected =
-      parse(bundles_header, shades_csv_of(holds[..if size < sure_from { 1 } else { 2 }], order))
+    expected = parse(
+      bundles_header,
+      shades_csv_of(holds[..if size < sure_from { 1 } else { 2 }], order),
+    ).records
     expect listing_in(bundles_header, whole.bytes[..size].utf8_lossy()).approvals
       == expected.approvals
   }
@@ -553,7 +557,7 @@ test "a quoted cell reads the same in a broken file as in a good one, and is nev
     }
   }
 
-  good = parse(good_bundles, good_shades)
+  good = parse(good_bundles, good_shades).records
   expect listing_in(bundles_csv, shades_csv)
     == Listing { approvals: good.approvals, bundles: good.bundles }
 }
