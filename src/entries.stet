@@ -1,4 +1,5 @@
 // What a row of either file says. A row with a mistake is refused, with the reason.
+import unicode
 import ./bundles { Bundle, Layers, Name, Side, name_of, parse_number }
 import ./rows { Columns, Row, cell, refuse }
 
@@ -11,14 +12,24 @@ pub type ShadeEntry = approval(Name, Name) | hold(Hold)
 // The line, and the name as it was typed, are for the log.
 pub data Hold { line: Int, typed: Text, shade: Name }
 
+// Both readers ask this, so it allows for slips, which mustn't keep a failed batch on the line.
+// That includes a no-break space beside `yes`, which `cell` doesn't trim, so that it's still
+// refused as a mistake. `approved_with` is none if the row is cut off before it.
+pub fn is_marked_as_hold(mark: Str, approved_with: Str?) -> Bool {
+  if yes_or_no(unicode.trim(mark)) is some(is_yes) { return is_yes }
+  approved_with is some(text) and unicode.trim(text).is_empty()
+}
+
 pub fn shade_entry_in(row: Row) -> ShadeEntry {
-  if not row.names.has("hold") or not is_yes_in(row, "hold") {
+  mark = if row.names.has("hold") { cell(row, "hold") } else { "" }
+  if yes_or_no(mark) is none { refuse(row, "hold must be yes, no or blank") }
+
+  approved_with = cell(row, "approved_with")
+  if not is_marked_as_hold(mark, approved_with) {
     return :approval(name_in(row, "shade"), name_in(row, "approved_with"))
   }
 
-  if name_of(cell(row, "approved_with")) is not none {
-    refuse(row, "a hold must leave approved_with blank")
-  }
+  if name_of(approved_with) is not none { refuse(row, "a hold must leave approved_with blank") }
 
   :hold(Hold { line: row.line, typed: cell(row, "shade"), shade: name_in(row, "shade") })
 }
@@ -33,7 +44,7 @@ pub const bundle_columns = Columns {
 }
 
 pub fn bundle_in(row: Row) -> Bundle {
-  is_spare = is_yes_in(row, "spare")
+  is_spare = yes_or_no(cell(row, "spare")) else refuse(row, "spare must be yes, no or blank")
   layers = layers_in(row)
   if layers is none and not is_spare { refuse(row, "only a spare may have no layer numbers") }
 
@@ -78,10 +89,10 @@ fn name_in(row: Row, column: Str) -> Name {
   name_of(cell(row, column)) else refuse(row, "{column} is blank")
 }
 
-fn is_yes_in(row: Row, column: Str) -> Bool {
-  match cell(row, column).lower_ascii() {
+fn yes_or_no(text: Str) -> Bool? {
+  match text.lower_ascii() {
     "yes" => true
     "no" | "" => false
-    else => refuse(row, "{column} must be yes, no or blank")
+    else => none
   }
 }

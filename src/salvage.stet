@@ -1,8 +1,7 @@
 // Reads what it can of files that sheets.stet refused. A row with a mistake is skipped, except that
 // it may still put a shade on hold.
-import unicode
 import ./bundles { Name, name_of }
-import ./entries { bundle_columns, bundle_in, shade_columns, shade_entry_in }
+import ./entries { bundle_columns, bundle_in, is_marked_as_hold, shade_columns, shade_entry_in }
 import ./loose_csv
 import ./rows { BadRow, Columns, Row, column_name, header_problem, is_cleared, position_of }
 import ./shades { Approvals }
@@ -15,7 +14,7 @@ pub fn listing_in(bundles_csv: Str, shades_csv: Str) -> Listing {
 
   var listing = Listing { approvals: Approvals.new() }
   for_each_loose_row(shades_csv, shade_columns, loose => {
-    if loose.shade_marked_for_hold() is some(shade) {
+    if loose.held_shade() is some(shade) {
       listing.approvals.hold(shade)
     } else if loose.well_formed() is some(row) and not loose.is_cut_off {
       // A row that's cut short may name another pair, such as one that has just been withdrawn.
@@ -69,21 +68,17 @@ fn LooseRow.well_formed(self) -> Row? {
 
 // A missing cell is blank, but if the row is cut off it's unknown, and this returns none.
 fn LooseRow.cell(self, at: Int) -> Str? {
-  if @cells.get(at) is some(text) { return unicode.trim(text) }
+  if @cells.get(at) is some(text) { return text }
   if @is_cut_off { none } else { "" }
 }
 
-// Finds a hold even in a row with a mistake, since a slip mustn't keep a failed batch on the line.
-fn LooseRow.shade_marked_for_hold(self) -> Name? {
-  hold_at = @names.find_where(name => name == "hold") else @names.size
-  is_marked = match (try @cell(hold_at)).lower_ascii() {
-    "yes" => true
-    "no" | "" => false
-    else => @cell(position_of(@names, "approved_with")) == ""
-  }
+fn LooseRow.held_shade(self) -> Name? {
+  // Without a `hold` column, the cell just past the header's last stands for it.
+  mark = try @cell(@names.find_where(name => name == "hold") else @names.size)
+  if not is_marked_as_hold(mark, @cell(position_of(@names, "approved_with"))) { return none }
 
   // A name that's cut short may be another shade's.
   shade_at = position_of(@names, "shade")
-  if not is_marked or (@is_cut_off and shade_at == @cells.size - 1) { return none }
+  if @is_cut_off and shade_at == @cells.size - 1 { return none }
   name_of(try @cell(shade_at))
 }

@@ -384,6 +384,8 @@ test "a row that's neither a hold nor an approval is refused, and approves nothi
     ("a,,", "approved_with is blank", false),
     ("a,,soon", "hold must be yes, no or blank", true),
     ("a,b,y", "hold must be yes, no or blank", false),
+    ("a,,yes\u{a0}", "hold must be yes, no or blank", true),
+    ("a,b,no\u{a0}", "hold must be yes, no or blank", false),
     (",,yes", "shade is blank", false),
     (",,no", "shade is blank", false),
   )
