@@ -5,13 +5,12 @@ import io
 import settings
 import system { FileTime }
 import tasks
-import ./loose_csv
 import ./records { Records }
 import ./salvage
 import ./sheets { Parsed }
 import ./snapshots { Snapshot }
 import ./unmatched_holds
-import ./withdrawals { Listing }
+import ./withdrawals
 
 const check_interval = 1s
 const max_unsettled_checks = 5
@@ -129,21 +128,19 @@ fn parse(files: Files) -> Frozen<Records> {
 }
 
 fn drop_withdrawn(files: Files) {
-  bundles_csv = files.bundles.readable_text()
-  shades_csv = files.shades.readable_text()
-  is_being_written = files.bundles.is_being_written()
-  are_shades_being_written = files.shades.is_being_written()
+  bundles_csv = source_of(files.bundles)
+  shades_csv = source_of(files.shades)
   in_use = Live.get()
   kept = cores.compute(() => {
-    salvaged = salvage.listing_in(
-      if is_being_written { loose_csv.up_to_open_quote(bundles_csv) } else { bundles_csv },
-      if are_shades_being_written { loose_csv.up_to_open_quote(shades_csv) } else { shades_csv },
-    )
-    listing = Listing { ..salvaged, is_being_written }
+    listing = salvage.listing_in(bundles_csv, shades_csv)
     Frozen.of(withdrawals.apply(in_use.value, listing))
   })
 
   if kept is some(records) { Live.set(records) }
+}
+
+fn source_of(file: Snapshot) -> salvage.Source {
+  salvage.Source { text: file.readable_text(), is_being_written: file.is_being_written() }
 }
 
 // ## The files

@@ -13,19 +13,24 @@ pub type Reader {
   // Its last cell may be cut short, and others may be missing. Either the row has no line break, or
   // that cell begins with a stray quote, after which there's no telling which commas end cells.
   pub readonly is_cut_off: Bool = false,
-  has_open_quote: Bool = false,  // A quote in it, or in an earlier row, is never closed.
+  is_being_written: Bool,
+  is_last_row: Bool = false,
   rest: Str,
   next_line: Size = 1,
 }
   claim @next_line + @rest.size <= Size.largest()
 
-pub fn Reader.new(text: Str) -> Reader { Reader { rest: text.trim_prefix("\u{feff}") } }
+// In a file that's still being written, the lines after a quote that isn't closed yet may be the
+// text of a cell. So the row with that quote is the last.
+pub fn Reader.new(text: Str, is_being_written: Bool = false) -> Reader {
+  Reader { is_being_written, rest: text.trim_prefix("\u{feff}") }
+}
 
 // Returns false if no rows are left.
 pub fn Reader.next(edit self) -> Bool {
   claim never panics
 
-  if @rest.is_empty() { return false }
+  if @is_last_row or @rest.is_empty() { return false }
   (@line, @is_garbled, @is_cut_off) = (@next_line, false, false)
   @cells.clear()
   var rest = @rest
@@ -41,7 +46,7 @@ pub fn Reader.next(edit self) -> Bool {
       if typed.find_in(only_in_quotes) is not none { @is_garbled = true }
       if rest.strip_prefix("\"") is some(opened) {
         @is_cut_off = true
-        if after_closing_quote(opened) is none { @has_open_quote = true }
+        if @is_being_written and after_closing_quote(opened) is none { @is_last_row = true }
       }
 
       rest = after
@@ -55,18 +60,6 @@ pub fn Reader.next(edit self) -> Bool {
   @next_line += @rest.first_bytes(@rest.size - rest.size).count("\n")
   @rest = rest
   true
-}
-
-// Drops the lines after a quote that's never closed. In a file that's still being written, they may
-// be the text of a cell.
-pub fn up_to_open_quote(text: Str) -> Str {
-  from text
-  claim never panics
-
-  if not text.has('"') { return text }
-  var reader = Reader(text)
-  while not reader.has_open_quote and reader.next() {}
-  text.trim_suffix(reader.rest)
 }
 
 // Returns the text between the quotes, and what follows from the comma or LF on. Returns none

@@ -7,12 +7,18 @@ import ./rows { BadRow, Columns, Row, column_name, header_problem, is_cleared, p
 import ./shades { Approvals }
 import ./withdrawals { Listing }
 
-pub fn listing_in(bundles_csv: Str, shades_csv: Str) -> Listing {
+pub data Source { text: Text, is_being_written: Bool = false }
+
+pub fn listing_in(bundles_csv: Source, shades_csv: Source) -> Listing {
   // Nothing in the text, such as how it ends, can excuse a missing row.
-  claim not result.is_being_written
+  claim result.may_get_more_bundles == bundles_csv.is_being_written
   claim never panics
 
-  var listing = Listing { approvals: Approvals.new() }
+  var listing = Listing {
+    approvals: Approvals.new(),
+    may_get_more_bundles: bundles_csv.is_being_written,
+  }
+
   for_each_loose_row(shades_csv, shade_columns, loose => {
     if loose.held_shade() is some(shade) {
       listing.approvals.hold(shade)
@@ -35,8 +41,8 @@ pub fn listing_in(bundles_csv: Str, shades_csv: Str) -> Listing {
 
 // Passes on every row, whatever is wrong with it, and skips any that's refused. A bad header leaves
 // no rows.
-fn for_each_loose_row(text: Str, columns: Columns, read_row: fn(LooseRow) fails BadRow) {
-  var reader = loose_csv.Reader(text), names = List<Text>()
+fn for_each_loose_row(source: Source, columns: Columns, read_row: fn(LooseRow) fails BadRow) {
+  var reader = loose_csv.Reader(source.text, source.is_being_written), names = List<Text>()
   while reader.next() {
     invariant names.size == 0 or every column in columns.needed { names.has(column) }
 

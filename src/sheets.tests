@@ -1,8 +1,7 @@
 import random
 import ./bundles { Bundle, Layers, Number, Side }
-import ./loose_csv
-import ./salvage { listing_in }
-import ./samples { bundles_header, holds_header, shades_header }
+import ./salvage { Source }
+import ./samples { bundles_header, holds_header, salvaged, shades_header }
 import ./unmatched_holds
 import ./withdrawals { Listing }
 
@@ -105,7 +104,7 @@ test "salvaging a good file finds all that's in it" {
   shades_csv = "\u{feff}Approved_With,Shade\r\na,b\r\n"
   records = parse(bundles_csv, shades_csv).records
   expect records.bundles.size == 2
-  expect listing_in(bundles_csv, shades_csv)
+  expect salvaged(bundles_csv, shades_csv)
     == Listing { approvals: records.approvals, bundles: records.bundles }
 }
 
@@ -118,7 +117,7 @@ test "a bad row costs only itself when a file is salvaged" {
     "2,t\"ee",
     "c,",
   )
-  listing = listing_in(
+  listing = salvaged(
     "{bundles_header}1,tee,m,back,,1,20,a,20,\n{bad}\n3,\"tee\",m,back,,1,20,a,20,\n",
     "{shades_header}a,b\n{bad}\nb,c\n",
   )
@@ -130,14 +129,14 @@ test "a quote that's left open costs only its own row, even with megabytes after
   note = "n".repeat(1_000)
   rows = List.filled_by(2_000, at => "{at + 2},tee,m,back,,1,20,a,20,,{note}\n").join("")
   listing =
-    listing_in("{bundles_header.trim()},note\n1,\"tee,m,back,,1,20,a,20,,\n{rows}", shades_header)
+    salvaged("{bundles_header.trim()},note\n1,\"tee,m,back,,1,20,a,20,,\n{rows}", shades_header)
   expect listing.bundles.size == 2_000 and not listing.bundles.has(1)
 }
 
 test "in either file, a row of any length is salvaged, whatever mistake comes before it" {
   mistake = each("oops", "2,\"tee", "2,t\"ee", "\"2\"x", "2\r,tee")
   note = "n".repeat(each(1, 3_000_000))
-  listing = listing_in(
+  listing = salvaged(
     "{bundles_header.trim()},note\n{mistake}\n1,tee,m,back,,1,20,a,20,,{note}\n",
     "shade,approved_with,note\n{mistake}\na,b,{note}\n",
   )
@@ -146,7 +145,7 @@ test "in either file, a row of any length is salvaged, whatever mistake comes be
 
 test "a bundle is disputed if its rows differ" {
   rows = "1,tee,m,back,,1,20,a,20,\n2,tee,m,back,,1,20,a,20,\n"
-  expect listing_in("{bundles_header}{rows}{rows.replace("2,tee", "2,polo")}", "").disputed.keys()
+  expect salvaged("{bundles_header}{rows}{rows.replace("2,tee", "2,polo")}", "").disputed.keys()
     == [2]
 }
 
@@ -235,7 +234,7 @@ test "every row is read as it was written, in any order of columns" (
 
   bundles_csv = rows.map(cells => "{order.map(at => cells[at]).join(",")}\n").join("")
   expect parse(bundles_csv, shades_header).records.bundles == expected
-  expect listing_in(bundles_csv, shades_header).bundles == expected
+  expect salvaged(bundles_csv, shades_header).bundles == expected
 }
 
 test "a pair of shades is approved exactly when a row lists it" (
@@ -244,7 +243,7 @@ test "a pair of shades is approved exactly when a row lists it" (
   shades_csv = shades_header + pairs.map(((a, b)) => "{a.typed},{b.typed}\n").join("")
   listed = pairs.map(((a, b)) => (a.meant, b.meant))
   approvals = parse(bundles_header, shades_csv).records.approvals
-  expect listing_in(bundles_header, shades_csv).approvals == approvals
+  expect salvaged(bundles_header, shades_csv).approvals == approvals
   for a in Spelling.all {
     for b in Spelling.all {
       expect approvals.allows(a.meant, b.meant)
@@ -262,7 +261,7 @@ test "wherever shades.csv is cut off, just the pairs on its whole lines are salv
     row = "{a.typed},{b.typed}\n"
     expected = parse(bundles_header, whole).records.approvals
     for size in 0..row.size {
-      expect listing_in(bundles_header, concat([whole, row.bytes[..size]]).utf8_lossy()).approvals
+      expect salvaged(bundles_header, concat([whole, row.bytes[..size]]).utf8_lossy()).approvals
         == expected
     }
 
@@ -296,7 +295,7 @@ test "both readers accept a header exactly when it has each column that's needed
 
   is_clear = extras.all(extra => extra is none | :note | :note_too | :blank)
   expect (problem_with(bundles_header, shades_csv) == "none") == is_clear
-  expect listing_in(bundles_header, shades_csv).approvals.allows("a", "b") == is_clear
+  expect salvaged(bundles_header, shades_csv).approvals.allows("a", "b") == is_clear
   if is_clear {
     expect parse(bundles_header, shades_csv).records.approvals.allows("a", "b")
   }
@@ -344,8 +343,8 @@ test "both readers skip a row of empty cells as they do a blank line, wherever i
   plain_bundles = padded(bundle_lines, blank, false)
   plain_shades = padded(shade_lines, blank, false)
 
-  listing = listing_in(bundles_csv, shades_csv)
-  expect listing == listing_in(plain_bundles, plain_shades)
+  listing = salvaged(bundles_csv, shades_csv)
+  expect listing == salvaged(plain_bundles, plain_shades)
   expect listing.bundles.has(1) and listing.approvals.allows("a", "b")
 
   (file, first_mistake) = if in_shades is :good {
@@ -393,7 +392,7 @@ test "a row that's neither a hold nor an approval is refused, and approves nothi
 
   var expected = Approvals.new()
   if is_held { expected.hold("a") }
-  expect listing_in(bundles_header, "{holds_header}{row}\n").approvals == expected
+  expect salvaged(bundles_header, "{holds_header}{row}\n").approvals == expected
 }
 
 test "a hold needs its column, just once, and then every row needs its cell" {
@@ -432,7 +431,7 @@ test "a shade is on hold exactly when a row says so, and keeps its approvals" (
   rng.shuffle(edit order)
   shades_csv = shades_csv_of(entries, order)
   approvals = parse(bundles_header, shades_csv).records.approvals
-  expect listing_in(bundles_header, shades_csv).approvals == approvals
+  expect salvaged(bundles_header, shades_csv).approvals == approvals
 
   pairs = entries.filter_map(entry => "{entry.shade.typed},{(try entry.partner).typed}\n")
   without_holds = parse(bundles_header, shades_header + pairs.join("")).records.approvals
@@ -484,7 +483,7 @@ test "wherever shades.csv is cut off, no other shade is held, and no hold that's
       bundles_header,
       shades_csv_of(holds[..if size < sure_from { 1 } else { 2 }], order),
     ).records
-    expect listing_in(bundles_header, whole.bytes[..size].utf8_lossy()).approvals
+    expect salvaged(bundles_header, whole.bytes[..size].utf8_lossy()).approvals
       == expected.approvals
   }
 }
@@ -560,7 +559,7 @@ test "a quoted cell reads the same in a broken file as in a good one, and is nev
   }
 
   good = parse(good_bundles, good_shades).records
-  expect listing_in(bundles_csv, shades_csv)
+  expect salvaged(bundles_csv, shades_csv)
     == Listing { approvals: good.approvals, bundles: good.bundles }
 }
 
@@ -574,8 +573,8 @@ test "wherever a file that's being written has got to, it has just the rows that
     var expected = Approvals.new()
     if size >= head.size + "a,,y".size { expected.hold("a") }
     if size >= head.size + first.size + "b,,y".size { expected.hold("b") }
-    expect listing_in(bundles_header, loose_csv.up_to_open_quote(whole[..size])).approvals
-      == expected
+    so_far = Source { text: whole[..size], is_being_written: true }
+    expect salvage.listing_in(Source { text: bundles_header }, so_far).approvals == expected
   }
 }
 
@@ -635,7 +634,7 @@ test "whatever else is wrong with a row, it holds its shade exactly when it's ma
   cells = [slip.shade.typed, slip.partner.typed, note_cell, slip.hold.typed]
   row = order.map(at => cells[at]).join(",") + slip.tail.typed
 
-  approvals = listing_in(bundles_header, "{names.join(",")}\n{row}{each("\n", "\r\n")}").approvals
+  approvals = salvaged(bundles_header, "{names.join(",")}\n{row}{each("\n", "\r\n")}").approvals
   for name in Spelling.all.map(spelling => spelling.meant) + ["b", "-", "yes"] {
     expect approvals.is_on_hold(name) == (name == slip.shade.meant and slip.is_a_hold())
   }
@@ -655,7 +654,7 @@ test "a row's missing cells are blank, unless the file's end or an open quote ma
     ("hold,approved_with,shade\ny,,a", false),
     ("hold,approved_with,shade\ny,,a,", true),
   )
-  expect listing_in(bundles_header, text).approvals.is_on_hold("a") == is_held
+  expect salvaged(bundles_header, text).approvals.is_on_hold("a") == is_held
 }
 
 test "wherever a file of approvals is cut off, no shade is held" (
@@ -666,6 +665,6 @@ test "wherever a file of approvals is cut off, no shade is held" (
   plain = shades_csv_of([ShadeEntry { shade, partner, is_typed_plainly: false }], order)
   whole = plain.replace(" No", each("no", "\"no\""))
   for size in 0..whole.size {
-    expect listing_in(bundles_header, whole.bytes[..size].utf8_lossy()).approvals == Approvals.new()
+    expect salvaged(bundles_header, whole.bytes[..size].utf8_lossy()).approvals == Approvals.new()
   }
 }

@@ -10,8 +10,8 @@ import ./shades { Approvals }
 pub data Listing {
   approvals: Approvals,
   bundles: Map<Number, Bundle> = Map(),
-  disputed: Set<Number> = Set(),   // Each of these has two rows that differ.
-  is_being_written: Bool = false,  // More rows of bundles.csv may be on their way.
+  disputed: Set<Number> = Set(),       // Each of these has two rows that differ.
+  may_get_more_bundles: Bool = false,  // bundles.csv is still being written.
 }
 
 // Returns as much of the records as the listing still bears out.
@@ -51,7 +51,12 @@ fn what_remains(bundle: Bundle, listing: Listing) -> Bundle? {
 
   // A lost row counts as a deleted one, unless it may yet come or the whole line would stop.
   row = listing.bundles.get(bundle.number)
-    else return if listing.is_being_written or listing.bundles.is_empty() { bundle } else { none }
+    else return if listing.may_get_more_bundles or listing.bundles.is_empty() {
+      bundle
+    } else {
+      none
+    }
+
   if Bundle { ..row, pieces: bundle.pieces, is_spare: bundle.is_spare } != bundle { return none }
   Bundle {
     ..bundle,
@@ -64,7 +69,7 @@ fn what_remains(bundle: Bundle, listing: Listing) -> Bundle? {
 
 // The only two cases in which a bundle stays without a readable row.
 spec fn keeps_unlisted_bundles(listing: Listing) -> Bool {
-  listing.bundles.size == 0 or listing.is_being_written
+  listing.bundles.size == 0 or listing.may_get_more_bundles
 }
 
 // No bundle is new, and none is different, larger or more of a spare than its row now says.
@@ -90,7 +95,7 @@ pub proof fn a_pulled_bundle_is_never_sewn(
   scan: [Number],
   replaced: Number,
 ) {
-  require not listing.bundles.has(pulled.number), not listing.is_being_written
+  require not listing.bundles.has(pulled.number), not listing.may_get_more_bundles
   require any number: Number { listing.bundles.has(number) }
 
   claim if apply(records, listing) returns kept {

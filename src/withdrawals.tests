@@ -1,5 +1,4 @@
-import ./salvage
-import ./samples { bundles_header, holds_header, records_of, shades_header }
+import ./samples { bundles_header, holds_header, records_of, salvaged, shades_header }
 
 fn listing_of(records: Records) -> Listing {
   Listing { approvals: records.approvals, bundles: records.bundles }
@@ -29,7 +28,7 @@ test "a bundle with no row stays while the file is being written, but a disputed
   listing = Listing {
     ..listing_of(records_of("2,tee,m,front,,1,20,a,20,")),
     disputed: Set.of([Number(2)]),
-    is_being_written: true,
+    may_get_more_bundles: true,
   }
 
   expect apply(records, listing).bundles.keys() == [1]
@@ -45,7 +44,7 @@ test "every bundle stays if bundles.csv has no row that can be read" {
     "{bundles_header}oops\n",
     "{bundles_header.trim()},side\n{row},\n",
   )
-  expect apply(records, salvage.listing_in(bundles_csv, "")).bundles == records.bundles
+  expect apply(records, salvaged(bundles_csv, "")).bundles == records.bundles
 }
 
 test "wherever bundles.csv is cut off after its first row, just the bundles past the cut go" {
@@ -54,17 +53,14 @@ test "wherever bundles.csv is cut off after its first row, just the bundles past
   whole = "{bundles_header}{rows.join("\r\n")}\r\n"
   for size in bundles_header.size + rows[0].size..=whole.size {
     copied = whole[..size]
-    expect apply(records, salvage.listing_in(copied, "")).bundles
+    expect apply(records, salvaged(copied, "")).bundles
       == records_of(rows.filter(row => copied.contains(row)).join("\n")).bundles
   }
 }
 
 test "a hold counts if it's old or new, and leaves the shade's approvals alone" {
   records = records_of("", "{holds_header}a,b,\na,,yes\n")
-  kept = apply(
-    records,
-    salvage.listing_in(bundles_header, "{holds_header}a,b,\noops\nc,,yes\n"),
-  ).approvals
+  kept = apply(records, salvaged(bundles_header, "{holds_header}a,b,\noops\nc,,yes\n")).approvals
   expect kept.is_on_hold("a") and kept.is_on_hold("c") and not kept.is_on_hold("b")
   expect kept.allows("a", "b")
 }
