@@ -1,19 +1,16 @@
 // Keeps the records in step with their files, which the cutting room changes all day.
 import cores
-import file_details
-import io
 import settings
-import system { FileTime }
 import tasks
+import ./record_files { Files, read_files }
 import ./records { Records }
 import ./salvage
 import ./sheets { Parsed }
 import ./snapshots { Snapshot }
 import ./unmatched_holds
+import ./watches { Watch, check_interval }
 import ./withdrawals
 
-const check_interval = 1s
-const max_unsettled_checks = 5
 const max_retry_pause = 60s
 const max_wait_at_start = 30s
 
@@ -49,48 +46,27 @@ fn interrupted() -> settings.Invalid {
   settings.invalid("--records", "reading them was interrupted")
 }
 
-// Runs until it's canceled. A change is read once the files have stayed the same for one check.
-// `settings.on_reload` won't do, since it reads neither file while one is empty or keeps changing,
-// and a withdrawal in the other would go unseen.
+// Runs until it's canceled.
 pub fn follow(folder: Path) {
-  // A SIGHUP that came during the start says nothing about a save that has begun since.
-  :again(earlier_hangups) = Reload.wait(-1) else return
-  var hangups = earlier_hangups, seen = stamps_of(folder), unsettled_checks = 0
-  var tried: Stamps? = none, retry_at: MonotonicTime? = none, retry_pause = check_interval
-  loop {
-    wakening = tasks.limit_waits(check_interval, () => Reload.wait(hangups))
-    if tasks.is_canceled() { return }
-
-    earlier = replace(edit seen, stamps_of(folder))
-    var is_settled = seen == earlier
-    if wakening is :again(total) {
-      (hangups, is_settled) = (total, true)
-    } else if not is_settled {
-      unsettled_checks += 1
-      if unsettled_checks < max_unsettled_checks { continue }
-    } else if tried == seen and not (retry_at is some(time) and time <= Clock.monotonic()) {
-      continue
-    }
-
-    (tried, unsettled_checks) = (seen, 0)
-    files = read_files(folder)
-
-    // A SIGHUP says that the files are ready, but it may have come in the middle of a write.
-    if wakening is :again(_) and files.bundles.stops_mid_line() { is_settled = false }
-    if not is_settled or stamps_of(folder) != seen {
-      // The folder may never be quiet, so see whether the files that were read stay the same.
-      if tasks.sleep(check_interval) is not :woke { return }
-      tried = none
-    }
-
+  var watch = Watch.begin(folder) else return
+  var retry: Retry? = none
+  while watch.next_files(retry?.at) is some(files) {
     if reload(files) {
-      (retry_at, retry_pause) = (none, check_interval)
+      retry = none
     } else {
       drop_withdrawn(files)
-      retry_pause = min(retry_pause * 2, max_retry_pause)
-      retry_at = Clock.monotonic() + retry_pause
+      retry = next_retry(retry, Clock.monotonic())
     }
   }
+}
+
+// A failed reload is tried again even if the files don't change, since the fault may not be theirs.
+data Retry { pause: Duration, at: MonotonicTime }
+
+// Each pause is twice the last, since reading a large broken file takes seconds.
+fn next_retry(last: Retry?, now: MonotonicTime) -> Retry {
+  pause = min((last?.pause else check_interval) * 2, max_retry_pause)
+  Retry { pause, at: now + pause }
 }
 
 // Takes up the files, unless one is broken or still being written.
@@ -142,39 +118,3 @@ fn drop_withdrawn(files: Files) {
 fn source_of(file: Snapshot) -> salvage.Source {
   salvage.Source { text: file.readable_text(), is_being_written: file.is_being_written() }
 }
-
-// ## The files
-
-type Files { bundles: Snapshot, shades: Snapshot }
-
-fn read_files(folder: Path) -> Files {
-  Files { bundles: Snapshot.of(bundles_path(folder)), shades: Snapshot.of(shades_path(folder)) }
-}
-
-// Names a file that may have been written to since it was read.
-fn Files.being_written(self) -> Str? {
-  if @bundles.is_being_written() { return sheets.bundles_file }
-  if @shades.is_being_written() { sheets.shades_file } else { none }
-}
-
-// These change when a file does. One that's missing or out of reach has none.
-data Stamps { bundles: Stamp?, shades: Stamp? }
-
-// A writer can put the modification time back, but not the time of the last change.
-data Stamp { stat: io.Stat, changed: FileTime }
-
-fn stamps_of(folder: Path) -> Stamps {
-  Stamps {
-    bundles: stamp_of(bundles_path(folder)) catch _ { none },
-    shades: stamp_of(shades_path(folder)) catch _ { none },
-  }
-}
-
-fn stamp_of(path: Path) -> Stamp? {
-  metadata = try file_details.metadata(path, follow: true)
-  Stamp { stat: try io.stat(path), changed: metadata.changed }
-}
-
-fn bundles_path(folder: Path) -> Path { "{folder}/{sheets.bundles_file}" }
-
-fn shades_path(folder: Path) -> Path { "{folder}/{sheets.shades_file}" }
