@@ -2,6 +2,7 @@
 import cores
 import settings
 import tasks
+import ./entries { Hold }
 import ./record_files { Files, read_files }
 import ./records { Records }
 import ./salvage
@@ -32,7 +33,12 @@ pub fn load(folder: Path) -> Frozen<Records> {
     files = read_files(folder)
     if tasks.sleep(check_interval) is not :woke { fail interrupted() }
 
-    name = files.being_written() else return parse(files)
+    name = files.being_written() else {
+      loaded = parse(files)
+      unmatched_holds.log(loaded.unmatched.value)
+      return loaded.records
+    }
+
     if Clock.monotonic() >= deadline {
       fail settings.invalid("--records", "after {max_wait_at_start}, {name} is still being written")
     }
@@ -76,31 +82,32 @@ fn reload(files: Files) -> Bool {
     return false
   }
 
-  records = parse(files) catch e {
+  loaded = parse(files) catch e {
     Log.line("reload: failed, so only withdrawals are taken up: {e}")
     return false
   }
 
-  Live.set(records)
-  Log.line("reload: {records.bundles.size} bundles")
+  unmatched_holds.log(loaded.unmatched.value)
+  Live.set(loaded.records)
+  Log.line("reload: {loaded.records.bundles.size} bundles")
   true
 }
 
+data Loaded { records: Frozen<Records>, unmatched: Frozen<List<Hold>> }
+
 // The parsing is done on another thread, so that stations are answered meanwhile.
-fn parse(files: Files) -> Frozen<Records> {
+fn parse(files: Files) -> Loaded {
   bundles_csv = files.bundles.text()
   shades_csv = files.shades.text()
-  parsed = cores.compute(() => {
+  loaded = cores.compute(() => {
     Parsed { records, holds } = take sheets.parse(bundles_csv, shades_csv)
     unmatched = unmatched_holds.find(holds, records)
-    (Frozen.of(records), Frozen.of(unmatched))
+    Loaded { records: Frozen.of(records), unmatched: Frozen.of(unmatched) }
   }) catch e {
     fail settings.invalid("--records", "{e}")
   }
 
-  (records, unmatched) = parsed else fail interrupted()
-  unmatched_holds.log(unmatched.value)
-  records
+  loaded else fail interrupted()
 }
 
 fn drop_withdrawn(files: Files) {
