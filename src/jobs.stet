@@ -62,13 +62,13 @@ pub fn Job.openings(self, records: Records) -> List<List<Place>> {
   for place, bundle in @scanned {
     if place < @anchor
         or bundle.pieces == 0
-        or records.approvals.is_on_hold(bundle.shade)
+        or records.shade_rules.is_on_hold(bundle.shade)
         or (bundle.side is not none) != @needs_a_side(bundle) {
       openings = @pulling_one_of([place], openings)
     }
 
     for other in 0..place {
-      if rules.clash_between(records.approvals, bundle, @scanned[other]) is not none {
+      if rules.clash_between(records.shade_rules, bundle, @scanned[other]) is not none {
         openings = @pulling_one_of([place, other], openings)
       }
     }

@@ -2,7 +2,7 @@
 // numbers the panels and the shades that it may meet, and keeps their approvals in a table.
 import ./bundles { Bundle, Layers, Name, Number, Side }
 import ./promises { are_left_and_right }
-import ./shades { Approvals }
+import ./shades { ShadeRules }
 import ./targets { Target }
 
 // Each shade's row in `approved` has an entry for itself and for each shade before it.
@@ -24,11 +24,15 @@ pub data Swatch {
   pieces: Size,
 }
 
-pub fn Palette.new(approvals: Approvals, take panels: List<Name>, shade_names: [Name]) -> Palette {
+pub fn Palette.new(
+  shade_rules: ShadeRules,
+  take panels: List<Name>,
+  shade_names: [Name],
+) -> Palette {
   claim result.panels == old panels
   claim every name in shade_names { result.shades.has(name) }
   claim every a: Name, b: Name {
-    if approvals.allows(a, b) { result.may_allow(a, b) }
+    if shade_rules.allows(a, b) { result.may_allow(a, b) }
   }
 
   var shades = Map<Name, Size>(), approved = List<List<Bool>>()
@@ -37,12 +41,12 @@ pub fn Palette.new(approvals: Approvals, take panels: List<Name>, shade_names: [
     invariant every known, at in shades { at < id and shade_names[at] == known }
     invariant every i, row in approved {
       row.size == i + 1 and every j, is_approved in row {
-        is_approved == approvals.allows(shade_names[i], shade_names[j])
+        is_approved == shade_rules.allows(shade_names[i], shade_names[j])
       }
     }
 
     shades[name] = id
-    approved.push(shade_names[..id + 1].map(other => approvals.allows(name, other)))
+    approved.push(shade_names[..id + 1].map(other => shade_rules.allows(name, other)))
   }
 
   Palette { panels, shades, approved }

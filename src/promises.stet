@@ -4,24 +4,24 @@ import ./bundles { Bundle, Number }
 import ./plans { Swap }
 import ./records { Records }
 import ./rules { Clash, Fault }
-import ./shades { Approvals }
+import ./shades { ShadeRules }
 
 pub spec fn are_left_and_right(a: Bundle, b: Bundle) -> Bool {
   a.panel == b.panel
     and ((a.side == :left and b.side == :right) or (a.side == :right and b.side == :left))
 }
 
-pub spec fn agree(approvals: Approvals, a: Bundle, b: Bundle) -> Bool {
+pub spec fn agree(shade_rules: ShadeRules, a: Bundle, b: Bundle) -> Bool {
   a.style == b.style
     and a.size == b.size
     and (a.panel != b.panel or are_left_and_right(a, b))
     and (a.layers is none or b.layers is none or a.layers == b.layers)
-    and approvals.allows(a.shade, b.shade)
+    and shade_rules.allows(a.shade, b.shade)
 }
 
-pub spec fn agrees_with_all(approvals: Approvals, bundle: Bundle, garment: [Bundle]) -> Bool {
+pub spec fn agrees_with_all(shade_rules: ShadeRules, bundle: Bundle, garment: [Bundle]) -> Bool {
   every other in garment {
-    other.number == bundle.number or agree(approvals, bundle, other)
+    other.number == bundle.number or agree(shade_rules, bundle, other)
   }
 }
 
@@ -29,18 +29,18 @@ pub spec fn has_its_pair(bundle: Bundle, garment: [Bundle]) -> Bool {
   bundle.side is none or any other in garment { are_left_and_right(bundle, other) }
 }
 
-pub spec fn is_usable(approvals: Approvals, bundle: Bundle) -> Bool {
-  bundle.pieces > 0 and not approvals.is_on_hold(bundle.shade)
+pub spec fn is_usable(shade_rules: ShadeRules, bundle: Bundle) -> Bool {
+  bundle.pieces > 0 and not shade_rules.is_on_hold(bundle.shade)
 }
 
-pub spec fn fits(approvals: Approvals, bundle: Bundle, garment: [Bundle]) -> Bool {
-  is_usable(approvals, bundle)
-    and agrees_with_all(approvals, bundle, garment)
+pub spec fn fits(shade_rules: ShadeRules, bundle: Bundle, garment: [Bundle]) -> Bool {
+  is_usable(shade_rules, bundle)
+    and agrees_with_all(shade_rules, bundle, garment)
     and has_its_pair(bundle, garment)
 }
 
-pub spec fn is_garment(approvals: Approvals, bundles: [Bundle]) -> Bool {
-  every bundle in bundles { fits(approvals, bundle, bundles) }
+pub spec fn is_garment(shade_rules: ShadeRules, bundles: [Bundle]) -> Bool {
+  every bundle in bundles { fits(shade_rules, bundle, bundles) }
 }
 
 pub spec fn are_known_and_distinct(records: Records, numbers: [Number]) -> Bool {
@@ -63,36 +63,36 @@ pub spec fn bundles_of(records: Records, numbers: [Number]) -> [Bundle] {
 
 pub spec fn belong_together(records: Records, numbers: [Number]) -> Bool {
   are_known_and_distinct(records, numbers)
-    and is_garment(records.approvals, bundles_of(records, numbers))
+    and is_garment(records.shade_rules, bundles_of(records, numbers))
 }
 
 // ## Faults
 
 pub spec fn is_held(records: Records, number: Number) -> Bool {
-  records.bundles.get(number) is some(bundle) and records.approvals.is_on_hold(bundle.shade)
+  records.bundles.get(number) is some(bundle) and records.shade_rules.is_on_hold(bundle.shade)
 }
 
-pub spec fn disagree_on(approvals: Approvals, kind: Clash, a: Bundle, b: Bundle) -> Bool {
+pub spec fn disagree_on(shade_rules: ShadeRules, kind: Clash, a: Bundle, b: Bundle) -> Bool {
   match kind {
     :style => a.style != b.style
     :size => a.size != b.size
     :same_piece => a.panel == b.panel and not are_left_and_right(a, b)
     :layers => a.layers is not none and b.layers is not none and a.layers != b.layers
-    :shade => not approvals.allows(a.shade, b.shade)
+    :shade => not shade_rules.allows(a.shade, b.shade)
   }
 }
 
 pub spec fn has_fault(
-  approvals: Approvals,
+  shade_rules: ShadeRules,
   bundle: Bundle,
   garment: [Bundle],
   fault: Fault,
 ) -> Bool {
   match fault {
     :scanned_twice | :unknown => false
-    :on_hold => approvals.is_on_hold(bundle.shade)
+    :on_hold => shade_rules.is_on_hold(bundle.shade)
     :clash(kind, number) => number != bundle.number and any other in garment {
-      other.number == number and disagree_on(approvals, kind, bundle, other)
+      other.number == number and disagree_on(shade_rules, kind, bundle, other)
     }
     :empty => bundle.pieces == 0
     :unpaired => not has_its_pair(bundle, garment)
@@ -109,7 +109,7 @@ pub spec fn is_fairly_blamed(
     :scanned_twice => scan.count_of(offender) >= 2
     :unknown => not records.bundles.has(offender)
     else => records.bundles.get(offender) is some(bundle)
-      and has_fault(records.approvals, bundle, bundles_of(records, scan), fault)
+      and has_fault(records.shade_rules, bundle, bundles_of(records, scan), fault)
   }
 }
 
@@ -125,36 +125,38 @@ spec fn place_in_order(kind: Clash) -> Int {
   }
 }
 
-pub spec fn agree_before(approvals: Approvals, kind: Clash, a: Bundle, b: Bundle) -> Bool {
+pub spec fn agree_before(shade_rules: ShadeRules, kind: Clash, a: Bundle, b: Bundle) -> Bool {
   every earlier: Clash {
-    if place_in_order(earlier) < place_in_order(kind) { not disagree_on(approvals, earlier, a, b) }
+    if place_in_order(earlier) < place_in_order(kind) {
+      not disagree_on(shade_rules, earlier, a, b)
+    }
   }
 }
 
 // Whether the bundle has no fault that should be reported ahead of this one.
 pub spec fn is_first_fault(
-  approvals: Approvals,
+  shade_rules: ShadeRules,
   bundle: Bundle,
   garment: [Bundle],
   fault: Fault,
 ) -> Bool {
-  if approvals.is_on_hold(bundle.shade) { return fault is :on_hold }
+  if shade_rules.is_on_hold(bundle.shade) { return fault is :on_hold }
   match fault {
     :scanned_twice | :unknown | :on_hold => false
     :clash(kind, number) => every other in garment {
       if other.number == number {
-        agree_before(approvals, kind, bundle, other)
+        agree_before(shade_rules, kind, bundle, other)
       } else {
-        other.number > number or other.number == bundle.number or agree(approvals, bundle, other)
+        other.number > number or other.number == bundle.number or agree(shade_rules, bundle, other)
       }
     }
-    :empty => agrees_with_all(approvals, bundle, garment)
-    :unpaired => agrees_with_all(approvals, bundle, garment) and bundle.pieces > 0
+    :empty => agrees_with_all(shade_rules, bundle, garment)
+    :unpaired => agrees_with_all(shade_rules, bundle, garment) and bundle.pieces > 0
   }
 }
 
-pub spec fn clash_count(approvals: Approvals, bundle: Bundle, garment: [Bundle]) -> Int {
-  garment.count(other => other.number != bundle.number and not agree(approvals, bundle, other))
+pub spec fn clash_count(shade_rules: ShadeRules, bundle: Bundle, garment: [Bundle]) -> Int {
+  garment.count(other => other.number != bundle.number and not agree(shade_rules, bundle, other))
 }
 
 pub spec fn has_a_spare(records: Records, scan: [Number], replaced: Number) -> Bool {
@@ -167,7 +169,7 @@ pub spec fn has_a_spare(records: Records, scan: [Number], replaced: Number) -> B
 pub spec fn blame_rank(records: Records, scan: [Number], bundle: Bundle) -> (Bool, Int, Int) {
   (
     has_a_spare(records, scan, bundle.number),
-    clash_count(records.approvals, bundle, bundles_of(records, scan)),
+    clash_count(records.shade_rules, bundle, bundles_of(records, scan)),
     bundle.number,
   )
 }
@@ -182,9 +184,9 @@ pub spec fn comes_first(records: Records, scan: [Number], offender: Number, faul
   } else {
     are_known_and_distinct(records, scan)
       and records.bundles.get(offender) is some(bundle)
-      and is_first_fault(records.approvals, bundle, scanned, fault)
+      and is_first_fault(records.shade_rules, bundle, scanned, fault)
       and every other in scanned {
-        fits(records.approvals, other, scanned)
+        fits(records.shade_rules, other, scanned)
           or blame_rank(records, scan, other) <= blame_rank(records, scan, bundle)
       }
   }
@@ -198,9 +200,9 @@ pub spec fn are_in_number_order(bundles: [Bundle]) -> Bool {
 
 // ## Spares
 
-pub spec fn is_completed_by(approvals: Approvals, others: [Bundle], spare: Bundle) -> Bool {
+pub spec fn is_completed_by(shade_rules: ShadeRules, others: [Bundle], spare: Bundle) -> Bool {
   (every other in others { other.number != spare.number })
-    and is_garment(approvals, others + [spare])
+    and is_garment(shade_rules, others + [spare])
 }
 
 pub spec fn swapped(scan: [Number], replaced: Number, spare: Number) -> [Number] {
@@ -303,12 +305,16 @@ pub spec fn is_same_cut(a: Bundle, b: Bundle) -> Bool {
 }
 
 // Every two of the scan's shades are approved, and none is on hold.
-pub spec fn are_approved_in(approvals: Approvals, records: Records, scan: [Number]) -> Bool {
+pub spec fn are_approved_and_not_held(
+  shade_rules: ShadeRules,
+  records: Records,
+  scan: [Number],
+) -> Bool {
   every x in scan, y in scan {
     records.bundles.get(x) is some(a)
       and records.bundles.get(y) is some(b)
-      and approvals.allows(a.shade, b.shade)
-      and not approvals.is_on_hold(a.shade)
+      and shade_rules.allows(a.shade, b.shade)
+      and not shade_rules.is_on_hold(a.shade)
   }
 }
 
@@ -318,17 +324,17 @@ pub spec fn is_within(some_bundles: [Bundle], all_bundles: [Bundle]) -> Bool {
   every bundle in some_bundles { all_bundles.has(bundle) }
 }
 
-pub proof fn only_members_matter(approvals: Approvals, a: [Bundle], b: [Bundle]) {
+pub proof fn only_members_matter(shade_rules: ShadeRules, a: [Bundle], b: [Bundle]) {
   require is_within(a, b), is_within(b, a)
 
-  claim is_garment(approvals, a) == is_garment(approvals, b)
+  claim is_garment(shade_rules, a) == is_garment(shade_rules, b)
 }
 
 pub proof fn reordering_keeps_belonging(records: Records, a: [Number], b: [Number]) {
   claim if is_permutation(a, b) { belong_together(records, a) == belong_together(records, b) }
 
   if not is_permutation(a, b) { return }
-  only_members_matter(records.approvals, bundles_of(records, a), bundles_of(records, b))
+  only_members_matter(records.shade_rules, bundles_of(records, a), bundles_of(records, b))
 }
 
 pub proof fn swapping_completes(records: Records, scan: [Number], replaced: Number, spare: Bundle) {
@@ -338,12 +344,12 @@ pub proof fn swapping_completes(records: Records, scan: [Number], replaced: Numb
   spec others = bundles_of(records, scan).filter(bundle => bundle.number != replaced)
   spec rescan = swapped(scan, replaced, spare.number)
 
-  claim belong_together(records, rescan) == is_completed_by(records.approvals, others, spare)
+  claim belong_together(records, rescan) == is_completed_by(records.shade_rules, others, spare)
 
   // The new scan repeats a number only if the spare was already one of the others.
   prove are_known_and_distinct(records, rescan) == not scan.has(spare.number)
   prove scan.has(spare.number) == any other in others { other.number == spare.number }
-  only_members_matter(records.approvals, bundles_of(records, rescan), others + [spare])
+  only_members_matter(records.shade_rules, bundles_of(records, rescan), others + [spare])
 }
 
 pub proof fn belonging_needs(records: Records, scan: [Number]) {
@@ -353,11 +359,11 @@ pub proof fn belonging_needs(records: Records, scan: [Number]) {
     records.bundles.get(number) is some(bundle) and bundle.pieces > 0
   }
 
-  claim are_approved_in(records.approvals, records, scan)
+  claim are_approved_and_not_held(records.shade_rules, records, scan)
 }
 
 pub proof fn belonging_carries_over(before: Records, after: Records, scan: [Number]) {
-  require belong_together(before, scan), are_approved_in(after.approvals, before, scan)
+  require belong_together(before, scan), are_approved_and_not_held(after.shade_rules, before, scan)
   require every number in scan {
     after.bundles.get(number) is some(bundle)
       and bundle.pieces > 0
@@ -375,10 +381,10 @@ pub proof fn belonging_carries_over(before: Records, after: Records, scan: [Numb
 
   prove every a in garment, b in garment {
     a.number == b.number
-      or agree(before.approvals, before.bundles[a.number], before.bundles[b.number])
+      or agree(before.shade_rules, before.bundles[a.number], before.bundles[b.number])
   }
 
-  prove every bundle in garment { agrees_with_all(after.approvals, bundle, garment) }
+  prove every bundle in garment { agrees_with_all(after.shade_rules, bundle, garment) }
   prove every other in bundles_of(before, scan) {
     after.bundles.get(other.number) is some(bundle)
       and garment.has(bundle)

@@ -1,13 +1,13 @@
 // The cutting records, as they're kept in memory.
 import ./bundles { Bundle, Name, Number }
 import ./promises
-import ./shades { Approvals }
+import ./shades { ShadeRules }
 
 // Spares are indexed by these, so that a search doesn't read the whole factory's stock.
 pub data Shelf { style: Name, size: Name, panel: Name }
 
 pub type Records {
-  pub readonly approvals: Approvals,
+  pub readonly shade_rules: ShadeRules,
   pub readonly bundles: Map<Number, Bundle> = Map(),
   spares: Map<Shelf, List<Bundle>> = Map(),
 }
@@ -26,7 +26,7 @@ pub type Records {
     }
   }
 
-pub fn Records.new(take approvals: Approvals) -> Records { Records { approvals } }
+pub fn Records.new(take shade_rules: ShadeRules) -> Records { Records { shade_rules } }
 
 // Returns false, and changes nothing, if another bundle has that number.
 pub fn Records.add(edit self, bundle: Bundle) -> Bool {

@@ -35,7 +35,7 @@ pub fn find(records: Records, marked: MarkedScan, steps: Size) -> Remedy {
   // `check` would also look for single spares, which is wasted work if a plan is needed.
   if verdicts.find_misread(records, marked.scan) is none {
     scanned = verdicts.look_up(records, marked.scan)
-    if scanned.any(bundle => rules.fault_of(records.approvals, bundle, scanned) is not none) {
+    if scanned.any(bundle => rules.fault_of(records.shade_rules, bundle, scanned) is not none) {
       best = plans.best(records, scanned, marked.sewn_in, steps) catch _ { return :too_hard }
       prove every swaps: List<Swap> {
         if is_plan(records, scan, marked.sewn_in, swaps) {

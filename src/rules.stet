@@ -1,7 +1,7 @@
 // What may be wrong with a bundle, given the others that it's to be joined to.
 import ./bundles { Bundle, Number }
 import ./promises { agree, agrees_with_all, are_left_and_right, fits, is_usable }
-import ./shades { Approvals }
+import ./shades { ShadeRules }
 
 // The ways that two bundles can disagree.
 pub type Clash = style | size | same_piece | layers | shade
@@ -14,16 +14,16 @@ pub type Fault =
   | empty
   | unpaired
 
-pub fn clash_between(approvals: Approvals, a: Bundle, b: Bundle) -> Clash? {
-  claim (result is none) == agree(approvals, a, b)
-  claim if result is some(kind) { promises.disagree_on(approvals, kind, a, b) }
-  claim if result is some(kind) { promises.agree_before(approvals, kind, a, b) }
+pub fn clash_between(shade_rules: ShadeRules, a: Bundle, b: Bundle) -> Clash? {
+  claim (result is none) == agree(shade_rules, a, b)
+  claim if result is some(kind) { promises.disagree_on(shade_rules, kind, a, b) }
+  claim if result is some(kind) { promises.agree_before(shade_rules, kind, a, b) }
 
   if a.style != b.style { return :style }
   if a.size != b.size { return :size }
   if a.panel == b.panel and not is_pair(a, b) { return :same_piece }
   if a.layers is some(ours) and b.layers is some(theirs) and ours != theirs { return :layers }
-  if not approvals.allows(a.shade, b.shade) { return :shade }
+  if not shade_rules.allows(a.shade, b.shade) { return :shade }
   none
 }
 
@@ -34,31 +34,31 @@ pub fn is_pair(a: Bundle, b: Bundle) -> Bool {
   a.panel == b.panel and a.side is not none and b.side is not none and a.side != b.side
 }
 
-fn clashes_with(approvals: Approvals, bundle: Bundle, other: Bundle) -> Bool {
-  other.number != bundle.number and clash_between(approvals, bundle, other) is not none
+fn clashes_with(shade_rules: ShadeRules, bundle: Bundle, other: Bundle) -> Bool {
+  other.number != bundle.number and clash_between(shade_rules, bundle, other) is not none
 }
 
 // `garment` may include the bundle itself, here and in `fault_of`.
-pub fn count_clashes(approvals: Approvals, bundle: Bundle, garment: [Bundle]) -> Size {
-  claim result == promises.clash_count(approvals, bundle, garment)
+pub fn count_clashes(shade_rules: ShadeRules, bundle: Bundle, garment: [Bundle]) -> Size {
+  claim result == promises.clash_count(shade_rules, bundle, garment)
 
-  garment.count(other => clashes_with(approvals, bundle, other))
+  garment.count(other => clashes_with(shade_rules, bundle, other))
 }
 
 // A hold is reported first. A clash is next, since a left often lacks its right only because it's
 // the wrong bundle.
-pub fn fault_of(approvals: Approvals, bundle: Bundle, garment: [Bundle]) -> Fault? {
-  claim (result is none) == fits(approvals, bundle, garment)
-  claim if result is some(fault) { promises.has_fault(approvals, bundle, garment, fault) }
+pub fn fault_of(shade_rules: ShadeRules, bundle: Bundle, garment: [Bundle]) -> Fault? {
+  claim (result is none) == fits(shade_rules, bundle, garment)
+  claim if result is some(fault) { promises.has_fault(shade_rules, bundle, garment, fault) }
   claim (result is none or result is :unpaired)
-    == (is_usable(approvals, bundle) and agrees_with_all(approvals, bundle, garment))
+    == (is_usable(shade_rules, bundle) and agrees_with_all(shade_rules, bundle, garment))
   claim if result is some(fault) and promises.are_in_number_order(garment) {
-    promises.is_first_fault(approvals, bundle, garment, fault)
+    promises.is_first_fault(shade_rules, bundle, garment, fault)
   }
 
-  if approvals.is_on_hold(bundle.shade) { return :on_hold }
+  if shade_rules.is_on_hold(bundle.shade) { return :on_hold }
   for other in garment {
-    if other.number != bundle.number and clash_between(approvals, bundle, other) is some(kind) {
+    if other.number != bundle.number and clash_between(shade_rules, bundle, other) is some(kind) {
       return :clash(kind, other.number)
     }
   }

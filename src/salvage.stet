@@ -4,7 +4,7 @@ import ./bundles { Name, name_of }
 import ./entries { bundle_columns, bundle_in, is_marked_as_hold, shade_columns, shade_entry_in }
 import ./loose_csv
 import ./rows { BadRow, Columns, Row, column_name, header_problem, is_cleared, position_of }
-import ./shades { Approvals }
+import ./shades { ShadeRules }
 import ./withdrawals { Listing }
 
 pub data Source { text: Text, is_being_written: Bool = false }
@@ -15,16 +15,16 @@ pub fn listing_in(bundles_csv: Source, shades_csv: Source) -> Listing {
   claim never panics
 
   var listing = Listing {
-    approvals: Approvals.new(),
+    shade_rules: ShadeRules.new(),
     may_get_more_bundles: bundles_csv.is_being_written,
   }
 
   for_each_loose_row(shades_csv, shade_columns, loose => {
     if loose.held_shade() is some(shade) {
-      listing.approvals.hold(shade)
+      listing.shade_rules.hold(shade)
     } else if loose.well_formed() is some(row) and not loose.is_cut_off {
       // A row that's cut short may name another pair, such as one that has just been withdrawn.
-      if shade_entry_in(row) is :approval(a, b) { listing.approvals.approve(a, b) }
+      if shade_entry_in(row) is :approval(a, b) { listing.shade_rules.approve(a, b) }
     }
   })
 

@@ -10,7 +10,7 @@ test "salvaging a good file finds all that's in it" {
   records = parse(bundles_csv, shades_csv).records
   expect records.bundles.size == 2
   expect salvaged(bundles_csv, shades_csv)
-    == Listing { approvals: records.approvals, bundles: records.bundles }
+    == Listing { shade_rules: records.shade_rules, bundles: records.bundles }
 }
 
 test "a bad row costs only itself when a file is salvaged" {
@@ -27,7 +27,7 @@ test "a bad row costs only itself when a file is salvaged" {
     "{shades_header}a,b\n{bad}\nb,c\n",
   )
   expect listing.bundles.keys() == [1, 3]
-  expect listing.approvals.allows("a", "b") and listing.approvals.allows("b", "c")
+  expect listing.shade_rules.allows("a", "b") and listing.shade_rules.allows("b", "c")
 }
 
 test "a quote that's left open costs only its own row, even with megabytes after it" {
@@ -45,7 +45,7 @@ test "in either file, a row of any length is salvaged, whatever mistake comes be
     "{bundles_header.trim()},note\n{mistake}\n1,tee,m,back,,1,20,a,20,,{note}\n",
     "shade,approved_with,note\n{mistake}\na,b,{note}\n",
   )
-  expect listing.bundles.keys() == [1] and listing.approvals.allows("a", "b")
+  expect listing.bundles.keys() == [1] and listing.shade_rules.allows("a", "b")
 }
 
 test "a bundle is disputed if its rows differ" {
@@ -63,9 +63,9 @@ test "wherever shades.csv is cut off, just the pairs on its whole lines are salv
   var whole: Text = shades_header
   for (a, b) in [first, second] {
     row = "{a.typed},{b.typed}\n"
-    expected = parse(bundles_header, whole).records.approvals
+    expected = parse(bundles_header, whole).records.shade_rules
     for size in 0..row.size {
-      expect salvaged(bundles_header, concat([whole, row.bytes[..size]]).utf8_lossy()).approvals
+      expect salvaged(bundles_header, concat([whole, row.bytes[..size]]).utf8_lossy()).shade_rules
         == expected
     }
 
@@ -94,8 +94,8 @@ test "wherever shades.csv is cut off, no other shade is held, and no hold that's
       bundles_header,
       shades_csv_of(holds[..if size < sure_from { 1 } else { 2 }], order),
     ).records
-    expect salvaged(bundles_header, whole.bytes[..size].utf8_lossy()).approvals
-      == expected.approvals
+    expect salvaged(bundles_header, whole.bytes[..size].utf8_lossy()).shade_rules
+      == expected.shade_rules
   }
 }
 
@@ -107,7 +107,8 @@ test "wherever a file of approvals is cut off, no shade is held" (
   plain = shades_csv_of([ShadeRow { shade, partner, is_typed_plainly: false }], order)
   whole = plain.replace(" No", each("no", "\"no\""))
   for size in 0..whole.size {
-    expect salvaged(bundles_header, whole.bytes[..size].utf8_lossy()).approvals == Approvals.new()
+    expect salvaged(bundles_header, whole.bytes[..size].utf8_lossy()).shade_rules
+      == ShadeRules.new()
   }
 }
 
@@ -183,7 +184,7 @@ test "a quoted cell reads the same in a broken file as in a good one, and is nev
 
   good = parse(good_bundles, good_shades).records
   expect salvaged(bundles_csv, shades_csv)
-    == Listing { approvals: good.approvals, bundles: good.bundles }
+    == Listing { shade_rules: good.shade_rules, bundles: good.bundles }
 }
 
 test "wherever a file that's being written has got to, it has just the rows that were begun" (
@@ -193,11 +194,11 @@ test "wherever a file that's being written has got to, it has just the rows that
   first = "a,,yes,{quoted(notes[0])},\n"
   whole = "{head}{first}b,,yes,,{quoted(notes[1])}\n"
   for size in head.size..=whole.size {
-    var expected = Approvals.new()
+    var expected = ShadeRules.new()
     if size >= head.size + "a,,y".size { expected.hold("a") }
     if size >= head.size + first.size + "b,,y".size { expected.hold("b") }
     so_far = Source { text: whole[..size], is_being_written: true }
-    expect listing_in(Source { text: bundles_header }, so_far).approvals == expected
+    expect listing_in(Source { text: bundles_header }, so_far).shade_rules == expected
   }
 }
 
@@ -257,9 +258,9 @@ test "whatever else is wrong with a row, it holds its shade exactly when it's ma
   cells = [slip.shade.typed, slip.partner.typed, note_cell, slip.hold.typed]
   row = order.map(at => cells[at]).join(",") + slip.tail.typed
 
-  approvals = salvaged(bundles_header, "{names.join(",")}\n{row}{each("\n", "\r\n")}").approvals
+  shade_rules = salvaged(bundles_header, "{names.join(",")}\n{row}{each("\n", "\r\n")}").shade_rules
   for name in Spelling.all.map(spelling => spelling.meant) + ["b", "-", "yes"] {
-    expect approvals.is_on_hold(name) == (name == slip.shade.meant and slip.is_a_hold())
+    expect shade_rules.is_on_hold(name) == (name == slip.shade.meant and slip.is_a_hold())
   }
 }
 
@@ -277,5 +278,5 @@ test "a row's missing cells are blank, unless the file's end or an open quote ma
     ("hold,approved_with,shade\ny,,a", false),
     ("hold,approved_with,shade\ny,,a,", true),
   )
-  expect salvaged(bundles_header, text).approvals.is_on_hold("a") == is_held
+  expect salvaged(bundles_header, text).shade_rules.is_on_hold("a") == is_held
 }

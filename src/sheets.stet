@@ -5,7 +5,7 @@ import csv
 import ./entries { Hold, bundle_columns, bundle_in, shade_columns, shade_entry_in }
 import ./records { Records }
 import ./rows { BadRow, Columns, Row, column_name, header_problem, is_cleared, refuse }
-import ./shades { Approvals }
+import ./shades { ShadeRules }
 
 pub const bundles_file = "bundles.csv"
 pub const shades_file = "shades.csv"
@@ -22,16 +22,16 @@ pub data Parsed { records: Records, holds: List<Hold> }
 pub fn parse(bundles_csv: Str, shades_csv: Str) -> Parsed fails BadSheet {
   claim never panics
 
-  var approvals = Approvals.new(), holds = List<Hold>()
+  var shade_rules = ShadeRules.new(), holds = List<Hold>()
   for_each_row(shades_file, shades_csv, shade_columns, row => match shade_entry_in(row) {
-    :approval(a, b) => approvals.approve(a, b)
+    :approval(a, b) => shade_rules.approve(a, b)
     :hold(hold) => {
-      approvals.hold(hold.shade)
+      shade_rules.hold(hold.shade)
       holds.push(hold)
     }
   })
 
-  var records = Records.new(approvals)
+  var records = Records.new(shade_rules)
   for_each_row(bundles_file, bundles_csv, bundle_columns, row => {
     bundle = bundle_in(row)
     if not records.add(bundle) { refuse(row, "bundle {bundle.number} is listed twice") }

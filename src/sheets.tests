@@ -188,11 +188,11 @@ test "a pair of shades is approved exactly when a row lists it" (
 ) {
   shades_csv = shades_header + pairs.map(((a, b)) => "{a.typed},{b.typed}\n").join("")
   listed = pairs.map(((a, b)) => (a.meant, b.meant))
-  approvals = parse(bundles_header, shades_csv).records.approvals
-  expect salvaged(bundles_header, shades_csv).approvals == approvals
+  shade_rules = parse(bundles_header, shades_csv).records.shade_rules
+  expect salvaged(bundles_header, shades_csv).shade_rules == shade_rules
   for a in Spelling.all {
     for b in Spelling.all {
-      expect approvals.allows(a.meant, b.meant)
+      expect shade_rules.allows(a.meant, b.meant)
         == (a.meant == b.meant or listed.has((a.meant, b.meant)) or listed.has((b.meant, a.meant)))
     }
   }
@@ -224,9 +224,9 @@ test "both readers accept a header exactly when it has each column that's needed
 
   is_clear = extras.all(extra => extra is none | :note | :note_too | :blank)
   expect (problem_with(bundles_header, shades_csv) == "none") == is_clear
-  expect salvaged(bundles_header, shades_csv).approvals.allows("a", "b") == is_clear
+  expect salvaged(bundles_header, shades_csv).shade_rules.allows("a", "b") == is_clear
   if is_clear {
-    expect parse(bundles_header, shades_csv).records.approvals.allows("a", "b")
+    expect parse(bundles_header, shades_csv).records.shade_rules.allows("a", "b")
   }
 }
 
@@ -274,7 +274,7 @@ test "both readers skip a row of empty cells as they do a blank line, wherever i
 
   listing = salvaged(bundles_csv, shades_csv)
   expect listing == salvaged(plain_bundles, plain_shades)
-  expect listing.bundles.has(1) and listing.approvals.allows("a", "b")
+  expect listing.bundles.has(1) and listing.shade_rules.allows("a", "b")
 
   (file, first_mistake) = if in_shades is :good {
     (bundles_file, in_bundles)
@@ -319,9 +319,9 @@ test "a row that's neither a hold nor an approval is refused, and approves nothi
   )
   expect problem_with(bundles_header, "{holds_header}{row}\n") == "shades.csv: line 2: {problem}"
 
-  var expected = Approvals.new()
+  var expected = ShadeRules.new()
   if is_held { expected.hold("a") }
-  expect salvaged(bundles_header, "{holds_header}{row}\n").approvals == expected
+  expect salvaged(bundles_header, "{holds_header}{row}\n").shade_rules == expected
 }
 
 test "a hold needs its column, just once, and then every row needs its cell" {
@@ -359,16 +359,16 @@ test "a shade is on hold exactly when a row says so, and keeps its approvals" (
   var order = [0, 1, 2], rng = random.new(seed)
   rng.shuffle(edit order)
   shades_csv = shades_csv_of(entries, order)
-  approvals = parse(bundles_header, shades_csv).records.approvals
-  expect salvaged(bundles_header, shades_csv).approvals == approvals
+  shade_rules = parse(bundles_header, shades_csv).records.shade_rules
+  expect salvaged(bundles_header, shades_csv).shade_rules == shade_rules
 
   pairs = entries.filter_map(entry => "{entry.shade.typed},{(try entry.partner).typed}\n")
-  without_holds = parse(bundles_header, shades_header + pairs.join("")).records.approvals
+  without_holds = parse(bundles_header, shades_header + pairs.join("")).records.shade_rules
   for a in Spelling.all {
-    expect approvals.is_on_hold(a.meant)
+    expect shade_rules.is_on_hold(a.meant)
       == entries.any(entry => entry.partner is none and entry.shade.meant == a.meant)
     for b in Spelling.all {
-      expect approvals.allows(a.meant, b.meant) == without_holds.allows(a.meant, b.meant)
+      expect shade_rules.allows(a.meant, b.meant) == without_holds.allows(a.meant, b.meant)
     }
   }
 }

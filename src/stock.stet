@@ -188,7 +188,7 @@ fn palette_for(
   panels = job.scanned.map(bundle => bundle.panel)
 
   prove every shade: Name { shades.keys().has(shade) == shades.has(shade) }
-  Palette(records.approvals, panels, shades.keys())
+  Palette(records.shade_rules, panels, shades.keys())
 }
 
 fn Options.new(usable: [Option], edit effort: Effort) -> Options {
@@ -297,8 +297,8 @@ fn best_of_each_kind(
 
     effort.spend(steps_per_lookup)
     if spare.pieces < anchor.pieces or (spare.side is not none) != needs_a_side { continue }
-    if in_scan.has(spare.number) or records.approvals.is_on_hold(spare.shade) { continue }
-    if rules.clash_between(records.approvals, spare, anchor) is not none { continue }
+    if in_scan.has(spare.number) or records.shade_rules.is_on_hold(spare.shade) { continue }
+    if rules.clash_between(records.shade_rules, spare, anchor) is not none { continue }
 
     kind = Kind.of(spare)
     if best.get(kind) is some(other)
@@ -438,9 +438,9 @@ spec fn has_each_kind(records: Records, job: Job, place: Int, kinds: [read Bundl
 spec fn could_be_used(records: Records, job: Job, place: Int, spare: Bundle) -> Bool {
   job.scanned.get(place) is some(pulled)
     and targets.is_on_offer(records, job, spare)
-    and not records.approvals.is_on_hold(spare.shade)
+    and not records.shade_rules.is_on_hold(spare.shade)
     and (spare.side is not none) == job.needs_a_side(pulled)
-    and promises.agree(records.approvals, spare, job.scanned[job.anchor])
+    and promises.agree(records.shade_rules, spare, job.scanned[job.anchor])
 }
 
 proof fn a_stand_in_is_enough(

@@ -33,9 +33,9 @@ pub spec fn Target.belongs_to(self, job: Job) -> Bool {
 pub spec fn Target.mends(self, records: Records, job: Job) -> Bool {
   @belongs_to(job)
     and (every place in @pulled { is_on_offer(records, job, @garment[place]) })
-    and (every bundle in @garment { not records.approvals.is_on_hold(bundle.shade) })
+    and (every bundle in @garment { not records.shade_rules.is_on_hold(bundle.shade) })
     and every i in 0..@garment.size, j in 0..@garment.size {
-      i == j or agree(records.approvals, @garment[i], @garment[j])
+      i == j or agree(records.shade_rules, @garment[i], @garment[j])
     }
 }
 
@@ -161,14 +161,14 @@ proof fn the_swaps_make_a_garment(
   }
 
   claim garment.all_distinct(bundle => bundle.number)
-  claim promises.is_garment(records.approvals, garment)
+  claim promises.is_garment(records.shade_rules, garment)
 
   prove every place, bundle in scanned {
     records.bundles.get(in_place_of(swaps, bundle.number)) == garment[place]
       and garment[place].number == in_place_of(swaps, bundle.number)
   }
 
-  promises.only_members_matter(records.approvals, garment, bundles_of(records, rescan))
+  promises.only_members_matter(records.shade_rules, garment, bundles_of(records, rescan))
 }
 
 proof fn a_plan_mends_its_job(records: Records, scan: [Number], swaps: [Swap], job: Job) {
@@ -188,7 +188,7 @@ proof fn a_plan_mends_its_job(records: Records, scan: [Number], swaps: [Swap], j
   the_places_are_those_pulled(records, scan, job.sewn_in, swaps, job.scanned)
   the_swaps_make_a_garment(records, scan, job.sewn_in, swaps, job.scanned)
   prove every i in 0..garment.size, j in 0..garment.size {
-    i == j or agree(records.approvals, garment[i], garment[j])
+    i == j or agree(records.shade_rules, garment[i], garment[j])
   }
 
   prove every bundle in garment { target.allows(bundle.layers) }

@@ -25,7 +25,7 @@ pub fn check(records: Records, scan: Scan) -> Verdict {
   // Whatever else the rules say, no two shades that weren't approved together get a go-ahead.
   claim if result is :go(_) {
     every a in scan.numbers, b in scan.numbers {
-      records.approvals.allows(records.bundles[a].shade, records.bundles[b].shade)
+      records.shade_rules.allows(records.bundles[a].shade, records.bundles[b].shade)
     }
   }
 
@@ -133,7 +133,7 @@ fn Suspect.rank(self) -> (Bool, Int, Int) {
 spec fn is_described(records: Records, scan: Scan, suspect: Suspect) -> Bool {
   records.bundles.get(suspect.stop.offender) is some(bundle)
     and promises.is_first_fault(
-      records.approvals,
+      records.shade_rules,
       bundle,
       bundles_of(records, scan.numbers),
       suspect.stop.fault,
@@ -158,14 +158,14 @@ fn find_stop(records: Records, scan: Scan) -> Stop? {
     invariant every suspect in suspects { is_right(records, scan, suspect.stop) }
     invariant every suspect in suspects { is_described(records, scan, suspect) }
     invariant every earlier in scanned[..at] {
-      promises.fits(records.approvals, earlier, scanned)
+      promises.fits(records.shade_rules, earlier, scanned)
         or any suspect in suspects { suspect.stop.offender == earlier.number }
     }
 
-    fault = rules.fault_of(records.approvals, bundle, scanned) else continue
+    fault = rules.fault_of(records.shade_rules, bundle, scanned) else continue
     suspects.push(Suspect {
       stop: blame(records, scan, bundle.number, fault),
-      clashes: rules.count_clashes(records.approvals, bundle, scanned),
+      clashes: rules.count_clashes(records.shade_rules, bundle, scanned),
     })
   }
 
@@ -217,7 +217,7 @@ fn spares_for(records: Records, scan: Scan, replaced: Number, needed: Size) -> L
   prove every _, spare in records.bundles {
     if spare.number != replaced {
       belong_together(records, swapped(scan.numbers, replaced, spare.number))
-        == promises.is_completed_by(records.approvals, others, spare)
+        == promises.is_completed_by(records.shade_rules, others, spare)
     }
   } by {
     if spare.number != replaced {

@@ -2,13 +2,13 @@
 // whatever they've withdrawn is dropped, so a mistake in one row can't keep an old approval alive.
 // A new hold counts as a withdrawal, and lifting one counts as something new.
 import ./bundles { Bundle, Name, Number }
-import ./promises { are_approved_in, belong_together, can_replace, is_same_cut }
+import ./promises { are_approved_and_not_held, belong_together, can_replace, is_same_cut }
 import ./records { Records }
-import ./shades { Approvals }
+import ./shades { ShadeRules }
 
 // The rows that can still be read.
 pub data Listing {
-  approvals: Approvals,
+  shade_rules: ShadeRules,
   bundles: Map<Number, Bundle> = Map(),
   disputed: Set<Number> = Set(),       // Each of these has two rows that differ.
   may_get_more_bundles: Bool = false,  // bundles.csv is still being written.
@@ -17,13 +17,13 @@ pub data Listing {
 // Returns as much of the records as the listing still bears out.
 pub fn apply(records: Records, listing: Listing) -> Records {
   claim every x: Name, y: Name {
-    result.approvals.allows(x, y)
-      == (records.approvals.allows(x, y) and listing.approvals.allows(x, y))
+    result.shade_rules.allows(x, y)
+      == (records.shade_rules.allows(x, y) and listing.shade_rules.allows(x, y))
   }
 
   claim every x: Name {
-    result.approvals.is_on_hold(x)
-      == (records.approvals.is_on_hold(x) or listing.approvals.is_on_hold(x))
+    result.shade_rules.is_on_hold(x)
+      == (records.shade_rules.is_on_hold(x) or listing.shade_rules.is_on_hold(x))
   }
 
   claim every number: Number {
@@ -37,7 +37,7 @@ pub fn apply(records: Records, listing: Listing) -> Records {
 
   claim never panics
 
-  var kept = Records.new(records.approvals.narrowed_by(listing.approvals))
+  var kept = Records.new(records.shade_rules.tightened_by(listing.shade_rules))
   for _, bundle in records.bundles {
     if what_remains(bundle, listing) is some(remainder) { _ = kept.add(remainder) }
   }
@@ -126,7 +126,7 @@ pub proof fn stock_is_only_withdrawn(records: Records, listing: Listing, number:
 // none on hold.
 pub proof fn no_go_ahead_is_gained(records: Records, listing: Listing, scan: [Number]) {
   claim if apply(records, listing) returns kept and belong_together(kept, scan) {
-    belong_together(records, scan) and are_approved_in(listing.approvals, records, scan)
+    belong_together(records, scan) and are_approved_and_not_held(listing.shade_rules, records, scan)
   }
 
   if apply(records, listing) returns kept and belong_together(kept, scan) {
@@ -148,7 +148,7 @@ spec fn is_still_in_stock(bundle: Bundle, listing: Listing) -> Bool {
 pub proof fn the_line_goes_on(records: Records, listing: Listing, scan: [Number]) {
   require belong_together(records, scan)
   require every number in scan { is_still_in_stock(records.bundles[number], listing) }
-  require are_approved_in(listing.approvals, records, scan)
+  require are_approved_and_not_held(listing.shade_rules, records, scan)
 
   claim if apply(records, listing) returns kept { belong_together(kept, scan) }
 

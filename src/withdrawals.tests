@@ -1,14 +1,14 @@
 import ./samples { bundles_header, holds_header, records_of, salvaged, shades_header }
 
 fn listing_of(records: Records) -> Listing {
-  Listing { approvals: records.approvals, bundles: records.bundles }
+  Listing { shade_rules: records.shade_rules, bundles: records.bundles }
 }
 
 test "an approval stays only if it's still listed, either way round" {
   records = records_of("", "{shades_header}a,b\na,c\n")
   kept = apply(records, listing_of(records_of("", "{shades_header}b,a\nb,c\n")))
-  expect kept.approvals.allows("a", "b")
-  expect not kept.approvals.allows("a", "c") and not kept.approvals.allows("b", "c")
+  expect kept.shade_rules.allows("a", "b")
+  expect not kept.shade_rules.allows("a", "c") and not kept.shade_rules.allows("b", "c")
 }
 
 test "a bundle can shrink or go, but can't grow, change or appear" {
@@ -60,7 +60,7 @@ test "wherever bundles.csv is cut off after its first row, just the bundles past
 
 test "a hold counts if it's old or new, and leaves the shade's approvals alone" {
   records = records_of("", "{holds_header}a,b,\na,,yes\n")
-  kept = apply(records, salvaged(bundles_header, "{holds_header}a,b,\noops\nc,,yes\n")).approvals
+  kept = apply(records, salvaged(bundles_header, "{holds_header}a,b,\noops\nc,,yes\n")).shade_rules
   expect kept.is_on_hold("a") and kept.is_on_hold("c") and not kept.is_on_hold("b")
   expect kept.allows("a", "b")
 }
