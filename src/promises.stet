@@ -1,10 +1,14 @@
-// What it means for bundles to belong together, in the words of NOTES.md. Only claims use these.
-// They're kept apart from rules.stet on purpose, so that one slip can't change both.
+// The terms in which claims say what a station is promised: when bundles belong together, which
+// fault is reported, what a spare or a plan has to be, and what a change to the records has to
+// keep. Lemmas about them come last. They follow README.md and NOTES.md, and only claims and proofs
+// use them. They're kept apart from the code that they check, so that one slip can't change both.
 import ./bundles { Bundle, Number }
 import ./plans { Swap }
 import ./records { Records }
 import ./rules { Clash, Fault }
 import ./shades { ShadeRules }
+
+// ## Belonging together
 
 pub spec fn are_left_and_right(a: Bundle, b: Bundle) -> Bool {
   a.panel == b.panel

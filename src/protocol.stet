@@ -94,7 +94,9 @@ pub fn reply_to(records: Records, datagram: [u8], steps: Size = max_steps) -> Te
   }
 }
 
-// Whether a try with more steps might get a better reply.
+// Whether a try with more steps might get a better reply. This reads the text so that `reply_to`
+// can return just the bytes that are sent, which its claims and main's are about. No other reply
+// ends this way, since the only words of a station's that come back are its tag and its numbers.
 pub fn gave_up(reply: Str) -> Bool { reply.ends_with(" reason=too_hard\n") }
 
 // Two requests that differ only in the order of the scan get the same reply, byte for byte.

@@ -235,6 +235,18 @@ test "REPLACE takes as many bundles as CHECK does" {
   expect ask("REPLACE", " *11".repeat(65)) == "ERROR reason=too_many_bundles"
 }
 
+test "only a search that ran out of steps counts as having given up" {
+  records = records_of("{shirt}\n90,tee,m,back,,,,a,20,yes")
+  (request, steps, has_given_up) = each(
+    ("REPLACE #t 11 5", 0, true),
+    ("REPLACE #t 11 5", max_steps, false),
+    ("REPLACE #t 11 *5", max_steps, false),
+    ("REPLACE #too_hard 11 12", 0, false),
+    ("REPLACE #t 11 reason=too_hard", 0, false),
+  )
+  expect reply_to(records, request, steps) is some(reply) and gave_up(reply) == has_given_up
+}
+
 test "a plan passes over a spare that's on hold, even if it's the smallest or the only one" {
   held = "90,tee,m,back,,,,h,20,yes"
   expect ask("REPLACE", "11 5", [held, "91,tee,m,back,,,,a,21,yes"])
