@@ -389,11 +389,6 @@ pub proof fn belonging_carries_over(before: Records, after: Records, scan: [Numb
   }
 
   prove every bundle in garment { agrees_with_all(after.shade_rules, bundle, garment) }
-  prove every other in bundles_of(before, scan) {
-    after.bundles.get(other.number) is some(bundle)
-      and garment.has(bundle)
-      and is_same_cut(bundle, other)
-  }
 
   prove every bundle in garment {
     has_its_pair(before.bundles[bundle.number], bundles_of(before, scan))

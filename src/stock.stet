@@ -349,11 +349,6 @@ fn option_for(
   for other, bundle in scanned {
     invariant rivals.all_distinct(rival => rival) and rivals.size < max_swaps
     invariant every rival in rivals { rival < other and rival != place }
-    invariant every target: Target {
-      if is_sought(job, palette, place, target) and palette.stands_in(swatch, target, place) {
-        target.pulls_all(rivals)
-      }
-    }
 
     if other == place or palette.agree(swatch, bundle) { continue }
     prove every target: Target {
