@@ -1,4 +1,5 @@
-// Works out which of the scanned bundles have to go, whatever spares there are.
+// Works out which of the scanned bundles have to go, whatever spares there are. The head of
+// plans.stet has the whole search.
 import ./bundles { Bundle, Number }
 import ./records { Records }
 import ./rules

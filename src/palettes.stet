@@ -1,5 +1,6 @@
 // A search compares bundles millions of times, which is too often to look up their names. So it
-// numbers the panels and the shades that it may meet, and keeps their approvals in a table.
+// numbers the panels and the shades that it may meet, and keeps their approvals in a table. The
+// head of plans.stet has the whole search.
 import ./bundles { Bundle, Layers, Name, Number, Side }
 import ./promises { are_left_and_right }
 import ./shades { ShadeRules }

@@ -1,5 +1,28 @@
 // Searches for the best plan. It starts from the bundles that have to go, and gives each a spare in
 // turn. A spare may force other bundles out, and nothing else is ever pulled.
+//
+// A REPLACE passes through these stages.
+//
+// 1. lanes.stet chooses a thread and a limit on the steps, which effort.stet counts. protocol.stet
+//    reads the request, and `remedies.find` calls `best` if a scanned bundle has a fault.
+// 2. jobs.stet sorts the scan by pieces, and a *place* is a position in that order. The smallest
+//    bundle that stays is the *anchor*, which settles the style, the size and the garments. At most
+//    four bundles go, so it's one of the five smallest, and there's a *job* for each of those.
+// 3. jobs.stet also lists each job's *openings*. An opening is a set of places that takes in every
+//    bundle that has to go and one end of every clash. A job with none is dropped.
+// 4. stock.stet builds each job's *stock*, which is the *options* for each place. An option is a
+//    spare that's worth trying there, with its *rivals*: the scanned bundles that it would force
+//    out. For speed, a spare is kept as a *swatch*, whose panel and shade are numbers from the
+//    job's *palette* (palettes.stet).
+// 5. This file makes a *draft* of each opening. It extends a draft by giving the next pulled bundle
+//    an option, and pulling that option's rivals too. Once each has its spare, the draft is a plan.
+//    Every job is searched for plans of one swap, then two, and so on, and the best *rank* wins.
+// 6. `remedies.is_sound` checks that plan afresh, as the station's next scan would.
+//
+// A *target* (targets.stet) serves only the proof that no plan is missed, and never exists at run
+// time. It stands for any plan, and each stage's claims say that it keeps a way to reach it. To
+// follow the search, skip whatever mentions one, every `spec fn` and every `proof fn`.
+// `stet doc src/plans.stet --code` prints a file without its claims and proofs.
 import ./bundles { Bundle, Layers, Number }
 import ./effort { Effort, TooHard }
 import ./jobs { Job, Place, max_swaps }

@@ -1,4 +1,9 @@
-// The spares that are worth trying in a job.
+// Works out the spares that are worth trying in a job. The head of plans.stet has the whole search.
+//
+// `Stock.new` narrows each place's shelf in three steps. `best_of_each_kind` keeps the smallest
+// spare of each kind that could go with the anchor. `option_for` finds each one's rivals, and drops
+// it if they can't all be pulled. `Options` puts the rest best first, and lists them by their
+// layers too, so that a draft whose layers are settled tries only those that go with them.
 import ./bundles { Bundle, Layers, Name, Side }
 import ./effort { Effort }
 import ./jobs { Job, Place, max_swaps }

@@ -1,5 +1,6 @@
 // To show that the search misses no plan, the proofs take any plan as a target, and show that each
-// stage keeps a way to reach it. Only claims use this module.
+// stage keeps a way to reach it. Only claims use this module. The head of plans.stet has the
+// stages.
 import ./bundles { Bundle, Layers, Number }
 import ./jobs { Job, Place }
 import ./plans { Swap }
