@@ -1,17 +1,18 @@
 #!/usr/bin/env python3
 """Runs the built server on real sockets, with a large factory's records and the largest requests."""
-import os
 import signal
-import socket
-import subprocess
 import time
 from concurrent.futures import ThreadPoolExecutor
 
-ADDRESS = ("127.0.0.1", int(os.environ["PORT"]))
+from harness import (
+    BUNDLES_HEADER, HOLDS_HEADER, SHADES_HEADER, ask, await_listening, started, stop, write,
+)
+
 SHIRTS = 50_000
 SPARES = 50_000
 STATIONS = 50
 SHIRT = [("front", ""), ("back", ""), ("sleeve", "left"), ("sleeve", "right")]
+TIMEOUT = 20  # in seconds
 TAG = "#" + "t" * 32
 
 # The largest scan has 64 bundles with 18 digits each, and no two of the same shade.
@@ -20,14 +21,8 @@ EMPTY = 2 * 10**17
 FIRST_SPARE = 3 * 10**17
 
 
-def replace_file(name, lines, ending="\n"):
-    with open("next.tmp", "w") as file:
-        file.write("\n".join(lines) + ending)
-    os.rename("next.tmp", f"records/{name}")
-
-
 def bundle_rows():
-    yield "bundle,style,size,panel,side,first_layer,last_layer,shade,pieces,spare"
+    yield BUNDLES_HEADER
     for shirt in range(SHIRTS):
         for slot, (panel, side) in enumerate(SHIRT):
             yield f"{4 * shirt + slot},tee-{shirt % 500},m,{panel},{side},1,20,lot-{shirt},20,"
@@ -40,19 +35,12 @@ def bundle_rows():
 
 
 def shade_rows():
-    yield "shade,approved_with"
+    yield SHADES_HEADER
     yield from (f"dye-{a},dye-{b}" for a in range(64) for b in range(a))
 
 
-def ask(request):
-    with socket.socket(socket.AF_INET, socket.SOCK_DGRAM) as station:
-        station.settimeout(20)
-        station.sendto(request.encode(), ADDRESS)
-        return station.recv(65535).decode()
-
-
 def expect(request, reply):
-    actual = ask(request)
+    actual = ask(request, TIMEOUT)
     assert actual == reply + "\n", f"{request[:80]} got {actual}"
 
 
@@ -90,45 +78,45 @@ GO = "GO #r garments=20\n"
 
 def await_change(before, after, request="CHECK #r 0 2001"):
     deadline = time.monotonic() + 40
-    while (reply := ask(request)) == before:
+    while (reply := ask(request, TIMEOUT)) == before:
         assert time.monotonic() < deadline, "the change was never used"
     assert reply == after, reply
 
 
 def reload_while_asked(server):
-    assert ask("CHECK #r 0 2001") == STOP
-    replace_file("shades.csv", [*shade_rows(), "lot-0,lot-500"])
+    assert ask("CHECK #r 0 2001", TIMEOUT) == STOP
+    write("shades", [*shade_rows(), "lot-0,lot-500"])
     server.send_signal(signal.SIGHUP)
     await_change(STOP, GO)
 
 
 def withdraw_while_broken():
     header, *rows = bundle_rows()
-    replace_file("bundles.csv", [header, "a bad row", *rows])
-    replace_file("shades.csv", shade_rows())
+    write("bundles", [header, "a bad row", *rows])
+    write("shades", shade_rows())
     await_change(GO, STOP)
     largest_requests()
 
 
 def garble_the_first_row():
     header, first, *rows = bundle_rows()
-    replace_file("bundles.csv", [",,,", header, '"' + first, *rows], ending="")
+    write("bundles", [",,,", header, '"' + first, *rows], ending="")
     await_change(GO, "STOP #r bundle=0 reason=unknown spares=none\n", "CHECK #r 0 1")
     largest_requests()
 
 
 def hold_while_broken():
     """Every shirt's shade goes on hold, and so does the one that the coat's spares have."""
-    header, *pairs = shade_rows()
+    _, *pairs = shade_rows()
     held = [*(f"lot-{shirt}" for shirt in range(SHIRTS)), "dye-0"]
-    rows = [f"{header},hold", *(f"{pair}," for pair in pairs), *(f"{name},,yes" for name in held)]
-    replace_file("shades.csv", rows, ending="")
+    rows = [HOLDS_HEADER, *(f"{pair}," for pair in pairs), *(f"{name},,yes" for name in held)]
+    write("shades", rows, ending="")
     await_change(GO, "STOP #r bundle=5 reason=on_hold spares=none\n", "CHECK #r 4 5")
 
     rest = " ".join(map(str, COAT[1:]))
-    stop = f"STOP {TAG} bundle={COAT[0]} reason=on_hold spares=none"
-    expect(f"CHECK {TAG} {COAT[0]} {rest}", stop)
-    expect(f"SPOILED {TAG} x20 {COAT[0]} {rest}", stop)
+    stopped = f"STOP {TAG} bundle={COAT[0]} reason=on_hold spares=none"
+    expect(f"CHECK {TAG} {COAT[0]} {rest}", stopped)
+    expect(f"SPOILED {TAG} x20 {COAT[0]} {rest}", stopped)
     expect(f"REPLACE {TAG} {COAT[0]} {rest}", f"SWAP {TAG} swaps=none")
     expect(f"CHECK {TAG} {rest}", f"GO {TAG} garments=20")
 
@@ -136,19 +124,16 @@ def hold_while_broken():
 def slips_while_broken():
     """Each row opens a quote that the next one doesn't close, and the last holds a coat's shade."""
     slips = [f'grey-{i},,y,"bled' for i in range(200_000)]
-    replace_file("shades.csv", ["shade,approved_with,hold", *slips, "dye-2,-,yes"])
-    stop = f"STOP #r bundle={COAT[2]} reason=on_hold spares=none\n"
-    await_change(GO, stop, f"CHECK #r {COAT[1]} {COAT[2]}")
+    write("shades", [HOLDS_HEADER, *slips, "dye-2,-,yes"])
+    stopped = f"STOP #r bundle={COAT[2]} reason=on_hold spares=none\n"
+    await_change(GO, stopped, f"CHECK #r {COAT[1]} {COAT[2]}")
 
 
 def main():
-    os.mkdir("records")
-    replace_file("bundles.csv", bundle_rows())
-    replace_file("shades.csv", shade_rows())
-    command = [os.environ["PROGRAM"], "--listen", "%s:%d" % ADDRESS, "--records", "records"]
-    server = subprocess.Popen(command, stdout=subprocess.PIPE, text=True)
-    try:
-        assert server.stdout.readline().startswith("listening on")
+    write("bundles", bundle_rows())
+    write("shades", shade_rows())
+    with started() as server:
+        await_listening(server)
         timed("the largest requests", largest_requests)
         timed("5,000 scans from 50 stations", whole_line)
         timed("a reload", lambda: reload_while_asked(server))
@@ -156,10 +141,7 @@ def main():
         timed("a quote that's left open in the first row", garble_the_first_row)
         timed("50,000 holds while both files are broken", hold_while_broken)
         timed("200,000 holds with slips in them", slips_while_broken)
-        server.terminate()
-        assert server.wait(10) == 0
-    finally:
-        server.kill()
+        stop(server)
 
 
 main()

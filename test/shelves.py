@@ -1,16 +1,17 @@
 #!/usr/bin/env python3
 """Asks the built server for plans, with a million bundles and shelves that are hard to search."""
 import itertools
-import os
-import socket
-import subprocess
 import time
 
-ADDRESS = ("127.0.0.1", int(os.environ["PORT"]))
+from harness import (
+    BUNDLES_HEADER, SHADES_HEADER, ask, await_listening, reply_to, send, started, stop, write,
+)
+
 BUNDLES = 1_000_000
 CORES = 4
 PANELS = 64
 SPARES = 500
+TIMEOUT = 60  # in seconds, since a search may have to wait for its turn
 
 rows = []
 approvals = []
@@ -110,28 +111,16 @@ WORST = {
 far_harder = Coat(any_three_but_no_four, recut, shades=100)
 
 
-def send(request):
-    station = socket.socket(socket.AF_INET, socket.SOCK_DGRAM)
-    station.settimeout(60)
-    station.sendto(request.encode(), ADDRESS)
-    return station
-
-
-def reply_to(station):
-    with station:
-        return station.recv(65535).decode()
-
-
 def seconds_for(request, reply):
     start = time.monotonic()
-    actual = reply_to(send(request))
+    actual = ask(request, TIMEOUT)
     assert actual == reply, f"{request[:40]} got {actual}"
     return time.monotonic() - start
 
 
 def a_plan_comes_while_every_turn_is_taken():
     start = time.monotonic()
-    waiting = [send(far_harder.request()) for _ in range(CORES - 1)]
+    waiting = [send(far_harder.request(), TIMEOUT) for _ in range(CORES - 1)]
     seconds = seconds_for(all_alike.request(), all_alike.plan(0, 0, 0, 0))
     print(f"a large plan, beside {len(waiting)} hard requests: {seconds:.3f} s")
     assert {reply_to(station) for station in waiting} == {TOO_HARD}
@@ -140,7 +129,7 @@ def a_plan_comes_while_every_turn_is_taken():
 
 def others_go_on_during_a_flood():
     """The hard requests that get a turn take all the threads that they may, and the rest wait."""
-    waiting = [send(far_harder.request()) for _ in range(70)]
+    waiting = [send(far_harder.request(), TIMEOUT) for _ in range(70)]
     check = f"CHECK #t {all_alike.first} {all_alike.first + 2}"
     go = "GO #t garments=20\n"
     assert seconds_for(check, go) < 1
@@ -149,9 +138,8 @@ def others_go_on_during_a_flood():
     assert seconds_for(f"REPLACE #t {first} {first + 1}", plan) < 1
 
     start = time.monotonic()
-    with open("records/shades.csv", "w") as file:
-        file.write("shade,approved_with\n")
-    while reply_to(send(check)) == go:
+    write("shades", [SHADES_HEADER], in_place=True)
+    while ask(check, TIMEOUT) == go:
         assert time.monotonic() - start < 30, "the withdrawal waited for the searches"
         time.sleep(0.1)
     print(f"a withdrawal, meanwhile: {time.monotonic() - start:.3f} s")
@@ -161,22 +149,15 @@ def others_go_on_during_a_flood():
 
 
 def write_records():
-    os.mkdir("records")
     rows.extend(f"tee-{i % 500},m,p{i % 2},,1,20,lot,20," for i in range(len(rows), BUNDLES))
-    with open("records/bundles.csv", "w") as file:
-        file.write("bundle,style,size,panel,side,first_layer,last_layer,shade,pieces,spare\n")
-        file.writelines(f"{number},{row}\n" for number, row in enumerate(rows))
-    with open("records/shades.csv", "w") as file:
-        file.write("shade,approved_with\n" + "\n".join(approvals) + "\n")
+    write("bundles", [BUNDLES_HEADER, *(f"{number},{row}" for number, row in enumerate(rows))])
+    write("shades", [SHADES_HEADER, *approvals])
 
 
 def main():
     write_records()
-    command = [os.environ["PROGRAM"], "--listen", "%s:%d" % ADDRESS, "--records", "records"]
-    env = os.environ | {"STET_CORES": str(CORES)}
-    server = subprocess.Popen(command, stdout=subprocess.PIPE, text=True, env=env)
-    try:
-        assert server.stdout.readline().startswith("listening on")
+    with started(CORES) as server:
+        await_listening(server)
         for title, (coat, reply) in (ORDINARY | WORST).items():
             seconds = seconds_for(coat.request(), reply)
             print(f"{title}: {seconds:.3f} s")
@@ -184,10 +165,7 @@ def main():
             assert seconds < 1 or title in WORST
         a_plan_comes_while_every_turn_is_taken()
         others_go_on_during_a_flood()
-        server.terminate()
-        assert server.wait(10) == 0
-    finally:
-        server.kill()
+        stop(server)
 
 
 main()
